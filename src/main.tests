@@ -1,0 +1,45 @@
+// These tests run the real server beside an empty database, on a simulated network and clock.
+import json
+import keys { FakeKeys }
+import server/db { Schema }
+import server/scenarios { Reply, TestClient, anonymous, as_user }
+import server/test_db
+
+with scenarios
+
+const admin_token: Str = "the game's token for tests"
+
+// The test database accepts any client, so its password is empty.
+with Keys, KeyChecks =
+  FakeKeys.with_keys([("DATABASE_URL", "".bytes), ("ADMIN_TOKEN", admin_token.bytes)])
+
+fn with_server(scene: fn()) { test_db.run(main, database.Migrations.steps, scene) }
+
+fn with_token(name: Str, token: Str) -> TestClient {
+  as_user(name).with_header("authorization", "Bearer {token}")
+}
+
+fn game() -> TestClient { with_token("game", admin_token) }
+
+// ## Guilds
+
+fn register(name: Str, members: Int = 10) -> Reply {
+  game().post("/guilds", json.object().put("name", name).put("members", members).finish())
+}
+
+test "the game registers guilds, each under a name of its own" {
+  with_server(() => {
+    expect register("Ravens", 40).body == `{"id":1,"name":"Ravens","members":40}`
+    expect register("RAVENS").text_at("code") == "name_taken"
+    expect anonymous().post("/guilds", `{"name":"Wolves","members":1}`).status() == 401
+  })
+}
+
+test "a guild needs a plain name and at least one member" {
+  with_server(() => {
+    for name in ["", " Ravens", "Ravens\nWolves"] { expect register(name).status() == 400 }
+    expect register("é".repeat(61)).status() == 400
+    expect register("é".repeat(60)).status() == 201
+    expect register("Ravens", 0).status() == 400
+  })
+}
