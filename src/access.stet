@@ -1,11 +1,12 @@
 // Who is calling, and which rows they may reach. A statement takes each table from one of these
 // functions, so a handler can't forget the rule.
 
+import json { Json }
 import keys
-import sql
+import sql { Row }
 import server/auth
 import server/http { Staff }
-import server/row_ids
+import server/row_ids { Id }
 import server/tables
 
 // ## Callers
@@ -30,5 +31,10 @@ pub Guilds is row_ids.Table {
   Key = Int
   fn column() -> row_ids.Column { Guilds.whole().ids_in("id") }
 }
+
+// Anyone may see these columns of any guild.
+pub data Guild is Json, Row { id: Id<Guilds>, name: Text, members: Int }
+
+pub fn guilds() -> sql.Rows<Guild> { "select id, name, members from {Guilds.rows()}" }
 
 pub fn guilds_for_game(_: Staff<Text>) -> sql.Writable<Guilds, sql.Everyone> { Guilds.rows() }

@@ -1,15 +1,25 @@
-// The game registers its guilds here.
+// The game registers its guilds and keeps their sizes up to date. Anyone can look them up.
 import error
 import json { Json }
-import sql { Row }
 import unicode
-import server/db { Tx }
-import server/http { Created, Staff }
-import server/row_ids { Id }
+import server/db { Page, Tx }
+import server/http { Anyone, Created, Staff }
+import server/owned
 import server/verbs { Verbs }
-import ./access { Guilds }
+import ./access { Guild }
 
-pub fn add_routes(edit router: http.Router<Text>) { router.change("POST /guilds", register) }
+pub fn add_routes(edit router: http.Router<Text>) {
+  router.read("GET /guilds", list)
+  router.read("GET /guilds/:id", show)
+  router.change("POST /guilds", register)
+  router.change("PATCH /guilds/:id", resize)
+}
+
+fn list(_: Anyone, paging: owned.Wanted<200>) -> Page<Guild> {
+  db.page<Guild>(access.guilds(), "id", paging.page())
+}
+
+fn show(_: Anyone, id: Int) -> Guild { error.found(db.find<Guild>(access.guilds(), id)) }
 
 // Names go into the sentences of a chronicle, so one can't have a line break or turn text around.
 fn is_plain_name(name: Str) -> Bool {
@@ -23,7 +33,6 @@ type Name = Text
 
 type MemberCount = Int where it >= 1
 
-data Guild is Json, Row { id: Id<Guilds>, name: Text, members: Int }
 data NewGuild is Json { name: Name, members: MemberCount }
 
 fn register(game: Staff<Text>, edit tx: Tx, new: NewGuild) -> Created<Guild> {
@@ -35,4 +44,13 @@ fn register(game: Staff<Text>, edit tx: Tx, new: NewGuild) -> Created<Guild> {
       """)
       else fail error.conflict("Another guild has that name.", code: "name_taken")
   )
+}
+
+data NewSize is Json { members: MemberCount }
+
+fn resize(game: Staff<Text>, edit tx: Tx, id: Int, new: NewSize) -> Guild {
+  error.found(tx.execute_one<Guild>("""
+    update {access.guilds_for_game(game)} set members = {new.members} where id = {id}
+    returning id, name, members
+    """))
 }

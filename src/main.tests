@@ -43,3 +43,17 @@ test "a guild needs a plain name and at least one member" {
     expect register("Ravens", 0).status() == 400
   })
 }
+
+test "anyone can look guilds up, and only the game changes their size" {
+  with_server(() => {
+    for name in ["Ravens", "Wolves", "Otters"] { _ = register(name) }
+    expect anonymous().patch("/guilds/2", `{"members":99}`).status() == 401
+    expect game().patch("/guilds/2", `{"members":25}`).int_at("members") == 25
+    expect game().patch("/guilds/4", `{"members":25}`).status() == 404
+
+    expect anonymous().get("/guilds/2").body == `{"id":2,"name":"Wolves","members":25}`
+    expect anonymous().get("/guilds/4").status() == 404
+    next = anonymous().get("/guilds?limit=2").text_at("next")
+    expect anonymous().get("/guilds?after={next}").text_at("items.0.name") == "Otters"
+  })
+}
