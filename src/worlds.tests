@@ -1,0 +1,26 @@
+// Small worlds for tests, in which each guild is a letter.
+import ./pledge { Kind, Ledger, Pledge }
+
+// Reads pledges from the oldest to the newest. "A=B" is a pact, "A~B" is neutrality, and in "A>B",
+// A is sworn to B. A "?" after one makes it secret. Each pledge's id is its own word.
+pub fn pledges(words: Str) -> List<Pledge> {
+  words.words().map(word => Pledge {
+    id: word,
+    kind: match word[1] {
+      '>' => Kind.oath
+      '~' => Kind.neutrality
+      else => Kind.pact
+    },
+    proposer_id: word[0],
+    recipient_id: word[2],
+    is_secret: word.ends_with("?"),
+  })
+}
+
+pub fn ledger(words: Str) -> Ledger { Ledger.new(pledges(words)) }
+
+pub fn letter(guild: Int) -> Text { "{Char(u8(guild))}" }
+
+// In each world, A declares a feud on B.
+pub const attacker: Int = 'A'
+pub const defender: Int = 'B'
