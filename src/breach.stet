@@ -1,0 +1,62 @@
+// Which pledges a feud broke, who broke each, and why. That's judged from where the guilds ended
+// up, so one that refused a call and later joined the caller's side has broken nothing.
+import ./cascade { Roll, Side }
+import ./pledge { Ledger, Pledge }
+
+pub type Reason =
+  | declared_feud      // It attacked its own partner.
+  | already_committed  // It had taken a side by the time it knew its partner's.
+  | kept(Size)         // It honored the pledge at this position, which outranks the broken one.
+
+// `broken` is the position of the pledge that `guild` broke.
+pub data Breach { guild: Int, broken: Size, round: Int, reason: Reason }
+
+// Whether this party answers for breaking the pledge.
+fn is_at_fault(pledge: Pledge, roll: Roll, guild: Int) -> Bool {
+  partner = roll.get(pledge.partner_of(guild)) else return false
+  own = roll.get(guild) else return pledge.owes_help(guild)
+  if own.side == partner.side { return false }
+  if own.round == 0 and partner.round == 0 { return own.side == :attackers }
+  if pledge.kind == :oath { return pledge.owes_help(guild) }
+
+  // It bound both, so the fault lies with whichever took the field against the other.
+  own.round >= partner.round
+}
+
+// The neutrality that made a guild refuse a call to `side`.
+fn kept_neutrality(ledger: Ledger, roll: Roll, guild: Int, side: Side, round: Int) -> Reason {
+  :kept(
+    cascade.restraint(ledger, roll, guild, side, round)
+      else panic("a guild only refuses its strongest call if it's restrained")
+  )
+}
+
+// When and why a guild that's at fault broke the pledge.
+fn explain(ledger: Ledger, roll: Roll, guild: Int, broken: Size) -> (Int, Reason) {
+  partner = roll.get(ledger.pledges[broken].partner_of(guild))
+    else panic("a pledge is only broken if the partner is in the feud")
+  called_in = partner.round + 1
+  own = roll.get(guild)
+    else return (called_in, kept_neutrality(ledger, roll, guild, partner.side, called_in))
+  if own.round == 0 and partner.round == 0 { return (0, :declared_feud) }
+  if own.round < called_in { return (called_in, :already_committed) }
+  if own.honored is some(honored) and ledger.outranks(honored, broken) {
+    return (own.round, :kept(honored))
+  }
+
+  (own.round, kept_neutrality(ledger, roll, guild, partner.side, own.round))
+}
+
+// `roll` is what `cascade.spread` made of this ledger.
+pub fn find_all(ledger: Ledger, roll: Roll) -> List<Breach> {
+  var breaches = List<Breach>()
+  for broken, pledge in ledger.pledges {
+    for guild in [pledge.proposer_id, pledge.recipient_id] {
+      if not is_at_fault(pledge, roll, guild) { continue }
+      (round, reason) = explain(ledger, roll, guild, broken)
+      breaches.push(Breach { guild, broken, round, reason })
+    }
+  }
+
+  breaches
+}
