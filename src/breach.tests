@@ -49,3 +49,28 @@ test "a vassal that has already taken a side can't answer its liege" {
   expect broken("C>D C=A D=B") == "C2 broke C>D too late"
   expect broken("B>C C=A") == "B2 broke B>C too late"
 }
+
+test "in any world, just the pledges that were let down are broken, each for a better one" {
+  for seed in 0..2000 {
+    ledger = Ledger.new(worlds.random_pledges(seed))
+    roll = cascade.spread(ledger, attacker, defender)
+    breaches = find_all(ledger, roll)
+    for at, pledge in ledger.pledges {
+      (first, second) = (roll.get(pledge.proposer_id)?.side, roll.get(pledge.recipient_id)?.side)
+      was_let_down = match pledge.kind {
+        :oath => second is not none and first != second
+        :neutrality => first is not none and second is not none and first != second
+        :pact => first != second
+      }
+
+      expect breaches.any(breach => breach.broken == at) == was_let_down
+    }
+
+    for breach in breaches {
+      expect ledger.pledges[breach.broken].has_party(breach.guild)
+      :kept(kept) = breach.reason else continue
+      expect ledger.pledges[kept].has_party(breach.guild) and ledger.outranks(kept, breach.broken)
+      expect not breaches.any(other => other.broken == kept)
+    }
+  }
+}

@@ -1,3 +1,4 @@
+import ./pledge { Kind, Pledge }
 import ./worlds { attacker, defender, letter }
 
 // Each side's guilds, with the round in which they joined.
@@ -46,4 +47,55 @@ test "a guild that stayed out can still be called by its liege" {
 test "a guild knows nothing of the same round, and never changes sides" {
   expect sides("C~D C=A D=B") == "A0 C1 vs B0 D1"
   expect sides("C>D C=A D=B E=C") == "A0 C1 E2 vs B0 D1"
+}
+
+// ## A plain model
+// It's written from NOTES.md, and shares no code with the cascade. In each round, every guild goes
+// through its promises from the strongest down, and keeps each one that it still can.
+
+fn model_choice(pledges: [Pledge], roll: Roll, guild: Int, round: Int) -> Place? {
+  var open_sides: List<Side> = [:attackers, :defenders]
+  for kind in [Kind.oath, :neutrality, :pact] {
+    for at, pledge in pledges {
+      if pledge.kind != kind { continue }
+      other = if pledge.proposer_id == guild {
+        pledge.recipient_id
+      } else if pledge.recipient_id == guild and kind != :oath {
+        pledge.proposer_id
+      } else {
+        continue
+      }
+
+      theirs = roll.get(other) else continue
+      if kind == :neutrality {
+        open_sides.retain(side => side == theirs.side)
+      } else if open_sides.has(theirs.side) {
+        return Place { side: theirs.side, round, honored: at }
+      }
+    }
+  }
+
+  none
+}
+
+fn model_roll(pledges: [Pledge]) -> Roll {
+  var roll = Roll()
+  roll[attacker] = Place { side: :attackers, round: 0, honored: none }
+  roll[defender] = Place { side: :defenders, round: 0, honored: none }
+  for round in 1..=9 {
+    before = copy roll
+    for guild in attacker..attacker + 9 {
+      if before.has(guild) { continue }
+      if model_choice(pledges, before, guild, round) is some(place) { roll[guild] = place }
+    }
+  }
+
+  roll
+}
+
+test "the cascade agrees with a plain model" {
+  for seed in 0..2000 {
+    pledges = worlds.random_pledges(seed)
+    expect spread(Ledger.new(pledges), attacker, defender) == model_roll(pledges)
+  }
 }

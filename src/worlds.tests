@@ -1,4 +1,5 @@
 // Small worlds for tests, in which each guild is a letter.
+import random
 import ./pledge { Kind, Ledger, Pledge }
 
 // Reads pledges from the oldest to the newest. "A=B" is a pact, "A~B" is neutrality, and in "A>B",
@@ -24,3 +25,24 @@ pub fn letter(guild: Int) -> Text { "{Char(u8(guild))}" }
 // In each world, A declares a feud on B.
 pub const attacker: Int = 'A'
 pub const defender: Int = 'B'
+
+// ## Generated worlds
+
+// Worlds from a seed, of every density from nearly empty to crowded, and with up to nine guilds.
+pub fn random_pledges(seed: Int) -> List<Pledge> {
+  var rng = random.new(seed), made = List<Pledge>()
+  guilds = 3 + rng.below(7)
+  for at in 0..rng.below(25) {
+    first = rng.below(guilds)
+    second = (first + 1 + rng.below(guilds - 1)) % guilds
+    made.push(Pledge {
+      id: "{at}",
+      kind: Kind.all[rng.below(3)],
+      proposer_id: attacker + first,
+      recipient_id: attacker + second,
+      is_secret: rng.below(3) == 0,
+    })
+  }
+
+  made
+}
