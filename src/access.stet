@@ -1,25 +1,59 @@
 // Who is calling, and which rows they may reach. A statement takes each table from one of these
 // functions, so a handler can't forget the rule.
 
+import error
 import json { Json }
 import keys
 import sql { Row }
 import server/auth
-import server/http { Staff }
+import server/http { SignedIn, Staff }
+import server/rate
 import server/row_ids { Id }
 import server/tables
+import server/verbs
 
 // ## Callers
 
 // In order of rank, since the library knows a role by its number. The game itself is the staff.
 pub type Role = leader | game
 
+data TokenOwner is Row { id: Int }
+
+// The game's token is a setting. A leader's is stored as its hash, and signs in as the guild's id.
 pub fn sign_in(request: http.SignInRequest, admin_token: keys.Key) -> auth.SignIn<Text> {
   proof = auth.verify_key("ADMIN_TOKEN", request.bearer(), admin_token) catch e {
     return auth.key_unavailable(e)
   }
 
-  auth.by_proof_lookup(proof, _ => :found("game", Int(Role.game)))
+  if proof is not none {
+    return auth.by_proof_lookup(proof, _ => :found("game", Int(Role.game)))
+  }
+
+  auth.by_hash(request.bearer(), hash => {
+    guild = Guilds.whole().find_by_token<TokenOwner>("token_hash", hash) else return :unknown
+    :found("{guild.id}", Int(Role.leader))
+  })
+}
+
+// The guild that a caller leads. The game leads none.
+fn guild_led_by(id: Str, role: Int) -> Int? {
+  if role != Int(Role.leader) { return none }
+  id.to_int() else panic("a leader signs in as a guild's id")
+}
+
+// A caller who acts for a guild.
+pub check Leader { pub readonly guild_id: Int }
+
+const leader_requests = rate.Rate { name: "leader_requests", n: 300, per: 1m }
+
+pub Leader is verbs.Caller<Text> {
+  checks = ["leader"]
+
+  fn enter(by: SignedIn<Text>, _request: http.Request) { rate.enforce(leader_requests, by.id) }
+
+  fn admit(take by: SignedIn<Text>, _given: (), edit _tx: verbs.NoDatabase) -> Leader {
+    Leader { guild_id: guild_led_by(by.id, by.role) else fail error.forbidden() }
+  }
 }
 
 // ## Guilds

@@ -1,18 +1,24 @@
-// The game registers its guilds and keeps their sizes up to date. Anyone can look them up.
+// The game registers its guilds, keeps their sizes up to date and hands out their leaders' tokens.
+// Anyone can look them up.
 import error
 import json { Json }
 import unicode
+import server/auth
 import server/db { Page, Tx }
 import server/http { Anyone, Created, Staff }
 import server/owned
 import server/verbs { Verbs }
-import ./access { Guild }
+import ./access { Guild, Leader }
 
 pub fn add_routes(edit router: http.Router<Text>) {
   router.read("GET /guilds", list)
   router.read("GET /guilds/:id", show)
   router.change("POST /guilds", register)
   router.change("PATCH /guilds/:id", resize)
+  router.read("GET /my-guild", show_own)
+
+  // A token is never stored, so a retry can't be sent the same one. It gets a new one.
+  router.change("POST /guilds/:id/token", replace_token, key: :ignored)
 }
 
 fn list(_: Anyone, paging: owned.Wanted<200>) -> Page<Guild> {
@@ -20,6 +26,10 @@ fn list(_: Anyone, paging: owned.Wanted<200>) -> Page<Guild> {
 }
 
 fn show(_: Anyone, id: Int) -> Guild { error.found(db.find<Guild>(access.guilds(), id)) }
+
+fn show_own(leader: Leader) -> Guild {
+  error.found(db.find<Guild>(access.guilds(), leader.guild_id))
+}
 
 // Names go into the sentences of a chronicle, so one can't have a line break or turn text around.
 fn is_plain_name(name: Str) -> Bool {
@@ -53,4 +63,13 @@ fn resize(game: Staff<Text>, edit tx: Tx, id: Int, new: NewSize) -> Guild {
     update {access.guilds_for_game(game)} set members = {new.members} where id = {id}
     returning id, name, members
     """))
+}
+
+// The guild's last token stops working, as it should when the guild has a new leader.
+fn replace_token(game: Staff<Text>, edit tx: Tx, id: Int) -> http.Response {
+  token = auth.new_token()
+  tx.must_change(
+    "update {access.guilds_for_game(game)} set token_hash = {token.hash} where id = {id}"
+  )
+  http.json_with_token(201, "token", token)
 }

@@ -57,3 +57,34 @@ test "anyone can look guilds up, and only the game changes their size" {
     expect anonymous().get("/guilds?after={next}").text_at("items.0.name") == "Otters"
   })
 }
+
+// A guild, and a client who is its leader.
+type Party { id: Int, client: TestClient }
+
+fn found(name: Str, members: Int = 10) -> Party {
+  id = register(name, members).int_at("id")
+  Party { id, client: with_token(name, game().post("/guilds/{id}/token", "").text_at("token")) }
+}
+
+test "only the game hands out tokens, and a new token ends the last one" {
+  with_server(() => {
+    ravens = found("Ravens")
+    expect ravens.client.get("/my-guild").text_at("name") == "Ravens"
+    expect game().get("/my-guild").status() == 403
+    expect ravens.client.post("/guilds/1/token", "").status() == 403
+    expect ravens.client.patch("/guilds/1", `{"members":99}`).status() == 403
+
+    expect game().post("/guilds/2/token", "").status() == 404
+    expect game().post("/guilds/1/token", "").status() == 201
+    expect ravens.client.get("/my-guild").status() == 401
+  })
+}
+
+test "a leader who floods the server is slowed down, and others aren't" {
+  with_server(() => {
+    (ravens, wolves) = (found("Ravens"), found("Wolves"))
+    for _ in 0..300 { expect ravens.client.get("/my-guild").status() == 200 }
+    expect ravens.client.get("/my-guild").status() == 429
+    expect wolves.client.get("/my-guild").status() == 200
+  })
+}
