@@ -6,7 +6,7 @@ import json { Json }
 import keys
 import sql { Row }
 import server/auth
-import server/http { SignedIn, Staff }
+import server/http { IfSignedIn, SignedIn, Staff }
 import server/rate
 import server/row_ids { Id }
 import server/tables
@@ -72,3 +72,33 @@ pub data Guild is Json, Row { id: Id<Guilds>, name: Text, members: Int }
 pub fn guilds() -> sql.Rows<Guild> { "select id, name, members from {Guilds.rows()}" }
 
 pub fn guilds_for_game(_: Staff<Text>) -> sql.Writable<Guilds, sql.Everyone> { Guilds.rows() }
+
+// ## Treaties
+
+pub type Treaties {}
+
+Treaties is tables.Shared {
+  name = "treaty"
+  fixed = ["kind", "proposer_id", "recipient_id"]
+}
+
+pub Treaties is row_ids.Table {
+  fn column() -> row_ids.Column { Treaties.whole().ids_in("id") }
+}
+
+// The treaties and proposals that the leader's guild is a party to.
+pub fn own_treaties(leader: Leader) -> sql.Writable<Treaties, sql.Everyone> {
+  Treaties.rows().restrict_to("{leader.guild_id} in (proposer_id, recipient_id)")
+}
+
+// A proposal or a secret treaty is seen only by its two parties.
+fn treaties_seen_by(guild_id: Int?) -> sql.Rows<Treaties> {
+  Treaties.rows()
+    .where("(status <> 'proposed' and not is_secret) or {guild_id} in (proposer_id, recipient_id)")
+    .read_only()
+}
+
+pub fn visible_treaties(viewer: IfSignedIn<Text>) -> sql.Rows<Treaties> {
+  caller = viewer.caller else return treaties_seen_by(none)
+  treaties_seen_by(guild_led_by(caller.id, caller.role))
+}

@@ -22,5 +22,33 @@ pub Migrations is db.Schema {
           token_hash bytea unique)
         """,
     ),
+    // A treaty's id is random, since gaps in a count would give the secret ones away. For the same
+    // reason `seniority`, which numbers the treaties as they're signed, is never shown.
+    db.step(
+      "create_treaty",
+      """
+        create table treaty (
+          id text primary key,
+          kind text not null check (kind in ('oath', 'neutrality', 'pact')),
+          proposer_id bigint not null references guild,
+          recipient_id bigint not null references guild,
+          is_secret boolean not null,
+          status text not null default 'proposed'
+            check (status in ('proposed', 'active', 'renounced', 'broken')),
+          proposed_at timestamptz not null default now(),
+          signed_at timestamptz,
+          seniority bigint unique,
+          check (proposer_id <> recipient_id),
+          check ((status = 'proposed') = (signed_at is null)),
+          check ((status = 'proposed') = (seniority is null)));
+        create sequence treaty_seniority;
+        create unique index one_open_treaty_of_a_kind
+          on treaty (least(proposer_id, recipient_id), greatest(proposer_id, recipient_id), kind)
+          where status in ('proposed', 'active');
+        create index treaty_by_proposer on treaty (proposer_id, proposed_at, id);
+        create index treaty_by_recipient on treaty (recipient_id, proposed_at, id);
+        create index treaty_by_time on treaty (proposed_at, id)
+        """,
+    ),
   ]
 }

@@ -12,9 +12,11 @@ import server/http
 import ./access { Role }
 import ./database
 import ./guilds
+import ./treaties
 
 fn add_routes(edit router: http.Router<Text>) {
   guilds.add_routes(edit router)
+  treaties.add_routes(edit router)
   router.health("/healthz", () => true)
 }
 

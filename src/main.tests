@@ -1,9 +1,11 @@
 // These tests run the real server beside an empty database, on a simulated network and clock.
 import json
 import keys { FakeKeys }
+import tasks
 import server/db { Schema }
 import server/scenarios { Reply, TestClient, anonymous, as_user }
 import server/test_db
+import ./pledge { Kind }
 
 with scenarios
 
@@ -86,5 +88,59 @@ test "a leader who floods the server is slowed down, and others aren't" {
     for _ in 0..300 { expect ravens.client.get("/my-guild").status() == 200 }
     expect ravens.client.get("/my-guild").status() == 429
     expect wolves.client.get("/my-guild").status() == 200
+  })
+}
+
+// ## Treaties
+
+fn Party.propose(self, kind: Kind, to: Party, is_secret: Bool = false) -> Reply {
+  body = json.object().put("kind", kind).put("recipient_id", to.id).put("is_secret", is_secret)
+  @client.post("/treaties", body.finish())
+}
+
+test "only its two parties see a proposal, and either can drop it" {
+  with_server(() => {
+    (ravens, wolves, otters) = (found("Ravens"), found("Wolves"), found("Otters"))
+    for party in [ravens, wolves] {
+      path = "/treaties/{ravens.propose(:pact, wolves).text_at("id")}"
+      expect party.client.get(path).text_at("status") == "proposed"
+      expect party.client.get("/treaties?status=proposed").int_at("items.size") == 1
+      for outsider in [otters.client, game(), anonymous()] {
+        expect outsider.get(path).status() == 404
+        expect outsider.get("/treaties").int_at("items.size") == 0
+      }
+
+      expect otters.client.delete(path).status() == 404
+      expect party.client.delete(path).status() == 204
+      expect ravens.client.get(path).status() == 404
+    }
+  })
+}
+
+test "a proposal is to another guild, and says whether it's secret" {
+  with_server(() => {
+    (ravens, wolves) = (found("Ravens"), found("Wolves"))
+    expect ravens.propose(:pact, ravens).text_at("code") == "same_guild"
+    expect ravens.propose(:pact, Party { ..wolves, id: 9 }).status() == 404
+    expect ravens.client.post("/treaties", `{"kind":"pact","recipient_id":2}`).status() == 400
+  })
+}
+
+test "two guilds have one open treaty of each kind, even if both propose it at once" {
+  with_server(() => {
+    parties = [found("Ravens"), found("Wolves")]
+    statuses = tasks.map_index(2, i => parties[i].propose(:pact, parties[1 - i]).status())
+    expect statuses.sorted() == [201, 409]
+    expect parties[0].propose(:pact, parties[1], is_secret: true).text_at("code") == "treaty_exists"
+    expect parties[0].propose(:neutrality, parties[1]).status() == 201
+  })
+}
+
+test "an oath is only sworn to a larger guild" {
+  with_server(() => {
+    (ravens, wolves, otters) = (found("Ravens", 10), found("Wolves", 11), found("Otters", 10))
+    expect wolves.propose(:oath, ravens).text_at("code") == "liege_not_larger"
+    expect ravens.propose(:oath, otters).text_at("code") == "liege_not_larger"
+    expect ravens.propose(:oath, wolves).status() == 201
   })
 }

@@ -1,11 +1,16 @@
 // The treaties that are in force, and how they rank against each other. This is all that a cascade
 // knows of them.
+import json { Json }
+import sql { Row }
 
 pub table Kind | strength: Int | title: Str {
   oath         | 3             | "oath of loyalty"
   neutrality   | 2             | "promise of neutrality"
   pact         | 1             | "defense pact"
 }
+
+pub Kind is Json
+pub Kind is Row
 
 // In an oath, the proposer is the vassal and the recipient is its liege. The other kinds bind both
 // guilds alike.
