@@ -1,5 +1,6 @@
 // The tables.
 import server/db
+import server/db_rules
 import server/idempotency_sql
 
 pub type Migrations {}
@@ -48,6 +49,15 @@ pub Migrations is db.Schema {
         create index treaty_by_proposer on treaty (proposer_id, proposed_at, id);
         create index treaty_by_recipient on treaty (recipient_id, proposed_at, id);
         create index treaty_by_time on treaty (proposed_at, id)
+        """,
+    ),
+    db_rules.on_update(
+      "treaty_never_goes_back",
+      "treaty",
+      """
+        (old.status = 'proposed' or new.seniority = old.seniority)
+        and (old.status in ('proposed', 'active') or new.status = old.status)
+        and (old.is_secret or not new.is_secret)
         """,
     ),
   ]

@@ -1,6 +1,7 @@
 // These tests run the real server beside an empty database, on a simulated network and clock.
 import json
 import keys { FakeKeys }
+import sql
 import tasks
 import server/db { Schema }
 import server/scenarios { Reply, TestClient, anonymous, as_user }
@@ -142,5 +143,96 @@ test "an oath is only sworn to a larger guild" {
     expect wolves.propose(:oath, ravens).text_at("code") == "liege_not_larger"
     expect ravens.propose(:oath, otters).text_at("code") == "liege_not_larger"
     expect ravens.propose(:oath, wolves).status() == 201
+  })
+}
+
+fn Party.sign(self, id: Str) -> Reply { @client.post("/treaties/{id}/sign", "") }
+
+fn Party.renounce(self, id: Str) -> Reply { @client.post("/treaties/{id}/renounce", "") }
+
+// Proposes a treaty, has it signed, and returns its id.
+fn Party.agree(self, kind: Kind, to: Party, is_secret: Bool = false) -> Text {
+  to.sign(@propose(kind, to, is_secret).text_at("id")).text_at("id")
+}
+
+test "only the recipient signs a treaty, and either party can renounce it" {
+  with_server(() => {
+    (ravens, wolves, otters) = (found("Ravens"), found("Wolves"), found("Otters"))
+    for party in [ravens, wolves] {
+      id = ravens.propose(:pact, wolves).text_at("id")
+      expect party.renounce(id).text_at("code") == "not_active"
+      expect ravens.sign(id).status() == 403 and otters.sign(id).status() == 404
+      expect wolves.sign(id).text_at("status") == "active"
+      expect wolves.sign(id).text_at("code") == "already_signed"
+      expect party.client.delete("/treaties/{id}").text_at("code") == "already_signed"
+
+      expect otters.renounce(id).status() == 404
+      expect party.renounce(id).text_at("status") == "renounced"
+      expect wolves.sign(id).text_at("code") == "already_signed"
+    }
+  })
+}
+
+test "anyone sees a public treaty, and only its parties a secret one" {
+  with_server(() => {
+    (ravens, wolves, otters) = (found("Ravens"), found("Wolves"), found("Otters"))
+    public = ravens.agree(:pact, otters)
+    secret = ravens.agree(:pact, wolves, is_secret: true)
+    expect wolves.client.get("/treaties?status=active").int_at("items.size") == 2
+    expect wolves.client.get("/treaties?guild_id={otters.id}").int_at("items.size") == 1
+
+    expect wolves.renounce(secret).status() == 200
+    for outsider in [otters.client, game(), anonymous()] {
+      listed = outsider.get("/treaties")
+      expect listed.contains(public) and not listed.contains(secret)
+      expect outsider.get("/treaties/{secret}").status() == 404
+    }
+  })
+}
+
+test "a liege still has to be larger when it signs" {
+  with_server(() => {
+    (ravens, wolves) = (found("Ravens", 10), found("Wolves", 11))
+    id = ravens.propose(:oath, wolves).text_at("id")
+    expect game().patch("/guilds/{ravens.id}", `{"members":11}`).status() == 200
+    expect wolves.sign(id).text_at("code") == "liege_not_larger"
+  })
+}
+
+test "a proposal that's signed and withdrawn at once is one or the other" {
+  with_server(() => {
+    (ravens, wolves) = (found("Ravens"), found("Wolves"))
+    id = ravens.propose(:pact, wolves).text_at("id")
+    statuses = simulate(only: [], () => tasks.map_index(2, i => {
+      if i == 0 {
+        wolves.sign(id).status()
+      } else {
+        ravens.client.delete("/treaties/{id}").status()
+      }
+    }))
+
+    is_kept = ravens.client.get("/treaties/{id}").status() == 200
+    expect statuses == if is_kept { [200, 409] } else { [404, 204] }
+  })
+}
+
+const nearly_full_quota: Sql = """
+  insert into guild (name, name_key, members) select n, n, 1 from generate_series(1, 200) n;
+  insert into treaty (id, kind, proposer_id, recipient_id, is_secret)
+  select n, 'pact', 1, n, true from generate_series(2, 200) n
+  """
+
+test "a full quota stops its own guild, and tells others nothing" {
+  test_db.run(main, database.Migrations.steps, inserts: [nearly_full_quota], () => {
+    token = game().post("/guilds/1/token", "").text_at("token")
+    (busy, wolves) = (Party { id: 1, client: with_token("busy", token) }, found("Wolves"))
+    offer = wolves.propose(:neutrality, busy).text_at("id")
+    last = busy.propose(:pact, wolves).text_at("id")
+    expect busy.propose(:oath, wolves).text_at("code") == "too_many_treaties"
+    expect busy.sign(offer).text_at("code") == "too_many_treaties"
+
+    expect wolves.sign(last).status() == 200
+    expect busy.renounce(last).status() == 200 and busy.sign(offer).status() == 200
+    expect wolves.propose(:pact, busy).status() == 201
   })
 }

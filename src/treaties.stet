@@ -1,4 +1,5 @@
-// A treaty begins as one leader's proposal to another guild.
+// A treaty begins as one leader's proposal to another guild. It binds both once the other leader
+// has signed it, until one of them renounces it or a feud breaks it.
 import codec
 import error
 import json { Json }
@@ -6,6 +7,7 @@ import sql { Row }
 import server/db { Page, Tx }
 import server/http { Created, IfSignedIn }
 import server/owned
+import server/row
 import server/row_ids { Id }
 import server/verbs { Verbs }
 import ./access { Guild, Leader, Treaties }
@@ -16,6 +18,8 @@ pub fn add_routes(edit router: http.Router<Text>) {
   router.read("GET /treaties/:id", show)
   router.change("POST /treaties", propose)
   router.change("DELETE /treaties/:id", drop_proposal)
+  router.change("POST /treaties/:id/sign", sign)
+  router.change("POST /treaties/:id/renounce", renounce)
 }
 
 type Status = proposed | active | renounced | broken
@@ -55,6 +59,7 @@ fn propose(leader: Leader, edit tx: Tx, proposal: Proposal) -> Created<Treaty> {
   }
 
   check_parties(edit tx, proposal.kind, leader.guild_id, proposal.recipient_id)
+  check_quota(edit tx, leader)
   Created(
     tx.execute_one<Treaty>("""
       insert into {access.own_treaties(leader)} (id, kind, proposer_id, recipient_id, is_secret)
@@ -78,6 +83,24 @@ fn check_parties(edit tx: Tx, kind: Kind, proposer_id: Int, recipient_id: Int) {
   }
 }
 
+const max_open_treaties = 200
+
+// This counts only what the guild has agreed to, so that others can't fill its quota with
+// proposals. It never looks at the other party's count, which would give away that guild's secret
+// treaties.
+fn check_quota(edit tx: Tx, leader: Leader) {
+  open = row.required(tx.one<Int>("""
+    select count(*) from {access.own_treaties(leader)}
+    where status = 'active' or (status = 'proposed' and proposer_id = {leader.guild_id})
+    """))
+  if open >= max_open_treaties {
+    fail error.conflict(
+      "A guild can have at most {max_open_treaties} treaties and proposals.",
+      code: "too_many_treaties",
+    )
+  }
+}
+
 // The proposer withdraws it, or the recipient declines it.
 fn drop_proposal(leader: Leader, edit tx: Tx, id: Str) {
   treaty = error.found(tx.find<Treaty>(access.own_treaties(leader), id))
@@ -89,4 +112,32 @@ fn check_is_proposal(treaty: Treaty) {
   if treaty.status != :proposed {
     fail error.conflict("That treaty has already been signed.", code: "already_signed")
   }
+}
+
+// A treaty's age runs from here. The guilds' sizes may have changed since it was proposed.
+fn sign(leader: Leader, edit tx: Tx, id: Str) -> Treaty {
+  treaty = error.found(tx.find<Treaty>(access.own_treaties(leader), id))
+  if treaty.recipient_id != leader.guild_id {
+    fail error.new(403, "Only the other guild can sign your proposal.", code: "not_recipient")
+  }
+
+  check_is_proposal(treaty)
+  check_parties(edit tx, treaty.kind, treaty.proposer_id, treaty.recipient_id)
+  check_quota(edit tx, leader)
+  row.required(tx.execute_one<Treaty>("""
+    update {access.own_treaties(leader)}
+    set status = 'active', signed_at = now(), seniority = nextval('treaty_seniority')
+    where id = {id} returning *
+    """))
+}
+
+fn renounce(leader: Leader, edit tx: Tx, id: Str) -> Treaty {
+  treaty = error.found(tx.find<Treaty>(access.own_treaties(leader), id))
+  if treaty.status != :active {
+    fail error.conflict("That treaty isn't in force.", code: "not_active")
+  }
+
+  renounced = Treaty { ..copy treaty, status: :renounced }
+  tx.save(access.own_treaties(leader), treaty, renounced)
+  renounced
 }
