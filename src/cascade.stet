@@ -1,7 +1,11 @@
 // How calls for help spread from the two original parties of a feud, round by round.
+import json { Json }
+import sql { Row }
 import ./pledge { Ledger }
 
 pub type Side = attackers | defenders
+pub Side is Json
+pub Side is Row
 
 pub fn Side.enemy(self) -> Side {
   if self == :attackers { :defenders } else { :attackers }

@@ -1,0 +1,45 @@
+import ./worlds { attacker, defender, letter }
+
+fn entries_of(pledges: [Pledge]) -> List<Entry> {
+  resolved = outcome.resolve(copy pledges, attacker, defender)
+  write(resolved, Map.of(resolved.guilds_involved(), guild => (guild, letter(guild))))
+}
+
+test "a chronicle tells each round in turn" {
+  entries = entries_of(worlds.pledges("B>A C=A C>B? D=B D=A E=C E~A D=C F=D"))
+  expect entries.map(entry => "{entry.round}: {entry.text}").join("\n") == """
+    0: A declared a feud on B.
+    0: B took up arms against A.
+    0: A broke their oath of loyalty from B, by declaring the feud.
+    1: C joined the defenders, honoring their secret oath of loyalty to B.
+    1: D joined the defenders, honoring their defense pact with B.
+    1: C broke their defense pact with A, to keep their stronger secret oath of loyalty to B.
+    1: D broke their defense pact with A, to keep their older defense pact with B.
+    2: F joined the defenders, honoring their defense pact with D.
+    2: E stayed out and broke their defense pact with C, to keep their stronger promise of neutrality with A.
+    """
+}
+
+test "an entry names the partner and the treaties that it's about" {
+  entries = entries_of(worlds.pledges("C=A C>B"))
+  expect entries[2].partner_id == defender and entries[2].treaty_id == "C>B"
+  expect entries[3].partner_id == attacker and entries[3].treaty_id == "C=A"
+  expect entries[3].kept_treaty_id == "C>B" and entries[3].side == :defenders
+}
+
+test "a call that comes too late is told as such" {
+  last = entries_of(worlds.pledges("C>D C=A D=B")).last()?.text
+  expect last == "C broke their oath of loyalty to D, having already taken the other side."
+}
+
+test "in any world, a guild joins once, after the partner that called it" {
+  for seed in 0..500 {
+    var sides = Map<Int, Side?>()
+    for entry in entries_of(worlds.random_pledges(seed)) {
+      if entry.deed == :broke { continue }
+      expect not sides.has(entry.guild_id)
+      if entry.deed == :joined { expect sides.get(entry.partner_id) == some(entry.side) }
+      sides[entry.guild_id] = entry.side
+    }
+  }
+}
