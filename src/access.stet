@@ -98,6 +98,8 @@ fn treaties_seen_by(guild_id: Int?) -> sql.Rows<Treaties> {
     .read_only()
 }
 
+pub fn treaties_known_to(leader: Leader) -> sql.Rows<Treaties> { treaties_seen_by(leader.guild_id) }
+
 pub fn visible_treaties(viewer: IfSignedIn<Text>) -> sql.Rows<Treaties> {
   caller = viewer.caller else return treaties_seen_by(none)
   treaties_seen_by(guild_led_by(caller.id, caller.role))

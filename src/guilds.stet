@@ -31,6 +31,20 @@ fn show_own(leader: Leader) -> Guild {
   error.found(db.find<Guild>(access.guilds(), leader.guild_id))
 }
 
+pub fn names(edit tx: Tx, ids: [Int]) -> Map<Int, Text> {
+  found = tx.all<Guild>("select * from {access.guilds()} guild where id = any({ids})")
+  Map.of(found, guild => (guild.id.value, copy guild.name))
+}
+
+// A feud is with another guild, which has to exist.
+pub fn check_defender(edit tx: Tx, attacker: Leader, defender_id: Int) {
+  if defender_id == attacker.guild_id {
+    fail error.bad_request("A guild can't feud with itself.", code: "same_guild")
+  }
+
+  _ = error.found(tx.find<Guild>(access.guilds(), defender_id))
+}
+
 // Names go into the sentences of a chronicle, so one can't have a line break or turn text around.
 fn is_plain_name(name: Str) -> Bool {
   1 <= name.char_count() <= 60

@@ -12,11 +12,16 @@ import server/http
 import ./access { Role }
 import ./database
 import ./guilds
+import ./previews
 import ./treaties
 
 fn add_routes(edit router: http.Router<Text>) {
   guilds.add_routes(edit router)
   treaties.add_routes(edit router)
+
+  // A cascade can reach every guild in the game.
+  router.with(http.Options { cpu: 10s }, group => previews.add_routes(edit group))
+
   router.health("/healthz", () => true)
 }
 

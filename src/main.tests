@@ -6,6 +6,7 @@ import tasks
 import server/db { Schema }
 import server/scenarios { Reply, TestClient, anonymous, as_user }
 import server/test_db
+import server/two_worlds
 import ./pledge { Kind }
 
 with scenarios
@@ -234,5 +235,72 @@ test "a full quota stops its own guild, and tells others nothing" {
     expect wolves.sign(last).status() == 200
     expect busy.renounce(last).status() == 200 and busy.sign(offer).status() == 200
     expect wolves.propose(:pact, busy).status() == 201
+  })
+}
+
+// ## Previews
+
+fn Party.preview(self, defender: Party) -> Reply {
+  @client.get("/preview?defender_id={defender.id}")
+}
+
+fn sides_in(reply: Reply) -> Text {
+  "{reply.json_at("attackers")} vs {reply.json_at("defenders")}"
+}
+
+test "a preview follows public treaties and the caller's own secret ones, and changes nothing" {
+  with_server(() => {
+    (ravens, wolves) = (found("Ravens", 20), found("Wolves"))
+    (otters, moles, hares) = (found("Otters"), found("Moles"), found("Hares"))
+    _ = otters.agree(:pact, wolves)
+    _ = moles.agree(:oath, ravens, is_secret: true)
+    _ = hares.agree(:pact, otters, is_secret: true)
+    pact = ravens.agree(:pact, wolves)
+
+    reply = ravens.preview(wolves)
+    expect sides_in(reply) == "[1,4] vs [2,3]"
+    expect reply.contains("Otters joined the defenders, honoring their defense pact with Wolves.")
+    expect anonymous().get("/treaties/{pact}").text_at("status") == "active"
+    expect sides_in(wolves.preview(ravens)) == "[2,3] vs [1]"
+  })
+}
+
+test "only a leader previews, and only a feud with another guild" {
+  with_server(() => {
+    ravens = found("Ravens")
+    expect ravens.preview(ravens).text_at("code") == "same_guild"
+    expect ravens.client.get("/preview?defender_id=2").status() == 404
+    expect game().get("/preview?defender_id=1").status() == 403
+    expect anonymous().get("/preview?defender_id=1").status() == 401
+  })
+}
+
+test "a treaty binds from when it's signed until it's renounced, and its age runs from its signing" {
+  with_server(() => {
+    (ravens, wolves, otters) = (found("Ravens"), found("Wolves"), found("Otters"))
+    proposed_first = ravens.propose(:pact, otters).text_at("id")
+    expect sides_in(ravens.preview(wolves)) == "[1] vs [2]"
+
+    signed_first = wolves.agree(:pact, otters)
+    expect otters.sign(proposed_first).status() == 200
+    expect sides_in(ravens.preview(wolves)) == "[1] vs [2,3]"
+
+    expect otters.renounce(signed_first).status() == 200
+    expect sides_in(ravens.preview(wolves)) == "[1,3] vs [2]"
+  })
+}
+
+test "an outsider can't tell that two guilds have a secret treaty" {
+  set_time_limit(5m)
+  two_worlds.run(with_server, worlds => {
+    (ravens, wolves, otters) = (found("Ravens"), found("Wolves"), found("Otters"))
+    _ = worlds.secretly(owner: otters.client, outsiders: [ravens.client, anonymous()], () => {
+      otters.sign(wolves.propose(:pact, otters, is_secret: true).text_at("id"))
+    })
+
+    _ = ravens.agree(:pact, otters)
+    expect ravens.client.delete("/treaties/{ravens.propose(:pact, wolves).text_at("id")}").status()
+      == 204
+    worlds.also_get(["/preview?defender_id={wolves.id}", "/treaties?limit=1"])
   })
 }

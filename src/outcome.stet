@@ -20,6 +20,14 @@ pub fn resolve(take oldest_first: List<Pledge>, attacker: Int, defender: Int) ->
   Outcome { attacker, defender, ledger, roll, breaches }
 }
 
+// What the attacker expects. It's given no others' secrets, but doesn't rely on that.
+pub fn foresee(oldest_first: [Pledge], attacker: Int, defender: Int) -> Outcome {
+  require attacker != defender
+
+  known = oldest_first.filter(pledge => not pledge.is_secret or pledge.has_party(attacker))
+  resolve(known, attacker, defender)
+}
+
 // The guilds on one side, in the order that they joined.
 pub fn Outcome.guilds_on(self, side: Side) -> List<Int> {
   @roll.filter_map((guild, place) => if place.side == side { some(guild) } else { none })

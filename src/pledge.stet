@@ -15,6 +15,7 @@ pub Kind is Row
 // In an oath, the proposer is the vassal and the recipient is its liege. The other kinds bind both
 // guilds alike.
 pub data Pledge { id: Text, kind: Kind, proposer_id: Int, recipient_id: Int, is_secret: Bool }
+pub Pledge is Row
 
 pub fn Pledge.has_party(self, guild: Int) -> Bool {
   guild == @proposer_id or guild == @recipient_id

@@ -11,7 +11,7 @@ import server/row
 import server/row_ids { Id }
 import server/verbs { Verbs }
 import ./access { Guild, Leader, Treaties }
-import ./pledge { Kind }
+import ./pledge { Kind, Pledge }
 
 pub fn add_routes(edit router: http.Router<Text>) {
   router.read("GET /treaties", list)
@@ -35,6 +35,14 @@ data Treaty is Json, Row {
   status: Status,
   proposed_at: Moment,
   signed_at: Moment?,
+}
+
+// Those of `rows` that bind their parties now, from the oldest to the newest.
+pub fn in_force(edit tx: Tx, rows: sql.Rows<Treaties>) -> List<Pledge> {
+  tx.all<Pledge>("""
+    select id, kind, proposer_id, recipient_id, is_secret from {rows}
+    where status = 'active' order by seniority
+    """)
 }
 
 data Filter is http.Query { guild_id: Int? = none, status: Status? = none }

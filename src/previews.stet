@@ -1,0 +1,33 @@
+// What would happen if a leader declared a feud, as far as the treaties that they can see tell.
+import json { Json }
+import server/db
+import server/http
+import server/verbs { Verbs }
+import ./access { Leader }
+import ./chronicle { Entry }
+import ./guilds
+import ./outcome
+import ./treaties
+
+pub fn add_routes(edit router: http.Router<Text>) { router.read("GET /preview", preview) }
+
+data Target is http.Query { defender_id: Int }
+data Preview is Json { attackers: List<Int>, defenders: List<Int>, chronicle: List<Entry> }
+
+// The cascade runs between two short snapshots, so it holds no connection. Guilds are never renamed
+// or deleted, so the second one agrees with the first.
+fn preview(leader: Leader, request: http.Request, target: Target) -> Preview {
+  (attacker, defender) = (leader.guild_id, target.defender_id)
+  pledges = db.snapshot(tx => {
+    guilds.check_defender(edit tx, leader, defender)
+    treaties.in_force(edit tx, access.treaties_known_to(leader))
+  })
+
+  foreseen = request.compute(() => outcome.foresee(pledges, attacker, defender))
+  names = db.snapshot(tx => guilds.names(edit tx, foreseen.guilds_involved()))
+  request.compute(() => Preview {
+    attackers: foreseen.guilds_on(:attackers),
+    defenders: foreseen.guilds_on(:defenders),
+    chronicle: chronicle.write(foreseen, names),
+  })
+}
