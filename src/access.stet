@@ -104,3 +104,27 @@ pub fn visible_treaties(viewer: IfSignedIn<Text>) -> sql.Rows<Treaties> {
   caller = viewer.caller else return treaties_seen_by(none)
   treaties_seen_by(guild_led_by(caller.id, caller.role))
 }
+
+// Secret ones too. package.stet lets only the declaration of a feud call this.
+pub fn every_treaty() -> sql.Writable<Treaties, sql.Everyone> { Treaties.rows() }
+
+// ## Feuds
+// Anyone may read them and their chronicles.
+
+pub type Feuds {}
+Feuds is tables.Shared { name = "feud" }
+
+pub type Chronicles {}
+Chronicles is tables.Shared { name = "chronicle_entry" }
+
+pub fn feuds() -> sql.Rows<Feuds> { Feuds.rows().read_only() }
+
+pub fn own_feuds(leader: Leader) -> sql.Writable<Feuds, sql.Everyone> {
+  Feuds.rows().restrict_to("attacker_id = {leader.guild_id}")
+}
+
+pub fn chronicles() -> sql.Rows<Chronicles> { Chronicles.rows().read_only() }
+
+pub fn chronicles_to_write(_: Leader) -> sql.Writable<Chronicles, sql.Everyone> {
+  Chronicles.rows()
+}

@@ -60,5 +60,33 @@ pub Migrations is db.Schema {
         and (old.is_secret or not new.is_secret)
         """,
     ),
+    db.step(
+      "create_feud",
+      """
+        create table feud (
+          id bigserial primary key,
+          attacker_id bigint not null references guild,
+          defender_id bigint not null references guild,
+          declared_at timestamptz not null default now(),
+          check (attacker_id <> defender_id));
+        create index feud_by_attacker on feud (attacker_id, declared_at);
+        create table chronicle_entry (
+          feud_id bigint not null references feud,
+          position bigint not null,
+          round bigint not null,
+          guild_id bigint not null references guild,
+          deed text not null check (deed in ('declared', 'was_attacked', 'joined', 'broke')),
+          side text check (side in ('attackers', 'defenders')),
+          partner_id bigint not null references guild,
+          treaty_id text references treaty,
+          kept_treaty_id text references treaty,
+          text text not null,
+          primary key (feud_id, position));
+        create unique index one_side_each on chronicle_entry (guild_id, feud_id)
+          where deed <> 'broke'
+        """,
+    ),
+    db_rules.on_update("chronicle_is_never_edited", "chronicle_entry", "false"),
+    db_rules.on_delete("chronicle_is_never_deleted", "chronicle_entry", "false"),
   ]
 }

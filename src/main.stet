@@ -11,6 +11,7 @@ import server/db { Db }
 import server/http
 import ./access { Role }
 import ./database
+import ./feuds
 import ./guilds
 import ./previews
 import ./treaties
@@ -20,7 +21,10 @@ fn add_routes(edit router: http.Router<Text>) {
   treaties.add_routes(edit router)
 
   // A cascade can reach every guild in the game.
-  router.with(http.Options { cpu: 10s }, group => previews.add_routes(edit group))
+  router.with(http.Options { cpu: 10s }, group => {
+    previews.add_routes(edit group)
+    feuds.add_routes(edit group)
+  })
 
   router.health("/healthz", () => true)
 }

@@ -4,7 +4,7 @@ import keys { FakeKeys }
 import sql
 import tasks
 import server/db { Schema }
-import server/scenarios { Reply, TestClient, anonymous, as_user }
+import server/scenarios { Reply, TestClient, anonymous, as_user, kill, start, wait }
 import server/test_db
 import server/two_worlds
 import ./pledge { Kind }
@@ -292,7 +292,9 @@ test "a treaty binds from when it's signed until it's renounced, and its age run
 
 test "an outsider can't tell that two guilds have a secret treaty" {
   set_time_limit(5m)
-  two_worlds.run(with_server, worlds => {
+
+  // A real declaration is meant to trigger secret treaties, and tell of them.
+  two_worlds.run(with_server, except: ["POST /feuds"], worlds => {
     (ravens, wolves, otters) = (found("Ravens"), found("Wolves"), found("Otters"))
     _ = worlds.secretly(owner: otters.client, outsiders: [ravens.client, anonymous()], () => {
       otters.sign(wolves.propose(:pact, otters, is_secret: true).text_at("id"))
@@ -302,5 +304,74 @@ test "an outsider can't tell that two guilds have a secret treaty" {
     expect ravens.client.delete("/treaties/{ravens.propose(:pact, wolves).text_at("id")}").status()
       == 204
     worlds.also_get(["/preview?defender_id={wolves.id}", "/treaties?limit=1"])
+  })
+}
+
+// ## Feuds
+
+fn Party.declare(self, defender: Party) -> Reply {
+  @client.post("/feuds", json.object().put("defender_id", defender.id).finish())
+}
+
+fn chronicle_of(feud: Reply) -> Reply { anonymous().get("/feuds/{feud.int_at("id")}/chronicle") }
+
+// What anyone can see of a treaty.
+fn public_status(id: Str) -> Text {
+  reply = anonymous().get("/treaties/{id}")
+  if reply.status() == 404 { "hidden" } else { reply.text_at("status") }
+}
+
+test "a declaration triggers secret treaties, and reveals only those that its chronicle names" {
+  with_server(() => {
+    (ravens, wolves) = (found("Ravens"), found("Wolves", 20))
+    (otters, moles) = (found("Otters"), found("Moles"))
+    broken = otters.agree(:pact, ravens)
+    honored = otters.agree(:oath, wolves, is_secret: true)
+    not_needed = otters.agree(:pact, wolves, is_secret: true)
+    refused = moles.agree(:pact, otters, is_secret: true)
+    kept = moles.agree(:neutrality, ravens, is_secret: true)
+    expect sides_in(ravens.preview(wolves)) == "[1,3] vs [2]"
+
+    feud = ravens.declare(wolves)
+    expect feud.status() == 201 and sides_in(feud) == "[1] vs [2,3]"
+    told = chronicle_of(feud)
+    expect told.int_at("items.size") == 5
+    expect told.text_at("items.2.treaty_id") == honored
+    expect told.text_at("items.4.kept_treaty_id") == kept
+
+    statuses = [broken, honored, not_needed, refused, kept].map(id => public_status(id))
+    expect statuses == ["broken", "active", "hidden", "broken", "active"]
+    expect sides_in(ravens.preview(wolves)) == "[1] vs [2,3]"
+  })
+}
+
+test "with no secrets, the chronicle is just what the preview said" {
+  with_server(() => {
+    (ravens, wolves, otters) = (found("Ravens"), found("Wolves"), found("Otters"))
+    for partner in [wolves, ravens] { _ = otters.agree(:pact, partner) }
+    foreseen = ravens.preview(wolves)
+    expect chronicle_of(ravens.declare(wolves)).json_at("items") == foreseen.json_at("chronicle")
+
+    next = anonymous().get("/feuds/1/chronicle?limit=3").text_at("next")
+    rest = anonymous().get("/feuds/1/chronicle?after={next}")
+    expect rest.json_at("items.0") == foreseen.json_at("chronicle.3")
+    expect anonymous().get("/feuds/2/chronicle").status() == 404
+  })
+}
+
+test "a guild declares feuds only on other guilds, and only so many in a day" {
+  with_server(() => {
+    (ravens, wolves) = (found("Ravens"), found("Wolves"))
+    expect ravens.declare(ravens).text_at("code") == "same_guild"
+    expect ravens.declare(Party { ..wolves, id: 9 }).status() == 404
+    expect game().post("/feuds", `{"defender_id":1}`).status() == 403
+
+    for _ in 0..50 { expect ravens.declare(wolves).status() == 201 }
+    expect ravens.declare(wolves).text_at("code") == "too_many_feuds"
+    expect wolves.declare(ravens).status() == 201
+    kill()
+    wait(24h)
+    start([])
+    expect ravens.declare(wolves).status() == 201
   })
 }

@@ -1,0 +1,95 @@
+// Real feuds. A declaration is played out at once through every treaty in force, secret or not.
+import error
+import format
+import json { Json }
+import sql { Row }
+import server/db { Page, Tx }
+import server/http { Anyone, Created }
+import server/owned
+import server/row
+import server/verbs { Verbs }
+import ./access { Leader }
+import ./chronicle { Entry }
+import ./guilds
+import ./outcome
+import ./treaties
+
+pub fn add_routes(edit router: http.Router<Text>) {
+  router.change("POST /feuds", declare)
+  router.query("GET /feuds/:id/chronicle", read_chronicle)
+}
+
+data Feud is Json, Row { id: Int, attacker_id: Int, defender_id: Int, declared_at: Moment }
+
+data FeudAndSides is Json { feud: format.Flat<Feud>, attackers: List<Int>, defenders: List<Int> }
+
+data StoredEntry is Row { feud_id: Int, position: Int, entry: Entry }
+data Declaration is Json { defender_id: Int }
+
+fn declare(leader: Leader, edit tx: Tx, declaration: Declaration) -> Created<FeudAndSides> {
+  (attacker, defender) = (leader.guild_id, declaration.defender_id)
+  guilds.check_defender(edit tx, leader, defender)
+  check_quota(edit tx, leader)
+
+  pledges = treaties.in_force(edit tx, access.every_treaty().read_only())
+  resolved = outcome.resolve(pledges, attacker, defender)
+  entries = chronicle.write(resolved, guilds.names(edit tx, resolved.guilds_involved()))
+
+  feud = row.required(tx.execute_one<Feud>("""
+    insert into {access.own_feuds(leader)} (attacker_id, defender_id)
+    values ({attacker}, {defender}) returning *
+    """))
+  save_chronicle(edit tx, leader, feud, entries)
+  update_treaties(edit tx, entries)
+  Created(FeudAndSides {
+    feud: format.Flat(feud),
+    attackers: resolved.guilds_on(:attackers),
+    defenders: resolved.guilds_on(:defenders),
+  })
+}
+
+const max_feuds_a_day = 50
+
+// Chronicles are kept for ever, and each may have an entry for every guild.
+fn check_quota(edit tx: Tx, leader: Leader) {
+  recent = row.required(
+    tx.one<Int>("select count(*) from {access.own_feuds(leader)} where declared_at > now() - {24h}")
+  )
+  if recent >= max_feuds_a_day {
+    fail error.new(
+      429,
+      "A guild can declare at most {max_feuds_a_day} feuds in 24 hours.",
+      code: "too_many_feuds",
+    )
+  }
+}
+
+fn save_chronicle(edit tx: Tx, leader: Leader, feud: Feud, entries: [Entry]) {
+  stored = List.filled_by(entries.size, position => {
+    StoredEntry { feud_id: feud.id, position, entry: entries[position] }
+  })
+
+  _ = tx.insert_all(access.chronicles_to_write(leader), stored)
+}
+
+// Broken treaties end, and every treaty that the chronicle names becomes public.
+fn update_treaties(edit tx: Tx, entries: [Entry]) {
+  var broken = List<Text>(), named = List<Text>()
+  for entry in entries {
+    if entry.kept_treaty_id is some(kept) { named.push(kept) }
+    id = entry.treaty_id else continue
+    named.push(id)
+    if entry.deed == :broke { broken.push(id) }
+  }
+
+  rows = access.every_treaty()
+  tx.execute("update {rows} set status = 'broken' where id = any({broken})")
+  tx.execute("update {rows} set is_secret = false where is_secret and id = any({named})")
+}
+
+fn read_chronicle(_: Anyone, edit tx: Tx, id: Int, paging: owned.Wanted<1000>) -> Page<Entry> {
+  feud = error.found(tx.find<Feud>(access.feuds(), id))
+  rows = access.chronicles().where("feud_id = {feud.id}")
+  page = tx.page<StoredEntry>(rows, "position", paging.page())
+  Page { items: page.items.map(stored => copy stored.entry), next: page.next }
+}
