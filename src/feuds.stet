@@ -9,6 +9,7 @@ import server/owned
 import server/row
 import server/verbs { Verbs }
 import ./access { Leader }
+import ./cascade { Side }
 import ./chronicle { Entry }
 import ./guilds
 import ./outcome
@@ -16,6 +17,8 @@ import ./treaties
 
 pub fn add_routes(edit router: http.Router<Text>) {
   router.change("POST /feuds", declare)
+  router.read("GET /feuds", list)
+  router.query("GET /feuds/:id", show)
   router.query("GET /feuds/:id/chronicle", read_chronicle)
 }
 
@@ -85,6 +88,36 @@ fn update_treaties(edit tx: Tx, entries: [Entry]) {
   rows = access.every_treaty()
   tx.execute("update {rows} set status = 'broken' where id = any({broken})")
   tx.execute("update {rows} set is_secret = false where is_secret and id = any({named})")
+}
+
+data Filter is http.Query { guild_id: Int? = none }
+
+// The newest come first. A guild's feuds are those that it fought in.
+fn list(_: Anyone, filter: Filter, paging: owned.Wanted<200>) -> Page<Feud> {
+  var rows = access.feuds()
+  if filter.guild_id is some(id) {
+    rows = rows.where("""
+      id in (select entry.feud_id from {access.chronicles()} entry
+        where entry.guild_id = {id} and entry.deed <> 'broke')
+      """)
+  }
+
+  db.page<Feud>(rows, "id desc", paging.page())
+}
+
+fn show(_: Anyone, edit tx: Tx, id: Int) -> FeudAndSides {
+  FeudAndSides {
+    feud: format.Flat(error.found(tx.find<Feud>(access.feuds(), id))),
+    attackers: guilds_on(edit tx, id, :attackers),
+    defenders: guilds_on(edit tx, id, :defenders),
+  }
+}
+
+fn guilds_on(edit tx: Tx, feud_id: Int, side: Side) -> List<Int> {
+  tx.all<Int>("""
+    select guild_id from {access.chronicles()}
+    where feud_id = {feud_id} and side = {side} and deed <> 'broke' order by position
+    """)
 }
 
 fn read_chronicle(_: Anyone, edit tx: Tx, id: Int, paging: owned.Wanted<1000>) -> Page<Entry> {

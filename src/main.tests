@@ -375,3 +375,19 @@ test "a guild declares feuds only on other guilds, and only so many in a day" {
     expect ravens.declare(wolves).status() == 201
   })
 }
+
+test "players can find the feuds that their guild fought in, and see the sides" {
+  with_server(() => {
+    (ravens, wolves, otters) = (found("Ravens"), found("Wolves"), found("Otters"))
+    _ = ravens.declare(wolves)
+    for partner in [wolves, ravens] { _ = otters.agree(:pact, partner) }
+    second = ravens.declare(wolves)
+
+    expect anonymous().get("/feuds/2").body == second.body
+    expect anonymous().get("/feuds/3").status() == 404
+    all = anonymous().get("/feuds")
+    expect all.int_at("items.size") == 2 and all.int_at("items.0.id") == 2
+    theirs = anonymous().get("/feuds?guild_id={otters.id}")
+    expect theirs.int_at("items.size") == 1 and theirs.int_at("items.0.id") == 2
+  })
+}
