@@ -3,8 +3,9 @@ import json
 import keys { FakeKeys }
 import sql
 import tasks
+import server/access_test { Customer }
 import server/db { Schema }
-import server/scenarios { Reply, TestClient, anonymous, as_user, kill, start, wait }
+import server/scenarios { Reply, TestClient, anonymous, as_user, becomes_true, kill, start, wait }
 import server/test_db
 import server/two_worlds
 import ./pledge { Kind }
@@ -390,4 +391,116 @@ test "players can find the feuds that their guild fought in, and see the sides" 
     theirs = anonymous().get("/feuds?guild_id={otters.id}")
     expect theirs.int_at("items.size") == 1 and theirs.int_at("items.0.id") == 2
   })
+}
+
+// ## Races and faults
+
+// Otters have a pact with each of the other two, so a feud between those breaks the newer one.
+type Triangle { ravens: Party, wolves: Party, otters: Party, older: Text, newer: Text }
+
+fn triangle() -> Triangle {
+  (ravens, wolves, otters) = (found("Ravens"), found("Wolves"), found("Otters"))
+  older = otters.agree(:pact, wolves, is_secret: true)
+  newer = otters.agree(:pact, ravens)
+  Triangle { ravens, wolves, otters, older, newer }
+}
+
+test "of two feuds declared at once, only one breaks a treaty" {
+  with_server(() => {
+    world = triangle()
+    rivals = [world.ravens, world.wolves]
+    feuds = simulate(only: [], () => tasks.map_index(2, i => rivals[i].declare(rivals[1 - i])))
+    expect feuds.count(feud => chronicle_of(feud).contains(world.newer)) == 1
+    expect feuds.all(feud => chronicle_of(feud).contains(world.older))
+  })
+}
+
+test "a treaty that's renounced during a declaration is either renounced or broken" {
+  with_server(() => {
+    world = triangle()
+    replies = simulate(only: [], () => tasks.map_index(2, i => {
+      if i == 0 { world.ravens.declare(world.wolves) } else { world.otters.renounce(world.newer) }
+    }))
+
+    ending = (replies[1].status(), public_status(world.newer))
+    was_broken = chronicle_of(replies[0]).contains(world.newer)
+    expect ending == if was_broken { (409, "broken") } else { (200, "renounced") }
+  })
+}
+
+test "whatever fails, a feud is saved whole or not at all, and a retry doesn't declare twice" {
+  set_time_limit(120s)
+  with_server(() => {
+    world = triangle()
+    ravens = Party {
+      ..world.ravens,
+      client: world.ravens.client.with_header("idempotency-key", "k"),
+    }
+
+    _ = simulate(() => ravens.declare(world.wolves))
+    expect becomes_true(5m, () => anonymous().get("/feuds").end is :status(200))
+
+    saved = test_db.rows("""
+      select (select count(*) from feud) || ' ' || (select count(*) from chronicle_entry) || ' '
+        || (select count(*) from treaty where status = 'broken') || ' '
+        || (select count(*) from treaty where is_secret)
+      """)
+    expect saved[0][0] == "1 4 1 0" or saved[0][0] == "0 0 0 1"
+    expect chronicle_of(ravens.declare(world.wolves)).int_at("items.size") == 4
+    expect anonymous().get("/feuds").int_at("items.size") == 1
+  })
+}
+
+fn is_refused(statement: sql.Statement) -> Bool {
+  with db.Pool = db.new_pool(), db.Db = test_db.of_scene() {
+    db.transaction(tx => tx.execute(statement)) catch _ { return true }
+  }
+
+  false
+}
+
+test "the database itself refuses to rewrite history" {
+  with_server(() => {
+    world = triangle()
+    expect world.ravens.declare(world.wolves).status() == 201
+    expect not is_refused("update guild set members = 5")
+    expect is_refused("update chronicle_entry set text = ''")
+    expect is_refused("delete from chronicle_entry")
+    expect is_refused("update treaty set status = 'active'")
+    expect is_refused("update treaty set is_secret = true")
+    expect is_refused("update treaty set seniority = -seniority")
+    expect is_refused("""
+      insert into chronicle_entry (feud_id, position, round, guild_id, deed, side, partner_id, text)
+      values (1, 9, 1, 3, 'joined', 'attackers', 1, '')
+      """)
+  })
+}
+
+// ## Access
+
+fn set_up_guilds(name: Str) -> Customer {
+  (first, second) = (found("{name} first"), found("{name} second", 20))
+  _ = first.agree(:pact, second, is_secret: true)
+  _ = first.renounce(first.agree(:neutrality, second, is_secret: true))
+  _ = second.propose(:neutrality, first, is_secret: true)
+  _ = first.client.delete("/treaties/{first.propose(:oath, second).text_at("id")}")
+  _ = first.propose(:oath, second)
+  _ = first.client.get("/treaties?after={first.client.get("/treaties?limit=1").text_at("next")}")
+  Customer {
+    people: [first.client, second.client],
+    staff: [game()],
+    staff_only: ["POST /guilds", "PATCH /guilds/:id", "POST /guilds/:id/token"],
+  }
+}
+
+// This finds each route by itself, and fails if a leader can see or change others' treaties.
+test "each route keeps a guild's treaties from other guilds" {
+  set_time_limit(5m)
+  access_test.run(with_server, set_up_guilds, [
+    :shared("GET /guilds"),
+    :shared("GET /guilds/:id"),
+    :shared("/feuds/*"),
+    :shared_input("GET /preview", "defender_id"),
+    :shared_input("POST /treaties", "recipient_id"),
+  ])
 }
