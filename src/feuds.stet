@@ -16,7 +16,10 @@ import ./outcome
 import ./treaties
 
 pub fn add_routes(edit router: http.Router<Text>) {
-  router.change("POST /feuds", declare)
+  // A cascade can reach every guild in the game, so it gets more room than other requests.
+  roomy = http.Options { cpu: 30s, memory: 1 << 30, time_limit: 2m }
+  router.with(roomy, group => group.change("POST /feuds", declare))
+
   router.read("GET /feuds", list)
   router.query("GET /feuds/:id", show)
   router.query("GET /feuds/:id/chronicle", read_chronicle)
@@ -67,12 +70,16 @@ fn check_quota(edit tx: Tx, leader: Leader) {
   }
 }
 
+// It goes in batches, since a long chronicle takes several times its own size to send at once.
 fn save_chronicle(edit tx: Tx, leader: Leader, feud: Feud, entries: [Entry]) {
-  stored = List.filled_by(entries.size, position => {
-    StoredEntry { feud_id: feud.id, position, entry: entries[position] }
-  })
+  var saved = 0
+  for batch in entries.chunks(2000) {
+    stored = List.filled_by(batch.size, at => {
+      StoredEntry { feud_id: feud.id, position: saved + at, entry: batch[at] }
+    })
 
-  _ = tx.insert_all(access.chronicles_to_write(leader), stored)
+    saved += tx.insert_all(access.chronicles_to_write(leader), stored)
+  }
 }
 
 // Broken treaties end, and every treaty that the chronicle names becomes public.

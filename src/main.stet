@@ -19,13 +19,8 @@ import ./treaties
 fn add_routes(edit router: http.Router<Text>) {
   guilds.add_routes(edit router)
   treaties.add_routes(edit router)
-
-  // A cascade can reach every guild in the game.
-  router.with(http.Options { cpu: 10s }, group => {
-    previews.add_routes(edit group)
-    feuds.add_routes(edit group)
-  })
-
+  previews.add_routes(edit router)
+  feuds.add_routes(edit router)
   router.health("/healthz", () => true)
 }
 

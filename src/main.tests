@@ -276,6 +276,16 @@ test "only a leader previews, and only a feud with another guild" {
   })
 }
 
+test "a leader gets ten previews at once, and then one a second" {
+  with_server(() => {
+    (ravens, wolves) = (found("Ravens"), found("Wolves"))
+    for _ in 0..10 { expect ravens.preview(wolves).status() == 200 }
+    expect ravens.preview(wolves).status() == 429 and wolves.preview(ravens).status() == 200
+    wait(1s)
+    expect ravens.preview(wolves).status() == 200
+  })
+}
+
 test "a treaty binds from when it's signed until it's renounced, and its age runs from its signing" {
   with_server(() => {
     (ravens, wolves, otters) = (found("Ravens"), found("Wolves"), found("Otters"))

@@ -2,6 +2,7 @@
 import json { Json }
 import server/db
 import server/http
+import server/rate
 import server/verbs { Verbs }
 import ./access { Leader }
 import ./chronicle { Entry }
@@ -9,7 +10,15 @@ import ./guilds
 import ./outcome
 import ./treaties
 
-pub fn add_routes(edit router: http.Router<Text>) { router.read("GET /preview", preview) }
+// A cascade can reach every guild in the game, so it gets more room than other requests.
+pub fn add_routes(edit router: http.Router<Text>) {
+  router.with(
+    http.Options { cpu: 10s, memory: 1 << 30 },
+    group => group.read("GET /preview", preview),
+  )
+}
+
+const leader_previews = rate.Rate { name: "leader_previews", n: 60, per: 1m, burst: 10 }
 
 data Target is http.Query { defender_id: Int }
 data Preview is Json { attackers: List<Int>, defenders: List<Int>, chronicle: List<Entry> }
@@ -17,6 +26,7 @@ data Preview is Json { attackers: List<Int>, defenders: List<Int>, chronicle: Li
 // The cascade runs between two short snapshots, so it holds no connection. Guilds are never renamed
 // or deleted, so the second one agrees with the first.
 fn preview(leader: Leader, request: http.Request, target: Target) -> Preview {
+  rate.enforce(leader_previews, "{leader.guild_id}")
   (attacker, defender) = (leader.guild_id, target.defender_id)
   pledges = db.snapshot(tx => {
     guilds.check_defender(edit tx, leader, defender)
