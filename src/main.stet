@@ -42,6 +42,10 @@ fn main() {
   // Transactions behave as if they ran one at a time, across all copies of the server. So what a
   // handler has checked is still true when it commits.
   var opened = db.open_from_settings(db.all_serializable())
+
+  // A declaration reads every treaty, so it can keep losing to other writes. The library then lets
+  // it run alone, but only if it takes less than this, and in a large world it takes seconds.
+  opened.max_write_pause = 10s
   opened.migrate<database.Migrations>()
 
   // Up to four cores serve requests. They share what's created above, and the database's
