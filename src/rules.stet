@@ -1,0 +1,73 @@
+// The rules of a cascade, as NOTES.md words them, for the claims in cascade.stet. Nothing here
+// runs, and nothing here calls the code that it judges.
+import ./cascade { Place, Roll, Side }
+import ./pledge { Pledge }
+
+// The guild joined this side before this round.
+pub spec fn stands(roll: Roll, guild: Int, side: Side, round: Int) -> Bool {
+  roll.get(guild) is some(place) and place.side == side and place.round < round
+}
+
+// The pledge is the guild's oath to someone on this side, or its pact with someone on it.
+pub spec fn calls(pledge: Pledge, roll: Roll, guild: Int, side: Side, round: Int) -> Bool {
+  as_proposer = pledge.proposer_id == guild and stands(roll, pledge.recipient_id, side, round)
+  as_recipient = pledge.recipient_id == guild and stands(roll, pledge.proposer_id, side, round)
+  (pledge.kind == :oath and as_proposer) or (pledge.kind == :pact and (as_proposer or as_recipient))
+}
+
+// The pledge is the guild's neutrality with someone that this side is fighting.
+pub spec fn restrains(pledge: Pledge, roll: Roll, guild: Int, side: Side, round: Int) -> Bool {
+  other: Side = if side == :attackers { :defenders } else { :attackers }
+  as_proposer = pledge.proposer_id == guild and stands(roll, pledge.recipient_id, other, round)
+  as_recipient = pledge.recipient_id == guild and stands(roll, pledge.proposer_id, other, round)
+  pledge.kind == :neutrality and (as_proposer or as_recipient)
+}
+
+// An oath beats neutrality, which beats a pact. Between two of a kind, the older wins.
+pub spec fn beats(pledges: [Pledge], one: Int, other: Int) -> Bool {
+  if not (0 <= one < pledges.size and 0 <= other < pledges.size) { return false }
+  if pledges[one].kind == pledges[other].kind { return one < other }
+  pledges[one].kind == :oath or pledges[other].kind == :pact
+}
+
+// The pledge at `at` calls the guild to this side, and beats any neutrality that's in the way.
+pub spec fn can_honor(
+  pledges: [Pledge],
+  roll: Roll,
+  guild: Int,
+  side: Side,
+  round: Int,
+  at: Int,
+) -> Bool {
+  0 <= at < pledges.size
+    and calls(pledges[at], roll, guild, side, round)
+    and every other in 0..pledges.size {
+      if restrains(pledges[other], roll, guild, side, round) { beats(pledges, at, other) }
+    }
+}
+
+// The guild joined for a promise that beats every other that it could have honored, on either side.
+pub spec fn honors_strongest(pledges: [Pledge], roll: Roll, guild: Int, place: Place) -> Bool {
+  place.honored is some(honored)
+    and can_honor(pledges, roll, guild, place.side, place.round, honored)
+    and every at in 0..pledges.size {
+      if can_honor(pledges, roll, guild, :attackers, place.round, at)
+          or can_honor(pledges, roll, guild, :defenders, place.round, at) {
+        at == honored or beats(pledges, honored, at)
+      }
+    }
+}
+
+// In this round, the guild has no call that it can honor.
+pub spec fn may_stay_out(pledges: [Pledge], roll: Roll, guild: Int, round: Int) -> Bool {
+  every at in 0..pledges.size {
+    not can_honor(pledges, roll, guild, :attackers, round, at)
+      and not can_honor(pledges, roll, guild, :defenders, round, at)
+  }
+}
+
+// By the end of this round the guild had joined, or else it had no call to honor in it.
+pub spec fn is_prompt(pledges: [Pledge], roll: Roll, guild: Int, round: Int) -> Bool {
+  (roll.get(guild) is some(place) and place.round <= round)
+    or may_stay_out(pledges, roll, guild, round)
+}
