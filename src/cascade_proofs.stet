@@ -104,8 +104,6 @@ proof fn choice_stands(
   require grows_by(before, newcomers, after, round) and place.round <= round
   require honors_strongest(pledges, before, guild, place)
   claim honors_strongest(pledges, after, guild, place)
-
-  same_options(pledges, guild, before, place.round, after, place.round)
 }
 
 proof fn staying_out_stands(
@@ -120,8 +118,6 @@ proof fn staying_out_stands(
   require grows_by(before, newcomers, after, round) and earlier <= round
   claim may_stay_out(pledges, after, guild, earlier)
     == may_stay_out(pledges, before, guild, earlier)
-
-  same_options(pledges, guild, before, earlier, after, earlier)
 }
 
 proof fn stays_right(
@@ -156,7 +152,6 @@ proof fn stays_right(
       if earlier <= round { is_prompt(pledges, after, guild, earlier) }
     }
   } by {
-    prove earlier == round or is_prompt(pledges, before, guild, earlier)
     staying_out_stands(pledges, before, newcomers, after, round, guild, earlier)
   }
 }
@@ -175,6 +170,5 @@ proof fn stays_quiet(pledges: [Pledge], roll: Roll, attacker: Int, defender: Int
     }
   } by {
     prove is_prompt(pledges, roll, guild, last)
-    same_options(pledges, guild, roll, last, roll, round)
   }
 }

@@ -96,7 +96,6 @@ pub fn Ledger.strongest(self, guild: Int, applies: fn(Pledge) -> Bool) -> Size? 
   var best: Size? = none
   own = @positions_of(guild)
   for done, at in own {
-    invariant if best is some(held) { own.has(held) and applies(@pledges[held]) }
     invariant every seen in own[..done] {
       if applies(@pledges[seen]) {
         best is some(held) and (held == seen or rules.beats(@pledges, held, seen))
