@@ -2,6 +2,7 @@
 // up, so one that refused a call and later joined the caller's side has broken nothing.
 import ./cascade { Roll, Side }
 import ./pledge { Ledger, Pledge }
+import ./rules
 
 pub type Reason =
   | declared_feud      // It attacked its own partner.
@@ -49,6 +50,15 @@ fn explain(ledger: Ledger, roll: Roll, guild: Int, broken: Size) -> (Int, Reason
 
 // `roll` is what `cascade.spread` made of this ledger.
 pub fn find_all(ledger: Ledger, roll: Roll) -> List<Breach> {
+  // A pledge is broken just when one of its parties was let down.
+  claim every breach in result {
+    breach.broken < ledger.pledges.size and rules.was_let_down(ledger.pledges[breach.broken], roll)
+  }
+
+  claim every at, pledge in ledger.pledges {
+    if rules.was_let_down(pledge, roll) { result.any(breach => breach.broken == at) }
+  }
+
   var breaches = List<Breach>()
   for broken, pledge in ledger.pledges {
     for guild in [pledge.proposer_id, pledge.recipient_id] {

@@ -1,7 +1,8 @@
 // All that follows from one declaration, whether it's real or only previewed.
 import ./breach { Breach }
-import ./cascade { Roll, Side }
+import ./cascade { Place, Roll, Side }
 import ./pledge { Ledger, Pledge }
+import ./rules
 
 pub type Outcome {
   pub readonly attacker: Int,
@@ -13,9 +14,23 @@ pub type Outcome {
 
 pub fn resolve(take oldest_first: List<Pledge>, attacker: Int, defender: Int) -> Outcome {
   require attacker != defender
+  claim result.ledger.pledges == old oldest_first
+
+  // Each guild has a chain of treaties back to the original party on its side.
+  claim every guild, place in result.roll {
+    origin = if place.side == :attackers { attacker } else { defender }
+    rules.leads_back(result.ledger.pledges, result.roll, guild, place.side, origin, place.round + 1)
+  }
 
   ledger = Ledger.new(oldest_first)
   roll = cascade.spread(ledger, attacker, defender)
+  prove every guild, place in roll {
+    origin = if place.side == :attackers { attacker } else { defender }
+    rules.leads_back(ledger.pledges, roll, guild, place.side, origin, place.round + 1)
+  } by {
+    has_chain(ledger.pledges, roll, attacker, defender, guild, place.side, place.round + 1)
+  }
+
   breaches = breach.find_all(ledger, roll)
   Outcome { attacker, defender, ledger, roll, breaches }
 }
@@ -30,6 +45,8 @@ pub fn foresee(oldest_first: [Pledge], attacker: Int, defender: Int) -> Outcome 
 
 // The guilds on one side, in the order that they joined.
 pub fn Outcome.guilds_on(self, side: Side) -> List<Int> {
+  claim every guild: Int { result.has(guild) == (@roll.get(guild)?.side == side) }
+
   @roll.filter_map((guild, place) => if place.side == side { some(guild) } else { none })
 }
 
@@ -38,4 +55,67 @@ pub fn Outcome.guilds_involved(self) -> List<Int> {
   var guilds = Set.of(@roll.keys())
   for breach in @breaches { guilds.add(breach.guild) }
   guilds.keys()
+}
+
+// ## Proofs
+
+pub proof fn nobody_is_on_both_sides(outcome: Outcome, guild: Int) {
+  claim not (outcome.guilds_on(:attackers).has(guild) and outcome.guilds_on(:defenders).has(guild))
+}
+
+// A secret treaty between other guilds makes no difference to a preview, whatever its age.
+pub proof fn preview_ignores_hidden_treaty(
+  pledges: [Pledge],
+  at: Size,
+  attacker: Int,
+  defender: Int,
+) {
+  require attacker != defender and at < pledges.size
+  require pledges[at].is_secret
+  require pledges[at].proposer_id != attacker and pledges[at].recipient_id != attacker
+  claim identical(
+    foresee(pledges, attacker, defender),
+    foresee(pledges.without(at), attacker, defender),
+  )
+}
+
+proof fn has_chain(
+  pledges: [Pledge],
+  roll: Roll,
+  attacker: Int,
+  defender: Int,
+  guild: Int,
+  side: Side,
+  round: Int,
+) {
+  require roll.get(attacker) == Place { side: :attackers, round: 0, honored: none }
+  require roll.get(defender) == Place { side: :defenders, round: 0, honored: none }
+  require every member, place in roll {
+    member == attacker
+      or member == defender
+      or (place.round > 0 and rules.honors_strongest(pledges, roll, member, place))
+  }
+
+  require rules.stands(roll, guild, side, round)
+  claim rules.leads_back(
+    pledges,
+    roll,
+    guild,
+    side,
+    if side == :attackers { attacker } else { defender },
+    round,
+  )
+  decreases round
+
+  if roll.get(guild) is some(place) and place.honored is some(honored) {
+    has_chain(
+      pledges,
+      roll,
+      attacker,
+      defender,
+      pledges[honored].partner_of(guild),
+      side,
+      place.round,
+    )
+  }
 }

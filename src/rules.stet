@@ -71,3 +71,40 @@ pub spec fn is_prompt(pledges: [Pledge], roll: Roll, guild: Int, round: Int) -> 
   (roll.get(guild) is some(place) and place.round <= round)
     or may_stay_out(pledges, roll, guild, round)
 }
+
+// ## Harm
+// These say what must never happen to a player, whatever the rules above are.
+
+// Following the treaty that each guild honored leads back to `origin`, without leaving this side.
+// Each link is to an earlier round, so a chain can't go in a circle.
+pub spec fn leads_back(
+  pledges: [Pledge],
+  roll: Roll,
+  guild: Int,
+  side: Side,
+  origin: Int,
+  round: Int,
+) -> Bool {
+  decreases round
+
+  if round <= 0 or not stands(roll, guild, side, round) { return false }
+  if guild == origin { return true }
+  place = roll.get(guild) else return false
+  honored = place.honored else return false
+  pledge = pledges.get(honored) else return false
+  if place.round < 0 or pledge.kind == :neutrality { return false }
+  (pledge.proposer_id == guild
+      and leads_back(pledges, roll, pledge.recipient_id, side, origin, place.round))
+    or (pledge.recipient_id == guild
+      and leads_back(pledges, roll, pledge.proposer_id, side, origin, place.round))
+}
+
+// One party is in the feud and didn't get what the pledge promised it.
+pub spec fn was_let_down(pledge: Pledge, roll: Roll) -> Bool {
+  (proposer, recipient) = (roll.get(pledge.proposer_id)?.side, roll.get(pledge.recipient_id)?.side)
+  match pledge.kind {
+    :oath => recipient is not none and proposer != recipient
+    :neutrality => proposer is not none and recipient is not none and proposer != recipient
+    :pact => proposer != recipient
+  }
+}
