@@ -26,3 +26,23 @@ The spec is silent on each of these. The program does what follows the question.
    until a chronicle names it.
 5. No treaty binds my guild unless I agreed to it, or after it has ended.
 6. A feud is saved whole or not at all, and its chronicle never changes.
+
+## Other rules
+- A guild's name has 1 to 60 printable characters, is unique whatever its case, and never changes.
+- A liege has to have more members than its vassal when the oath is proposed and when it's signed.
+  The oath outlasts any later change in size, and a guild may have several lieges.
+- Two guilds can have one open treaty or proposal of each kind, whichever of them proposed it.
+- Only its two parties see a proposal or a secret treaty, even after it's renounced. The game's own
+  token doesn't.
+- A treaty can be renounced at any time, with no notice.
+- Declaring a feud on a partner is allowed, and breaks every treaty between the two.
+- Guilds in the same round don't know of each other's choice. So two that have a pact or neutrality
+  can join opposite sides at once, and then both have broken it. Otherwise the later one has.
+- If a liege is in a feud and its vassal isn't on its side, the vassal has broken its oath, even if
+  it joined first. But a liege that declares a feud on its own vassal takes the blame.
+- A guild that refuses a call, and later joins that side after all, hasn't broken that promise.
+- A feud is played out when it's declared. It has no winner or end, and a guild's side in one feud
+  doesn't bind it in the next.
+- A guild can have 200 treaties in force and proposals of its own, and declare 50 feuds in 24 hours.
+- On each copy of the server, a leader gets 300 requests a minute on the routes that are only for
+  leaders, and ten previews at once and then one a second.

@@ -35,7 +35,8 @@ pub fn resolve(take oldest_first: List<Pledge>, attacker: Int, defender: Int) ->
   Outcome { attacker, defender, ledger, roll, breaches }
 }
 
-// What the attacker expects. It's given no others' secrets, but doesn't rely on that.
+// What the attacker can expect. The query that loads a preview's pledges already leaves out other
+// guilds' secrets. They're left out here as well, since a proof can't see what a query does.
 pub fn foresee(oldest_first: [Pledge], attacker: Int, defender: Int) -> Outcome {
   require attacker != defender
 
