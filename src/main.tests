@@ -403,6 +403,108 @@ test "players can find the feuds that their guild fought in, and see the sides" 
   })
 }
 
+// ## What a feud tells, and what it keeps secret
+
+// The guilds' ids are 1 to 5, in this order.
+type Realm { ravens: Party, wolves: Party, otters: Party, moles: Party, bears: Party }
+
+fn with_realm(scene: fn(Realm)) {
+  with_server(() => scene(Realm {
+    ravens: found("Ravens", 20),
+    wolves: found("Wolves", 20),
+    otters: found("Otters", 20),
+    moles: found("Moles", 20),
+    bears: found("Bears", 50),
+  }))
+}
+
+// The Ravens declare a feud on the Wolves. Their preview and the saved feud have to agree with it.
+fn Realm.start_feud(self) -> Reply {
+  foreseen = @ravens.preview(@wolves)
+  feud = @ravens.declare(@wolves)
+  expect sides_in(feud) == sides_in(foreseen)
+  expect chronicle_of(feud).json_at("items") == foreseen.json_at("chronicle")
+  expect anonymous().get("/feuds/{feud.int_at("id")}").body == feud.body
+  feud
+}
+
+// The chronicle after its two opening entries, each with its round.
+fn story_of(feud: Reply) -> Text {
+  told = chronicle_of(feud)
+  List
+    .filled_by(told.int_at("items.size") - 2, at => {
+      "{told.int_at("items.{at + 2}.round")}: {told.text_at("items.{at + 2}.text")}"
+    })
+    .join("\n")
+}
+
+test "a guild that sits out a call and later joins the enemy broke its pact when it was called" {
+  with_realm(realm => {
+    refused = realm.otters.agree(:pact, realm.wolves)
+    kept = realm.otters.agree(:neutrality, realm.ravens, is_secret: true)
+    _ = realm.bears.agree(:pact, realm.ravens)
+    _ = realm.otters.agree(:oath, realm.bears)
+    expect realm.ravens.preview(realm.wolves).contains(kept) and public_status(kept) == "hidden"
+
+    feud = realm.start_feud()
+    expect sides_in(feud) == "[1,5,3] vs [2]"
+    expect story_of(feud) == """
+      1: Bears joined the attackers, honoring their defense pact with Ravens.
+      1: Otters broke their defense pact with Wolves, to keep their stronger secret promise of neutrality with Ravens.
+      2: Otters joined the attackers, honoring their oath of loyalty to Bears.
+      """
+
+    told = chronicle_of(feud)
+    expect told.text_at("items.3.side") == "attackers"
+    expect told.text_at("items.3.kept_treaty_id") == kept
+    expect public_status(kept) == "active" and public_status(refused) == "broken"
+  })
+}
+
+test "a neutrality with a guild that wasn't in the feud yet isn't why a call was refused" {
+  with_realm(realm => {
+    _ = realm.otters.agree(:neutrality, realm.bears)
+    _ = realm.otters.agree(:pact, realm.wolves)
+    _ = realm.otters.agree(:neutrality, realm.ravens, is_secret: true)
+    _ = realm.bears.agree(:pact, realm.ravens)
+    _ = realm.otters.agree(:pact, realm.bears)
+    expect story_of(realm.start_feud()) == """
+      1: Bears joined the attackers, honoring their defense pact with Ravens.
+      1: Otters broke their defense pact with Wolves, to keep their stronger secret promise of neutrality with Ravens.
+      2: Otters joined the attackers, honoring their defense pact with Bears.
+      """
+  })
+}
+
+test "a guild that sits out a call and later joins the caller breaks its neutrality, not its pact" {
+  with_realm(realm => {
+    pact = realm.otters.agree(:pact, realm.wolves)
+    _ = realm.otters.agree(:neutrality, realm.ravens, is_secret: true)
+    _ = realm.bears.agree(:pact, realm.wolves)
+    _ = realm.otters.agree(:oath, realm.bears)
+
+    feud = realm.start_feud()
+    expect sides_in(feud) == "[1] vs [2,5,3]" and public_status(pact) == "active"
+    expect story_of(feud) == """
+      1: Bears joined the defenders, honoring their defense pact with Wolves.
+      2: Otters joined the defenders, honoring their oath of loyalty to Bears.
+      2: Otters broke their secret promise of neutrality with Ravens, to keep their stronger oath of loyalty to Bears.
+      """
+  })
+}
+
+test "a neutrality stays secret if an older pact would have had the guild refuse anyway" {
+  with_realm(realm => {
+    for partner in [realm.ravens, realm.wolves] { _ = realm.otters.agree(:pact, partner) }
+    neutrality = realm.otters.agree(:neutrality, realm.ravens, is_secret: true)
+    expect story_of(realm.start_feud()) == """
+      1: Otters joined the attackers, honoring their defense pact with Ravens.
+      1: Otters broke their defense pact with Wolves, to keep their older defense pact with Ravens.
+      """
+    expect public_status(neutrality) == "hidden"
+  })
+}
+
 // ## Races and faults
 
 // Otters have a pact with each of the other two, so a feud between those breaks the newer one.
