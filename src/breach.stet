@@ -50,6 +50,10 @@ fn explain(ledger: Ledger, roll: Roll, guild: Int, broken: Size) -> (Int, Reason
 
 // `roll` is what `cascade.spread` made of this ledger.
 pub fn find_all(ledger: Ledger, roll: Roll) -> List<Breach> {
+  proved require every guild, place in roll {
+    place.honored is none or rules.honors_strongest(ledger.pledges, roll, guild, place)
+  }
+
   // A pledge is broken just when one of its parties was let down.
   claim every breach in result {
     breach.broken < ledger.pledges.size and rules.was_let_down(ledger.pledges[breach.broken], roll)
@@ -58,6 +62,10 @@ pub fn find_all(ledger: Ledger, roll: Roll) -> List<Breach> {
   claim every at, pledge in ledger.pledges {
     if rules.was_let_down(pledge, roll) { result.any(breach => breach.broken == at) }
   }
+
+  // Each is told with a round and a reason that are true.
+  claim every breach in result { rules.dates_refusal(ledger.pledges, roll, breach) }
+  claim every breach in result { rules.kept_what_bound_it(ledger.pledges, roll, breach) }
 
   var breaches = List<Breach>()
   for broken, pledge in ledger.pledges {

@@ -43,3 +43,42 @@ test "in any world, a guild joins once, after the partner that called it" {
     }
   }
 }
+
+fn is_named(pledge: Pledge, entries: [Entry]) -> Bool {
+  entries.any(entry => entry.treaty_id == pledge.id or entry.kept_treaty_id == pledge.id)
+}
+
+fn has_same_entries(one: [Entry], other: [Entry]) -> Bool {
+  one.size == other.size and one.all(entry => other.has(entry))
+}
+
+test "in any world, a feud reads the same without the secret treaties that it doesn't name" {
+  for seed in 0..1000 {
+    for pledges in [worlds.random_pledges(seed), worlds.random_realm(seed)] {
+      told = entries_of(pledges)
+      hidden = pledges.filter(pledge => pledge.is_secret and not is_named(pledge, told))
+      expect has_same_entries(entries_of(pledges.filter(pledge => not hidden.has(pledge))), told)
+      for secret in hidden {
+        expect has_same_entries(entries_of(pledges.filter(pledge => pledge != secret)), told)
+      }
+    }
+  }
+}
+
+test "in any world, a kept promise is to a guild that joined before the entry's round" {
+  for seed in 0..1000 {
+    for pledges in [worlds.random_pledges(seed), worlds.random_realm(seed)] {
+      told = entries_of(pledges)
+      for entry in told {
+        id = entry.kept_treaty_id else continue
+        kept = pledges.first_where(pledge => pledge.id == id) else panic("no such treaty")
+        expect kept.has_party(entry.guild_id)
+        expect told.any(earlier => {
+          earlier.deed != :broke
+            and earlier.guild_id == kept.partner_of(entry.guild_id)
+            and earlier.round < entry.round
+        })
+      }
+    }
+  }
+}

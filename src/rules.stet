@@ -1,5 +1,6 @@
-// The rules of a cascade, as NOTES.md words them, for the claims in cascade.stet. Nothing here
-// runs, and nothing here calls the code that it judges.
+// The rules of a cascade, as NOTES.md words them, for the claims in cascade.stet and breach.stet.
+// Nothing here runs, and nothing here calls the code that it judges.
+import ./breach { Breach }
 import ./cascade { Place, Roll, Side }
 import ./pledge { Pledge }
 
@@ -72,6 +73,26 @@ pub spec fn is_prompt(pledges: [Pledge], roll: Roll, guild: Int, round: Int) -> 
     or may_stay_out(pledges, roll, guild, round)
 }
 
+// If the guild sat out the round in which the broken pledge first called it, the breach is in that
+// round, and what it kept is the oldest neutrality that held it back then.
+pub spec fn dates_refusal(pledges: [Pledge], roll: Roll, breach: Breach) -> Bool {
+  broken = pledges.get(breach.broken) else return false
+  caller = roll.get(other_party(broken, breach.guild)) else return false
+  (guild, side, round) = (breach.guild, caller.side, caller.round + 1)
+  had_joined = roll.get(guild) is some(own) and own.round <= round
+  if had_joined or not calls(broken, roll, guild, side, round) { return true }
+
+  :kept(kept) = breach.reason else return false
+  breach.round == round
+    and kept < pledges.size
+    and restrains(pledges[kept], roll, guild, side, round)
+    and every older in 0..kept { not restrains(pledges[older], roll, guild, side, round) }
+}
+
+spec fn other_party(pledge: Pledge, guild: Int) -> Int {
+  if pledge.proposer_id == guild { pledge.recipient_id } else { pledge.proposer_id }
+}
+
 // ## Harm
 // These say what must never happen to a player, whatever the rules above are.
 
@@ -107,4 +128,14 @@ pub spec fn was_let_down(pledge: Pledge, roll: Roll) -> Bool {
     :neutrality => proposer is not none and recipient is not none and proposer != recipient
     :pact => proposer != recipient
   }
+}
+
+// A promise that the guild is said to have kept is its own, and was already binding it in the round
+// of the breach: its partner had joined in an earlier one.
+pub spec fn kept_what_bound_it(pledges: [Pledge], roll: Roll, breach: Breach) -> Bool {
+  :kept(at) = breach.reason else return true
+  kept = pledges.get(at) else return false
+  (kept.proposer_id == breach.guild or kept.recipient_id == breach.guild)
+    and roll.get(other_party(kept, breach.guild)) is some(partner)
+    and partner.round < breach.round
 }

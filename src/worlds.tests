@@ -30,9 +30,21 @@ pub const defender: Int = 'B'
 
 // Worlds from a seed, of every density from nearly empty to crowded, and with up to nine guilds.
 pub fn random_pledges(seed: Int) -> List<Pledge> {
-  var rng = random.new(seed), made = List<Pledge>()
+  var rng = random.new(seed)
   guilds = 3 + rng.below(7)
-  for at in 0..rng.below(25) {
+  treaties = rng.below(25)
+  draw(edit rng, guilds, treaties)
+}
+
+// A larger world, whose feuds run for more rounds.
+pub fn random_realm(seed: Int) -> List<Pledge> {
+  var rng = random.new(seed)
+  draw(edit rng, guilds: 20, treaties: 36)
+}
+
+fn draw(edit rng: random.Rng, guilds: Int, treaties: Int) -> List<Pledge> {
+  var made = List<Pledge>()
+  for at in 0..treaties {
     first = rng.below(guilds)
     second = (first + 1 + rng.below(guilds - 1)) % guilds
     made.push(Pledge {
