@@ -41,6 +41,9 @@ The spec is silent on each of these. The program does what follows the question.
 - If a liege is in a feud and its vassal isn't on its side, the vassal has broken its oath, even if
   it joined first. But a liege that declares a feud on its own vassal takes the blame.
 - A guild that refuses a call, and later joins that side after all, hasn't broken that promise.
+- A guild that sits out the round in which a pact calls it, and never joins that side, broke the pact
+  in that round. It kept the neutrality that held it back then, the oldest if there were several. If
+  it joins the other side later, the entry has that side, and says "broke", not "stayed out and broke".
 - A feud is played out when it's declared. It has no winner or end, and a guild's side in one feud
   doesn't bind it in the next.
 - A guild can have 200 treaties in force and proposals of its own, and declare 50 feuds in 24 hours.

@@ -34,18 +34,22 @@ fn kept_neutrality(ledger: Ledger, roll: Roll, guild: Int, side: Side, round: In
 
 // When and why a guild that's at fault broke the pledge.
 fn explain(ledger: Ledger, roll: Roll, guild: Int, broken: Size) -> (Int, Reason) {
-  partner = roll.get(ledger.pledges[broken].partner_of(guild))
+  pledge = ledger.pledges[broken]
+  partner = roll.get(pledge.partner_of(guild))
     else panic("a pledge is only broken if the partner is in the feud")
   called_in = partner.round + 1
-  own = roll.get(guild)
-    else return (called_in, kept_neutrality(ledger, roll, guild, partner.side, called_in))
-  if own.round == 0 and partner.round == 0 { return (0, :declared_feud) }
-  if own.round < called_in { return (called_in, :already_committed) }
-  if own.honored is some(honored) and ledger.outranks(honored, broken) {
-    return (own.round, :kept(honored))
+  if roll.get(guild) is some(own) {
+    if own.round == 0 and partner.round == 0 { return (0, :declared_feud) }
+    if own.round < called_in { return (called_in, :already_committed) }
+
+    // The promise that a guild joins for can't explain a call that it has already sat out.
+    sat_out = pledge.owes_help(guild) and own.round > called_in
+    if not sat_out and own.honored is some(honored) and ledger.outranks(honored, broken) {
+      return (own.round, :kept(honored))
+    }
   }
 
-  (own.round, kept_neutrality(ledger, roll, guild, partner.side, own.round))
+  (called_in, kept_neutrality(ledger, roll, guild, partner.side, called_in))
 }
 
 // `roll` is what `cascade.spread` made of this ledger.

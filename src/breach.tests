@@ -36,6 +36,11 @@ test "a guild that refuses a call and then joins that side has kept its pact" {
   expect broken("C=B C~A D=B C>D") == "C2 broke C~A for C>D"
 }
 
+test "a call that's sat out is broken for the oldest neutrality that was in the way in its round" {
+  expect broken("C=B C~A D=A C>D") == "C1 broke C=B for C~A"
+  expect broken("C~F C~D C~A C=E D=A E=B F=D C>F") == "C2 broke C=E for C~D"
+}
+
 test "declaring a feud on a partner breaks every pledge between the two" {
   expect broken("B=A B>A") == "A0 broke B=A by declaring, A0 broke B>A by declaring"
   expect broken("A~B") == "A0 broke A~B by declaring"
