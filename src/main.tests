@@ -505,6 +505,36 @@ test "a neutrality stays secret if an older pact would have had the guild refuse
   })
 }
 
+test "a secret treaty that plays no part doesn't change the order of a round" {
+  with_realm(realm => {
+    neutrality = realm.moles.agree(:neutrality, realm.wolves, is_secret: true)
+    for party in [realm.otters, realm.moles] { _ = party.agree(:pact, realm.wolves) }
+
+    feud = realm.start_feud()
+    expect sides_in(feud) == "[1] vs [2,3,4]" and public_status(neutrality) == "hidden"
+    expect story_of(feud) == """
+      1: Otters joined the defenders, honoring their defense pact with Wolves.
+      1: Moles joined the defenders, honoring their defense pact with Wolves.
+      """
+  })
+}
+
+test "those who join in one round are told in order of id, whichever side they join" {
+  with_realm(realm => {
+    _ = realm.bears.agree(:pact, realm.ravens)
+    _ = realm.moles.agree(:pact, realm.wolves)
+    _ = realm.otters.agree(:pact, realm.ravens)
+
+    feud = realm.start_feud()
+    expect sides_in(feud) == "[1,3,5] vs [2,4]"
+    expect story_of(feud) == """
+      1: Otters joined the attackers, honoring their defense pact with Ravens.
+      1: Moles joined the defenders, honoring their defense pact with Wolves.
+      1: Bears joined the attackers, honoring their defense pact with Ravens.
+      """
+  })
+}
+
 // ## Races and faults
 
 // Otters have a pact with each of the other two, so a feud between those breaks the newer one.
