@@ -50,8 +50,8 @@ test "a guild knows nothing of the same round, and never changes sides" {
 }
 
 // ## A plain model
-// It's written from NOTES.md, and shares no code with the cascade. In each round, every guild goes
-// through its promises from the strongest down, and keeps each one that it still can.
+// It's written from NOTES.md, and shares no code with the cascade. In each round, every guild in
+// order of id goes through its promises from the strongest down, and keeps each that it still can.
 
 fn model_choice(pledges: [Pledge], roll: Roll, guild: Int, round: Int) -> Place? {
   var open_sides: List<Side> = [:attackers, :defenders]
@@ -96,6 +96,7 @@ fn model_roll(pledges: [Pledge]) -> Roll {
 test "the cascade agrees with a plain model" {
   for seed in 0..2000 {
     pledges = worlds.random_pledges(seed)
-    expect spread(Ledger.new(pledges), attacker, defender) == model_roll(pledges)
+    roll = spread(Ledger.new(pledges), attacker, defender)
+    expect roll.entry_list() == model_roll(pledges).entry_list()
   }
 }

@@ -1,9 +1,18 @@
 import ./worlds { attacker, defender, letter }
 
-fn entries_of(pledges: [Pledge]) -> List<Entry> {
-  resolved = outcome.resolve(copy pledges, attacker, defender)
-  write(resolved, Map.of(resolved.guilds_involved(), guild => (guild, letter(guild))))
+// All that players are told of a feud.
+data Account { attackers: List<Int>, defenders: List<Int>, entries: List<Entry> }
+
+fn account_of(pledges: [Pledge], by: Int = attacker, against: Int = defender) -> Account {
+  resolved = outcome.resolve(copy pledges, by, against)
+  Account {
+    attackers: resolved.guilds_on(:attackers),
+    defenders: resolved.guilds_on(:defenders),
+    entries: write(resolved, Map.of(resolved.guilds_involved(), guild => (guild, letter(guild)))),
+  }
 }
+
+fn entries_of(pledges: [Pledge]) -> List<Entry> { account_of(pledges).entries }
 
 test "a chronicle tells each round in turn" {
   entries = entries_of(worlds.pledges("B>A C=A C>B? D=B D=A E=C E~A D=C F=D"))
@@ -48,18 +57,14 @@ fn is_named(pledge: Pledge, entries: [Entry]) -> Bool {
   entries.any(entry => entry.treaty_id == pledge.id or entry.kept_treaty_id == pledge.id)
 }
 
-fn has_same_entries(one: [Entry], other: [Entry]) -> Bool {
-  one.size == other.size and one.all(entry => other.has(entry))
-}
-
 test "in any world, a feud reads the same without the secret treaties that it doesn't name" {
   for seed in 0..1000 {
     for pledges in [worlds.random_pledges(seed), worlds.random_realm(seed)] {
-      told = entries_of(pledges)
-      hidden = pledges.filter(pledge => pledge.is_secret and not is_named(pledge, told))
-      expect has_same_entries(entries_of(pledges.filter(pledge => not hidden.has(pledge))), told)
+      told = account_of(pledges)
+      hidden = pledges.filter(pledge => pledge.is_secret and not is_named(pledge, told.entries))
+      expect account_of(pledges.filter(pledge => not hidden.has(pledge))) == told
       for secret in hidden {
-        expect has_same_entries(entries_of(pledges.filter(pledge => pledge != secret)), told)
+        expect account_of(pledges.filter(pledge => pledge != secret)) == told
       }
     }
   }
@@ -78,6 +83,32 @@ test "in any world, a kept promise is to a guild that joined before the entry's 
             and earlier.guild_id == kept.partner_of(entry.guild_id)
             and earlier.round < entry.round
         })
+      }
+    }
+  }
+}
+
+test "in any world, a round tells who joined by id, and then what was broken from the oldest" {
+  for seed in 0..500 {
+    pledges = worlds.random_realm(seed)
+
+    // The attacker comes first, whichever of the two has the lower id.
+    for (by, against) in [(attacker, defender), (defender, attacker)] {
+      told = account_of(pledges, by, against)
+      ranks = told.entries.map(entry => match entry.deed {
+        :declared => (entry.round, 0, 0)
+        :was_attacked => (entry.round, 0, 1)
+        :joined => (entry.round, 0, entry.guild_id)
+        :broke => {
+          age = pledges.find_where(pledge => entry.treaty_id == pledge.id)
+          (entry.round, 1, age else panic("no such treaty"))
+        }
+      })
+
+      expect ranks.is_sorted()
+      for (side, listed) in [(Side.attackers, told.attackers), (Side.defenders, told.defenders)] {
+        joinings = told.entries.filter(entry => entry.deed != :broke and entry.side == side)
+        expect listed == joinings.map(entry => entry.guild_id)
       }
     }
   }

@@ -69,7 +69,10 @@ def play(label, token, defender):
         if entry["deed"] == "joined":
             assert entry["guild_id"] not in sides and sides[entry["partner_id"]] == entry["side"]
             sides[entry["guild_id"]] = entry["side"]
-    assert len(sides) == len(feud["attackers"]) + len(feud["defenders"])
+    for side in ("attackers", "defenders"):
+        assert feud[side] == [guild for guild in sides if sides[guild] == side]
+    joinings = [(entry["round"], entry["guild_id"]) for entry in entries if entry["deed"] == "joined"]
+    assert joinings == sorted(joinings)
     print(f"{label}: {len(sides)} guilds, {len(entries)} entries, {entries[-1]['round']} rounds")
     return feud
 
