@@ -44,6 +44,9 @@ The spec is silent on each of these. The program does what follows the question.
 - A guild that sits out the round in which a pact calls it, and never joins that side, broke the pact
   in that round. It kept the neutrality that held it back then, the oldest if there were several. If
   it joins the other side later, the entry has that side, and says "broke", not "stayed out and broke".
+- Each round tells first of those who joined, from the lowest guild id up, whichever side they join.
+  Round 0 has the attacker first. Those who broke a treaty follow, from the oldest treaty, and its
+  proposer first. The lists of attackers and defenders are in the chronicle's order.
 - A feud is played out when it's declared. It has no winner or end, and a guild's side in one feud
   doesn't bind it in the next.
 - A guild can have 200 treaties in force and proposals of its own, and declare 50 feuds in 24 hours.

@@ -18,7 +18,8 @@ pub fn Side.enemy(self) -> Side {
 // parties have none, and their round is 0.
 pub data Place { side: Side, round: Int, honored: Size? }
 
-// The guilds in a feud, by id, in the order that they joined.
+// The guilds in a feud, by id. The attacker and the defender come first, and then each round's
+// guilds from the lowest id up.
 pub type Roll = Map<Int, Place>
 
 // All guilds in a round decide at once, so they only know of those who joined in earlier rounds.
@@ -131,9 +132,12 @@ fn play_round(ledger: Ledger, roll: Roll, newcomers: Roll, round: Int) -> Roll {
 
   var joining = Roll()
   partners = outside_partners(ledger, roll, newcomers)
-  for guild in partners {
-    invariant every asked in partners {
-      _rest.has(asked) or joining.has(asked) or may_stay_out(ledger.pledges, roll, asked, round)
+
+  // The order in which they were found depends on treaties that may be secret, so it mustn't show.
+  by_id = partners.keys().sorted()
+  for done, guild in by_id {
+    invariant every asked in by_id[..done] {
+      joining.has(asked) or may_stay_out(ledger.pledges, roll, asked, round)
     }
 
     if decide(ledger, roll, guild, round) is some(place) { joining[guild] = place }

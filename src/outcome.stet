@@ -44,7 +44,7 @@ pub fn foresee(oldest_first: [Pledge], attacker: Int, defender: Int) -> Outcome 
   resolve(known, attacker, defender)
 }
 
-// The guilds on one side, in the order that they joined.
+// The guilds on one side, in the order that the chronicle tells of their joining.
 pub fn Outcome.guilds_on(self, side: Side) -> List<Int> {
   claim every guild: Int { result.has(guild) == (@roll.get(guild)?.side == side) }
 
