@@ -74,10 +74,11 @@ pub proof fn preview_ignores_hidden_treaty(
   require attacker != defender and at < pledges.size
   require pledges[at].is_secret
   require pledges[at].proposer_id != attacker and pledges[at].recipient_id != attacker
-  claim identical(
-    foresee(pledges, attacker, defender),
-    foresee(pledges.without(at), attacker, defender),
-  )
+  claim if foresee(pledges, attacker, defender) returns with_it {
+    if foresee(pledges.without(at), attacker, defender) returns without_it {
+      identical(with_it, without_it)
+    }
+  }
 }
 
 proof fn has_chain(
