@@ -1,21 +1,7 @@
 # Notes
 
 ## Open questions
-The spec is silent on each of these. The program does what follows the question.
-
-1. **Which promise is strongest?** An oath, then neutrality, then a defense pact. Neutrality is in
-   the middle because, as the weakest, it could never keep a guild out of anything.
-2. **Can a stronger call that comes in a later round turn a guild around?** No. A guild weighs the
-   promises that it owes to the guilds already in the feud, and once it has joined, its side is
-   final. Otherwise those who followed it in would lose their chain to an original party. So a guild
-   can break an oath because a pact had already put it on the other side.
-3. **Does a defense pact also help the attackers?** Yes. It calls for help whichever side its
-   partner is on, even if that partner declared the feud.
-4. **Does a liege owe anything to its vassal?** No. For that, the two sign a pact as well.
-5. **Does a preview use the caller's own secret treaties?** Yes, since the caller can see them. The
-   spec says both "through the public treaties" and "a secret treaty that its caller can't see".
-6. **Does a secret treaty stay secret once it's triggered?** No. The chronicle has to say why each
-   guild acted, so every treaty that it names becomes public. The others stay secret.
+None.
 
 ## Rules that must always hold
 1. No guild is on both sides of a feud.
@@ -26,8 +12,20 @@ The spec is silent on each of these. The program does what follows the question.
    until a chronicle names it.
 5. No treaty binds my guild unless I agreed to it, or after it has ended.
 6. A feud is saved whole or not at all, and its chronicle never changes.
+7. A feud's sides and chronicle read the same, word for word and in the same order, with or without
+   any secret treaties that the chronicle doesn't name.
+8. A promise that a guild is said to have kept was already binding it in the round that the entry
+   gives: its partner in that promise had joined in an earlier round.
 
 ## Other rules
+- An oath is the strongest promise, then neutrality, then a defense pact.
+- A guild weighs the promises that it owes to the guilds already in the feud, and once it has joined,
+  its side is final. So it can break an oath because a pact had already put it on the other side.
+- A defense pact calls for help whichever side its partner is on, even if that partner declared the
+  feud.
+- A liege owes its vassal nothing. For that, the two sign a pact as well.
+- A preview uses the caller's own secret treaties, as well as the public ones.
+- Every treaty that a real feud's chronicle names becomes public. The other secret ones stay secret.
 - A guild's name has 1 to 60 printable characters, is unique whatever its case, and never changes.
 - A liege has to have more members than its vassal when the oath is proposed and when it's signed.
   The oath outlasts any later change in size, and a guild may have several lieges.

@@ -12,7 +12,7 @@ An HTTP service on Postgres that follows the treaties among an online game's gui
 
 In round 0, the attacker and the defender take their sides. In each later round, every other guild weighs its promises to those who are already in. It answers its strongest call for help, unless a stronger promise of neutrality stands in the way. Between equally strong promises, the one that was signed first wins. A guild that has joined never changes sides, and the cascade ends when a round brings nobody in.
 
-A preview uses the public treaties and the caller's own secret ones. A declaration uses them all. The treaties that it breaks end, and the secret ones that its chronicle names become public. NOTES.md has the finer rules.
+A preview uses the public treaties and the caller's own secret ones. A declaration uses them all. The treaties that it breaks end, and the secret ones that its chronicle names become public. The other secret ones leave no trace in the feud. NOTES.md has the finer rules.
 
 ## Running it
 
@@ -70,10 +70,12 @@ A list is `{items, next}`. Pass `next` as `after` for the following page, and `l
 - Each guild in a feud has a chain of treaties, all on its own side, back to that side's original party.
 - Each guild joins for the strongest call that it could honor in that round, the older winning a tie, and sits out no round in which it had one.
 - A treaty is found to be broken just when one of its parties was let down.
+- A guild that's found to have broken a treaty whose call it sat out broke it in the round of that call, to keep the oldest neutrality that held it back then.
+- A promise that a guild is found to have kept is its own, to a partner that joined before the round of the breach.
 - A secret treaty between other guilds makes no difference to who a preview says will join, or to which treaties it says will break.
 
 **Checked by the database on every write:** a saved feud has each guild on at most one side, a chronicle's entries are never edited or deleted, and an ended treaty never comes back.
 
-**Only tested:** that the cascade finishes, loading the treaties in force in the order that they were signed, whom a chronicle blames and how it's worded, saving a feud whole under races and faults, who may call each route, and that no reply but a feud's gives a secret treaty away.
+**Only tested:** that the cascade finishes, loading the treaties in force in the order that they were signed, whom a chronicle blames, turning what was found into its entries, their wording and order, that a feud reads the same without the secret treaties that it doesn't name, saving a feud whole under races and faults, who may call each route, and that no other reply gives a secret treaty away.
 
 test/large_world.py runs the built server on 10,000 guilds with 100,000 treaties, where a preview takes up to half a second and a declaration about 3 s. With a million treaties, which is as many as those guilds may have, they took 4 s and 37 s.
