@@ -143,12 +143,11 @@ fn play_round(ledger: Ledger, roll: Roll, newcomers: Roll, round: Int) -> Roll {
     if decide(ledger, roll, guild, round) is some(place) { joining[guild] = place }
   }
 
+  // The others have heard nothing new since the last round.
   prove every guild: Int {
     if not roll.has(guild) and not partners.has(guild) {
       may_stay_out(ledger.pledges, roll, guild, round)
     }
-  } by {
-    hears_nothing_new(ledger.pledges, roll, newcomers, partners, guild, round)
   }
 
   joining

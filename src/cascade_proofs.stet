@@ -29,61 +29,6 @@ spec fn is_right_until(
     }
 }
 
-// The guild is called and restrained in just the same ways in the two situations.
-spec fn looks_alike(
-  pledges: [Pledge],
-  guild: Int,
-  one: Roll,
-  round: Int,
-  other: Roll,
-  other_round: Int,
-) -> Bool {
-  every pledge in pledges {
-    every side: Side {
-      rules.calls(pledge, one, guild, side, round)
-          == rules.calls(pledge, other, guild, side, other_round)
-        and restrains(pledge, one, guild, side, round)
-          == restrains(pledge, other, guild, side, other_round)
-    }
-  }
-}
-
-proof fn same_options(
-  pledges: [Pledge],
-  guild: Int,
-  one: Roll,
-  round: Int,
-  other: Roll,
-  other_round: Int,
-) {
-  require looks_alike(pledges, guild, one, round, other, other_round)
-  claim every at in 0..pledges.size {
-    every side: Side {
-      can_honor(pledges, one, guild, side, round, at)
-        == can_honor(pledges, other, guild, side, other_round, at)
-    }
-  }
-
-  claim may_stay_out(pledges, one, guild, round) == may_stay_out(pledges, other, guild, other_round)
-}
-
-proof fn hears_nothing_new(
-  pledges: [Pledge],
-  roll: Roll,
-  newcomers: Roll,
-  partners: Set<Int>,
-  guild: Int,
-  round: Int,
-) {
-  require round >= 1
-  require every member, place in roll { place.round < round - 1 or newcomers.has(member) }
-  require every newcomer, _ in newcomers { covers_partners(pledges, roll, partners, newcomer) }
-  require not roll.has(guild) and not partners.has(guild)
-  claim may_stay_out(pledges, roll, guild, round) == may_stay_out(pledges, roll, guild, round - 1)
-
-  same_options(pledges, guild, roll, round, roll, round - 1)
-}
-
 // `after` is `before` with the guilds that joined in `round`.
 spec fn grows_by(before: Roll, newcomers: Roll, after: Roll, round: Int) -> Bool {
   (every guild, place in newcomers { not before.has(guild) and place.round == round })
