@@ -78,4 +78,4 @@ A list is `{items, next}`. Pass `next` as `after` for the following page, and `l
 
 **Only tested:** that the cascade finishes, loading the treaties in force in the order that they were signed, whom a chronicle blames, turning what was found into its entries, their wording and order, that a feud reads the same without the secret treaties that it doesn't name, saving a feud whole under races and faults, who may call each route, and that no other reply gives a secret treaty away.
 
-test/large_world.py runs the built server on 10,000 guilds with 100,000 treaties, where a preview takes up to half a second and a declaration about 3 s. With a million treaties, which is as many as those guilds may have, they took 4 s and 37 s.
+test/large_world.py runs the built server on 10,000 guilds with 100,000 treaties, where a preview takes up to half a second and a declaration about 3 s. With a million treaties, which is as many as those guilds may have, and a chronicle of 770,000 entries, they took about 6 s and 90 s.
