@@ -38,6 +38,10 @@ None.
   can join opposite sides at once, and then both have broken it. Otherwise the later one has.
 - If a liege is in a feud and its vassal isn't on its side, the vassal has broken its oath, even if
   it joined first. But a liege that declares a feud on its own vassal takes the blame.
+- A guild that had already taken the other side breaks the treaty in the round after its partner joins.
+- A guild that breaks a treaty by joining the other side does so in the round in which it joins. It
+  kept the promise that it joined for, if that outranks the broken one, and otherwise the oldest
+  neutrality that stood in the way of its partner's call.
 - A guild that refuses a call, and later joins that side after all, hasn't broken that promise.
 - A guild that sits out the round in which a pact calls it, and never joins that side, broke the pact
   in that round. It kept the neutrality that held it back then, the oldest if there were several. If

@@ -79,3 +79,87 @@ test "in any world, just the pledges that were let down are broken, each for a b
     }
   }
 }
+
+test "of two partners on opposite sides, the later one is blamed" {
+  expect broken("C=D C=A E=B D>E") == "D2 broke C=D for D>E"
+  expect broken("C~D C=A E=B D>E") == "D2 broke C~D for D>E"
+}
+
+test "a liege is only blamed for attacking its own vassal" {
+  expect broken("B>A") == "A0 broke B>A by declaring"
+  expect broken("A>B") == "A0 broke A>B by declaring"
+  expect broken("C>D C=A E=B D=E") == "C3 broke C>D too late"
+  expect broken("A>C") == ""
+}
+
+// ## A plain model
+// It's written from NOTES.md, and shares no code with find_all. It replays the rounds as one party
+// to a pledge saw them, until that party does something that its partner can hold against it.
+
+fn model_breach(pledges: [Pledge], roll: Roll, broken: Size, guild: Int, partner: Int) -> Breach? {
+  kind = pledges[broken].kind
+  if (guild, partner) == (attacker, defender) {
+    return Breach { guild, broken, round: 0, reason: :declared_feud }
+  }
+
+  if (guild, partner) == (defender, attacker) { return none }
+  if kind == :oath and guild == pledges[broken].recipient_id { return none }
+  (own, theirs) = (roll.get(guild), try roll.get(partner))
+  if own?.side == theirs.side { return none }
+
+  for round in theirs.round + 1..=roll.size {
+    if own is some(place) and place.round < round {
+      if kind != :oath and place.round != theirs.round { return none }
+      return Breach { guild, broken, round, reason: :already_committed }
+    }
+
+    joins_for = if own?.round == round { own?.honored } else { none }
+    if kind == :neutrality and joins_for is none { continue }
+    kept = model_excuse(pledges, roll, broken, guild, joins_for, theirs.side, round)
+    return Breach { guild, broken, round, reason: :kept(kept) }
+  }
+
+  none
+}
+
+// The promise that the guild joins for, if that's the better one. Otherwise it's the guild's oldest
+// neutrality with someone who is fighting the caller.
+fn model_excuse(
+  pledges: [Pledge],
+  roll: Roll,
+  broken: Size,
+  guild: Int,
+  joins_for: Size?,
+  caller: Side,
+  round: Int,
+) -> Size {
+  if joins_for is some(at) {
+    if pledges[at].kind == pledges[broken].kind and at < broken { return at }
+    if pledges[at].kind == :oath and pledges[broken].kind != :oath { return at }
+  }
+
+  pledges.find_where(pledge => {
+    parties = [pledge.proposer_id, pledge.recipient_id]
+    pledge.kind == :neutrality and parties.has(guild) and parties.any(other => {
+      roll.get(other) is some(place) and place.side != caller and place.round < round
+    })
+  }) else panic("the guild had no excuse")
+}
+
+test "who is blamed, in which round and why, agrees with a plain model" {
+  for seed in 0..1000 {
+    for pledges in [worlds.random_pledges(seed), worlds.random_realm(seed)] {
+      ledger = Ledger.new(pledges)
+      roll = cascade.spread(ledger, attacker, defender)
+      var expected = List<Breach>()
+      for at, pledge in pledges {
+        (one, other) = (pledge.proposer_id, pledge.recipient_id)
+        for (guild, partner) in [(one, other), (other, one)] {
+          if model_breach(pledges, roll, at, guild, partner) is some(found) { expected.push(found) }
+        }
+      }
+
+      expect find_all(ledger, roll) == expected
+    }
+  }
+}
