@@ -14,6 +14,8 @@ pub data Breach { guild: Int, broken: Size, round: Int, reason: Reason }
 
 // Whether this party answers for breaking the pledge.
 fn is_at_fault(pledge: Pledge, roll: Roll, guild: Int) -> Bool {
+  claim if pledge.has_party(guild) { result == rules.is_to_blame(pledge, roll, guild) }
+
   partner = roll.get(pledge.partner_of(guild)) else return false
   own = roll.get(guild) else return pledge.owes_help(guild)
   if own.side == partner.side { return false }
@@ -34,6 +36,16 @@ fn kept_neutrality(ledger: Ledger, roll: Roll, guild: Int, side: Side, round: In
 
 // When and why a guild that's at fault broke the pledge.
 fn explain(ledger: Ledger, roll: Roll, guild: Int, broken: Size) -> (Int, Reason) {
+  proved require rules.is_played_out(ledger.pledges, roll)
+  proved require broken < ledger.pledges.size
+  proved require rules.is_to_blame(ledger.pledges[broken], roll, guild)
+  claim rules.is_explained(ledger.pledges, roll, Breach {
+    guild,
+    broken,
+    round: result.0,
+    reason: result.1,
+  })
+
   pledge = ledger.pledges[broken]
   partner = roll.get(pledge.partner_of(guild))
     else panic("a pledge is only broken if the partner is in the feud")
@@ -54,9 +66,7 @@ fn explain(ledger: Ledger, roll: Roll, guild: Int, broken: Size) -> (Int, Reason
 
 // `roll` is what `cascade.spread` made of this ledger.
 pub fn find_all(ledger: Ledger, roll: Roll) -> List<Breach> {
-  proved require every guild, place in roll {
-    place.honored is none or rules.honors_strongest(ledger.pledges, roll, guild, place)
-  }
+  proved require rules.is_played_out(ledger.pledges, roll)
 
   // A pledge is broken just when one of its parties was let down.
   claim every breach in result {
@@ -67,7 +77,21 @@ pub fn find_all(ledger: Ledger, roll: Roll) -> List<Breach> {
     if rules.was_let_down(pledge, roll) { result.any(breach => breach.broken == at) }
   }
 
+  // It names each party that's to blame, and no other.
+  claim every breach in result {
+    rules.is_to_blame(ledger.pledges[breach.broken], roll, breach.guild)
+  }
+
+  claim every at, pledge in ledger.pledges {
+    every guild: Int {
+      if rules.is_to_blame(pledge, roll, guild) {
+        result.any(breach => breach.broken == at and breach.guild == guild)
+      }
+    }
+  }
+
   // Each is told with a round and a reason that are true.
+  claim every breach in result { rules.is_explained(ledger.pledges, roll, breach) }
   claim every breach in result { rules.dates_refusal(ledger.pledges, roll, breach) }
   claim every breach in result { rules.kept_what_bound_it(ledger.pledges, roll, breach) }
 
@@ -81,4 +105,13 @@ pub fn find_all(ledger: Ledger, roll: Roll) -> List<Breach> {
   }
 
   breaches
+}
+
+// Whatever the rules of blame say, they wrong no guild.
+pub proof fn blame_does_no_harm(pledges: [Pledge], roll: Roll, breach: Breach) {
+  require rules.is_played_out(pledges, roll) and breach.broken < pledges.size
+  require rules.is_to_blame(pledges[breach.broken], roll, breach.guild)
+  require rules.is_explained(pledges, roll, breach)
+  claim rules.is_fair(pledges, roll, breach)
+  claim rules.kept_a_better_promise(pledges, roll, breach)
 }

@@ -73,6 +73,73 @@ pub spec fn is_prompt(pledges: [Pledge], roll: Roll, guild: Int, round: Int) -> 
     or may_stay_out(pledges, roll, guild, round)
 }
 
+// After round 0, each guild joined for its strongest promise, and none sat out a call that it could
+// honor.
+pub spec fn is_played_out(pledges: [Pledge], roll: Roll) -> Bool {
+  (every guild, place in roll {
+    if place.honored is none {
+      place.round == 0
+    } else {
+      place.round > 0 and honors_strongest(pledges, roll, guild, place)
+    }
+  })
+    and every guild: Int {
+      every round: Int { is_prompt(pledges, roll, guild, round) }
+    }
+}
+
+// The attacker answers for every pledge with the defender, and a vassal for any other oath. For a
+// pact or neutrality it's whichever party stayed out or joined later, and both if they joined at
+// once.
+pub spec fn is_to_blame(pledge: Pledge, roll: Roll, guild: Int) -> Bool {
+  if not (is_party(pledge, guild) and was_let_down(pledge, roll)) { return false }
+  (own, theirs) = (roll.get(guild), roll.get(other_party(pledge, guild)))
+  if own?.round == 0 and theirs?.round == 0 { return own?.side == :attackers }
+  if pledge.kind == :oath { return guild == pledge.proposer_id }
+  place = own else return true
+  theirs is some(partner) and partner.round <= place.round
+}
+
+// Each reason is given only where it's true, and with its own round. No two fit the same breach.
+pub spec fn is_explained(pledges: [Pledge], roll: Roll, breach: Breach) -> Bool {
+  broken = pledges.get(breach.broken) else return false
+  partner = roll.get(other_party(broken, breach.guild)) else return false
+  own = roll.get(breach.guild)
+  match breach.reason {
+    :declared_feud => own?.round == 0 and partner.round == 0 and breach.round == 0
+    :already_committed => {
+      own is some(place)
+        and place.round <= partner.round
+        and partner.round > 0
+        and breach.round == partner.round + 1
+    }
+    :kept(kept) => {
+      // A call is refused as soon as it's heard, but neutrality is only broken by joining.
+      is_dated = if broken.kind == :neutrality {
+        own?.round == breach.round and breach.round > partner.round
+      } else {
+        breach.round == partner.round + 1
+          and not (own is some(place) and place.round < breach.round)
+      }
+
+      is_dated and is_excuse(pledges, roll, breach, partner.side, kept)
+    }
+  }
+}
+
+// It's the promise that the guild joined for in the round of the breach, if that beats the broken
+// one. Otherwise it's the oldest neutrality that kept the guild from its partner's side then.
+spec fn is_excuse(pledges: [Pledge], roll: Roll, breach: Breach, side: Side, kept: Int) -> Bool {
+  (guild, round) = (breach.guild, breach.round)
+  if roll.get(guild) is some(own) and own.round == round and own.honored is some(honored) {
+    if beats(pledges, honored, breach.broken) { return kept == honored }
+  }
+
+  0 <= kept < pledges.size
+    and restrains(pledges[kept], roll, guild, side, round)
+    and every older in 0..kept { not restrains(pledges[older], roll, guild, side, round) }
+}
+
 // If the guild sat out the round in which the broken pledge first called it, the breach is in that
 // round, and what it kept is the oldest neutrality that held it back then.
 pub spec fn dates_refusal(pledges: [Pledge], roll: Roll, breach: Breach) -> Bool {
@@ -87,6 +154,10 @@ pub spec fn dates_refusal(pledges: [Pledge], roll: Roll, breach: Breach) -> Bool
     and kept < pledges.size
     and restrains(pledges[kept], roll, guild, side, round)
     and every older in 0..kept { not restrains(pledges[older], roll, guild, side, round) }
+}
+
+spec fn is_party(pledge: Pledge, guild: Int) -> Bool {
+  pledge.proposer_id == guild or pledge.recipient_id == guild
 }
 
 spec fn other_party(pledge: Pledge, guild: Int) -> Int {
@@ -138,4 +209,21 @@ pub spec fn kept_what_bound_it(pledges: [Pledge], roll: Roll, breach: Breach) ->
   (kept.proposer_id == breach.guild or kept.recipient_id == breach.guild)
     and roll.get(other_party(kept, breach.guild)) is some(partner)
     and partner.round < breach.round
+}
+
+// A guild is only blamed for going back on its own word to a guild that's in the feud, and never by
+// one that it fought beside. A liege gave no word, unless it's the one that attacked its vassal.
+pub spec fn is_fair(pledges: [Pledge], roll: Roll, breach: Breach) -> Bool {
+  broken = pledges.get(breach.broken) else return false
+  partner = roll.get(other_party(broken, breach.guild)) else return false
+  is_liege = broken.kind == :oath and breach.guild != broken.proposer_id
+  is_party(broken, breach.guild)
+    and roll.get(breach.guild)?.side != partner.side
+    and (not is_liege or breach.reason == :declared_feud)
+}
+
+// A promise that the guild is said to have kept beats the one that it broke, and really was kept.
+pub spec fn kept_a_better_promise(pledges: [Pledge], roll: Roll, breach: Breach) -> Bool {
+  :kept(at) = breach.reason else return true
+  beats(pledges, at, breach.broken) and not was_let_down(pledges[at], roll)
 }
