@@ -67,33 +67,9 @@ fn explain(ledger: Ledger, roll: Roll, guild: Int, broken: Size) -> (Int, Reason
 // `roll` is what `cascade.spread` made of this ledger.
 pub fn find_all(ledger: Ledger, roll: Roll) -> List<Breach> {
   proved require rules.is_played_out(ledger.pledges, roll)
-
-  // A pledge is broken just when one of its parties was let down.
-  claim every breach in result {
-    breach.broken < ledger.pledges.size and rules.was_let_down(ledger.pledges[breach.broken], roll)
-  }
-
-  claim every at, pledge in ledger.pledges {
-    if rules.was_let_down(pledge, roll) { result.any(breach => breach.broken == at) }
-  }
-
-  // It names each party that's to blame, and no other.
-  claim every breach in result {
-    rules.is_to_blame(ledger.pledges[breach.broken], roll, breach.guild)
-  }
-
-  claim every at, pledge in ledger.pledges {
-    every guild: Int {
-      if rules.is_to_blame(pledge, roll, guild) {
-        result.any(breach => breach.broken == at and breach.guild == guild)
-      }
-    }
-  }
-
-  // Each is told with a round and a reason that are true.
-  claim every breach in result { rules.is_explained(ledger.pledges, roll, breach) }
-  claim every breach in result { rules.dates_refusal(ledger.pledges, roll, breach) }
-  claim every breach in result { rules.kept_what_bound_it(ledger.pledges, roll, breach) }
+  claim every breach in result { rules.is_true_breach(ledger.pledges, roll, breach) }
+  claim rules.misses_none(ledger.pledges, roll, result)
+  claim rules.is_in_order(ledger.pledges, result)
 
   var breaches = List<Breach>()
   for broken, pledge in ledger.pledges {
@@ -109,9 +85,7 @@ pub fn find_all(ledger: Ledger, roll: Roll) -> List<Breach> {
 
 // Whatever the rules of blame say, they wrong no guild.
 pub proof fn blame_does_no_harm(pledges: [Pledge], roll: Roll, breach: Breach) {
-  require rules.is_played_out(pledges, roll) and breach.broken < pledges.size
-  require rules.is_to_blame(pledges[breach.broken], roll, breach.guild)
-  require rules.is_explained(pledges, roll, breach)
+  require rules.is_played_out(pledges, roll) and rules.is_true_breach(pledges, roll, breach)
   claim rules.is_fair(pledges, roll, breach)
   claim rules.kept_a_better_promise(pledges, roll, breach)
 }

@@ -4,6 +4,7 @@ import ./cascade { Place, Roll, Side }
 import ./pledge { Ledger, Pledge }
 import ./rules
 
+// The claims are on the type, so they hold of whatever a route shows or saves.
 pub type Outcome {
   pub readonly attacker: Int,
   pub readonly defender: Int,
@@ -11,16 +12,25 @@ pub type Outcome {
   pub readonly roll: Roll,
   pub readonly breaches: List<Breach>,
 }
+  claim @roll.get(@attacker) == Place { side: :attackers, round: 0, honored: none }
+  claim @roll.get(@defender) == Place { side: :defenders, round: 0, honored: none }
+  claim every guild, place in @roll { guild == @attacker or guild == @defender or place.round > 0 }
+  claim rules.is_played_out(@ledger.pledges, @roll)
+
+  // Each guild has a chain of treaties back to the original party on its side.
+  claim every guild, place in @roll {
+    origin = if place.side == :attackers { @attacker } else { @defender }
+    rules.leads_back(@ledger.pledges, @roll, guild, place.side, origin, place.round + 1)
+  }
+
+  claim every breach in @breaches { rules.is_true_breach(@ledger.pledges, @roll, breach) }
+  claim rules.misses_none(@ledger.pledges, @roll, @breaches)
+  claim rules.is_in_order(@ledger.pledges, @breaches)
 
 pub fn resolve(take oldest_first: List<Pledge>, attacker: Int, defender: Int) -> Outcome {
   require attacker != defender
   claim result.ledger.pledges == old oldest_first
-
-  // Each guild has a chain of treaties back to the original party on its side.
-  claim every guild, place in result.roll {
-    origin = if place.side == :attackers { attacker } else { defender }
-    rules.leads_back(result.ledger.pledges, result.roll, guild, place.side, origin, place.round + 1)
-  }
+  claim result.attacker == attacker and result.defender == defender
 
   ledger = Ledger.new(oldest_first)
   roll = cascade.spread(ledger, attacker, defender)

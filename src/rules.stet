@@ -156,6 +156,39 @@ pub spec fn dates_refusal(pledges: [Pledge], roll: Roll, breach: Breach) -> Bool
     and every older in 0..kept { not restrains(pledges[older], roll, guild, side, round) }
 }
 
+// A party was let down, this guild is to blame, and the round and the reason are true.
+pub spec fn is_true_breach(pledges: [Pledge], roll: Roll, breach: Breach) -> Bool {
+  broken = pledges.get(breach.broken) else return false
+  was_let_down(broken, roll)
+    and is_to_blame(broken, roll, breach.guild)
+    and is_explained(pledges, roll, breach)
+    and dates_refusal(pledges, roll, breach)
+    and kept_what_bound_it(pledges, roll, breach)
+}
+
+// Each pledge whose party was let down is among the breaches, with each guild that's to blame.
+pub spec fn misses_none(pledges: [Pledge], roll: Roll, breaches: [Breach]) -> Bool {
+  every at, pledge in pledges {
+    (not was_let_down(pledge, roll) or breaches.any(breach => breach.broken == at))
+      and every guild: Int {
+        if is_to_blame(pledge, roll, guild) {
+          breaches.any(breach => breach.broken == at and breach.guild == guild)
+        }
+      }
+  }
+}
+
+// The oldest pledge comes first, and its proposer before its recipient. So nothing is told twice.
+pub spec fn is_in_order(pledges: [Pledge], breaches: [Breach]) -> Bool {
+  every later, second in breaches {
+    every first in breaches[..later] {
+      proposer = pledges.get(first.broken)?.proposer_id
+      first.broken < second.broken
+        or (first.broken == second.broken and first.guild == proposer and second.guild != proposer)
+    }
+  }
+}
+
 spec fn is_party(pledge: Pledge, guild: Int) -> Bool {
   pledge.proposer_id == guild or pledge.recipient_id == guild
 }
