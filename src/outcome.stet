@@ -49,6 +49,10 @@ pub fn resolve(take oldest_first: List<Pledge>, attacker: Int, defender: Int) ->
 // guilds' secrets. They're left out here as well, since a proof can't see what a query does.
 pub fn foresee(oldest_first: [Pledge], attacker: Int, defender: Int) -> Outcome {
   require attacker != defender
+  claim result.attacker == attacker and result.defender == defender
+
+  // It uses all that the attacker knows of, in their order of age, and nothing else.
+  claim result.ledger.pledges == oldest_first.filter(pledge => rules.is_known_to(pledge, attacker))
 
   known = oldest_first.filter(pledge => not pledge.is_secret or pledge.has_party(attacker))
   resolve(known, attacker, defender)

@@ -189,6 +189,11 @@ pub spec fn is_in_order(pledges: [Pledge], breaches: [Breach]) -> Bool {
   }
 }
 
+// A guild knows of the public pledges, and of its own secret ones.
+pub spec fn is_known_to(pledge: Pledge, guild: Int) -> Bool {
+  not pledge.is_secret or is_party(pledge, guild)
+}
+
 spec fn is_party(pledge: Pledge, guild: Int) -> Bool {
   pledge.proposer_id == guild or pledge.recipient_id == guild
 }
