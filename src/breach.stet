@@ -28,6 +28,9 @@ fn is_at_fault(pledge: Pledge, roll: Roll, guild: Int) -> Bool {
 
 // The neutrality that made a guild refuse a call to `side`.
 fn kept_neutrality(ledger: Ledger, roll: Roll, guild: Int, side: Side, round: Int) -> Reason {
+  proved require any pledge in ledger.pledges { rules.restrains(pledge, roll, guild, side, round) }
+  claim never panics
+
   :kept(
     cascade.restraint(ledger, roll, guild, side, round)
       else panic("a guild only refuses its strongest call if it's restrained")
@@ -37,8 +40,10 @@ fn kept_neutrality(ledger: Ledger, roll: Roll, guild: Int, side: Side, round: In
 // When and why a guild that's at fault broke the pledge.
 fn explain(ledger: Ledger, roll: Roll, guild: Int, broken: Size) -> (Int, Reason) {
   proved require rules.is_played_out(ledger.pledges, roll)
+  proved require every _, place in roll { place.round <= ledger.pledges.size }
   proved require broken < ledger.pledges.size
   proved require rules.is_to_blame(ledger.pledges[broken], roll, guild)
+  claim never panics
   claim rules.is_explained(ledger.pledges, roll, Breach {
     guild,
     broken,
@@ -67,6 +72,7 @@ fn explain(ledger: Ledger, roll: Roll, guild: Int, broken: Size) -> (Int, Reason
 // `roll` is what `cascade.spread` made of this ledger.
 pub fn find_all(ledger: Ledger, roll: Roll) -> List<Breach> {
   proved require rules.is_played_out(ledger.pledges, roll)
+  proved require every _, place in roll { place.round <= ledger.pledges.size }
   claim every breach in result { rules.is_true_breach(ledger.pledges, roll, breach) }
   claim rules.misses_none(ledger.pledges, roll, result)
   claim rules.is_in_order(ledger.pledges, result)

@@ -156,6 +156,9 @@ fn play_round(ledger: Ledger, roll: Roll, newcomers: Roll, round: Int) -> Roll {
 // Plays rounds until one brings nobody in.
 pub fn spread(ledger: Ledger, attacker: Int, defender: Int) -> Roll {
   require attacker != defender
+  claim never panics
+  claim terminates
+  claim every _, place in result { place.round <= ledger.pledges.size }
   claim result.get(attacker) == Place { side: :attackers, round: 0, honored: none }
   claim result.get(defender) == Place { side: :defenders, round: 0, honored: none }
 
@@ -176,7 +179,12 @@ pub fn spread(ledger: Ledger, attacker: Int, defender: Int) -> Roll {
   roll[defender] = Place { side: :defenders, round, honored: none }
   var newcomers = copy roll
   while not newcomers.is_empty() {
+    decreases ledger.pledges.size + 1 - round
     invariant round >= 0
+
+    // Each round but the last uses up a pledge.
+    invariant round + unused(ledger.pledges, roll)
+      <= ledger.pledges.size + if newcomers.is_empty() { 1 } else { 0 }
     invariant roll.get(attacker) == Place { side: :attackers, round: 0, honored: none }
     invariant roll.get(defender) == Place { side: :defenders, round: 0, honored: none }
     invariant every guild, place in roll {
@@ -190,6 +198,7 @@ pub fn spread(ledger: Ledger, attacker: Int, defender: Int) -> Roll {
     prove every guild: Int { is_prompt(ledger.pledges, roll, guild, round - 1) }
     newcomers = play_round(ledger, roll, newcomers, round)
     enroll(edit roll, newcomers)
+    proof uses_a_pledge(ledger.pledges, before, newcomers, roll, round)
     proof stays_right(ledger.pledges, before, newcomers, roll, attacker, defender, round)
   }
 

@@ -117,3 +117,16 @@ proof fn stays_quiet(pledges: [Pledge], roll: Roll, attacker: Int, defender: Int
     prove is_prompt(pledges, roll, guild, last)
   }
 }
+
+// How many pledges could still bring a guild in, since one of their parties is outside the feud.
+spec fn unused(pledges: [Pledge], roll: Roll) -> Int {
+  pledges.count(pledge => not (roll.has(pledge.proposer_id) and roll.has(pledge.recipient_id)))
+}
+
+// The pledge that a newcomer honored now has both of its parties in the feud.
+proof fn uses_a_pledge(pledges: [Pledge], before: Roll, newcomers: Roll, after: Roll, round: Int) {
+  require grows_by(before, newcomers, after, round)
+  require every guild, place in newcomers { honors_strongest(pledges, before, guild, place) }
+  claim unused(pledges, after) <= unused(pledges, before)
+  claim newcomers.is_empty() or unused(pledges, after) < unused(pledges, before)
+}

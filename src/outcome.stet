@@ -29,6 +29,8 @@ pub type Outcome {
 
 pub fn resolve(take oldest_first: List<Pledge>, attacker: Int, defender: Int) -> Outcome {
   require attacker != defender
+  claim never panics
+  claim terminates
   claim result.ledger.pledges == old oldest_first
   claim result.attacker == attacker and result.defender == defender
 
@@ -49,6 +51,8 @@ pub fn resolve(take oldest_first: List<Pledge>, attacker: Int, defender: Int) ->
 // guilds' secrets. They're left out here as well, since a proof can't see what a query does.
 pub fn foresee(oldest_first: [Pledge], attacker: Int, defender: Int) -> Outcome {
   require attacker != defender
+  claim never panics
+  claim terminates
   claim result.attacker == attacker and result.defender == defender
 
   // It uses all that the attacker knows of, in their order of age, and nothing else.
@@ -88,11 +92,19 @@ pub proof fn preview_ignores_hidden_treaty(
   require attacker != defender and at < pledges.size
   require pledges[at].is_secret
   require pledges[at].proposer_id != attacker and pledges[at].recipient_id != attacker
-  claim if foresee(pledges, attacker, defender) returns with_it {
-    if foresee(pledges.without(at), attacker, defender) returns without_it {
-      identical(with_it, without_it)
-    }
-  }
+  claim identical(
+    foresee(pledges, attacker, defender),
+    foresee(pledges.without(at), attacker, defender),
+  )
+}
+
+// If nothing is hidden from the attacker, a declaration does just what its preview said.
+pub proof fn preview_comes_true(pledges: [Pledge], attacker: Int, defender: Int) {
+  require attacker != defender
+  require every pledge in pledges { rules.is_known_to(pledge, attacker) }
+  claim identical(foresee(pledges, attacker, defender), resolve(pledges, attacker, defender))
+
+  filter_all(pledges, pledge => not pledge.is_secret or pledge.has_party(attacker))
 }
 
 proof fn has_chain(

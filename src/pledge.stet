@@ -75,6 +75,7 @@ pub fn Ledger.positions_of(self, guild: Int) -> [Size] {
 
 // The stronger promise wins, and between equally strong ones, the older.
 pub fn Ledger.outranks(self, one: Size, other: Size) -> Bool {
+  require one < @pledges.size and other < @pledges.size
   claim result == rules.beats(@pledges, one, other)
 
   (mine, theirs) = (@pledges[one].kind.strength, @pledges[other].kind.strength)
