@@ -5,6 +5,7 @@ import ./breach { Breach }
 import ./cascade { Place, Side }
 import ./outcome { Outcome }
 import ./pledge { Pledge }
+import ./rules
 
 pub type Deed = declared | was_attacked | joined | broke
 pub Deed is Json
@@ -31,10 +32,51 @@ pub type Names = Map<Int, Text>
 
 // In each round, those who joined come before those who broke a treaty.
 pub fn write(outcome: Outcome, names: Names) -> List<Entry> {
+  claim never panics except [name_of]
+  claim before name_of(_, guild) { outcome.involves(guild) }
+  claim result.size == outcome.roll.size + outcome.breaches.size
+
+  // It leaves nothing out, and makes nothing up.
+  claim every guild, place in outcome.roll {
+    any entry in result { is_joining(entry, outcome, guild, place) }
+  }
+
+  claim every breach in outcome.breaches {
+    any entry in result { is_breaking(entry, outcome, breach) }
+  }
+
+  claim every entry in result {
+    (any guild, place in outcome.roll { is_joining(entry, outcome, guild, place) })
+      or any breach in outcome.breaches { is_breaking(entry, outcome, breach) }
+  }
+
+  claim every later, second in result {
+    every first in result[..later] {
+      first.round < second.round
+        or (first.round == second.round and (first.deed != :broke or second.deed == :broke))
+    }
+  }
+
   var entries = outcome.roll.map((guild, place) => joining(outcome, names, guild, place))
-  for breach in outcome.breaches { entries.push(breaking(outcome, names, breach)) }
+  prove every entry in entries { entry.deed != :broke }
+  for breach in outcome.breaches {
+    invariant entries.size >= outcome.roll.size
+    invariant every at, entry in entries { (entry.deed == :broke) == (at >= outcome.roll.size) }
+
+    entries.push(breaking(outcome, names, breach))
+  }
+
   entries.sort_by_int(entry => entry.round)
   entries
+}
+
+spec fn is_joining(entry: Entry, outcome: Outcome, guild: Int, place: Place) -> Bool {
+  rival = if guild == outcome.attacker { outcome.defender } else { outcome.attacker }
+  rules.tells_of_joining(entry, outcome.ledger.pledges, guild, place, rival)
+}
+
+spec fn is_breaking(entry: Entry, outcome: Outcome, breach: Breach) -> Bool {
+  rules.tells_of_breach(entry, outcome.ledger.pledges, outcome.roll, breach)
 }
 
 fn name_of(names: Names, guild: Int) -> Text {
@@ -59,6 +101,10 @@ fn opening(outcome: Outcome, names: Names, side: Side) -> Entry {
 }
 
 fn joining(outcome: Outcome, names: Names, guild: Int, place: Place) -> Entry {
+  proved require outcome.roll.get(guild) == place
+  claim never panics except [name_of]
+  claim is_joining(result, outcome, guild, place)
+
   honored = place.honored else return opening(outcome, names, place.side)
   pledge = outcome.ledger.pledges[honored]
   promise = describe(pledge, names, guild)
@@ -74,6 +120,10 @@ fn joining(outcome: Outcome, names: Names, guild: Int, place: Place) -> Entry {
 }
 
 fn breaking(outcome: Outcome, names: Names, breach: Breach) -> Entry {
+  proved require rules.is_true_breach(outcome.ledger.pledges, outcome.roll, breach)
+  claim never panics except [name_of]
+  claim is_breaking(result, outcome, breach)
+
   (guild, pledges) = (breach.guild, outcome.ledger.pledges[..])
   broken = pledges[breach.broken]
   side = outcome.roll.get(guild)?.side

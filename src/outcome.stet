@@ -69,10 +69,24 @@ pub fn Outcome.guilds_on(self, side: Side) -> List<Int> {
   @roll.filter_map((guild, place) => if place.side == side { some(guild) } else { none })
 }
 
-// The guilds that joined, and those that broke a pledge by staying out.
+// The guild joined, or broke a pledge by staying out.
+pub spec fn Outcome.involves(self, guild: Int) -> Bool {
+  @roll.has(guild) or any breach in @breaches { breach.guild == guild }
+}
+
 pub fn Outcome.guilds_involved(self) -> List<Int> {
+  claim every guild: Int { result.has(guild) == @involves(guild) }
+
   var guilds = Set.of(@roll.keys())
-  for breach in @breaches { guilds.add(breach.guild) }
+  for done, breach in @breaches {
+    invariant every guild: Int {
+      guilds.has(guild)
+        == (@roll.has(guild) or any seen in @breaches[..done] { seen.guild == guild })
+    }
+
+    guilds.add(breach.guild)
+  }
+
   guilds.keys()
 }
 

@@ -2,6 +2,7 @@
 // Nothing here runs, and nothing here calls the code that it judges.
 import ./breach { Breach }
 import ./cascade { Place, Roll, Side }
+import ./chronicle { Entry }
 import ./pledge { Pledge }
 
 // The guild joined this side before this round.
@@ -187,6 +188,49 @@ pub spec fn is_in_order(pledges: [Pledge], breaches: [Breach]) -> Bool {
         or (first.broken == second.broken and first.guild == proposer and second.guild != proposer)
     }
   }
+}
+
+// The entry says how the guild came to take this place. `rival` is the other original party.
+pub spec fn tells_of_joining(
+  entry: Entry,
+  pledges: [Pledge],
+  guild: Int,
+  place: Place,
+  rival: Int,
+) -> Bool {
+  is_right_deed = if place.honored is some(at) {
+    entry.deed == :joined and cites(entry, pledges, at)
+  } else {
+    entry.deed == (if place.side == :attackers { :declared } else { :was_attacked })
+      and entry.partner_id == rival
+      and entry.treaty_id is none
+  }
+
+  is_right_deed
+    and entry.guild_id == guild
+    and entry.round == place.round
+    and entry.side == place.side
+    and entry.kept_treaty_id is none
+}
+
+pub spec fn tells_of_breach(entry: Entry, pledges: [Pledge], roll: Roll, breach: Breach) -> Bool {
+  is_right_excuse = if breach.reason is :kept(at) {
+    at < pledges.size and entry.kept_treaty_id == pledges[at].id
+  } else {
+    entry.kept_treaty_id is none
+  }
+
+  is_right_excuse
+    and entry.deed == :broke
+    and entry.guild_id == breach.guild
+    and entry.round == breach.round
+    and entry.side == roll.get(breach.guild)?.side
+    and cites(entry, pledges, breach.broken)
+}
+
+spec fn cites(entry: Entry, pledges: [Pledge], at: Int) -> Bool {
+  pledge = pledges.get(at) else return false
+  entry.treaty_id == pledge.id and entry.partner_id == other_party(pledge, entry.guild_id)
 }
 
 // A guild knows of the public pledges, and of its own secret ones.
