@@ -88,5 +88,28 @@ pub Migrations is db.Schema {
     ),
     db_rules.on_update("chronicle_is_never_edited", "chronicle_entry", "false"),
     db_rules.on_delete("chronicle_is_never_deleted", "chronicle_entry", "false"),
+    // Its chronicle refers to a feud, which keeps it from being deleted too.
+    db_rules.on_update("feud_is_never_edited", "feud", "false"),
+    // Only the transaction that saves a feud can write its chronicle. A step from db_rules can't
+    // ask which transaction it's in, and would run for each entry, where this runs for each batch.
+    db.step(
+      "chronicle_is_never_added_to",
+      """
+        alter table feud add column saved_in xid8 not null default pg_current_xact_id();
+        create function refuse_late_entries() returns trigger language plpgsql as $$
+        begin
+          if exists (
+            select 1 from (select distinct feud_id from added) told
+            where not exists (
+              select 1 from feud where id = told.feud_id and saved_in = pg_current_xact_id()))
+          then
+            raise check_violation using constraint = 'chronicle_is_never_added_to';
+          end if;
+          return null;
+        end $$;
+        create trigger chronicle_is_never_added_to after insert on chronicle_entry
+          referencing new table as added for each statement execute function refuse_late_entries()
+        """,
+    ),
   ]
 }

@@ -593,28 +593,68 @@ test "whatever fails, a feud is saved whole or not at all, and a retry doesn't d
   })
 }
 
-fn is_refused(statement: sql.Statement) -> Bool {
+// ## The database's own rules
+
+// Why the database refuses a statement, or "" if it doesn't. The tests look for a rule's name in
+// it, so that a mistake in the statement, or some other rule, can't pass for that one.
+fn refusal(statement: sql.Statement) -> Text {
   with db.Pool = db.new_pool(), db.Db = test_db.of_scene() {
-    db.transaction(tx => tx.execute(statement)) catch _ { return true }
+    db.transaction(tx => tx.execute(statement)) catch e { return "{e.detail()}" }
   }
 
-  false
+  ""
 }
 
 test "the database itself refuses to rewrite history" {
   with_server(() => {
     world = triangle()
     expect world.ravens.declare(world.wolves).status() == 201
-    expect not is_refused("update guild set members = 5")
-    expect is_refused("update chronicle_entry set text = ''")
-    expect is_refused("delete from chronicle_entry")
-    expect is_refused("update treaty set status = 'active'")
-    expect is_refused("update treaty set is_secret = true")
-    expect is_refused("update treaty set seniority = -seniority")
-    expect is_refused("""
+    expect refusal("update guild set members = 5") == ""
+    expect refusal("update chronicle_entry set text = ''").contains("chronicle_is_never_edited")
+    expect refusal("delete from chronicle_entry").contains("chronicle_is_never_deleted")
+    expect refusal("update treaty set status = 'active'").contains("treaty_never_goes_back")
+    expect refusal("update treaty set is_secret = true").contains("treaty_never_goes_back")
+    expect refusal("update treaty set seniority = -seniority").contains("treaty_never_goes_back")
+    expect refusal("""
       insert into chronicle_entry (feud_id, position, round, guild_id, deed, side, partner_id, text)
       values (1, 9, 1, 3, 'joined', 'attackers', 1, '')
       """)
+      .contains("one_side_each")
+  })
+}
+
+const late_entry: Sql = """
+  insert into chronicle_entry (feud_id, position, round, guild_id, deed, partner_id, text)
+  values (1, (select count(*) from chronicle_entry), 1, 3, 'broke', 2, '')
+  """
+
+test "the database itself keeps a saved feud as it was declared" {
+  with_server(() => {
+    world = triangle()
+    feud = world.ravens.declare(world.wolves)
+    told = chronicle_of(feud).body
+    expect refusal("update feud set attacker_id = 3").contains("feud_is_never_edited")
+    expect refusal("update feud set defender_id = 3").contains("feud_is_never_edited")
+    expect refusal("update feud set declared_at = 'epoch'").contains("feud_is_never_edited")
+    expect refusal("delete from feud").contains("chronicle_entry_feud_id_fkey")
+    expect refusal("truncate chronicle_entry") != ""  // This refusal doesn't name its rule.
+    expect refusal("{late_entry}").contains("chronicle_is_never_added_to")
+    expect anonymous().get("/feuds/1").body == feud.body and chronicle_of(feud).body == told
+  })
+}
+
+const old_feud: Sql = """
+  insert into guild (name, name_key, members) select n, n, 1 from generate_series(1, 3) n;
+  insert into feud (attacker_id, defender_id) values (1, 2);
+  insert into chronicle_entry (feud_id, position, round, guild_id, deed, side, partner_id, text)
+  values (1, 0, 0, 1, 'declared', 'attackers', 2, ''), (1, 1, 0, 2, 'was_attacked', 'defenders', 1, '')
+  """
+
+test "the database itself also keeps a feud that was saved before it had those rules" {
+  test_db.run(main, database.Migrations.steps[..8], inserts: [old_feud], () => {
+    expect sides_in(anonymous().get("/feuds/1")) == "[1] vs [2]"
+    expect refusal("update feud set attacker_id = 3").contains("feud_is_never_edited")
+    expect refusal("{late_entry}").contains("chronicle_is_never_added_to")
   })
 }
 
