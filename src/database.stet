@@ -111,5 +111,20 @@ pub Migrations is db.Schema {
           referencing new table as added for each statement execute function refuse_late_entries()
         """,
     ),
+    db_rules.on_update(
+      "treaty_terms_never_change",
+      "treaty",
+      """
+        new.id = old.id and new.kind = old.kind
+        and new.proposer_id = old.proposer_id and new.recipient_id = old.recipient_id
+        and (old.status = 'proposed' or new.signed_at = old.signed_at)
+        """,
+    ),
+    db_rules.on_delete("signed_treaty_is_kept", "treaty", "old.status = 'proposed'"),
+    db_rules.on_update(
+      "guild_is_never_renamed",
+      "guild",
+      "new.name = old.name and new.name_key = old.name_key",
+    ),
   ]
 }

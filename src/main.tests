@@ -613,6 +613,11 @@ test "the database itself refuses to rewrite history" {
     expect refusal("update chronicle_entry set text = ''").contains("chronicle_is_never_edited")
     expect refusal("delete from chronicle_entry").contains("chronicle_is_never_deleted")
     expect refusal("update treaty set status = 'active'").contains("treaty_never_goes_back")
+    expect refusal("""
+      update treaty set status = 'proposed', signed_at = null, seniority = null
+      where status = 'active'
+      """)
+      .contains("treaty_never_goes_back")
     expect refusal("update treaty set is_secret = true").contains("treaty_never_goes_back")
     expect refusal("update treaty set seniority = -seniority").contains("treaty_never_goes_back")
     expect refusal("""
@@ -620,6 +625,37 @@ test "the database itself refuses to rewrite history" {
       values (1, 9, 1, 3, 'joined', 'attackers', 1, '')
       """)
       .contains("one_side_each")
+  })
+}
+
+test "the database itself keeps a treaty's terms, and deletes only proposals" {
+  with_server(() => {
+    world = triangle()
+    expect world.otters.renounce(world.older).status() == 200
+    _ = world.ravens.propose(:neutrality, world.wolves)
+
+    terms = "treaty_terms_never_change"
+    expect refusal("update treaty set kind = 'oath' where status = 'active'").contains(terms)
+    expect refusal("update treaty set proposer_id = 2 where status = 'active'").contains(terms)
+    expect refusal("update treaty set recipient_id = 2 where status = 'active'").contains(terms)
+    expect refusal("update treaty set signed_at = 'epoch' where status = 'active'").contains(terms)
+    expect refusal("update treaty set id = 'other' where status = 'active'").contains(terms)
+    expect refusal("update treaty set kind = 'oath' where status = 'proposed'").contains(terms)
+
+    for status in ["active", "renounced"] {
+      expect refusal("delete from treaty where status = {status}").contains("signed_treaty_is_kept")
+    }
+
+    expect refusal("delete from treaty where status = 'proposed'") == ""
+    expect test_db.rows("select count(*) from treaty")[0][0] == "2"
+  })
+}
+
+test "the database itself refuses to rename a guild" {
+  with_server(() => {
+    _ = register("Ravens")
+    expect refusal("update guild set name = 'Crows'").contains("guild_is_never_renamed")
+    expect refusal("update guild set name_key = 'crows'").contains("guild_is_never_renamed")
   })
 }
 
