@@ -301,23 +301,6 @@ test "a treaty binds from when it's signed until it's renounced, and its age run
   })
 }
 
-test "an outsider can't tell that two guilds have a secret treaty" {
-  set_time_limit(5m)
-
-  // A real declaration is meant to trigger secret treaties, and tell of them.
-  two_worlds.run(with_server, except: ["POST /feuds"], worlds => {
-    (ravens, wolves, otters) = (found("Ravens"), found("Wolves"), found("Otters"))
-    _ = worlds.secretly(owner: otters.client, outsiders: [ravens.client, anonymous()], () => {
-      otters.sign(wolves.propose(:pact, otters, is_secret: true).text_at("id"))
-    })
-
-    _ = ravens.agree(:pact, otters)
-    expect ravens.client.delete("/treaties/{ravens.propose(:pact, wolves).text_at("id")}").status()
-      == 204
-    worlds.also_get(["/preview?defender_id={wolves.id}", "/treaties?limit=1"])
-  })
-}
-
 // ## Feuds
 
 fn Party.declare(self, defender: Party) -> Reply {
@@ -532,6 +515,83 @@ test "those who join in one round are told in order of id, whichever side they j
       1: Moles joined the defenders, honoring their defense pact with Wolves.
       1: Bears joined the attackers, honoring their defense pact with Ravens.
       """
+  })
+}
+
+// ## What an outsider can tell
+// Each scene is played with and without the secret, and the outsiders then try every route.
+
+test "an outsider can't tell that two guilds have a secret treaty, of any kind" {
+  set_time_limit(5m)
+  kind = each(Kind.all)
+
+  // A real declaration is meant to trigger secret treaties, and tell of them.
+  two_worlds.run(with_server, except: ["POST /feuds"], worlds => {
+    (ravens, wolves, otters) = (found("Ravens"), found("Wolves", 20), found("Otters"))
+    _ = worlds.secretly(owner: otters.client, outsiders: outsiders(ravens), () => {
+      wolves.sign(otters.propose(kind, wolves, is_secret: true).text_at("id"))
+    })
+
+    // Whatever its kind, the secret treaty would keep the Otters from honoring this one.
+    _ = ravens.agree(:pact, otters)
+    expect ravens.client.delete("/treaties/{ravens.propose(:pact, wolves).text_at("id")}").status()
+      == 204
+    worlds.also_get(["/preview?defender_id={wolves.id}", "/treaties?limit=1"])
+  })
+}
+
+fn outsiders(leader: Party) -> List<TestClient> { [leader.client, game(), anonymous()] }
+
+type NotInForce = public_proposal | secret_proposal | renounced
+
+test "an outsider can't tell of a proposal or a renounced secret treaty, even by declaring a feud" {
+  set_time_limit(5m)
+  stage = each(NotInForce.all)
+  two_worlds.run(with_server, worlds => {
+    (ravens, wolves, otters) = (found("Ravens"), found("Wolves", 20), found("Otters"))
+    _ = worlds.secretly(owner: otters.client, outsiders: outsiders(ravens), () => {
+      for kind in Kind.all {
+        declined = otters.propose(kind, wolves).text_at("id")
+        expect wolves.client.delete("/treaties/{declined}").status() == 204
+        id = otters.propose(kind, wolves, is_secret: stage != :public_proposal).text_at("id")
+        if stage == :renounced {
+          expect wolves.sign(id).status() == 200 and otters.renounce(id).status() == 200
+        }
+      }
+
+      otters.client.get("/treaties")
+    })
+
+    _ = ravens.agree(:pact, otters)
+    expect sides_in(ravens.declare(wolves)) == "[1,3] vs [2]"
+    worlds.also_get([
+      "/preview?defender_id={wolves.id}",
+      "/treaties?limit=1",
+      "/treaties?status=proposed",
+      "/treaties?status=renounced&guild_id={otters.id}",
+    ])
+  })
+}
+
+test "an outsider can't tell of secret treaties that a feud's chronicle doesn't name" {
+  set_time_limit(5m)
+
+  // A feud on another guild could trigger them.
+  two_worlds.run(with_server, except: ["POST /feuds"], worlds => {
+    (ravens, wolves) = (found("Ravens"), found("Wolves", 20))
+    (otters, moles) = (found("Otters"), found("Moles", 15))
+    _ = otters.agree(:oath, wolves)
+    _ = moles.agree(:pact, wolves)
+    _ = worlds.secretly(owner: otters.client, outsiders: outsiders(ravens), () => {
+      _ = otters.agree(:pact, wolves, is_secret: true)
+      _ = moles.agree(:neutrality, wolves, is_secret: true)
+      moles.sign(otters.propose(:oath, moles, is_secret: true).text_at("id"))
+    })
+
+    expect sides_in(ravens.declare(wolves)) == "[1] vs [2,3,4]"
+    expect ravens.client.delete("/treaties/{ravens.propose(:pact, wolves).text_at("id")}").status()
+      == 204
+    worlds.also_get(["/preview?defender_id={wolves.id}", "/treaties?limit=1"])
   })
 }
 
