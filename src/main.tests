@@ -1,6 +1,7 @@
 // These tests run the real server beside an empty database, on a simulated network and clock.
 import json
 import keys { FakeKeys }
+import random
 import sql
 import tasks
 import server/access_test { Customer }
@@ -8,7 +9,9 @@ import server/db { Schema }
 import server/scenarios { Reply, TestClient, anonymous, as_user, becomes_true, kill, start, wait }
 import server/test_db
 import server/two_worlds
-import ./pledge { Kind }
+import ./chronicle
+import ./outcome
+import ./pledge { Kind, Pledge }
 
 with scenarios
 
@@ -515,6 +518,144 @@ test "those who join in one round are told in order of id, whichever side they j
       1: Moles joined the defenders, honoring their defense pact with Wolves.
       1: Bears joined the attackers, honoring their defense pact with Ravens.
       """
+  })
+}
+
+// ## A plain model
+// It keeps the treaties in a list, and plays feuds with the proved `outcome.resolve`. So it tests
+// what the proofs can't see: which treaties are loaded, in what order, and what's saved and shown.
+
+data ModelTreaty { pledge: Pledge, status: Text }
+
+// A treaty moves to the end of the list when it's signed. Guild n is parties[n - 1].
+type Model { parties: List<Party>, treaties: List<ModelTreaty> = [] }
+
+fn ModelTreaty.is_own(self, party: Party) -> Bool {
+  party.id == @pledge.proposer_id or party.id == @pledge.recipient_id
+}
+
+fn ModelTreaty.is_seen_by(self, party: Party) -> Bool {
+  @is_own(party) or not (@pledge.is_secret or @status == "proposed")
+}
+
+// Each guild is larger than those with lower ids.
+fn Model.propose(edit self, by: Party, to: Party, kind: Kind, is_secret: Bool) {
+  reply = by.propose(kind, to, is_secret)
+  is_taken = @treaties.any(treaty => {
+    is_open = treaty.status == "proposed" or treaty.status == "active"
+    is_open and treaty.pledge.kind == kind and treaty.is_own(by) and treaty.is_own(to)
+  })
+
+  is_refused = is_taken or (kind == :oath and to.id < by.id)
+  expect reply.status() == if is_refused { 409 } else { 201 }
+  if is_refused { return }
+  id = reply.text_at("id")
+  pledge = Pledge { id, kind, proposer_id: by.id, recipient_id: to.id, is_secret }
+  @treaties.push(ModelTreaty { pledge, status: "proposed" })
+}
+
+type Move = sign | drop | renounce
+
+fn Model.make_move(edit self, by: Party, move: Move, at: Size) {
+  treaty = copy @treaties[at]
+  (reply, needs) = match move {
+    :sign => (by.sign(treaty.pledge.id), "proposed")
+    :drop => (by.client.delete("/treaties/{treaty.pledge.id}"), "proposed")
+    :renounce => (by.renounce(treaty.pledge.id), "active")
+  }
+
+  if not treaty.is_own(by) {
+    expect reply.status() == 404
+  } else if move == :sign and by.id != treaty.pledge.recipient_id {
+    expect reply.status() == 403
+  } else if treaty.status != needs {
+    expect reply.status() == 409
+  } else {
+    expect reply.status() == if move == :drop { 204 } else { 200 }
+    @treaties.remove(at)
+    status = if move == :sign { "active" } else { "renounced" }
+    if move != :drop { @treaties.push(ModelTreaty { ..treaty, status }) }
+  }
+}
+
+// The sides and the chronicle of a feud among these treaties.
+fn play(treaties: [ModelTreaty], by: Party, against: Party) -> (Text, List<chronicle.Entry>) {
+  in_force = treaties.filter(treaty => treaty.status == "active").map(treaty => copy treaty.pledge)
+  played = outcome.resolve(in_force, by.id, against.id)
+  (attackers, defenders) = (played.guilds_on(:attackers), played.guilds_on(:defenders))
+  names = Map.of(played.guilds_involved(), guild => (guild, "Guild {guild}"))
+  ("{json.encode(attackers)} vs {json.encode(defenders)}", chronicle.write(played, names))
+}
+
+fn Model.preview(self, by: Party, against: Party) {
+  (sides, entries) = play(@treaties.filter(treaty => treaty.is_seen_by(by)), by, against)
+  reply = by.preview(against)
+  expect sides_in(reply) == sides and reply.json_at("chronicle") == json.encode(entries)
+}
+
+fn Model.declare(edit self, by: Party, against: Party) {
+  (sides, entries) = play(@treaties, by, against)
+  feud = by.declare(against)
+  expect sides_in(feud) == sides and chronicle_of(feud).json_at("items") == json.encode(entries)
+  expect anonymous().get("/feuds/{feud.int_at("id")}").body == feud.body
+
+  for edit treaty in @treaties {
+    for entry in entries {
+      is_cited = entry.treaty_id == treaty.pledge.id
+      if is_cited and entry.deed == :broke { treaty.status = "broken" }
+      if is_cited or entry.kept_treaty_id == treaty.pledge.id { treaty.pledge.is_secret = false }
+    }
+  }
+}
+
+fn Model.compare_treaties(self, viewer: Party) {
+  reply = viewer.client.get("/treaties")
+  listed = List.filled_by(reply.int_at("items.size"), at => {
+    (id, status) = (reply.text_at("items.{at}.id"), reply.text_at("items.{at}.status"))
+    "{id} {status} {reply.json_at("items.{at}.is_secret")}"
+  })
+
+  expected = @treaties
+    .filter(treaty => treaty.is_seen_by(viewer))
+    .map(treaty => "{treaty.pledge.id} {treaty.status} {treaty.pledge.is_secret}")
+  expect listed.sorted() == expected.sorted()
+}
+
+// Most steps make or sign a treaty, so that feuds have enough of them to spread through.
+fn Model.take_step(edit self, edit rng: random.Rng) {
+  var parties = copy @parties
+  rng.shuffle(edit parties)
+  (by, other) = (parties[0], parties[1])
+  proposals = @treaties.filter(treaty => treaty.status == "proposed")
+  match rng.below(20) {
+    0..=7 => @propose(by, other, Kind.all[rng.below(3)], is_secret: rng.below(2) == 0)
+    8..=13 => if rng.choice(proposals) is some(proposal) {
+      at = @treaties.find(proposal) else panic("it's from that list")
+      @make_move(copy @parties[proposal.pledge.recipient_id - 1], :sign, at)
+    }
+    14..=16 => if not @treaties.is_empty() {
+      @make_move(by, Move.all[rng.below(3)], rng.below(@treaties.size))
+    }
+    17..=18 => @preview(by, other)
+    else => {
+      @preview(by, other)
+      @declare(by, other)
+      for viewer in @parties { @compare_treaties(viewer) }
+    }
+  }
+
+  @compare_treaties(other)
+}
+
+test "treaties, previews and feuds agree with a plain model" {
+  set_time_limit(5m)
+  var rng = random.new(each(0..6))
+  with_server(() => {
+    var model = Model { parties: List.filled_by(5, at => found("Guild {at + 1}", at + 1)) }
+    for _ in 0..150 {
+      model.take_step(edit rng)
+      wait(1s)  // This keeps each leader under the limit on previews.
+    }
   })
 }
 
