@@ -1,8 +1,10 @@
 // All that follows from one declaration, whether it's real or only previewed.
+part unnamed_proofs
+
 import ./breach { Breach }
 import ./cascade { Place, Roll, Side }
 import ./pledge { Ledger, Pledge }
-import ./rules
+import ./rules { beats, calls, can_honor, is_prompt, restrains }
 
 // The claims are on the type, so they hold of whatever a route shows or saves.
 pub type Outcome {
