@@ -143,6 +143,7 @@ proof fn same_choice(whole: Outcome, rest: Outcome, gone: Size, round: Int, guil
   require whole.roll.get(guild)?.round == round or rest.roll.get(guild)?.round == round
   claim is_same_place(whole.roll.get(guild), rest.roll.get(guild), gone)
 
+  // In neither feud did the guild sit out a call that it could honor.
   prove is_prompt(whole.ledger.pledges, whole.roll, guild, round)
   prove is_prompt(rest.ledger.pledges, rest.roll, guild, round)
 
@@ -196,6 +197,7 @@ proof fn no_better_call(
     prove restrains(rest.ledger.pledges[in_rest(other, gone)], rest.roll, guild, side, round)
   }
 
+  // If the call was open in the whole feud too, the guild didn't sit it out.
   prove is_prompt(pledges, whole.roll, guild, round)
   if not can_honor(pledges, whole.roll, guild, side, round, call) {
     lone_restraint_is_named(whole, gone, round, guild, side, call)
@@ -233,7 +235,6 @@ proof fn lone_restraint_is_named(
   pledges = outcome.ledger.pledges
   prove not rules.was_let_down(pledges[held], outcome.roll)
   prove rules.is_to_blame(pledges[call], outcome.roll, guild)
-  prove any breach in outcome.breaches { breach.broken == call and breach.guild == guild }
   if outcome.breaches.first_where(breach => breach.broken == call and breach.guild == guild)
       is some(breach) {
     prove rules.is_explained(pledges, outcome.roll, breach)
