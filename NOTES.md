@@ -10,8 +10,9 @@ None.
    equally strong promises, the older one wins.
 4. My preview never depends on a secret treaty that I can't see, and nothing else gives one away
    until a chronicle names it.
-5. No treaty binds my guild unless I agreed to it, or after it has ended.
-6. A feud is saved whole or not at all, and its chronicle never changes.
+5. No treaty binds my guild unless I agreed to it, or after it has ended. Once it's signed, its terms
+   never change and it's never deleted.
+6. A feud is saved whole or not at all, and its parties and its chronicle never change.
 7. A feud's sides and chronicle read the same, word for word and in the same order, with or without
    any secret treaties that the chronicle doesn't name.
 8. A promise that a guild is said to have kept was already binding it in the round that the entry
@@ -38,7 +39,8 @@ None.
   can join opposite sides at once, and then both have broken it. Otherwise the later one has.
 - If a liege is in a feud and its vassal isn't on its side, the vassal has broken its oath, even if
   it joined first. But a liege that declares a feud on its own vassal takes the blame.
-- A guild that had already taken the other side breaks the treaty in the round after its partner joins.
+- A guild that's to blame though it had already taken a side broke the treaty in the round after its
+  partner joined.
 - A guild that breaks a treaty by joining the other side does so in the round in which it joins. It
   kept the promise that it joined for, if that outranks the broken one, and otherwise the oldest
   neutrality that stood in the way of its partner's call.

@@ -65,17 +65,31 @@ A list is `{items, next}`. Pass `next` as `after` for the following page, and `l
 
 ## What's proved, and what's tested
 
-**Proved,** for any list of treaties and any cascade that finishes (src/rules.stet has the exact terms):
+**Proved,** of every preview and declaration, for any list of treaties (src/rules.stet has the exact terms):
+- Working out who joins and what's broken always finishes, and never panics.
 - No guild is listed on both sides.
 - Each guild in a feud has a chain of treaties, all on its own side, back to that side's original party.
 - Each guild joins for the strongest call that it could honor in that round, the older winning a tie, and sits out no round in which it had one.
-- A treaty is found to be broken just when one of its parties was let down.
-- A guild that's found to have broken a treaty whose call it sat out broke it in the round of that call, to keep the oldest neutrality that held it back then.
-- A promise that a guild is found to have kept is its own, to a partner that joined before the round of the breach.
-- A secret treaty between other guilds makes no difference to who a preview says will join, or to which treaties it says will break.
+- A treaty is broken just when one of its parties was let down. Each party that NOTES.md holds to blame is named, once, and no other.
+- Each breach has the round and the reason that NOTES.md gives, whether the guild declared the feud, had already taken a side, sat out a call or joined the other side.
+- No guild is blamed for a treaty that isn't its own, or by a partner that's on its side or outside the feud. A liege is only blamed for an oath if it attacked its vassal.
+- A promise that a guild is said to have kept is its own, outranks the broken one, and wasn't broken too. Its partner joined before the round of the breach.
+- A chronicle has an entry for each joining and each breach, with the right guild, round, side, partner and treaties, and no other entries. The rounds are in order, and in each, those who joined come first.
+- A preview uses every public treaty and each of the caller's own, and a secret treaty between other guilds makes no difference to its outcome. If there's no such secret, a declaration on the same treaties has the same outcome.
+- Without a treaty that the chronicle doesn't name, the same guilds would join the same sides in the same rounds for the same treaties, and break the same treaties in the same rounds for the same reasons.
 
-**Checked by the database on every write:** a saved feud has each guild on at most one side, a chronicle's entries are never edited or deleted, and an ended treaty never comes back.
+The proofs begin at a list of treaties and end at a chronicle's entries. They don't cover SQL, the routes, an entry's sentence, or a request that runs out of time or memory. Writing a chronicle panics if a guild's name wasn't loaded. It's proved to need only the names that are asked for.
 
-**Only tested:** that the cascade finishes, loading the treaties in force in the order that they were signed, whom a chronicle blames, turning what was found into its entries, their wording and order, that a feud reads the same without the secret treaties that it doesn't name, saving a feud whole under races and faults, who may call each route, and that no other reply gives a secret treaty away.
+**Checked by the database on every write:**
+- A saved feud has each guild on at most one side.
+- A feud and its chronicle's entries are never edited or deleted, and only the transaction that saves a feud can add entries to it.
+- A signed treaty is never deleted, and its kind, its parties and its age never change. An ended treaty never comes back, and a public one never turns secret.
+- A guild's name never changes.
+
+**Only tested:**
+- Against a plain model, on drawn histories: that a treaty binds only from when its recipient signs it until it ends, that a route loads the right treaties in the order that they were signed, that it shows and saves what was worked out, and that a feud ends the treaties that it breaks and reveals just those that it names.
+- By playing a scene with and without the secret: that no reply tells an outsider of a secret treaty of any kind, a proposal, a renounced secret treaty, or one that a declared feud doesn't name. How long a reply takes isn't compared.
+- On drawn worlds: the rest of the order within a round, the order of the sides' lists, and that the wording and the order are the same without unnamed secret treaties.
+- By examples and simulations: the wording, saving a feud whole under races and faults, the quotas and rate limits, and who may call each route.
 
 test/large_world.py runs the built server on 10,000 guilds with 100,000 treaties, where a preview takes up to half a second and a declaration about 3 s. With a million treaties, which is as many as those guilds may have, and a chronicle of 770,000 entries, they took about 6 s and 90 s.
