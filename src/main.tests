@@ -6,7 +6,9 @@ import sql
 import tasks
 import server/access_test { Customer }
 import server/db { Schema }
-import server/scenarios { Reply, TestClient, anonymous, as_user, becomes_true, kill, start, wait }
+import server/scenarios {
+  Reply, TestClient, anonymous, as_user, becomes_true, kill, set_peer, start, wait,
+}
 import server/test_db
 import server/two_worlds
 import ./chronicle
@@ -791,6 +793,42 @@ test "whatever fails, a feud is saved whole or not at all, and a retry doesn't d
     expect saved[0][0] == "1 4 1 0" or saved[0][0] == "0 0 0 1"
     expect chronicle_of(ravens.declare(world.wolves)).int_at("items.size") == 4
     expect anonymous().get("/feuds").int_at("items.size") == 1
+  })
+}
+
+// ## A token that's replaced
+
+// The game replaces the guild's token `delay` after the requests are sent, on a slow database.
+// Once it has been told that that's done, no treaty or feud may change. Returns their statuses.
+fn oust_during(
+  guild: Party,
+  delay: Duration,
+  count: Int,
+  request: concurrent fn(Int) -> Reply,
+) -> List<Int> {
+  set_peer("sql", :slow(100ms))
+  (statuses, when_ousted) = tasks.all(
+    () => tasks.map_index(count, i => request(i).status()),
+    () => {
+      wait(delay)
+      expect game().post("/guilds/{guild.id}/token", "").status() == 201
+      treaties_and_feuds()
+    },
+  )
+
+  expect treaties_and_feuds() == when_ousted
+  statuses
+}
+
+fn treaties_and_feuds() -> List<scenarios.StoredRow> {
+  test_db.read_rows().filter(row => row.table == "treaty" or row.table == "feud")
+}
+
+test "an ousted leader's waiting declarations aren't saved after the token is replaced" {
+  with_server(() => {
+    (ravens, wolves) = (found("Ravens"), found("Wolves"))
+    statuses = oust_during(ravens, 1s, 8, _ => ravens.declare(wolves))
+    expect statuses.has(401) and statuses.all(status => status == 201 or status == 401)
   })
 }
 
