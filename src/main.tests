@@ -832,6 +832,54 @@ test "an ousted leader's waiting declarations aren't saved after the token is re
   })
 }
 
+table LeaderWrite | route: Str {
+  propose         | "POST /treaties"
+  drop            | "DELETE /treaties/:id"
+  sign            | "POST /treaties/:id/sign"
+  renounce        | "POST /treaties/:id/renounce"
+  declare         | "POST /feuds"
+}
+
+const game_writes: List<Text> = ["POST /guilds", "PATCH /guilds/:id", "POST /guilds/:id/token"]
+
+test "every route that writes is the game's, or is in the table of a leader's writes" {
+  with_server(() => {
+    served = scenarios.served_routes().map(((method, path)) => "{method} {path}")
+    listed = game_writes + LeaderWrite.all.map(write => "{write.route}")
+    expect served.filter(route => not route.starts_with("GET ")).sorted() == listed.sorted()
+  })
+}
+
+// A guild that can make any of those writes.
+type Writer { party: Party, partner: Party, offer: Text, pact: Text }
+
+fn writer(name: Str) -> Writer {
+  (party, partner) = (found(name), found("{name}' partners", 20))
+  offer = partner.propose(:neutrality, party).text_at("id")
+  Writer { offer, pact: party.agree(:pact, partner), party, partner }
+}
+
+fn Writer.send(self, write: LeaderWrite) -> Reply {
+  match write {
+    :propose => @party.propose(:oath, @partner)
+    :drop => @party.client.delete("/treaties/{@offer}")
+    :sign => @party.sign(@offer)
+    :renounce => @party.renounce(@pact)
+    :declare => @party.declare(@partner)
+  }
+}
+
+test "whenever a token is replaced, a write with it is saved before that or refused" {
+  set_time_limit(120s)
+  (write, delay) = (each(LeaderWrite.all), 100ms * each(0..6))
+  with_server(() => {
+    ravens = writer("Ravens")
+    before = treaties_and_feuds()
+    status = oust_during(ravens.party, delay, 1, _ => ravens.send(write))[0]
+    expect if treaties_and_feuds() == before { status == 401 } else { 200 <= status < 300 }
+  })
+}
+
 // ## The database's own rules
 
 // Why the database refuses a statement, or "" if it doesn't. The tests look for a rule's name in
@@ -943,11 +991,7 @@ fn set_up_guilds(name: Str) -> Customer {
   _ = first.client.delete("/treaties/{first.propose(:oath, second).text_at("id")}")
   _ = first.propose(:oath, second)
   _ = first.client.get("/treaties?after={first.client.get("/treaties?limit=1").text_at("next")}")
-  Customer {
-    people: [first.client, second.client],
-    staff: [game()],
-    staff_only: ["POST /guilds", "PATCH /guilds/:id", "POST /guilds/:id/token"],
-  }
+  Customer { people: [first.client, second.client], staff: [game()], staff_only: game_writes }
 }
 
 // This finds each route by itself, and fails if a leader can see or change others' treaties.
