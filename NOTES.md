@@ -17,6 +17,7 @@ None.
    any secret treaties that the chronicle doesn't name.
 8. A promise that a guild is said to have kept was already binding it in the round that the entry
    gives: its partner in that promise had joined in an earlier round.
+9. Once the game is told that a guild's token is replaced, nothing more is saved with the old one.
 
 ## Other rules
 - An oath is the strongest promise, then neutrality, then a defense pact.

@@ -6,6 +6,7 @@ import json { Json }
 import keys
 import sql { Row }
 import server/auth
+import server/db { Tx }
 import server/http { IfSignedIn, SignedIn, Staff }
 import server/rate
 import server/row_ids { Id }
@@ -17,42 +18,86 @@ import server/verbs
 // In order of rank, since the library knows a role by its number. The game itself is the staff.
 pub type Role = leader | game
 
+// A leader's token, by its hash, and the guild whose token it was when the request arrived.
+pub data Bearer { guild_id: Int, token_hash: [u8; 32] }
+
+pub type Caller = game | leader(Bearer)
+
+// Rate limits and idempotency keys go by this, so they pass to a guild's next leader.
+fn Caller.account(self) -> Text {
+  if self is :leader(bearer) { "{bearer.guild_id}" } else { "game" }
+}
+
 data TokenOwner is Row { id: Int }
 
-// The game's token is a setting. A leader's is stored as its hash, and signs in as the guild's id.
-pub fn sign_in(request: http.SignInRequest, admin_token: keys.Key) -> auth.SignIn<Text> {
+// The game's token is a setting. A leader's is stored as its hash.
+pub fn sign_in(request: http.SignInRequest, admin_token: keys.Key) -> auth.SignIn<Caller> {
   proof = auth.verify_key("ADMIN_TOKEN", request.bearer(), admin_token) catch e {
     return auth.key_unavailable(e)
   }
 
   if proof is not none {
-    return auth.by_proof_lookup(proof, _ => :found("game", Int(Role.game)))
+    return auth.by_proof_lookup_with_id(
+      proof,
+      _ => :found(Caller.game, Int(Role.game)),
+      caller => caller.account(),
+    )
   }
 
-  auth.by_hash(request.bearer(), hash => {
-    guild = Guilds.whole().find_by_token<TokenOwner>("token_hash", hash) else return :unknown
-    :found("{guild.id}", Int(Role.leader))
-  })
+  auth.by_hash_with_id(
+    request.bearer(),
+    token_hash => {
+      guild =
+        Guilds.whole().find_by_token<TokenOwner>("token_hash", token_hash) else return :unknown
+      :found(Caller.leader(Bearer { guild_id: guild.id, token_hash }), Int(Role.leader))
+    },
+    caller => caller.account(),
+  )
 }
 
-// The guild that a caller leads. The game leads none.
-fn guild_led_by(id: Str, role: Int) -> Int? {
-  if role != Int(Role.leader) { return none }
-  id.to_int() else panic("a leader signs in as a guild's id")
+// The game leads no guild.
+fn bearer_of(by: SignedIn<Caller>) -> Bearer {
+  :leader(bearer) = by.id else fail error.forbidden()
+  bearer
 }
-
-// A caller who acts for a guild.
-pub check Leader { pub readonly guild_id: Int }
 
 const leader_requests = rate.Rate { name: "leader_requests", n: 300, per: 1m }
 
-pub Leader is verbs.Caller<Text> {
+// A leader who only looks. A route that writes can't take one.
+pub check ReadingLeader { pub readonly guild_id: Int }
+
+pub ReadingLeader is verbs.Caller<Caller> {
+  checks = ["leader"]
+  may_write = false
+
+  fn enter(by: SignedIn<Caller>, _request: http.Request) {
+    rate.enforce(leader_requests, by.id.account())
+  }
+
+  fn admit(take by: SignedIn<Caller>, _given: (), edit _tx: verbs.NoDatabase) -> ReadingLeader {
+    ReadingLeader { guild_id: bearer_of(by).guild_id }
+  }
+}
+
+// A leader who acts for a guild. A write may have waited since it arrived, so its token is looked
+// up again, and the guild's row stays locked so that the token can't be replaced before the commit.
+pub check Leader { pub readonly guild_id: Int }
+
+pub Leader is verbs.Caller<Caller> {
   checks = ["leader"]
 
-  fn enter(by: SignedIn<Text>, _request: http.Request) { rate.enforce(leader_requests, by.id) }
+  fn enter(by: SignedIn<Caller>, _request: http.Request) {
+    rate.enforce(leader_requests, by.id.account())
+  }
 
-  fn admit(take by: SignedIn<Text>, _given: (), edit _tx: verbs.NoDatabase) -> Leader {
-    Leader { guild_id: guild_led_by(by.id, by.role) else fail error.forbidden() }
+  fn admit(take by: SignedIn<Caller>, _given: (), edit tx: Tx) -> Leader {
+    bearer = bearer_of(by)
+    guild = tx.one<TokenOwner>("""
+      select id from {Guilds.rows()} where id = {bearer.guild_id} and token_hash = {bearer.token_hash}
+      for no key update
+      """)
+      else fail error.new(401, "That token has been replaced.")
+    Leader { guild_id: guild.id }
   }
 }
 
@@ -71,7 +116,7 @@ pub data Guild is Json, Row { id: Id<Guilds>, name: Text, members: Int }
 
 pub fn guilds() -> sql.Rows<Guild> { "select id, name, members from {Guilds.rows()}" }
 
-pub fn guilds_for_game(_: Staff<Text>) -> sql.Writable<Guilds, sql.Everyone> { Guilds.rows() }
+pub fn guilds_for_game(_: Staff<Caller>) -> sql.Writable<Guilds, sql.Everyone> { Guilds.rows() }
 
 // ## Treaties
 
@@ -98,11 +143,12 @@ fn treaties_seen_by(guild_id: Int?) -> sql.Rows<Treaties> {
     .read_only()
 }
 
-pub fn treaties_known_to(leader: Leader) -> sql.Rows<Treaties> { treaties_seen_by(leader.guild_id) }
+pub fn treaties_known_to(leader: ReadingLeader) -> sql.Rows<Treaties> {
+  treaties_seen_by(leader.guild_id)
+}
 
-pub fn visible_treaties(viewer: IfSignedIn<Text>) -> sql.Rows<Treaties> {
-  caller = viewer.caller else return treaties_seen_by(none)
-  treaties_seen_by(guild_led_by(caller.id, caller.role))
+pub fn visible_treaties(viewer: IfSignedIn<Caller>) -> sql.Rows<Treaties> {
+  treaties_seen_by(if viewer.caller?.id is some(:leader(bearer)) { bearer.guild_id } else { none })
 }
 
 // Secret ones too. package.stet lets only the declaration of a feud call this.

@@ -8,14 +8,14 @@ import server/http { Anyone, Created }
 import server/owned
 import server/row
 import server/verbs { Verbs }
-import ./access { Leader }
+import ./access { Caller, Leader }
 import ./cascade { Side }
 import ./chronicle { Entry }
 import ./guilds
 import ./outcome
 import ./treaties
 
-pub fn add_routes(edit router: http.Router<Text>) {
+pub fn add_routes(edit router: http.Router<Caller>) {
   // A cascade can reach every guild in the game, so it gets more room than other requests.
   roomy = http.Options { cpu: 30s, memory: 1 << 30, time_limit: 2m }
   router.with(roomy, group => group.change("POST /feuds", declare))
@@ -34,7 +34,7 @@ data Declaration is Json { defender_id: Int }
 
 fn declare(leader: Leader, edit tx: Tx, declaration: Declaration) -> Created<FeudAndSides> {
   (attacker, defender) = (leader.guild_id, declaration.defender_id)
-  guilds.check_defender(edit tx, leader, defender)
+  guilds.check_defender(edit tx, attacker, defender)
   check_quota(edit tx, leader)
 
   pledges = treaties.in_force(edit tx, access.every_treaty().read_only())

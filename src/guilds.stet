@@ -8,9 +8,9 @@ import server/db { Page, Tx }
 import server/http { Anyone, Created, Staff }
 import server/owned
 import server/verbs { Verbs }
-import ./access { Guild, Leader }
+import ./access { Caller, Guild, ReadingLeader }
 
-pub fn add_routes(edit router: http.Router<Text>) {
+pub fn add_routes(edit router: http.Router<Caller>) {
   router.read("GET /guilds", list)
   router.read("GET /guilds/:id", show)
   router.change("POST /guilds", register)
@@ -27,7 +27,7 @@ fn list(_: Anyone, paging: owned.Wanted<200>) -> Page<Guild> {
 
 fn show(_: Anyone, id: Int) -> Guild { error.found(db.find<Guild>(access.guilds(), id)) }
 
-fn show_own(leader: Leader) -> Guild {
+fn show_own(leader: ReadingLeader) -> Guild {
   error.found(db.find<Guild>(access.guilds(), leader.guild_id))
 }
 
@@ -37,8 +37,8 @@ pub fn names(edit tx: Tx, ids: [Int]) -> Map<Int, Text> {
 }
 
 // A feud is with another guild, which has to exist.
-pub fn check_defender(edit tx: Tx, attacker: Leader, defender_id: Int) {
-  if defender_id == attacker.guild_id {
+pub fn check_defender(edit tx: Tx, attacker_id: Int, defender_id: Int) {
+  if defender_id == attacker_id {
     fail error.bad_request("A guild can't feud with itself.", code: "same_guild")
   }
 
@@ -59,7 +59,7 @@ type MemberCount = Int where it >= 1
 
 data NewGuild is Json { name: Name, members: MemberCount }
 
-fn register(game: Staff<Text>, edit tx: Tx, new: NewGuild) -> Created<Guild> {
+fn register(game: Staff<Caller>, edit tx: Tx, new: NewGuild) -> Created<Guild> {
   Created(
     tx.execute_one<Guild>("""
       insert into {access.guilds_for_game(game)} (name, name_key, members)
@@ -72,7 +72,7 @@ fn register(game: Staff<Text>, edit tx: Tx, new: NewGuild) -> Created<Guild> {
 
 data NewSize is Json { members: MemberCount }
 
-fn resize(game: Staff<Text>, edit tx: Tx, id: Int, new: NewSize) -> Guild {
+fn resize(game: Staff<Caller>, edit tx: Tx, id: Int, new: NewSize) -> Guild {
   error.found(tx.execute_one<Guild>("""
     update {access.guilds_for_game(game)} set members = {new.members} where id = {id}
     returning id, name, members
@@ -80,7 +80,7 @@ fn resize(game: Staff<Text>, edit tx: Tx, id: Int, new: NewSize) -> Guild {
 }
 
 // The guild's last token stops working, as it should when the guild has a new leader.
-fn replace_token(game: Staff<Text>, edit tx: Tx, id: Int) -> http.Response {
+fn replace_token(game: Staff<Caller>, edit tx: Tx, id: Int) -> http.Response {
   token = auth.new_token()
   tx.must_change(
     "update {access.guilds_for_game(game)} set token_hash = {token.hash} where id = {id}"

@@ -9,14 +9,14 @@ import system
 import server/config
 import server/db { Db }
 import server/http
-import ./access { Role }
+import ./access { Caller, Role }
 import ./database
 import ./feuds
 import ./guilds
 import ./previews
 import ./treaties
 
-fn add_routes(edit router: http.Router<Text>) {
+fn add_routes(edit router: http.Router<Caller>) {
   guilds.add_routes(edit router)
   treaties.add_routes(edit router)
   previews.add_routes(edit router)

@@ -880,6 +880,17 @@ test "whenever a token is replaced, a write with it is saved before that or refu
   })
 }
 
+test "a write whose body comes slowly is saved, unless its token is replaced meanwhile" {
+  with_server(() => {
+    (ravens, wolves) = (found("Ravens"), found("Wolves"))
+    slow = Party { ..ravens, client: ravens.client.with_slow_body(5s) }
+    expect slow.declare(wolves).status() == 201
+
+    // The library looks the caller up again after a slow body, and this is how it refuses.
+    expect oust_during(slow, 1s, 1, _ => slow.declare(wolves)) == [503]
+  })
+}
+
 // ## The database's own rules
 
 // Why the database refuses a statement, or "" if it doesn't. The tests look for a rule's name in

@@ -4,14 +4,14 @@ import server/db
 import server/http
 import server/rate
 import server/verbs { Verbs }
-import ./access { Leader }
+import ./access { Caller, ReadingLeader }
 import ./chronicle { Entry }
 import ./guilds
 import ./outcome
 import ./treaties
 
 // A cascade can reach every guild in the game, so it gets more room than other requests.
-pub fn add_routes(edit router: http.Router<Text>) {
+pub fn add_routes(edit router: http.Router<Caller>) {
   router.with(
     http.Options { cpu: 10s, memory: 1 << 30 },
     group => group.read("GET /preview", preview),
@@ -25,11 +25,11 @@ data Preview is Json { attackers: List<Int>, defenders: List<Int>, chronicle: Li
 
 // The cascade runs between two short snapshots, so it holds no connection. Guilds are never renamed
 // or deleted, so the second one agrees with the first.
-fn preview(leader: Leader, request: http.Request, target: Target) -> Preview {
+fn preview(leader: ReadingLeader, request: http.Request, target: Target) -> Preview {
   rate.enforce(leader_previews, "{leader.guild_id}")
   (attacker, defender) = (leader.guild_id, target.defender_id)
   pledges = db.snapshot(tx => {
-    guilds.check_defender(edit tx, leader, defender)
+    guilds.check_defender(edit tx, attacker, defender)
     treaties.in_force(edit tx, access.treaties_known_to(leader))
   })
 

@@ -10,10 +10,10 @@ import server/owned
 import server/row
 import server/row_ids { Id }
 import server/verbs { Verbs }
-import ./access { Guild, Leader, Treaties }
+import ./access { Caller, Guild, Leader, Treaties }
 import ./pledge { Kind, Pledge }
 
-pub fn add_routes(edit router: http.Router<Text>) {
+pub fn add_routes(edit router: http.Router<Caller>) {
   router.read("GET /treaties", list)
   router.read("GET /treaties/:id", show)
   router.change("POST /treaties", propose)
@@ -47,14 +47,14 @@ pub fn in_force(edit tx: Tx, rows: sql.Rows<Treaties>) -> List<Pledge> {
 
 data Filter is http.Query { guild_id: Int? = none, status: Status? = none }
 
-fn list(viewer: IfSignedIn<Text>, filter: Filter, paging: owned.Wanted<200>) -> Page<Treaty> {
+fn list(viewer: IfSignedIn<Caller>, filter: Filter, paging: owned.Wanted<200>) -> Page<Treaty> {
   var rows = access.visible_treaties(viewer)
   if filter.guild_id is some(id) { rows = rows.where("{id} in (proposer_id, recipient_id)") }
   if filter.status is some(status) { rows = rows.where("status = {status}") }
   db.page<Treaty>(rows, "proposed_at, id", paging.page())
 }
 
-fn show(viewer: IfSignedIn<Text>, id: Str) -> Treaty {
+fn show(viewer: IfSignedIn<Caller>, id: Str) -> Treaty {
   error.found(db.find<Treaty>(access.visible_treaties(viewer), id))
 }
 
