@@ -891,6 +891,33 @@ test "a write whose body comes slowly is saved, unless its token is replaced mea
   })
 }
 
+// ## A busy realm
+
+// A declaration takes about a quarter of a minute on this database, as it does in a large world.
+fn slow_the_database() { set_peer("sql", :slow(1.5s)) }
+
+test "a slow declaration is saved, though guilds keep renouncing pacts that it would break" {
+  set_time_limit(120s)
+  with_server(() => {
+    (ravens, wolves) = (found("Ravens"), found("Wolves"))
+    allies = List.filled_by(12, at => found("Ally {at}"))
+    pacts = allies.map(ally => [wolves, ravens].map(partner => ally.agree(:pact, partner))[1])
+
+    slow_the_database()
+    (feud, _) = tasks.all(
+      () => ravens.patient().declare(wolves),
+      () => tasks.map_index(allies.size, at => {
+        wait(10s * at)
+        allies[at].patient().renounce(pacts[at]).status()
+      }),
+    )
+
+    expect feud.status() == 201
+  })
+}
+
+fn Party.patient(self) -> Party { Party { ..self, client: @client.with_timeout(10m) } }
+
 // ## The database's own rules
 
 // Why the database refuses a statement, or "" if it doesn't. The tests look for a rule's name in
