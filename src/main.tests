@@ -916,6 +916,38 @@ test "a slow declaration is saved, though guilds keep renouncing pacts that it w
   })
 }
 
+fn time_to_declare(by: Party, against: Party) -> Duration {
+  began = Clock.monotonic()
+  expect by.patient().declare(against).status() == 201
+  Clock.monotonic() - began
+}
+
+test "no kind of write by the guilds in a feud sets its declaration back, or fails because of it" {
+  set_time_limit(120s)
+  write = each(LeaderWrite.all)
+  with_server(() => {
+    (ravens, wolves) = (found("Ravens"), found("Wolves"))
+    (otters, moles) = (found("Otters"), found("Moles"))
+    allies = List.filled_by(4, at => writer("Ally {at}"))
+    for ally in allies {
+      for partner in [wolves, ravens] { _ = ally.party.agree(:pact, partner) }
+    }
+
+    slow_the_database()
+    alone = time_to_declare(otters, moles)
+    (among_others, statuses) = tasks.all(
+      () => time_to_declare(ravens, wolves),
+      () => tasks.map_index(allies.size, at => {
+        wait(5s * (at + 1))
+        Writer { ..copy allies[at], party: allies[at].party.patient() }.send(write).status()
+      }),
+    )
+
+    expect among_others < alone * 3 / 2
+    expect statuses.all(status => 200 <= status < 300)
+  })
+}
+
 fn Party.patient(self) -> Party { Party { ..self, client: @client.with_timeout(10m) } }
 
 // ## The database's own rules
