@@ -1,48 +1,11 @@
 #!/usr/bin/env python3
 """Runs the built server on two large worlds: a crowded one, and one long chain of treaties."""
-import json
-import os
-import subprocess
 import time
-import urllib.request
 from concurrent.futures import ThreadPoolExecutor
 
+from harness import GAME_TOKEN, add_guilds, call, crowd, replace_treaties, server, timed, token_of
+
 GUILDS = 10_000
-GAME_TOKEN = "the-game-token-for-this-script"
-
-
-def call(method, path, token=None, body=None):
-    headers = {"content-type": "application/json"}
-    if token:
-        headers["authorization"] = f"Bearer {token}"
-    data = None if body is None else json.dumps(body).encode()
-    request = urllib.request.Request(os.environ["URL"] + path, data, headers, method=method)
-    with urllib.request.urlopen(request, timeout=60) as reply:
-        return json.load(reply)
-
-
-def timed(label, *request):
-    began = time.monotonic()
-    reply = call(*request)
-    print(f"{label}: {time.monotonic() - began:.2f} s")
-    return reply
-
-
-def run_sql(statement):
-    command = ["psql", os.environ["DATABASE_URL"], "-qv", "ON_ERROR_STOP=1", "-c", statement]
-    subprocess.run(command, check=True)
-
-
-def replace_treaties(pairs):
-    """`pairs` is a query for each new treaty's kind and its two guilds."""
-    run_sql(f"""
-        update treaty set status = 'renounced' where status = 'active';
-        insert into treaty
-          (id, kind, proposer_id, recipient_id, is_secret, status, signed_at, seniority)
-        select md5(seniority::text), kind, one, other, false, 'active', now(), seniority
-        from (select *, nextval('treaty_seniority') as seniority from ({pairs}) pairs) numbered
-        on conflict do nothing;
-        analyze guild, treaty""")
 
 
 def read_chronicle(feud):
@@ -77,10 +40,6 @@ def play(label, token, defender):
     return feud
 
 
-def token_of(guild):
-    return call("POST", f"/guilds/{guild}/token", GAME_TOKEN)["token"]
-
-
 def play_while_busy():
     """Feuds read every treaty, so they conflict with all other writes. Each still has to finish."""
     def declare(guild):
@@ -104,26 +63,11 @@ def play_while_busy():
             job.result()
 
 
-def wait_until_up():
-    for _ in range(300):
-        try:
-            return call("GET", "/guilds")
-        except OSError:
-            time.sleep(0.1)
-    raise SystemExit("the server didn't start")
-
-
-def main():
-    wait_until_up()
-    run_sql(f"""
-        insert into guild (name, name_key, members)
-        select lpad(n::text, 60, 'x'), n, n from generate_series(1, {GUILDS}) n""")
+with server():
+    add_guilds(GUILDS)
     token = token_of(1)
 
-    replace_treaties(f"""
-        select (array['pact', 'pact', 'pact', 'oath', 'neutrality'])[1 + step % 5] as kind,
-          n as one, 1 + (n + abs(hashtext(n || ' ' || step)::bigint) % {GUILDS - 1}) % {GUILDS} as other
-        from generate_series(1, {GUILDS}) n, generate_series(1, 10) step""")
+    crowd(GUILDS, 10)
     crowded = play("100,000 treaties", token, 2)
     assert len(crowded["attackers"]) + len(crowded["defenders"]) > GUILDS // 2
     play_while_busy()
@@ -131,11 +75,3 @@ def main():
     replace_treaties(
         f"select 'pact' as kind, n as one, n + 1 as other from generate_series(2, {GUILDS - 1}) n")
     assert play("one chain", token, 2)["defenders"] == list(range(2, GUILDS + 1))
-
-
-server = subprocess.Popen([os.environ["PROGRAM"]], env={**os.environ, "ADMIN_TOKEN": GAME_TOKEN})
-try:
-    main()
-finally:
-    server.terminate()
-    server.wait()

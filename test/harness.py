@@ -1,0 +1,98 @@
+"""What the scripts that run the built server have in common."""
+import json
+import os
+import subprocess
+import time
+import urllib.error
+import urllib.request
+from contextlib import contextmanager
+
+GAME_TOKEN = "the-game-token-for-this-script"
+
+
+def port_of(copy):
+    return int(os.environ["PORT"]) + copy
+
+
+def send(method, path, token=None, body=None, copy=0):
+    """Returns the reply's status and its JSON."""
+    headers = {"content-type": "application/json"}
+    if token:
+        headers["authorization"] = f"Bearer {token}"
+    data = None if body is None else json.dumps(body).encode()
+    url = f"http://127.0.0.1:{port_of(copy)}{path}"
+    try:
+        reply = urllib.request.urlopen(urllib.request.Request(url, data, headers, method=method), timeout=330)
+    except urllib.error.HTTPError as refusal:
+        reply = refusal
+    with reply:
+        return reply.status, json.loads(reply.read() or "null")
+
+
+def call(*request, copy=0):
+    status, reply = send(*request, copy=copy)
+    assert status < 300, (request[:2], status, reply)
+    return reply
+
+
+def timed(label, *request):
+    began = time.monotonic()
+    reply = call(*request)
+    print(f"{label}: {time.monotonic() - began:.2f} s")
+    return reply
+
+
+def token_of(guild):
+    return call("POST", f"/guilds/{guild}/token", GAME_TOKEN)["token"]
+
+
+def run_sql(statement):
+    command = ["psql", os.environ["DATABASE_URL"], "-qAtv", "ON_ERROR_STOP=1", "-c", statement]
+    return subprocess.run(command, check=True, stdout=subprocess.PIPE, text=True).stdout.strip()
+
+
+def add_guilds(count):
+    run_sql(f"""
+        insert into guild (name, name_key, members)
+        select lpad(n::text, 60, 'x'), n, n from generate_series(1, {count}) n""")
+
+
+def replace_treaties(pairs):
+    """`pairs` is a query for each new treaty's kind and its two guilds."""
+    run_sql(f"""
+        update treaty set status = 'renounced' where status = 'active';
+        insert into treaty
+          (id, kind, proposer_id, recipient_id, is_secret, status, signed_at, seniority)
+        select md5(seniority::text), kind, one, other, false, 'active', now(), seniority
+        from (select *, nextval('treaty_seniority') as seniority from ({pairs}) pairs) numbered
+        on conflict do nothing;
+        analyze guild, treaty""")
+
+
+def crowd(guilds, each):
+    """Has each guild propose so many treaties, of all kinds, to scattered others who sign them."""
+    replace_treaties(f"""
+        select (array['pact', 'pact', 'pact', 'oath', 'neutrality'])[1 + step % 5] as kind,
+          n as one, 1 + (n + abs(hashtext(n || ' ' || step)::bigint) % {guilds - 1}) % {guilds} as other
+        from generate_series(1, {guilds}) n, generate_series(1, {each}) step""")
+
+
+def wait_until_up(copy):
+    for _ in range(300):
+        try:
+            return call("GET", "/guilds", copy=copy)
+        except OSError:
+            time.sleep(0.1)
+    raise SystemExit("the server didn't start")
+
+
+@contextmanager
+def server(copy=0):
+    settings = {**os.environ, "ADMIN_TOKEN": GAME_TOKEN, "PORT": str(port_of(copy))}
+    process = subprocess.Popen([os.environ["PROGRAM"]], env=settings)
+    try:
+        wait_until_up(copy)
+        yield
+    finally:
+        process.terminate()
+        process.wait()
