@@ -1,0 +1,73 @@
+#!/usr/bin/env python3
+"""Races two copies of the built server, which have only the database to keep them in step."""
+import time
+from concurrent.futures import ThreadPoolExecutor
+
+from harness import add_guilds, call, replace_treaties, run_sql, send, server, token_of
+
+GUILDS = 2000
+
+
+def at_once(requests):
+    """Sends the requests to each copy in turn, without waiting."""
+    with ThreadPoolExecutor(len(requests)) as pool:
+        jobs = [pool.submit(send, *request, copy=at % 2) for at, request in enumerate(requests)]
+        return [job.result() for job in jobs]
+
+
+def proposal(recipient):
+    return {"kind": "neutrality", "recipient_id": recipient, "is_secret": False}
+
+
+def race_for_the_last_feud(guild):
+    run_sql(f"insert into feud (attacker_id, defender_id) select {guild}, 1 from generate_series(1, 49)")
+    replies = at_once([("POST", "/feuds", token_of(guild), {"defender_id": 1})] * 4)
+    assert sorted(status for status, _ in replies) == [201, 429, 429, 429], replies
+
+
+def race_for_the_last_treaty(guild):
+    replace_treaties(f"select 'pact' as kind, {guild} as one, n as other from generate_series(101, 299) n")
+    token = token_of(guild)
+    offer = call("POST", "/treaties", token_of(1), proposal(guild))["id"]
+    replies = at_once([("POST", f"/treaties/{offer}/sign", token)]
+                      + [("POST", "/treaties", token, proposal(other)) for other in (101, 102, 103)])
+    assert sorted(reply.get("code", "") for _, reply in replies) == [""] + ["too_many_treaties"] * 3, replies
+
+
+def pacts_with_both_sides():
+    """A feud between guilds 1 and 2 breaks each other guild's pact with 1. Returns guild 3's."""
+    replace_treaties(f"""
+        select 'pact' as kind, n as one, side as other
+        from generate_series(3, {GUILDS}) n, generate_series(1, 2) side order by side desc""")
+    return run_sql("select id from treaty where status = 'active' and proposer_id = 3 and recipient_id = 1")
+
+
+def times_broken(treaty):
+    return int(run_sql(f"select count(*) from chronicle_entry where deed = 'broke' and treaty_id = '{treaty}'"))
+
+
+def race_two_feuds():
+    pact = pacts_with_both_sides()
+    replies = at_once([("POST", "/feuds", token_of(by), {"defender_id": 3 - by}) for by in (1, 2)])
+    assert [status for status, _ in replies] == [201, 201] and times_broken(pact) == 1
+
+
+def renounce_during_a_feud(delay):
+    pact, token = pacts_with_both_sides(), token_of(3)
+    with ThreadPoolExecutor(1) as pool:
+        feud = pool.submit(call, "POST", "/feuds", token_of(1), {"defender_id": 2})
+        time.sleep(delay)
+        status, _ = send("POST", f"/treaties/{pact}/renounce", token, copy=1)
+        feud.result()
+    ending = (status, call("GET", f"/treaties/{pact}")["status"], times_broken(pact))
+    assert ending in [(200, "renounced", 0), (409, "broken", 1)], ending
+
+
+with server(0), server(1):
+    add_guilds(GUILDS)
+    for guild in range(10, 20):
+        race_for_the_last_feud(guild)
+        race_for_the_last_treaty(guild)
+    for delay in (0, 0.02, 0.05, 0.1):
+        race_two_feuds()
+        renounce_during_a_feud(delay)
