@@ -948,6 +948,38 @@ test "no kind of write by the guilds in a feud sets its declaration back, or fai
   })
 }
 
+// Reading a chronicle may not take much longer during these requests than it does without them.
+// Returns their statuses.
+fn read_during(count: Int, request: concurrent fn(Int) -> Reply) -> List<Int> {
+  expect found("Hares").declare(found("Stoats")).status() == 201
+  set_peer("sql", :slow(200ms))
+  alone = time_to_read()
+  (statuses, among_others) = tasks.all(
+    () => tasks.map_index(count, i => request(i).status()),
+    () => {
+      wait(1s)
+      time_to_read()
+    },
+  )
+
+  expect among_others < alone * 3 / 2
+  statuses
+}
+
+fn time_to_read() -> Duration {
+  began = Clock.monotonic()
+  expect anonymous().with_timeout(1m).get("/feuds/1/chronicle").status() == 200
+  Clock.monotonic() - began
+}
+
+test "one leader's burst of declarations doesn't keep players from reading a chronicle" {
+  set_time_limit(120s)
+  with_server(() => {
+    (ravens, wolves) = (found("Ravens"), found("Wolves"))
+    expect read_during(30, _ => ravens.patient().declare(wolves)).all(status => status == 201)
+  })
+}
+
 fn Party.patient(self) -> Party { Party { ..self, client: @client.with_timeout(10m) } }
 
 // ## The database's own rules
