@@ -854,7 +854,7 @@ test "every route that writes is the game's, or is in the table of a leader's wr
 type Writer { party: Party, partner: Party, offer: Text, pact: Text }
 
 fn writer(name: Str) -> Writer {
-  (party, partner) = (found(name), found("{name}' partners", 20))
+  (party, partner) = (found(name).patient(), found("{name}' partners", 20))
   offer = partner.propose(:neutrality, party).text_at("id")
   Writer { offer, pact: party.agree(:pact, partner), party, partner }
 }
@@ -939,7 +939,7 @@ test "no kind of write by the guilds in a feud sets its declaration back, or fai
       () => time_to_declare(ravens, wolves),
       () => tasks.map_index(allies.size, at => {
         wait(5s * (at + 1))
-        Writer { ..copy allies[at], party: allies[at].party.patient() }.send(write).status()
+        allies[at].send(write).status()
       }),
     )
 
@@ -948,28 +948,34 @@ test "no kind of write by the guilds in a feud sets its declaration back, or fai
   })
 }
 
-// Reading a chronicle may not take much longer during these requests than it does without them.
-// Returns their statuses.
-fn read_during(count: Int, request: concurrent fn(Int) -> Reply) -> List<Int> {
-  expect found("Hares").declare(found("Stoats")).status() == 201
-  set_peer("sql", :slow(200ms))
-  alone = time_to_read()
-  (statuses, among_others) = tasks.all(
-    () => tasks.map_index(count, i => request(i).status()),
-    () => {
-      wait(1s)
-      time_to_read()
-    },
-  )
-
-  expect among_others < alone * 3 / 2
-  statuses
+// Holds up every statement about treaties while `f` runs, as a long declaration can.
+fn with_treaties_locked(f: fn()) {
+  var connection = test_db.of_scene()
+  connection.idle_transaction_timeout = none
+  with db.Pool = db.new_pool(), db.Db = connection {
+    db.transaction_no_retry(tx => {
+      _ = tx.execute_and_count("lock table treaty in access exclusive mode")
+      f()
+    })
+  }
 }
 
-fn time_to_read() -> Duration {
-  began = Clock.monotonic()
-  expect anonymous().with_timeout(1m).get("/feuds/1/chronicle").status() == 200
-  Clock.monotonic() - began
+// A chronicle has to be read at once, even while these requests are held up. Returns their
+// statuses.
+fn read_during(count: Int, request: concurrent fn(Int) -> Reply) -> List<Int> {
+  expect found("Hares").declare(found("Stoats")).status() == 201
+  (statuses, _) = tasks.all(
+    () => {
+      wait(1s)
+      tasks.map_index(count, i => request(i).status())
+    },
+    () => with_treaties_locked(() => {
+      wait(5s)
+      expect anonymous().with_timeout(1s).get("/feuds/1/chronicle").end is :status(200)
+    }),
+  )
+
+  statuses
 }
 
 test "one leader's burst of declarations doesn't keep players from reading a chronicle" {
@@ -977,6 +983,25 @@ test "one leader's burst of declarations doesn't keep players from reading a chr
   with_server(() => {
     (ravens, wolves) = (found("Ravens"), found("Wolves"))
     expect read_during(30, _ => ravens.patient().declare(wolves)).all(status => status == 201)
+  })
+}
+
+test "no kind of write keeps players from reading, even if more guilds send it than there are connections" {
+  set_time_limit(120s)
+  write = each(LeaderWrite.all)
+  with_server(() => {
+    writers = List.filled_by(18, at => writer("Guild {at}"))
+    expect read_during(writers.size, at => writers[at].send(write))
+      .all(status => 200 <= status < 300)
+  })
+}
+
+test "previews don't keep players from reading, even if several leaders send all that they may" {
+  set_time_limit(120s)
+  with_server(() => {
+    parties = List.filled_by(4, at => found("Guild {at}"))
+    statuses = read_during(40, i => parties[i % 4].patient().preview(parties[(i + 1) % 4]))
+    expect statuses.all(status => status == 200)
   })
 }
 

@@ -92,7 +92,7 @@ def server(copy=0):
     process = subprocess.Popen([os.environ["PROGRAM"]], env=settings)
     try:
         wait_until_up(copy)
-        yield
+        yield process
     finally:
         process.terminate()
         process.wait()

@@ -1,5 +1,6 @@
 #!/usr/bin/env python3
 """Runs the built server on two large worlds: a crowded one, and one long chain of treaties."""
+import sys
 import time
 from concurrent.futures import ThreadPoolExecutor
 
@@ -40,6 +41,23 @@ def play(label, token, defender):
     return feud
 
 
+def preview_in_bursts(process):
+    """Each preview holds every treaty in memory, so only a few may be worked out at once."""
+    def peak_megabytes():
+        with open(f"/proc/{process.pid}/status") as status:
+            return next(int(line.split()[1]) // 1024 for line in status if line.startswith("VmHWM"))
+
+    def preview(token):
+        call("GET", "/preview?defender_id=2", token)
+
+    preview(token_of(6))
+    for_one = peak_megabytes()
+    with ThreadPoolExecutor(30) as pool:
+        list(pool.map(preview, [token_of(guild) for guild in (7, 8, 9)] * 10))
+    print(f"one preview: {for_one} MB, thirty: {peak_megabytes()} MB")
+    assert peak_megabytes() < 6 * for_one
+
+
 def play_while_busy():
     """Feuds read every treaty, so they conflict with all other writes. Each still has to finish."""
     def declare(guild):
@@ -63,11 +81,13 @@ def play_while_busy():
             job.result()
 
 
-with server():
+with server() as process:
     add_guilds(GUILDS)
     token = token_of(1)
 
     crowd(GUILDS, 10)
+    if sys.platform == "linux":
+        preview_in_bursts(process)
     crowded = play("100,000 treaties", token, 2)
     assert len(crowded["attackers"]) + len(crowded["defenders"]) > GUILDS // 2
     play_while_busy()
