@@ -80,7 +80,8 @@ pub ReadingLeader is verbs.Caller<Caller> {
 }
 
 // A leader who acts for a guild. A write may have waited since it arrived, so its token is looked
-// up again, and the guild's row stays locked so that the token can't be replaced before the commit.
+// up again. The guild's row stays locked until the commit, so the token can't be replaced
+// meanwhile, and the guild's writes count its quotas one at a time.
 pub check Leader { pub readonly guild_id: Int }
 
 pub Leader is verbs.Caller<Caller> {
@@ -151,8 +152,22 @@ pub fn visible_treaties(viewer: IfSignedIn<Caller>) -> sql.Rows<Treaties> {
   treaties_seen_by(if viewer.caller?.id is some(:leader(bearer)) { bearer.guild_id } else { none })
 }
 
+// Writes that can end a treaty go one at a time, across all copies of the server. So the treaties
+// that a declaration has read stay in force until it commits. Others may be signed meanwhile, and
+// count as signed after it.
+pub check TurnToEnd {}
+
+// A write that waits for such a turn needs this long, since in the largest world a declaration
+// takes over a minute. So does one that waits for the row of a guild that's declaring.
+pub const time_to_outlast_a_feud = 5m
+
+pub fn wait_for_turn_to_end(_: Leader, edit tx: Tx) -> TurnToEnd {
+  _ = tx.one<Int>("select 1 from pg_advisory_xact_lock(hashtext(current_schema() || '.treaty'))")
+  TurnToEnd {}
+}
+
 // Secret ones too. package.stet lets only the declaration of a feud call this.
-pub fn every_treaty() -> sql.Writable<Treaties, sql.Everyone> { Treaties.rows() }
+pub fn every_treaty(_: TurnToEnd) -> sql.Writable<Treaties, sql.Everyone> { Treaties.rows() }
 
 // ## Feuds
 // Anyone may read them and their chronicles.

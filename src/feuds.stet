@@ -8,7 +8,7 @@ import server/http { Anyone, Created }
 import server/owned
 import server/row
 import server/verbs { Verbs }
-import ./access { Caller, Leader }
+import ./access { Caller, Leader, TurnToEnd }
 import ./cascade { Side }
 import ./chronicle { Entry }
 import ./guilds
@@ -17,7 +17,7 @@ import ./treaties
 
 pub fn add_routes(edit router: http.Router<Caller>) {
   // A cascade can reach every guild in the game, so it gets more room than other requests.
-  roomy = http.Options { cpu: 30s, memory: 1 << 30, time_limit: 2m }
+  roomy = http.Options { cpu: 30s, memory: 1 << 30, time_limit: access.time_to_outlast_a_feud }
   router.with(roomy, group => group.change("POST /feuds", declare))
 
   router.read("GET /feuds", list)
@@ -37,16 +37,18 @@ fn declare(leader: Leader, edit tx: Tx, declaration: Declaration) -> Created<Feu
   guilds.check_defender(edit tx, attacker, defender)
   check_quota(edit tx, leader)
 
-  pledges = treaties.in_force(edit tx, access.every_treaty().read_only())
+  // A feud is dated when its turn comes, since it goes by the treaties that are in force then.
+  turn = access.wait_for_turn_to_end(leader, edit tx)
+  feud = row.required(tx.execute_one<Feud>("""
+    insert into {access.own_feuds(leader)} (attacker_id, defender_id, declared_at)
+    values ({attacker}, {defender}, clock_timestamp()) returning *
+    """))
+
+  pledges = treaties.in_force(edit tx, access.every_treaty(turn).read_only())
   resolved = outcome.resolve(pledges, attacker, defender)
   entries = chronicle.write(resolved, guilds.names(edit tx, resolved.guilds_involved()))
-
-  feud = row.required(tx.execute_one<Feud>("""
-    insert into {access.own_feuds(leader)} (attacker_id, defender_id)
-    values ({attacker}, {defender}) returning *
-    """))
   save_chronicle(edit tx, leader, feud, entries)
-  update_treaties(edit tx, entries)
+  update_treaties(edit tx, turn, entries)
   Created(FeudAndSides {
     feud: format.Flat(feud),
     attackers: resolved.guilds_on(:attackers),
@@ -83,7 +85,7 @@ fn save_chronicle(edit tx: Tx, leader: Leader, feud: Feud, entries: [Entry]) {
 }
 
 // Broken treaties end, and every treaty that the chronicle names becomes public.
-fn update_treaties(edit tx: Tx, entries: [Entry]) {
+fn update_treaties(edit tx: Tx, turn: TurnToEnd, entries: [Entry]) {
   var broken = List<Text>(), named = List<Text>()
   for entry in entries {
     if entry.kept_treaty_id is some(kept) { named.push(kept) }
@@ -92,7 +94,7 @@ fn update_treaties(edit tx: Tx, entries: [Entry]) {
     if entry.deed == :broke { broken.push(id) }
   }
 
-  rows = access.every_treaty()
+  rows = access.every_treaty(turn)
   tx.execute("update {rows} set status = 'broken' where id = any({broken})")
   tx.execute("update {rows} set is_secret = false where is_secret and id = any({named})")
 }

@@ -14,11 +14,14 @@ pub fn add_routes(edit router: http.Router<Caller>) {
   router.read("GET /guilds", list)
   router.read("GET /guilds/:id", show)
   router.change("POST /guilds", register)
-  router.change("PATCH /guilds/:id", resize)
   router.read("GET /my-guild", show_own)
 
-  // A token is never stored, so a retry can't be sent the same one. It gets a new one.
-  router.change("POST /guilds/:id/token", replace_token, key: :ignored)
+  router.with(http.Options { time_limit: access.time_to_outlast_a_feud }, group => {
+    group.change("PATCH /guilds/:id", resize)
+
+    // A token is never stored, so a retry can't be sent the same one. It gets a new one.
+    group.change("POST /guilds/:id/token", replace_token, key: :ignored)
+  })
 }
 
 fn list(_: Anyone, paging: owned.Wanted<200>) -> Page<Guild> {

@@ -15,6 +15,9 @@ import ./feuds
 import ./guilds
 import ./previews
 import ./treaties
+import ./turns
+
+const max_body = 65_536
 
 fn add_routes(edit router: http.Router<Caller>) {
   guilds.add_routes(edit router)
@@ -34,18 +37,14 @@ fn main() {
     fail config.invalid("ADMIN_TOKEN", "it's under 16 bytes, so it could be guessed")
   }
 
-  http_config = http.Config { max_body: 65_536, staff_role: Int(Role.game) }
+  http_config = http.Config { max_body, staff_role: Int(Role.game) }
 
   // Check the settings first, since a migration can't be undone.
   http_config.validate(host)
 
-  // Transactions behave as if they ran one at a time, across all copies of the server. So what a
-  // handler has checked is still true when it commits.
-  var opened = db.open_from_settings(db.all_serializable())
-
-  // A declaration reads every treaty, so it can keep losing to other writes. The library then lets
-  // it run alone, but only if it takes less than this, and in a large world it takes seconds.
-  opened.max_write_pause = 10s
+  // A declaration reads every treaty, and in a large world it takes too long to be run again after
+  // a conflict. So writes wait for locks instead, which access.stet takes.
+  var opened = db.open_from_settings(db.all_read_committed())
   opened.migrate<database.Migrations>()
 
   // Up to four cores serve requests. They share what's created above, and the database's
@@ -59,6 +58,7 @@ fn main() {
         request => access.sign_in(request, admin_token),
         http.json_errors,
         add_routes,
+        order: turns.InTurn { max_body },
       )
     }
   })

@@ -828,7 +828,11 @@ test "an ousted leader's waiting declarations aren't saved after the token is re
   with_server(() => {
     (ravens, wolves) = (found("Ravens"), found("Wolves"))
     statuses = oust_during(ravens, 1s, 8, _ => ravens.declare(wolves))
-    expect statuses.has(401) and statuses.all(status => status == 201 or status == 401)
+
+    // Only the first was under way. Leader.admit refuses the next with 401. The library also looks
+    // a caller up again after a longer wait, and refuses with 503.
+    expect statuses.count(status => status == 201) == 1 and statuses.has(401)
+    expect statuses.all(status => status is 201 | 401 | 503)
   })
 }
 

@@ -19,7 +19,10 @@ pub fn add_routes(edit router: http.Router<Caller>) {
   router.change("POST /treaties", propose)
   router.change("DELETE /treaties/:id", drop_proposal)
   router.change("POST /treaties/:id/sign", sign)
-  router.change("POST /treaties/:id/renounce", renounce)
+  router.with(
+    http.Options { time_limit: access.time_to_outlast_a_feud },
+    group => group.change("POST /treaties/:id/renounce", renounce),
+  )
 }
 
 type Status = proposed | active | renounced | broken
@@ -109,9 +112,14 @@ fn check_quota(edit tx: Tx, leader: Leader) {
   }
 }
 
+// It's locked, since the other party may be acting on it too.
+fn find_own(edit tx: Tx, leader: Leader, id: Str) -> Treaty {
+  error.found(tx.find_for_update<Treaty>(access.own_treaties(leader), id))
+}
+
 // The proposer withdraws it, or the recipient declines it.
 fn drop_proposal(leader: Leader, edit tx: Tx, id: Str) {
-  treaty = error.found(tx.find<Treaty>(access.own_treaties(leader), id))
+  treaty = find_own(edit tx, leader, id)
   check_is_proposal(treaty)
   tx.delete(access.own_treaties(leader), treaty)
 }
@@ -122,9 +130,10 @@ fn check_is_proposal(treaty: Treaty) {
   }
 }
 
-// A treaty's age runs from here. The guilds' sizes may have changed since it was proposed.
+// A treaty's age runs from here, and not from before any wait for a lock. The guilds' sizes may
+// have changed since it was proposed.
 fn sign(leader: Leader, edit tx: Tx, id: Str) -> Treaty {
-  treaty = error.found(tx.find<Treaty>(access.own_treaties(leader), id))
+  treaty = find_own(edit tx, leader, id)
   if treaty.recipient_id != leader.guild_id {
     fail error.new(403, "Only the other guild can sign your proposal.", code: "not_recipient")
   }
@@ -134,13 +143,14 @@ fn sign(leader: Leader, edit tx: Tx, id: Str) -> Treaty {
   check_quota(edit tx, leader)
   row.required(tx.execute_one<Treaty>("""
     update {access.own_treaties(leader)}
-    set status = 'active', signed_at = now(), seniority = nextval('treaty_seniority')
+    set status = 'active', signed_at = clock_timestamp(), seniority = nextval('treaty_seniority')
     where id = {id} returning *
     """))
 }
 
 fn renounce(leader: Leader, edit tx: Tx, id: Str) -> Treaty {
-  treaty = error.found(tx.find<Treaty>(access.own_treaties(leader), id))
+  _ = access.wait_for_turn_to_end(leader, edit tx)
+  treaty = find_own(edit tx, leader, id)
   if treaty.status != :active {
     fail error.conflict("That treaty isn't in force.", code: "not_active")
   }

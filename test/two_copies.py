@@ -63,6 +63,26 @@ def renounce_during_a_feud(delay):
     assert ending in [(200, "renounced", 0), (409, "broken", 1)], ending
 
 
+def sign_while_declaring():
+    """Guild 1's signing waits for its own declaration, and guild 4's, which is sent later, doesn't."""
+    pacts_with_both_sides()
+    one, four, five = map(token_of, (1, 4, 5))
+    offers = [call("POST", "/treaties", five, proposal(recipient))["id"] for recipient in (1, 4)]
+    with ThreadPoolExecutor(3) as pool:
+        jobs = []
+        for copy, request in [(0, ("/feuds", one, {"defender_id": 2})),
+                              (1, (f"/treaties/{offers[0]}/sign", one)),
+                              (1, (f"/treaties/{offers[1]}/sign", four))]:
+            jobs.append(pool.submit(call, "POST", *request, copy=copy))
+            time.sleep(0.02)
+        for job in jobs:
+            job.result()
+
+    # The times that players see have to agree with the ages that a feud goes by.
+    in_order = f"select id from treaty where id in {tuple(offers)} order by"
+    assert run_sql(f"{in_order} signed_at") == run_sql(f"{in_order} seniority")
+
+
 with server(0), server(1):
     add_guilds(GUILDS)
     for guild in range(10, 20):
@@ -71,3 +91,4 @@ with server(0), server(1):
     for delay in (0, 0.02, 0.05, 0.1):
         race_two_feuds()
         renounce_during_a_feud(delay)
+    sign_while_declaring()
