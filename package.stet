@@ -9,3 +9,6 @@ limits src/main.stet
   only src/access may use server/tables
   only src/feuds may use src/access.every_treaty
   nobody may use db.unchecked
+
+  // Only the game's writes begin at once. A leader's goes through turns.change.
+  only src/guilds may use verbs.Verbs.change

@@ -14,11 +14,12 @@ import ./chronicle { Entry }
 import ./guilds
 import ./outcome
 import ./treaties
+import ./turns
 
 pub fn add_routes(edit router: http.Router<Caller>) {
   // A cascade can reach every guild in the game, so it gets more room than other requests.
-  roomy = http.Options { cpu: 30s, memory: 1 << 30, time_limit: access.time_to_outlast_a_feud }
-  router.with(roomy, group => group.change("POST /feuds", declare))
+  roomy = http.Options { cpu: 30s, memory: 1 << 30 }
+  router.with(roomy, group => turns.change(edit group, "POST /feuds", :endings, declare))
 
   router.read("GET /feuds", list)
   router.query("GET /feuds/:id", show)

@@ -15,9 +15,6 @@ import ./feuds
 import ./guilds
 import ./previews
 import ./treaties
-import ./turns
-
-const max_body = 65_536
 
 fn add_routes(edit router: http.Router<Caller>) {
   guilds.add_routes(edit router)
@@ -37,7 +34,7 @@ fn main() {
     fail config.invalid("ADMIN_TOKEN", "it's under 16 bytes, so it could be guessed")
   }
 
-  http_config = http.Config { max_body, staff_role: Int(Role.game) }
+  http_config = http.Config { max_body: 65_536, staff_role: Int(Role.game) }
 
   // Check the settings first, since a migration can't be undone.
   http_config.validate(host)
@@ -58,7 +55,6 @@ fn main() {
         request => access.sign_in(request, admin_token),
         http.json_errors,
         add_routes,
-        order: turns.InTurn { max_body },
       )
     }
   })

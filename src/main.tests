@@ -828,11 +828,7 @@ test "an ousted leader's waiting declarations aren't saved after the token is re
   with_server(() => {
     (ravens, wolves) = (found("Ravens"), found("Wolves"))
     statuses = oust_during(ravens, 1s, 8, _ => ravens.declare(wolves))
-
-    // Only the first was under way. Leader.admit refuses the next with 401. The library also looks
-    // a caller up again after a longer wait, and refuses with 503.
-    expect statuses.count(status => status == 201) == 1 and statuses.has(401)
-    expect statuses.all(status => status is 201 | 401 | 503)
+    expect statuses.sorted() == [201, 401, 401, 401, 401, 401, 401, 401]
   })
 }
 
@@ -1006,6 +1002,26 @@ test "previews don't keep players from reading, even if several leaders send all
     parties = List.filled_by(4, at => found("Guild {at}"))
     statuses = read_during(40, i => parties[i % 4].patient().preview(parties[(i + 1) % 4]))
     expect statuses.all(status => status == 200)
+  })
+}
+
+test "a write that can't end a treaty doesn't wait for declarations or renunciations" {
+  set_time_limit(120s)
+  with_server(() => {
+    (ravens, wolves) = (found("Ravens"), found("Wolves"))
+    writers = List.filled_by(12, at => writer("Guild {at}"))
+    set_peer("sql", :slow(200ms))
+    _ = tasks.all(
+      () => tasks.map_index(
+        writers.size,
+        at => writers[at].send(if at < 6 { :declare } else { :renounce }).status(),
+      ),
+      () => {
+        wait(3s)
+        hasty = Party { ..ravens, client: ravens.client.with_timeout(5s) }
+        expect hasty.propose(:pact, wolves).end is :status(201)
+      },
+    )
   })
 }
 

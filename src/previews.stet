@@ -9,11 +9,12 @@ import ./chronicle { Entry }
 import ./guilds
 import ./outcome
 import ./treaties
+import ./turns
 
 // A cascade can reach every guild in the game, so it gets more room than other requests.
 pub fn add_routes(edit router: http.Router<Caller>) {
   router.with(
-    http.Options { cpu: 10s, memory: 1 << 30 },
+    http.Options { cpu: 10s, memory: 1 << 30, time_limit: 2m },
     group => group.read("GET /preview", preview),
   )
 }
@@ -23,11 +24,17 @@ const leader_previews = rate.Rate { name: "leader_previews", n: 60, per: 1m, bur
 data Target is http.Query { defender_id: Int }
 data Preview is Json { attackers: List<Int>, defenders: List<Int>, chronicle: List<Entry> }
 
+fn preview(leader: ReadingLeader, request: http.Request, target: Target) -> http.Response {
+  rate.enforce(leader_previews, "{leader.guild_id}")
+  http.json(200, turns.wait_in(:previews, () => work_out(leader, request, target.defender_id)))
+}
+
+// Returns the preview's JSON, since writing that is a large part of the work.
+//
 // The cascade runs between two short snapshots, so it holds no connection. Guilds are never renamed
 // or deleted, so the second one agrees with the first.
-fn preview(leader: ReadingLeader, request: http.Request, target: Target) -> Preview {
-  rate.enforce(leader_previews, "{leader.guild_id}")
-  (attacker, defender) = (leader.guild_id, target.defender_id)
+fn work_out(leader: ReadingLeader, request: http.Request, defender: Int) -> Text {
+  attacker = leader.guild_id
   pledges = db.snapshot(tx => {
     guilds.check_defender(edit tx, attacker, defender)
     treaties.in_force(edit tx, access.treaties_known_to(leader))
@@ -35,9 +42,9 @@ fn preview(leader: ReadingLeader, request: http.Request, target: Target) -> Prev
 
   foreseen = request.compute(() => outcome.foresee(pledges, attacker, defender))
   names = db.snapshot(tx => guilds.names(edit tx, foreseen.guilds_involved()))
-  request.compute(() => Preview {
+  request.compute(() => json.encode(Preview {
     attackers: foreseen.guilds_on(:attackers),
     defenders: foreseen.guilds_on(:defenders),
     chronicle: chronicle.write(foreseen, names),
-  })
+  }))
 }

@@ -12,17 +12,15 @@ import server/row_ids { Id }
 import server/verbs { Verbs }
 import ./access { Caller, Guild, Leader, Treaties }
 import ./pledge { Kind, Pledge }
+import ./turns
 
 pub fn add_routes(edit router: http.Router<Caller>) {
   router.read("GET /treaties", list)
   router.read("GET /treaties/:id", show)
-  router.change("POST /treaties", propose)
-  router.change("DELETE /treaties/:id", drop_proposal)
-  router.change("POST /treaties/:id/sign", sign)
-  router.with(
-    http.Options { time_limit: access.time_to_outlast_a_feud },
-    group => group.change("POST /treaties/:id/renounce", renounce),
-  )
+  turns.change(edit router, "POST /treaties", :other_writes, propose)
+  turns.change(edit router, "DELETE /treaties/:id", :other_writes, drop_proposal)
+  turns.change(edit router, "POST /treaties/:id/sign", :other_writes, sign)
+  turns.change(edit router, "POST /treaties/:id/renounce", :endings, renounce)
 }
 
 type Status = proposed | active | renounced | broken

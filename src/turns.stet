@@ -1,34 +1,77 @@
-// Requests that would wait for each other in the database wait here first, where they hold none of
-// its connections. This only shares out one copy of the server. The locks in access.stet are what
-// keep the data right.
+// Leaders' requests that can be slow wait for each other here, where they hold none of the
+// database's connections. This only shares out one copy of the server. The locks in access.stet are
+// what keep the data right.
 import error
-import server/http
+import json
+import type_parts
+import server/db { Tx }
+import server/http { Input, SignedIn }
+import server/marks
+import server/repeats
+import server/row_ids
 import server/slots
-import ./access { Caller }
+import server/verbs
+import ./access { Caller, Leader }
 
-// The usual order of a request's steps, except that a leader's write waits for its turn.
-pub data InTurn { max_body: Size }
-
-pub InTurn is http.Order<Caller> {
-  fn answer(
-    self,
-    edit arrived: http.Arrived<Caller>,
-    steps: http.OrderSteps<Caller>,
-  ) -> http.Response {
-    arrived.require_path()
-    route = arrived.require_route()
-    if not route.writes { return arrived.run(steps, route) }
-    some(:leader(bearer)) = arrived.caller() else return arrived.run(steps, route)
-
-    // A client that's slow to send its body mustn't have a turn meanwhile.
-    arrived.read_body(steps, @max_body)
-
-    // Otherwise an ousted leader's writes would all be ahead of the one that replaces the token.
-    in_turn("guild {bearer.guild_id}", 1, () => arrived.run(steps, route))
-  }
+// Writes that wait for an access.TurnToEnd are `endings`, so that other writes don't wait for them.
+// Together the lines leave several of the 16 connections free, for reads and for the game.
+pub table Line | at_once: Int {
+  endings      | 1
+  other_writes | 5
+  previews     | 3  // Each holds every treaty in memory.
 }
 
-fn in_turn<R>(line: Str, at_once: Int, f: fn() -> R fails error.Error) -> R {
-  slots.run_when_free(line, () => at_once, access.time_to_outlast_a_feud, f)
-    else fail error.unavailable("the request's turn didn't come")
+// A guild has one place in a line. So a leader can't fill it, or put a burst of writes ahead of the
+// one that replaces their token.
+pub fn wait_in<R, E>(line: Line, f: fn() -> R fails E) -> R {
+  slots.run_when_free(
+    line.name,
+    () => line.at_once,
+    access.time_to_outlast_a_feud,
+    max_per_tenant: 1,
+    f,
+  ) else fail error.unavailable("the request's turn didn't come")
+}
+
+// Like `router.change`, for a leader's write, which waits in `line` before its transaction begins.
+pub inline fn change<A: record of Input, O: row_ids.Searchable + verbs.Outcome of db.Recorded>(
+  edit router: http.Router<Caller>,
+  route: Route<A>,
+  line: Line,
+  handler: pure fn(Leader, edit Tx, ..A) -> O fails error.Error | json.Error allowing marks.InTx,
+) {
+  from handler
+
+  router.with(
+    http.Options { time_limit: access.time_to_outlast_a_feud },
+    group => group.writes(route.planned, call => {
+      Leader.enter(call.by, call.request)
+      key = repeats.key_sent(call)
+      wait_in(
+        line,
+        () => verbs.change_once<http.Router<Caller>, Leader, A, O>(
+          call,
+          key,
+          :optional,
+          (leader, tx) => handler(leader, edit tx, ..call.inputs<A>()),
+        ),
+      )
+    }),
+  )
+}
+
+// A method and a path, as in "POST /feuds", which are checked against the handler's inputs.
+pub type Route<A> { planned: read http.Planned<http.Writes, SignedIn<Caller>> }
+
+pub Route<A: record of Input> is FromLiteral<()> {
+  fn plan(
+    pieces: [Str],
+    _known: [type_parts.Nothing?],
+  ) -> http.Planned<http.Writes, SignedIn<Caller>> fails type_parts.Refused {
+    http.plan<http.Writes, Caller, SignedIn<Caller>>(pieces[0], Leader.checks, http.taken_by<A>)
+  }
+
+  fn fill(plan: http.Planned<http.Writes, SignedIn<Caller>>, .._holes: ()) -> Route<A> {
+    Route { planned: plan }
+  }
 }

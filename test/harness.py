@@ -14,8 +14,7 @@ def port_of(copy):
     return int(os.environ["PORT"]) + copy
 
 
-def send(method, path, token=None, body=None, copy=0):
-    """Returns the reply's status and its JSON."""
+def send_for_bytes(method, path, token=None, body=None, copy=0):
     headers = {"content-type": "application/json"}
     if token:
         headers["authorization"] = f"Bearer {token}"
@@ -26,7 +25,13 @@ def send(method, path, token=None, body=None, copy=0):
     except urllib.error.HTTPError as refusal:
         reply = refusal
     with reply:
-        return reply.status, json.loads(reply.read() or "null")
+        return reply.status, reply.read()
+
+
+def send(*request, copy=0):
+    """Returns the reply's status and its JSON."""
+    status, body = send_for_bytes(*request, copy=copy)
+    return status, json.loads(body or "null")
 
 
 def call(*request, copy=0):

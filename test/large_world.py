@@ -4,7 +4,8 @@ import sys
 import time
 from concurrent.futures import ThreadPoolExecutor
 
-from harness import GAME_TOKEN, add_guilds, call, crowd, replace_treaties, server, timed, token_of
+from harness import (GAME_TOKEN, add_guilds, call, crowd, replace_treaties, send_for_bytes, server,
+                     timed, token_of)
 
 GUILDS = 10_000
 
@@ -47,8 +48,9 @@ def preview_in_bursts(process):
         with open(f"/proc/{process.pid}/status") as status:
             return next(int(line.split()[1]) // 1024 for line in status if line.startswith("VmHWM"))
 
+    # Parsing the replies would make this a slow reader, whose replies the server has to keep.
     def preview(token):
-        call("GET", "/preview?defender_id=2", token)
+        assert send_for_bytes("GET", "/preview?defender_id=2", token)[0] == 200
 
     preview(token_of(6))
     for_one = peak_megabytes()
@@ -59,7 +61,7 @@ def preview_in_bursts(process):
 
 
 def play_while_busy():
-    """Feuds read every treaty, so they conflict with all other writes. Each still has to finish."""
+    """Feuds read every treaty while others are being made and renounced. Each has to finish."""
     def declare(guild):
         timed("a declaration while busy", "POST", "/feuds", token_of(guild), {"defender_id": 2})
 
