@@ -1,0 +1,59 @@
+#!/usr/bin/env python3
+"""Anyone may read treaties and feuds at any rate, so a read mustn't search rows that it won't show."""
+import time
+
+from harness import add_guilds, call, run_sql, server, token_of
+
+MANY = 20_000
+MOST_ROWS = 2000
+
+# Postgres plans a statement differently once it has seen it five times.
+REPEATS = 8
+
+
+def add_treaties(status, is_secret, step):
+    """Gives each guild but the first one such treaty. They're newer than any that are there."""
+    signing = "null, null" if status == "proposed" else "now(), nextval('treaty_seniority')"
+    run_sql(f"""
+        insert into treaty (id, kind, proposer_id, recipient_id, is_secret, status, signed_at, seniority)
+        select md5(n || ' {step}'), 'pact', n, 2 + (n + {step}) % {MANY - 1}, {is_secret}, '{status}', {signing}
+        from generate_series(2, {MANY}) n""")
+
+
+def rows_read():
+    """A session reports what it has read when it ends."""
+    others = "backend_type = 'client backend' and datname = current_database() and pid <> pg_backend_pid()"
+    while run_sql(f"select count(*) from pg_stat_activity where {others}") != "0":
+        time.sleep(0.02)
+    tables = "relname in ('treaty', 'chronicle_entry')"
+    return int(run_sql(f"""
+        select (select sum(seq_tup_read) from pg_stat_user_tables where {tables})
+          + (select sum(idx_tup_read) from pg_stat_user_indexes where {tables})"""))
+
+
+def check(path, token=None):
+    before = rows_read()
+    with server():
+        for _ in range(REPEATS):
+            call("GET", path, token)
+    rows = (rows_read() - before) // REPEATS
+    return [] if rows <= MOST_ROWS else [f"{path} as {'a leader' if token else 'anyone'}: {rows} rows"]
+
+
+with server():
+    add_guilds(MANY)
+    leader = token_of(1)
+
+add_treaties("proposed", False, 1)
+add_treaties("active", True, 2)
+add_treaties("active", False, 3)
+run_sql(f"""
+    insert into feud (attacker_id, defender_id) values (1, 2);
+    insert into chronicle_entry (feud_id, position, round, guild_id, deed, side, partner_id, text)
+    select 1, n, 0, n, case n when 1 then 'declared' when 2 then 'was_attacked' else 'broke' end,
+      case n when 1 then 'attackers' else 'defenders' end, 1, ''
+    from generate_series(1, {MANY}) n;
+    analyze guild, treaty, feud, chronicle_entry""")
+
+too_dear = check("/treaties?status=proposed")
+assert not too_dear, "; ".join(too_dear)
