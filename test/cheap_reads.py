@@ -47,13 +47,21 @@ with server():
 add_treaties("proposed", False, 1)
 add_treaties("active", True, 2)
 add_treaties("active", False, 3)
+
+# Each guild declares a feud on the next. In the first, all the others stay out and break a treaty.
 run_sql(f"""
-    insert into feud (attacker_id, defender_id) values (1, 2);
+    insert into feud (attacker_id, defender_id) select n, n + 1 from generate_series(1, {MANY - 1}) n;
     insert into chronicle_entry (feud_id, position, round, guild_id, deed, side, partner_id, text)
-    select 1, n, 0, n, case n when 1 then 'declared' when 2 then 'was_attacked' else 'broke' end,
-      case n when 1 then 'attackers' else 'defenders' end, 1, ''
-    from generate_series(1, {MANY}) n;
+    select id, 0, 0, attacker_id, 'declared', 'attackers', defender_id, '' from feud
+    union all select id, 1, 0, defender_id, 'was_attacked', 'defenders', attacker_id, '' from feud
+    union all select 1, n, 1, n, 'broke', null, 1, '' from generate_series(3, {MANY}) n;
     analyze guild, treaty, feud, chronicle_entry""")
 
-too_dear = check("/treaties?status=proposed")
+too_dear = []
+for token in (None, leader):
+    for guild in ("", 5):
+        for status in ("", "proposed", "active", "renounced", "broken"):
+            too_dear += check(f"/treaties?guild_id={guild}&status={status}", token)
+for path in ("/feuds", "/feuds?guild_id=1", "/feuds?guild_id=5", "/feuds/1", "/feuds/1/chronicle"):
+    too_dear += check(path)
 assert not too_dear, "; ".join(too_dear)
