@@ -137,11 +137,16 @@ pub fn own_treaties(leader: Leader) -> sql.Writable<Treaties, sql.Everyone> {
   Treaties.rows().restrict_to("{leader.guild_id} in (proposer_id, recipient_id)")
 }
 
-// A proposal or a secret treaty is seen only by its two parties.
+// A proposal or a secret treaty is seen only by its two parties. A page searches an index for each
+// condition, so it never has to pass over the treaties of another status.
 fn treaties_seen_by(guild_id: Int?) -> sql.Rows<Treaties> {
-  Treaties.rows()
-    .where("(status <> 'proposed' and not is_secret) or {guild_id} in (proposer_id, recipient_id)")
-    .read_only()
+  Treaties.rows().read_only().where_any([
+    "status = 'active' and not is_secret",
+    "status = 'renounced' and not is_secret",
+    "status = 'broken' and not is_secret",
+    "proposer_id = {guild_id}",
+    "recipient_id = {guild_id}",
+  ])
 }
 
 pub fn treaties_known_to(leader: ReadingLeader) -> sql.Rows<Treaties> {

@@ -126,5 +126,21 @@ pub Migrations is db.Schema {
       "guild",
       "new.name = old.name and new.name_key = old.name_key",
     ),
+    // Anyone may read these at any rate, so a page mustn't have to search past what it won't show.
+    db.step(
+      "index_public_treaties",
+      """
+        create index concurrently if not exists public_treaty_by_status
+          on treaty (status, proposed_at, id) where not is_secret
+        """,
+    ),
+    db.step("drop_treaty_by_time", "drop index concurrently if exists treaty_by_time"),
+    db.step(
+      "index_sides",
+      """
+        create index concurrently if not exists joining_by_feud on chronicle_entry (feud_id, position)
+          where deed <> 'broke'
+        """,
+    ),
   ]
 }
