@@ -948,13 +948,13 @@ test "no kind of write by the guilds in a feud sets its declaration back, or fai
   })
 }
 
-// Holds up every statement about treaties while `f` runs, as a long declaration can.
-fn with_treaties_locked(f: fn()) {
+// Keeps the statement's locks while `f` runs, as a long declaration would.
+fn with_locks_of(statement: sql.Statement, f: fn()) {
   var connection = test_db.of_scene()
   connection.idle_transaction_timeout = none
   with db.Pool = db.new_pool(), db.Db = connection {
     db.transaction_no_retry(tx => {
-      _ = tx.execute_and_count("lock table treaty in access exclusive mode")
+      _ = tx.execute_and_count(statement)
       f()
     })
   }
@@ -969,7 +969,7 @@ fn read_during(count: Int, request: concurrent fn(Int) -> Reply) -> List<Int> {
       wait(1s)
       tasks.map_index(count, i => request(i).status())
     },
-    () => with_treaties_locked(() => {
+    () => with_locks_of("lock table treaty in access exclusive mode", () => {
       wait(5s)
       expect anonymous().with_timeout(1s).get("/feuds/1/chronicle").end is :status(200)
     }),
@@ -1022,6 +1022,18 @@ test "a write that can't end a treaty doesn't wait for declarations or renunciat
         expect hasty.propose(:pact, wolves).end is :status(201)
       },
     )
+  })
+}
+
+test "none of the game's writes waits for a feud that only names the guild" {
+  with_server(() => {
+    for name in ["Ravens", "Wolves"] { _ = found(name) }
+    hasty = game().with_timeout(1s)
+    with_locks_of("insert into feud (attacker_id, defender_id) values (1, 2)", () => {
+      expect hasty.post("/guilds", `{"name":"Otters","members":1}`).end is :status(201)
+      expect hasty.patch("/guilds/2", `{"members":2}`).end is :status(200)
+      expect hasty.post("/guilds/2/token", "").end is :status(201)
+    })
   })
 }
 
