@@ -142,5 +142,15 @@ pub Migrations is db.Schema {
           where deed <> 'broke'
         """,
     ),
+    // A foreign key can't refer to a partial index. So Postgres lets a token be replaced without
+    // waiting for a feud that names its guild.
+    db.step(
+      "index_tokens",
+      """
+        create unique index concurrently if not exists guild_by_token on guild (token_hash)
+          where token_hash is not null
+        """,
+    ),
+    db.step("drop_token_key", "alter table guild drop constraint guild_token_hash_key"),
   ]
 }
