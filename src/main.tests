@@ -54,6 +54,22 @@ test "a guild needs a plain name and at least one member" {
   })
 }
 
+test "a guild can't take another's name, or a blank one, by using invisible characters" {
+  with_server(() => {
+    for name in ["Red Hand", "龍の団", "⚔ Ravens", "می\u{200c}خانه"] {
+      expect register(name).status() == 201
+    }
+
+    for hidden in "\u{200b}\u{200d}\u{ad}\u{2060}\u{feff}\u{fe0f}\u{3164}\u{2800}\u{e0041}".chars {
+      for name in ["{hidden}", "Red Hand{hidden}", "R{hidden}ed Hand"] {
+        expect register(name).status() == 400
+      }
+    }
+
+    expect register("Red\u{a0}Hand").status() == 400
+  })
+}
+
 test "anyone can look guilds up, and only the game changes their size" {
   with_server(() => {
     for name in ["Ravens", "Wolves", "Otters"] { _ = register(name) }
