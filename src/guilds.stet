@@ -3,6 +3,7 @@
 import error
 import json { Json }
 import unicode
+import server/account
 import server/auth
 import server/db { Page, Tx }
 import server/http { Anyone, Created, Staff }
@@ -48,15 +49,11 @@ pub fn check_defender(edit tx: Tx, attacker_id: Int, defender_id: Int) {
   _ = error.found(tx.find<Guild>(access.guilds(), defender_id))
 }
 
-// Names go into the sentences of a chronicle, so one can't have a line break or turn text around.
-fn is_plain_name(name: Str) -> Bool {
-  1 <= name.char_count() <= 60
-    and unicode.trim(name) == name
-    and not name.char_list().any(char => char.is_unsafe_to_print())
-}
-
+// Names go into the sentences of a chronicle, so one can't have a line break, turn text around or
+// pass for another by an invisible character.
 type Name = Text
-  where is_plain_name(it), "must be 1 to 60 printable characters, with no space at either end"
+  where 1 <= it.char_count() <= 60 and account.is_visible_name(it),
+    "must be 1 to 60 visible characters, with no space at either end"
 
 type MemberCount = Int where it >= 1
 
