@@ -213,6 +213,27 @@ test "anyone sees a public treaty, and only its parties a secret one" {
   })
 }
 
+test "a leader's pages have each treaty once and in order, though a public one is also their own" {
+  with_server(() => {
+    (ravens, wolves, otters) = (found("Ravens"), found("Wolves"), found("Otters"))
+    ids = [
+      ravens.agree(:pact, wolves),
+      otters.agree(:pact, ravens, is_secret: true),
+      wolves.renounce(wolves.agree(:pact, otters)).text_at("id"),
+      wolves.agree(:neutrality, ravens),
+      ravens.propose(:neutrality, otters).text_at("id"),
+    ]
+
+    var after = ""
+    for at, id in ids {
+      page = ravens.client.get("/treaties?limit=1&after={after}")
+      expect page.text_at("items.0.id") == id
+      expect page.contains(`"next"`) == (at < ids.size - 1)
+      if at < ids.size - 1 { after = page.text_at("next") }
+    }
+  })
+}
+
 test "a liege still has to be larger when it signs" {
   with_server(() => {
     (ravens, wolves) = (found("Ravens", 10), found("Wolves", 11))
