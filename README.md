@@ -78,10 +78,10 @@ A list is `{items, next}`. Pass `next` as `after` for the following page, and `l
 - A preview uses every public treaty and each of the caller's own, and a secret treaty between other guilds makes no difference to its outcome. If there's no such secret, a declaration on the same treaties has the same outcome.
 - Without a treaty that the chronicle doesn't name, the same guilds would join the same sides in the same rounds for the same treaties, and break the same treaties in the same rounds for the same reasons.
 
-The proofs begin at a list of treaties and end at a chronicle's entries. They don't cover SQL, the routes, an entry's sentence, or a request that runs out of time or memory. Writing a chronicle panics if a guild's name wasn't loaded. It's proved to need only the names that are asked for.
+The proofs begin at a list of treaties and end at a chronicle's entries. They don't cover SQL, the routes, an entry's sentence, or a request that runs out of time or memory. They assume that the attacker isn't the defender, which the routes check. Writing a chronicle panics if a guild's name wasn't loaded. It's proved to need only the names that are asked for.
 
 **Checked by the database on every write:**
-- A saved feud has each guild on at most one side.
+- No guild joins a saved feud twice, so none is on both sides.
 - A feud and its chronicle's entries are never edited or deleted, and only the transaction that saves a feud can add entries to it.
 - A signed treaty is never deleted, and its kind, its parties and its age never change. An ended treaty never comes back, and a public one never turns secret.
 - A guild's name never changes.
@@ -90,6 +90,7 @@ The proofs begin at a list of treaties and end at a chronicle's entries. They do
 - Against a plain model, on drawn histories: that a treaty binds only from when its recipient signs it until it ends, that a route loads the right treaties in the order that they were signed, that it shows and saves what was worked out, and that a feud ends the treaties that it breaks and reveals just those that it names.
 - By playing a scene with and without the secret: that no reply tells an outsider of a secret treaty of any kind, a proposal, a renounced secret treaty, or one that a declared feud doesn't name. How long a reply takes isn't compared.
 - On drawn worlds: the rest of the order within a round, the order of the sides' lists, and that the wording and the order are the same without unnamed secret treaties.
-- By examples and simulations: the wording, saving a feud whole under races and faults, the quotas and rate limits, and who may call each route.
+- By examples and simulations: the wording, saving a feud whole under races and faults, the quotas and rate limits, who may call each route, that nothing is saved with a replaced token, that other writes don't set a declaration back, and that a burst of writes or previews doesn't keep others from reading.
+- On the built server: races between two copies for quotas, feuds and renounced treaties, how much memory a burst of previews takes, and how many rows a public read searches.
 
-test/large_world.py runs the built server on 10,000 guilds with 100,000 treaties, where a preview takes up to half a second and a declaration about 3 s. With a million treaties, which is as many as those guilds may have, and a chronicle of 770,000 entries, they took about 6 s and 90 s.
+test/large_world.py runs the built server on 10,000 guilds with 100,000 treaties, where a preview takes up to half a second and a declaration about 6 s. slow/largest_world.py has a million treaties, which is as many as those guilds may have, and a chronicle of 770,000 entries. There they take about 5 s and 70 s. Other declarations and renunciations wait meanwhile, and most other requests carry on.
