@@ -1,17 +1,6 @@
 # Notes
 
 ## Open questions
-- Should a reply's timing hide secret treaties too? Today it doesn't. Averaged over 2,000 calls on the
-  same machine, listing the treaties of a guild with 170 secret ones took 0.06 ms longer than for a
-  guild with none. Twenty made no clear difference. The alternative is to pad every such reply to a
-  fixed time.
-- May a renunciation wait for the feuds that were declared before it? Today it does, since they may
-  break that treaty, and so does the next declaration. That's about a minute for each feud among a
-  million treaties. The alternative is to answer at once, and have it take effect after them.
-- Should a name be refused for looking like another? Today a Cyrillic "а" for a Latin "a", or a doubled
-  space, makes a different name, so that's left to the game.
-- Should the database refuse a feud that has no chronicle? No route can save one, but plain SQL can,
-  and it's then shown with empty sides.
 - Should a token that's wrong or replaced get 401 from the routes that list and show treaties? Today
   it's treated as no token, so its holder sees just the public ones, with no warning.
 
@@ -45,14 +34,19 @@
 - A guild's name has 1 to 60 visible characters, is unique whatever its case, and never changes. Its
   only space is the plain one. Joiners are allowed only inside Persian and Indic words, and an emoji
   can't have a joiner or a variation selector.
+- Letters that only look alike, such as a Cyrillic "а" and a Latin "a", and doubled spaces make
+  different names. Refusing those is left to the game.
 - A liege has to have more members than its vassal when the oath is proposed and when it's signed.
   The oath outlasts any later change in size, and a guild may have several lieges.
 - Two guilds can have one open treaty or proposal of each kind, whichever of them proposed it.
 - Only its two parties see a proposal or a secret treaty, even after it's renounced. The game's own
   token doesn't.
+- Replies aren't padded, so their timing isn't promised to hide secret treaties.
 - A treaty can be renounced at any time, with no notice.
 - Declarations and renunciations are carried out one at a time. A feud is dated when its turn comes,
   and goes by the treaties in force then. A treaty that's signed while it's being saved plays no part.
+- A renunciation waits for the declarations ahead of it, since they may break that treaty.
+- The database needn't refuse a feud with no chronicle, since no route can save one.
 - A leader's write that's under way when their token is replaced is saved first, and the game's reply
   waits for it. Those that are still waiting get 401.
 - A leader's write may wait and run for five minutes in all, and a preview for two. Each copy of the
