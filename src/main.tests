@@ -928,6 +928,54 @@ test "a write whose body comes slowly is saved, unless its token is replaced mea
   })
 }
 
+// The Ravens have a secret pact and a public neutrality with the Wolves, and a new token.
+type Succession { ousted: TestClient, ravens: Party, wolves: Party, pact: Text, neutrality: Text }
+
+fn succession() -> Succession {
+  (first, wolves) = (found("Ravens"), found("Wolves"))
+  pact = first.agree(:pact, wolves, is_secret: true)
+  neutrality = first.agree(:neutrality, wolves)
+  heir = with_token("heir", game().post("/guilds/1/token", "").text_at("token"))
+  ravens = Party { id: first.id, client: heir }
+  Succession { ousted: first.client, ravens, wolves, pact, neutrality }
+}
+
+fn with_authorization(value: Str) -> TestClient { anonymous().with_header("authorization", value) }
+
+fn ids_in(page: Reply) -> List<Text> {
+  List.filled_by(page.int_at("items.size"), at => page.text_at("items.{at}.id"))
+}
+
+test "a token that's no good gets 401 from the list of treaties, and not just the public ones" {
+  with_server(() => {
+    (world, path) = (succession(), "/treaties?guild_id=1")
+    expect world.ousted.get(path).status() == 401
+    for value in ["Bearer nonsense", "Bearer", "Basic YTpi"] {
+      expect with_authorization(value).get(path).status() == 401
+    }
+
+    expect ids_in(world.ravens.client.get(path)) == [world.pact, world.neutrality]
+    for outsider in [game(), anonymous()] {
+      expect ids_in(outsider.get(path)) == [world.neutrality]
+    }
+  })
+}
+
+test "a replaced token gets the same 401 for a secret, a public and a missing treaty" {
+  with_server(() => {
+    world = succession()
+    paths = [world.pact, world.neutrality, "0".repeat(32)].map(id => "/treaties/{id}")
+    refusals = paths.map(path => world.ousted.get(path))
+    expect refusals.map(reply => reply.status()) == [401, 401, 401]
+    expect refusals.all(reply => reply.body == refusals[0].body)
+    expect paths.map(path => anonymous().get(path).status()) == [404, 200, 404]
+
+    for path in ["/guilds/1", "/feuds", "/healthz"] {
+      expect world.ousted.get(path).status() == 200
+    }
+  })
+}
+
 // ## A busy realm
 
 // A declaration takes about a quarter of a minute on this database, as it does in a large world.
