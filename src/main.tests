@@ -929,7 +929,7 @@ test "a write whose body comes slowly is saved, unless its token is replaced mea
 }
 
 // The Ravens have a secret pact and a public neutrality with the Wolves, and a new token.
-type Succession { ousted: TestClient, ravens: Party, wolves: Party, pact: Text, neutrality: Text }
+type Succession { ousted: TestClient, ravens: Party, pact: Text, neutrality: Text }
 
 fn succession() -> Succession {
   (first, wolves) = (found("Ravens"), found("Wolves"))
@@ -937,7 +937,7 @@ fn succession() -> Succession {
   neutrality = first.agree(:neutrality, wolves)
   heir = with_token("heir", game().post("/guilds/1/token", "").text_at("token"))
   ravens = Party { id: first.id, client: heir }
-  Succession { ousted: first.client, ravens, wolves, pact, neutrality }
+  Succession { ousted: first.client, ravens, pact, neutrality }
 }
 
 fn with_authorization(value: Str) -> TestClient { anonymous().with_header("authorization", value) }
@@ -972,6 +972,75 @@ test "a replaced token gets the same 401 for a secret, a public and a missing tr
 
     for path in ["/guilds/1", "/feuds", "/healthz"] {
       expect world.ousted.get(path).status() == 200
+    }
+  })
+}
+
+// Authorization headers that sign nobody in, though some have a good token in them.
+fn Succession.bad_authorizations(self) -> List<Text> {
+  (replaced, current) = (token_of(@ousted), token_of(@ravens.client))
+  var values = List<Text>()
+  for token in ["", "x", "é", replaced, current[1..], "{current} x", "{admin_token}x"] {
+    for scheme in ["", "Bearer", "bearer", "Basic", "Key"] { values.push("{scheme} {token}") }
+  }
+
+  values + ["Basic {current}", "Key {current}", "Key {admin_token}", current]
+}
+
+fn token_of(client: TestClient) -> Text { client.headers[0].1.trim_prefix("Bearer ") }
+
+// This finds each route by itself, so it covers those that are added later.
+test "a route that shows a leader more than a stranger refuses a bad token, and others ignore it" {
+  with_server(() => {
+    world = succession()
+    expect found("Otters").declare(found("Moles")).status() == 201
+    repeated = TestClient { headers: world.ravens.client.headers + world.ousted.headers }
+    senders = world.bad_authorizations().map(value => with_authorization(value)) + [repeated]
+
+    for (method, route) in scenarios.served_routes() {
+      if method != "GET" { continue }
+      path = route.replace("/treaties/:id", "/treaties/{world.pact}").replace(":id", "1")
+      public = anonymous().get(path)
+      needs_token = world.ravens.client.get(path).body != public.body
+      expect needs_token or not route.starts_with("/treaties")
+      for sender in senders {
+        reply = sender.get(path)
+        if needs_token {
+          expect reply.status() == 401
+        } else {
+          expect reply.status() == 200 and reply.body == public.body
+        }
+      }
+    }
+  })
+}
+
+test "whatever fails, a leader is never shown only some of their treaties" {
+  set_time_limit(120s)
+  with_server(() => {
+    world = succession()
+    reply = simulate(() => world.ravens.client.get("/treaties"))
+    if reply.end is :status(status) and status < 500 {
+      expect ids_in(reply) == [world.pact, world.neutrality]
+    }
+  })
+}
+
+test "a leader who reads while their token is replaced gets all of their treaties, or 401" {
+  with_server(() => {
+    world = succession()
+    set_peer("sql", :slow(100ms))
+    (replies, _) = tasks.all(
+      () => tasks.map_index(10, at => {
+        wait(200ms * at)
+        world.ravens.client.get("/treaties")
+      }),
+      () => game().post("/guilds/1/token", "").status(),
+    )
+
+    expect replies[0].status() == 200 and replies[9].status() == 401
+    for reply in replies {
+      expect reply.status() == 401 or ids_in(reply) == [world.pact, world.neutrality]
     }
   })
 }
