@@ -1,8 +1,7 @@
 # Notes
 
 ## Open questions
-- Should a token that's wrong or replaced get 401 from the routes that list and show treaties? Today
-  it's treated as no token, so its holder sees just the public ones, with no warning.
+None.
 
 ## Rules that must always hold
 1. No guild is on both sides of a feud.
@@ -21,6 +20,8 @@
 9. Once the game is told that a guild's token is replaced, nothing more is saved with the old one.
 10. A declaration never has to begin again because of other guilds' writes.
 11. No burst of leaders' writes or previews keeps other players from reading.
+12. If I send a token for treaties, I'm either shown all that my token lets me see, or told that it's
+    no good.
 
 ## Other rules
 - An oath is the strongest promise, then neutrality, then a defense pact.
@@ -73,3 +74,5 @@
 - A guild can have 200 treaties in force and proposals of its own, and declare 50 feuds in 24 hours.
 - On each copy of the server, a leader gets 300 requests a minute on the routes that are only for
   leaders, and ten previews at once and then one a second.
+- A public address that has sent 30 wrong tokens of under 16 bytes, or 64 Basic passwords, gets 429 in
+  place of 401 for more of those. A replaced token is longer, so it always gets 401.

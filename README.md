@@ -59,6 +59,8 @@ The preview shows the Wolves alone, but the chronicle ends with "Otters joined t
 | `GET /feuds/:id/chronicle` | Anyone | Tells who joined or broke a treaty, and why |
 | `GET /healthz` | Anyone | Says whether the server is ready |
 
+The two routes that show treaties give 401 if there's an `Authorization` header that holds neither the game's token nor a leader's current one. The other routes for anyone ignore that header.
+
 A chronicle's entry has its `round`, `guild_id`, `deed` (`declared`, `was_attacked`, `joined` or `broke`), `partner_id` and a sentence in `text`. Where they apply, it also has the guild's `side`, the `treaty_id` that it honored or broke, and the `kept_treaty_id` that it preferred.
 
 A list is `{items, next}`. Pass `next` as `after` for the following page, and `limit` for a shorter one. An error is `{error, code}`, though not all have a code. To retry a write safely, send it with an `Idempotency-Key` header.
@@ -90,7 +92,7 @@ The proofs begin at a list of treaties and end at a chronicle's entries. They do
 - Against a plain model, on drawn histories: that a treaty binds only from when its recipient signs it until it ends, that a route loads the right treaties in the order that they were signed, that it shows and saves what was worked out, and that a feud ends the treaties that it breaks and reveals just those that it names.
 - By playing a scene with and without the secret: that no reply tells an outsider of a secret treaty of any kind, a proposal, a renounced secret treaty, or one that a declared feud doesn't name. How long a reply takes isn't compared.
 - On drawn worlds: the rest of the order within a round, the order of the sides' lists, and that the wording and the order are the same without unnamed secret treaties.
-- By examples and simulations: the wording, saving a feud whole under races and faults, the quotas and rate limits, who may call each route, that nothing is saved with a replaced token, that other writes don't set a declaration back, and that a burst of writes or previews doesn't keep others from reading.
+- By examples and simulations: the wording, saving a feud whole under races and faults, the quotas and rate limits, who may call each route, that nothing is saved with a replaced token, that a bad token gets 401 wherever a good one would show more, that other writes don't set a declaration back, and that a burst of writes or previews doesn't keep others from reading.
 - On the built server: races between two copies for quotas, feuds and renounced treaties, how much memory a burst of previews takes, and how many rows a public read searches.
 
 test/large_world.py runs the built server on 10,000 guilds with 100,000 treaties, where a preview takes up to half a second and a declaration about 6 s. slow/largest_world.py has a million treaties, which is as many as those guilds may have, and a chronicle of 770,000 entries. There they take about 5 s and 70 s. Other declarations and renunciations wait meanwhile, and most other requests carry on.

@@ -44,7 +44,7 @@ pub fn sign_in(request: http.SignInRequest, admin_token: keys.Key) -> auth.SignI
     )
   }
 
-  auth.by_hash_with_id(
+  found = auth.by_hash_with_id(
     request.bearer(),
     token_hash => {
       guild =
@@ -53,6 +53,14 @@ pub fn sign_in(request: http.SignInRequest, admin_token: keys.Key) -> auth.SignI
     },
     caller => caller.account(),
   )
+
+  // A route that anyone may call would take :unknown for a stranger, and quietly show less.
+  if found is :unknown and has_authorization(request) { :bad } else { found }
+}
+
+// Reading the header fails if it's repeated or isn't UTF-8.
+fn has_authorization(request: http.SignInRequest) -> Bool {
+  (request.credential("authorization") catch _ { return true }) is not none
 }
 
 // The game leads no guild.
