@@ -4,6 +4,7 @@ import keys { FakeKeys }
 import random
 import sql
 import tasks
+import unicode
 import server/access_test { Customer }
 import server/db { Schema }
 import server/scenarios {
@@ -67,6 +68,62 @@ test "a guild can't take another's name, or a blank one, by using invisible char
     }
 
     expect register("Red\u{a0}Hand").status() == 400
+  })
+}
+
+const persian: Str = "\u{6af}\u{631}\u{6af}\u{627}\u{646}"
+const persian_with_non_joiner: Str = "\u{6af}\u{631}\u{200c}\u{6af}\u{627}\u{646}"
+const persian_with_joiner: Str = "\u{6af}\u{200d}\u{631}\u{6af}\u{627}\u{646}"
+
+fn is_taken(name: Str) -> Bool {
+  reply = register(name)
+  reply.status() == 409 and reply.text_at("code") == "name_taken"
+}
+
+test "a joiner doesn't make a name a different one" {
+  with_server(() => {
+    expect register(persian).status() == 201
+    expect is_taken(persian_with_non_joiner) and is_taken(persian_with_joiner)
+    expect register("शेर सेना").status() == 201
+    expect is_taken("शे\u{200c}र सेना") and is_taken("शे\u{200d}र सेना")
+  })
+}
+
+test "a name with a joiner is saved as it was sent, and takes the plain one too" {
+  with_server(() => {
+    expect register(persian_with_non_joiner).text_at("name") == persian_with_non_joiner
+    expect is_taken(persian)
+  })
+}
+
+test "of names that differ only by joiners and are sent at once, one is registered" {
+  with_server(() => {
+    names = [persian, persian_with_non_joiner, persian_with_joiner]
+    refused = simulate(only: [], () => tasks.map_index(3, i => is_taken(names[i])))
+    expect refused.count(was_refused => was_refused) == 2
+    expect anonymous().get("/guilds").int_at("items.size") == 1
+  })
+}
+
+// Starts the server on guilds that were saved as earlier builds saved them.
+fn with_old_guilds(names: [Str], scene: fn()) {
+  inserts = names.map(name => old_guild(name))
+  test_db.run(main, database.Migrations.steps[..18], inserts: inserts, scene)
+}
+
+fn old_guild(name: Str) -> Sql {
+  "insert into guild (name, name_key, members) values ({name}, {unicode.name_key(name)}, 1)"
+}
+
+test "names that an earlier build saved stay as they are, and can't be copied" {
+  names = [persian, persian_with_non_joiner, "\u{1f6e1}\u{fe0f} Wardens"]
+  with_old_guilds(names, () => {
+    for at, name in names {
+      expect anonymous().get("/guilds/{at + 1}").text_at("name") == name
+    }
+
+    expect is_taken(persian_with_joiner)
+    expect is_taken("\u{1f6e1} Wardens")
   })
 }
 
