@@ -127,6 +127,70 @@ test "names that an earlier build saved stay as they are, and can't be copied" {
   })
 }
 
+// Some of these combine into one letter, or change places, unless something stands between them.
+const seen_parts: List<Text> = [
+  "a",
+  "A",
+  "\u{301}",
+  "\u{345}",
+  "\u{627}",
+  "\u{653}",
+  "\u{622}",
+  "\u{9c7}",
+  "\u{9be}",
+  "\u{9cb}",
+  "\u{2694}",
+  "\u{1f525}",
+]
+
+const marks: Str = "\u{200c}\u{200d}\u{fe0f}"
+
+// Only the earliest builds let these in.
+const other_unseen: Str = "\u{200b}\u{ad}\u{34f}\u{2060}\u{feff}\u{fe0e}\u{3164}\u{2800}\u{e0041}"
+
+// `sent` is `seen` with invisible characters added.
+data DrawnName { seen: Text, sent: Text }
+
+fn draw_name(edit rng: random.Rng, unseen: Str) -> DrawnName {
+  var name = DrawnName { seen: "", sent: "" }
+  for _ in 0..=rng.below(3) {
+    part = seen_parts[rng.below(seen_parts.size)]
+    name.seen.add(part)
+    name.sent.add(part)
+    if rng.below(3) == 0 {
+      name.sent.push_char(unseen.char_list()[rng.below(unseen.char_count())])
+    }
+  }
+
+  name
+}
+
+test "a name is taken just when it looks like one that's saved, whichever build saved that" {
+  set_time_limit(120s)
+  var rng = random.new(each(0..4))
+  drawn = List.filled_by(200, _ => draw_name(edit rng, "{marks}{marks}{other_unseen}"))
+  old_names = Map.of(drawn, name => (unicode.name_key(name.sent), copy name)).values()
+  with_old_guilds(old_names.map(name => name.sent[..]), () => {
+    var taken = Set.of(old_names.map(name => unicode.name_key(name.seen)))
+    for _ in 0..400 {
+      name = draw_name(edit rng, marks)
+      status = register(name.sent).status()
+      if status == 400 and name.sent != name.seen { continue }
+      expect status == if taken.add(unicode.name_key(name.seen)) { 201 } else { 409 }
+    }
+
+    for name in old_names { expect is_taken(name.seen) }
+  })
+}
+
+test "an old name can't be copied by leaving out its invisible characters, wherever they were" {
+  old_names = ["Red\u{200b} Hand", "\u{2800} Ravens \u{fe0f}", "\u{627}\u{200c}\u{653}", "\u{200b}"]
+  with_old_guilds(old_names, () => {
+    for name in ["red hand", "Ravens", "\u{622}"] { expect is_taken(name) }
+    for name in ["RedHand", "Red  Hand", "R\u{430}vens"] { expect register(name).status() == 201 }
+  })
+}
+
 test "anyone can look guilds up, and only the game changes their size" {
   with_server(() => {
     for name in ["Ravens", "Wolves", "Otters"] { _ = register(name) }
