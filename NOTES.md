@@ -22,6 +22,7 @@ None.
 11. No burst of leaders' writes or previews keeps other players from reading.
 12. If I send a token for treaties, I'm either shown all that my token lets me see, or told that it's
     no good.
+13. No new guild gets a name that differs from another's only by invisible characters.
 
 ## Other rules
 - An oath is the strongest promise, then neutrality, then a defense pact.
@@ -32,9 +33,14 @@ None.
 - A liege owes its vassal nothing. For that, the two sign a pact as well.
 - A preview uses the caller's own secret treaties, as well as the public ones.
 - Every treaty that a real feud's chronicle names becomes public. The other secret ones stay secret.
-- A guild's name has 1 to 60 visible characters, is unique whatever its case, and never changes. Its
-  only space is the plain one. Joiners are allowed only inside Persian and Indic words, and an emoji
+- A guild's name has 1 to 60 visible characters, and never changes. Its only space is the plain one.
+  Joiners are allowed only inside Persian and Indic words, and an emoji
   can't have a joiner or a variation selector.
+- Two names are the same if they differ only in case, in how an accent is encoded, or by U+200C,
+  U+200D or U+FE0F. The later one gets 409 `name_taken`.
+- Names that an earlier build saved stay as they are, even if two now count as the same. When a new
+  name is compared with one, any invisible character in it is ignored, such as U+200B. A space that
+  isn't the plain one only looks alike, so it still counts.
 - Letters that only look alike, such as a Cyrillic "а" and a Latin "a", and doubled spaces make
   different names. Refusing those is left to the game.
 - A liege has to have more members than its vassal when the oath is proposed and when it's signed.

@@ -39,6 +39,8 @@ Once it's listening, register three guilds, sign a secret pact, and start a feud
 
 The preview shows the Wolves alone, but the chronicle ends with "Otters joined the defenders, honoring their secret defense pact with Wolves."
 
+To upgrade, stop the old copies first. The server reads the saved names as it starts, so a name that an older build saves after that could be copied until the next start.
+
 ## Routes
 
 | Route | Caller | What it does |
@@ -90,6 +92,7 @@ The proofs begin at a list of treaties and end at a chronicle's entries. They do
 
 **Only tested:**
 - Against a plain model, on drawn histories: that a treaty binds only from when its recipient signs it until it ends, that a route loads the right treaties in the order that they were signed, that it shows and saves what was worked out, and that a feud ends the treaties that it breaks and reveals just those that it names.
+- On drawn names: that a name is taken just when it looks like a saved one apart from case and invisible characters, whichever build saved that.
 - By playing a scene with and without the secret: that no reply tells an outsider of a secret treaty of any kind, a proposal, a renounced secret treaty, or one that a declared feud doesn't name. How long a reply takes isn't compared.
 - On drawn worlds: the rest of the order within a round, the order of the sides' lists, and that the wording and the order are the same without unnamed secret treaties.
 - By examples and simulations: the wording, saving a feud whole under races and faults, the quotas and rate limits, who may call each route, that nothing is saved with a replaced token, that a bad token gets 401 wherever a good one would show more, that other writes don't set a declaration back, and that a burst of writes or previews doesn't keep others from reading.

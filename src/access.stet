@@ -127,6 +127,17 @@ pub fn guilds() -> sql.Rows<Guild> { "select id, name, members from {Guilds.rows
 
 pub fn guilds_for_game(_: Staff<Caller>) -> sql.Writable<Guilds, sql.Everyone> { Guilds.rows() }
 
+// No route shows a name's key. They're only for telling whether a name is taken.
+pub data SavedName is Row { name: Text, name_key: Text }
+
+pub fn saved_names() -> sql.Rows<SavedName> { "select name, name_key from {Guilds.rows()}" }
+
+pub type ReservedNames {}
+ReservedNames is tables.Shared { name = "reserved_name" }
+
+// These are written at startup, when there's no caller. package.stet keeps them to guilds.stet.
+pub fn reserved_names() -> sql.Writable<ReservedNames, sql.Everyone> { ReservedNames.rows() }
+
 // ## Treaties
 
 pub type Treaties {}

@@ -152,5 +152,7 @@ pub Migrations is db.Schema {
         """,
     ),
     db.step("drop_token_key", "alter table guild drop constraint guild_token_hash_key"),
+    // guilds.reserve_old_names fills this. Several old guilds may share one of its keys.
+    db.step("create_reserved_name", "create table reserved_name (name_key text primary key)"),
   ]
 }

@@ -2,14 +2,14 @@
 // Anyone can look them up.
 import error
 import json { Json }
-import unicode
-import server/account
+import sql { Row }
 import server/auth
 import server/db { Page, Tx }
 import server/http { Anyone, Created, Staff }
 import server/owned
 import server/verbs { Verbs }
-import ./access { Caller, Guild, ReadingLeader }
+import ./access { Caller, Guild, ReadingLeader, SavedName }
+import ./naming { Name }
 
 pub fn add_routes(edit router: http.Router<Caller>) {
   router.read("GET /guilds", list)
@@ -49,25 +49,44 @@ pub fn check_defender(edit tx: Tx, attacker_id: Int, defender_id: Int) {
   _ = error.found(tx.find<Guild>(access.guilds(), defender_id))
 }
 
-// Names go into the sentences of a chronicle, so one can't have a line break, turn text around or
-// pass for another by an invisible character.
-type Name = Text
-  where 1 <= it.char_count() <= 60 and account.is_visible_name(it),
-    "must be 1 to 60 visible characters, with no space at either end"
-
 type MemberCount = Int where it >= 1
 
 data NewGuild is Json { name: Name, members: MemberCount }
 
 fn register(game: Staff<Caller>, edit tx: Tx, new: NewGuild) -> Created<Guild> {
+  key = naming.key(new.name)
+  if tx.one<Int>("select 1 from {access.reserved_names()} where name_key = {key}") is not none {
+    fail name_taken()
+  }
+
   Created(
     tx.execute_one<Guild>("""
       insert into {access.guilds_for_game(game)} (name, name_key, members)
-      values ({new.name}, {unicode.name_key(new.name)}, {new.members})
+      values ({new.name}, {key}, {new.members})
       on conflict (name_key) do nothing returning id, name, members
       """)
-      else fail error.conflict("Another guild has that name.", code: "name_taken")
+      else fail name_taken()
   )
+}
+
+fn name_taken() -> error.Error {
+  error.conflict("Another guild has that name.", code: "name_taken")
+}
+
+data ReservedName is Row { name_key: Text }
+
+// A guild keeps the key that it was saved with, and an earlier build's may not be the one that its
+// name has today. So this reserves today's, which SQL couldn't work out. Call it before serving.
+pub fn reserve_old_names() {
+  var reserved = List<ReservedName>()
+  db.each_batch<SavedName>("select * from {access.saved_names()} guild", batch => {
+    for saved in batch {
+      name_key = naming.key(saved.name)
+      if name_key != saved.name_key { reserved.push(ReservedName { name_key }) }
+    }
+  })
+
+  _ = db.transaction(tx => tx.insert_all(access.reserved_names(), reserved, "do nothing"))
 }
 
 data NewSize is Json { members: MemberCount }

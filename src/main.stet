@@ -43,6 +43,7 @@ fn main() {
   // a conflict. So writes wait for locks instead, which access.stet takes.
   var opened = db.open_from_settings(db.all_read_committed())
   opened.migrate<database.Migrations>()
+  with Db = opened { guilds.reserve_old_names() }
 
   // Up to four cores serve requests. They share what's created above, and the database's
   // connections. Each has its own copy of anything that's created inside this call.
