@@ -105,6 +105,53 @@ test "of names that differ only by joiners and are sent at once, one is register
   })
 }
 
+test "a name may have an emoji from a phone's keyboard, and is shown as it was sent" {
+  with_server(() => {
+    name = "\u{2694}\u{fe0f} Iron Fist"
+    expect register(name).status() == 201
+    expect anonymous().get("/guilds/1").text_at("name") == name
+
+    token = game().post("/guilds/1/token", "").text_at("token")
+    feud = Party { id: 1, client: with_token("fist", token) }.declare(found("Wolves"))
+    expect chronicle_of(feud).text_at("items.0.text").starts_with("{name} ")
+    expect is_taken("\u{2694} IRON FIST")
+  })
+}
+
+test "a name may have symbols that are joined into one emoji" {
+  with_server(() => {
+    expect register("\u{1f3f4}\u{200d}\u{2620}\u{fe0f} Corsairs").status() == 201
+    expect register("\u{2764}\u{fe0f}\u{200d}\u{1f525} Hearts").status() == 201
+    expect is_taken("\u{1f3f4}\u{2620} Corsairs")
+  })
+}
+
+test "an emoji's marks are refused anywhere else" {
+  with_server(() => {
+    names = [
+      "\u{fe0f}",
+      "Iron\u{fe0f} Fist",
+      "\u{2694}\u{fe0f}\u{fe0f}",
+      "\u{2694}\u{200d}",
+      "\u{2694}\u{200d}Fist",
+      "\u{2694}\u{200d}\u{200d}\u{2620}",
+      "\u{2800}\u{fe0f}",
+      "\u{2694}\u{200b}",
+      "1\u{fe0f}\u{20e3}",
+    ]
+
+    for name in names { expect register(name).status() == 400 }
+  })
+}
+
+test "an emoji's marks count toward a name's 60 characters" {
+  with_server(() => {
+    swords = "\u{2694}\u{fe0f}".repeat(30)
+    expect register(swords).status() == 201
+    expect register("{swords}x").status() == 400
+  })
+}
+
 // Starts the server on guilds that were saved as earlier builds saved them.
 fn with_old_guilds(names: [Str], scene: fn()) {
   inserts = names.map(name => old_guild(name))
