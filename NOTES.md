@@ -33,9 +33,7 @@ None.
 - A liege owes its vassal nothing. For that, the two sign a pact as well.
 - A preview uses the caller's own secret treaties, as well as the public ones.
 - Every treaty that a real feud's chronicle names becomes public. The other secret ones stay secret.
-- A guild's name has 1 to 60 visible characters, and never changes. Its only space is the plain one.
-  Joiners are allowed only inside Persian and Indic words, and an emoji
-  can't have a joiner or a variation selector.
+- A guild's name never changes. README.md says which characters it may have.
 - Two names are the same if they differ only in case, in how an accent is encoded, or by U+200C,
   U+200D or U+FE0F. The later one gets 409 `name_taken`.
 - Names that an earlier build saved stay as they are, even if two now count as the same. When a new

@@ -61,6 +61,13 @@ To upgrade, stop the old copies first. The server reads the saved names as it st
 | `GET /feuds/:id/chronicle` | Anyone | Tells who joined or broke a treaty, and why |
 | `GET /healthz` | Anyone | Says whether the server is ready |
 
+A guild's name has 1 to 60 characters, and is saved and shown exactly as it was sent. Its only space is the plain one, and not at either end. It can't have an invisible character, apart from these marks, which count toward the 60:
+- One U+200C or U+200D between two characters from U+0600 to U+1CFF, as in Persian and Indic words.
+- One U+FE0F directly after a symbol, which is a visible character from U+2300 to U+2BFF or from U+1F000 to U+1FAFF.
+- One U+200D between two symbols, after the first one's U+FE0F if it has one.
+
+So "⚔️ Iron Fist" and "🏴‍☠️ Corsairs" are accepted, but some emoji still get 400: keycaps such as "1️⃣", those that put U+FE0F after any other character, such as "©️" and "↔️", and flags that are spelled with tags, such as Scotland's. A name that differs from a saved one only in case or by invisible characters gets 409 `name_taken`.
+
 The two routes that show treaties give 401 if there's an `Authorization` header that holds neither the game's token nor a leader's current one. The other routes for anyone ignore that header.
 
 A chronicle's entry has its `round`, `guild_id`, `deed` (`declared`, `was_attacked`, `joined` or `broke`), `partner_id` and a sentence in `text`. Where they apply, it also has the guild's `side`, the `treaty_id` that it honored or broke, and the `kept_treaty_id` that it preferred.
@@ -92,6 +99,7 @@ The proofs begin at a list of treaties and end at a chronicle's entries. They do
 
 **Only tested:**
 - Against a plain model, on drawn histories: that a treaty binds only from when its recipient signs it until it ends, that a route loads the right treaties in the order that they were signed, that it shows and saves what was worked out, and that a feud ends the treaties that it breaks and reveals just those that it names.
+- On every short name from ten kinds of character, and on every character beside an emoji's marks: which names are accepted.
 - On drawn names: that a name is taken just when it looks like a saved one apart from case and invisible characters, whichever build saved that.
 - By playing a scene with and without the secret: that no reply tells an outsider of a secret treaty of any kind, a proposal, a renounced secret treaty, or one that a declared feud doesn't name. How long a reply takes isn't compared.
 - On drawn worlds: the rest of the order within a round, the order of the sides' lists, and that the wording and the order are the same without unnamed secret treaties.
