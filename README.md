@@ -39,7 +39,7 @@ Once it's listening, register three guilds, sign a secret pact, and start a feud
 
 The preview shows the Wolves alone, but the chronicle ends with "Otters joined the defenders, honoring their secret defense pact with Wolves."
 
-To upgrade, stop the old copies first. The server reads the saved names as it starts, so a name that an older build saves after that could be copied until the next start.
+To upgrade, stop the old copies first. The server reads the saved names as it starts, which takes about 0.1 s for 10,000 guilds. A name that an older build saves after that could be copied until the next start.
 
 ## Routes
 
@@ -66,7 +66,7 @@ A guild's name has 1 to 60 characters, and is saved and shown exactly as it was 
 - One U+FE0F directly after a symbol, which is a visible character from U+2300 to U+2BFF or from U+1F000 to U+1FAFF.
 - One U+200D between two symbols, after the first one's U+FE0F if it has one.
 
-So "⚔️ Iron Fist" and "🏴‍☠️ Corsairs" are accepted, but some emoji still get 400: keycaps such as "1️⃣", those that put U+FE0F after any other character, such as "©️" and "↔️", and flags that are spelled with tags, such as Scotland's. A name that differs from a saved one only in case or by invisible characters gets 409 `name_taken`.
+So "⚔️ Iron Fist" and "🏴‍☠️ Corsairs" are accepted, but some emoji still get 400: keycaps such as "1️⃣", those that put U+FE0F after any other character, such as "©️" and "↔️", and flags that are spelled with tags, such as Scotland's. A name that's otherwise allowed, but differs from a saved one only in case or by invisible characters, gets 409 `name_taken`.
 
 The two routes that show treaties give 401 if there's an `Authorization` header that holds neither the game's token nor a leader's current one. The other routes for anyone ignore that header.
 
@@ -104,6 +104,6 @@ The proofs begin at a list of treaties and end at a chronicle's entries. They do
 - By playing a scene with and without the secret: that no reply tells an outsider of a secret treaty of any kind, a proposal, a renounced secret treaty, or one that a declared feud doesn't name. How long a reply takes isn't compared.
 - On drawn worlds: the rest of the order within a round, the order of the sides' lists, and that the wording and the order are the same without unnamed secret treaties.
 - By examples and simulations: the wording, saving a feud whole under races and faults, the quotas and rate limits, who may call each route, that nothing is saved with a replaced token, that a bad token gets 401 wherever a good one would show more, that other writes don't set a declaration back, and that a burst of writes or previews doesn't keep others from reading.
-- On the built server: races between two copies for quotas, feuds and renounced treaties, how much memory a burst of previews takes, and how many rows a public read searches.
+- On the built server: races between two copies for quotas, feuds, renounced treaties and names, starting on 10,000 old names, how much memory a burst of previews takes, and how many rows a public read searches.
 
 test/large_world.py runs the built server on 10,000 guilds with 100,000 treaties, where a preview takes up to half a second and a declaration about 6 s. slow/largest_world.py has a million treaties, which is as many as those guilds may have, and a chronicle of 770,000 entries. There they take about 5 s and 70 s. Other declarations and renunciations wait meanwhile, and most other requests carry on.
