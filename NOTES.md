@@ -1,7 +1,9 @@
 # Notes
 
 ## Open questions
-None.
+- The first builds saved names with spaces other than the plain one, such as U+00A0. Should such a name
+  keep a new guild from the same name with plain spaces? Today it doesn't, since those spaces take up
+  room, and so count as characters that only look alike.
 
 ## Rules that must always hold
 1. No guild is on both sides of a feud.
@@ -37,8 +39,7 @@ None.
 - Two names are the same if they differ only in case, in how an accent is encoded, or by U+200C,
   U+200D or U+FE0F. The later one gets 409 `name_taken`.
 - Names that an earlier build saved stay as they are, even if two now count as the same. When a new
-  name is compared with one, any invisible character in it is ignored, such as U+200B. A space that
-  isn't the plain one only looks alike, so it still counts.
+  name is compared with one, any invisible character in it is ignored, such as U+200B.
 - Letters that only look alike, such as a Cyrillic "а" and a Latin "a", and doubled spaces make
   different names. Refusing those is left to the game.
 - A liege has to have more members than its vassal when the oath is proposed and when it's signed.
