@@ -39,7 +39,7 @@ Once it's listening, register three guilds, sign a secret pact, and start a feud
 
 The preview shows the Wolves alone, but the chronicle ends with "Otters joined the defenders, honoring their secret defense pact with Wolves."
 
-To upgrade, stop the old copies first. The server reads the saved names as it starts, which takes about 0.1 s for 10,000 guilds. A name that an older build saves after that could be copied until the next start.
+To upgrade, stop the old copies first. The server reads the saved names as it starts, which takes up to 0.2 s for 10,000 guilds. A name that an older build saves after that could be copied until the next start.
 
 ## Routes
 
