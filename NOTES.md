@@ -1,15 +1,13 @@
 # Notes
 
 ## Open questions
-- The first builds saved names with spaces other than the plain one, such as U+00A0. Should such a name
-  keep a new guild from the same name with plain spaces? Today it doesn't, since those spaces take up
-  room, and so count as characters that only look alike.
+None.
 
 ## Rules that must always hold
 1. No guild is on both sides of a feud.
 2. Everyone in a feud has a chain of treaties back to the guild that started their side.
-3. A guild that's called by both sides honors its strongest promise and breaks the other. Between
-   equally strong promises, the older one wins.
+3. A guild that's called by both sides honors the strongest promise that it's free to honor, and
+   breaks the other. Between equally strong promises, the older one wins.
 4. My preview never depends on a secret treaty that I can't see, and nothing else gives one away
    until a chronicle names it.
 5. No treaty binds my guild unless I agreed to it, or after it has ended. Once it's signed, its terms
@@ -25,6 +23,10 @@
 12. If I send a token for treaties, I'm either shown all that my token lets me see, or told that it's
     no good.
 13. No new guild gets a name that differs from another's only by invisible characters.
+14. No two guilds are ever comrades in one open feud and enemies in another.
+15. A feud ends at most once, and how it ended never changes.
+16. An open feud keeps my guild from a call only if answering would put it beside an enemy or against
+    a comrade.
 
 ## Other rules
 - An oath is the strongest promise, then neutrality, then a defense pact.
@@ -41,7 +43,8 @@
 - Names that an earlier build saved stay as they are, even if two now count as the same. When a new
   name is compared with one, any invisible character in it is ignored, such as U+200B.
 - Letters that only look alike, such as a Cyrillic "а" and a Latin "a", and doubled spaces make
-  different names. Refusing those is left to the game.
+  different names. So does a no-break space in an old name, which only looks like a plain one.
+  Refusing those is left to the game.
 - A liege has to have more members than its vassal when the oath is proposed and when it's signed.
   The oath outlasts any later change in size, and a guild may have several lieges.
 - Two guilds can have one open treaty or proposal of each kind, whichever of them proposed it.
@@ -50,7 +53,8 @@
 - Replies aren't padded, so their timing isn't promised to hide secret treaties.
 - A treaty can be renounced at any time, with no notice.
 - Declarations and renunciations are carried out one at a time. A feud is dated when its turn comes,
-  and goes by the treaties in force then. A treaty that's signed while it's being saved plays no part.
+  and goes by the treaties in force and the feuds that are open then. A treaty that's signed while
+  it's being saved plays no part, and a feud that ends meanwhile still counts as open in it.
 - A renunciation waits for the declarations ahead of it, since they may break that treaty.
 - The database needn't refuse a feud with no chronicle, since no route can save one.
 - A leader's write that's under way when their token is replaced is saved first, and the game's reply
@@ -58,8 +62,9 @@
 - A leader's write may wait and run for five minutes in all, and a preview for two. Each copy of the
   server works on one preview at a time for each guild, and three in all.
 - Declaring a feud on a partner is allowed, and breaks every treaty between the two.
-- Guilds in the same round don't know of each other's choice. So two that have a pact or neutrality
-  can join opposite sides at once, and then both have broken it. Otherwise the later one has.
+- Calls and neutrality count only those who joined in earlier rounds. So two guilds that have a pact
+  or neutrality can join opposite sides at once, and then both have broken it. Otherwise the later one
+  has.
 - If a liege is in a feud and its vassal isn't on its side, the vassal has broken its oath, even if
   it joined first. But a liege that declares a feud on its own vassal takes the blame.
 - A guild that's to blame though it had already taken a side broke the treaty in the round after its
@@ -71,11 +76,30 @@
 - A guild that sits out the round in which a pact calls it, and never joins that side, broke the pact
   in that round. It kept the neutrality that held it back then, the oldest if there were several. If
   it joins the other side later, the entry has that side, and says "broke", not "stayed out and broke".
+- Two guilds in an open feud are comrades if they're on the same side, and enemies if not. A guild is
+  barred from a side if joining would put it beside an enemy or against a comrade. That outranks every
+  promise, so it may honor a weaker call from the other side. An enemy's enemy isn't a comrade.
+- A round's calls are weighed one at a time, from the strongest to the weakest, and the older first
+  between equals. A guild that has just joined counts at once for the bar.
+- Being barred doesn't save a treaty, which breaks in the round of its call. If the guild joined in
+  that round for a promise that outranks it, or a neutrality that outranks it stood in the way, that's
+  the reason. Otherwise the guild kept its side in the oldest feud that barred the call when it was
+  first weighed. So a neutrality is never the reason for a broken oath.
 - Each round tells first of those who joined, from the lowest guild id up, whichever side they join.
   Round 0 has the attacker first. Those who broke a treaty follow, from the oldest treaty, and its
   proposer first. The lists of attackers and defenders are in the chronicle's order.
-- A feud is played out when it's declared. It has no winner or end, and a guild's side in one feud
-  doesn't bind it in the next.
+- A feud's sides are settled when it's declared. It's then open until both original parties offer
+  peace, one of them surrenders, or the game rules on it. Ending it clears any offer, and leaves its
+  sides, its chronicle and the treaties as they are.
+- A leader who isn't an original party gets 403 `not_a_party`, even if the feud has ended.
+- A ruling has to have a `winner`, even if that's null. One that leaves it out gets 400.
+- Ending a feud doesn't wait for other guilds' declarations.
+- Feuds from earlier builds ended at their `declared_at`, with no `ending`.
+- After its other checks, a declaration gets 409 with the first code that fits: `already_in_feud` if
+  the two are enemies or comrades, `feud_still_open` if the last feud that the attacker declared is
+  open, and `recently_surrendered` if the attacker surrendered less than 24 hours ago, on either side.
+  A preview is refused only for the first, and goes by the feuds that are open now.
+- Enemies can sign and renounce treaties with each other.
 - A guild can have 200 treaties in force and proposals of its own, and declare 50 feuds in 24 hours.
 - On each copy of the server, a leader gets 300 requests a minute on the routes that are only for
   leaders, and ten previews at once and then one a second.
