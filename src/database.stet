@@ -154,5 +154,28 @@ pub Migrations is db.Schema {
     db.step("drop_token_key", "alter table guild drop constraint guild_token_hash_key"),
     // guilds.reserve_old_names fills this. Several old guilds may share one of its keys.
     db.step("create_reserved_name", "create table reserved_name (name_key text primary key)"),
+    // A feud from an earlier build gets the default, so it has ended, with no `ended_at` or
+    // `ending`.
+    db.step(
+      "add_feud_status",
+      """
+        alter table feud
+          add column status text not null default 'ended' check (status in ('open', 'ended')),
+          add column ended_at timestamptz,
+          add column ending text check (ending in ('peace', 'surrender', 'ruling')),
+          add column winner text check (winner in ('attackers', 'defenders')),
+          add column peace_offered_by bigint,
+          add constraint ending_is_dated check ((ending is null) = (ended_at is null)),
+          add constraint open_feud_has_no_ending check (status = 'ended' or ending is null),
+          add constraint winner_fits_ending check (case ending
+            when 'surrender' then winner is not null when 'ruling' then true else winner is null end),
+          add constraint offer_is_a_partys check (peace_offered_by is null
+            or (status = 'open' and peace_offered_by in (attacker_id, defender_id)))
+        """,
+    ),
+    db.step(
+      "index_feuds_by_status",
+      "create index concurrently if not exists feud_by_status on feud (status, id)",
+    ),
   ]
 }

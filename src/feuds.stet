@@ -26,7 +26,36 @@ pub fn add_routes(edit router: http.Router<Caller>) {
   router.query("GET /feuds/:id/chronicle", read_chronicle)
 }
 
-data Feud is Json, Row { id: Int, attacker_id: Int, defender_id: Int, declared_at: Moment }
+type Status = open | ended
+Status is Json
+Status is Row
+
+type Ending = peace | surrender | ruling
+Ending is Json
+Ending is Row
+
+data Feud is Row {
+  id: Int,
+  attacker_id: Int,
+  defender_id: Int,
+  declared_at: Moment,
+  status: Status,
+  ended_at: Moment?,
+  ending: Ending?,
+  winner: Side?,
+  peace_offered_by: Int?,
+}
+
+Feud is Json { writes_null = true }
+
+// A feud from an earlier build was saved with no `ended_at`, since it ended as it was declared.
+fn all_feuds() -> sql.Rows<Feud> {
+  """
+    select id, attacker_id, defender_id, declared_at, status, ending, winner, peace_offered_by,
+      case status when 'ended' then coalesce(ended_at, declared_at) end as ended_at
+    from {access.feuds()}
+    """
+}
 
 data FeudAndSides is Json { feud: format.Flat<Feud>, attackers: List<Int>, defenders: List<Int> }
 
@@ -41,8 +70,8 @@ fn declare(leader: Leader, edit tx: Tx, declaration: Declaration) -> Created<Feu
   // A feud is dated when its turn comes, since it goes by the treaties that are in force then.
   turn = access.wait_for_turn_to_end(leader, edit tx)
   feud = row.required(tx.execute_one<Feud>("""
-    insert into {access.own_feuds(leader)} (attacker_id, defender_id, declared_at)
-    values ({attacker}, {defender}, clock_timestamp()) returning *
+    insert into {access.own_feuds(leader)} (attacker_id, defender_id, declared_at, status)
+    values ({attacker}, {defender}, clock_timestamp(), 'open') returning *
     """))
 
   pledges = treaties.in_force(edit tx, access.every_treaty(turn).read_only())
@@ -100,11 +129,12 @@ fn update_treaties(edit tx: Tx, turn: TurnToEnd, entries: [Entry]) {
   tx.execute("update {rows} set is_secret = false where is_secret and id = any({named})")
 }
 
-data Filter is http.Query { guild_id: Int? = none }
+data Filter is http.Query { guild_id: Int? = none, status: Status? = none }
 
 // The newest come first. A guild's feuds are those that it fought in.
 fn list(_: Anyone, filter: Filter, paging: owned.Wanted<200>) -> Page<Feud> {
-  var rows = access.feuds()
+  var rows = all_feuds()
+  if filter.status is some(status) { rows = rows.where("status = {status}") }
   if filter.guild_id is some(id) {
     rows = rows.where("""
       id in (select entry.feud_id from {access.chronicles()} entry
@@ -117,7 +147,7 @@ fn list(_: Anyone, filter: Filter, paging: owned.Wanted<200>) -> Page<Feud> {
 
 fn show(_: Anyone, edit tx: Tx, id: Int) -> FeudAndSides {
   FeudAndSides {
-    feud: format.Flat(error.found(tx.find<Feud>(access.feuds(), id))),
+    feud: format.Flat(error.found(tx.find<Feud>(all_feuds(), id))),
     attackers: guilds_on(edit tx, id, :attackers),
     defenders: guilds_on(edit tx, id, :defenders),
   }
@@ -131,7 +161,7 @@ fn guilds_on(edit tx: Tx, feud_id: Int, side: Side) -> List<Int> {
 }
 
 fn read_chronicle(_: Anyone, edit tx: Tx, id: Int, paging: owned.Wanted<1000>) -> Page<Entry> {
-  feud = error.found(tx.find<Feud>(access.feuds(), id))
+  feud = error.found(tx.find<Feud>(all_feuds(), id))
   rows = access.chronicles().where("feud_id = {feud.id}")
   page = tx.page<StoredEntry>(rows, "position", paging.page())
   Page { items: page.items.map(stored => copy stored.entry), next: page.next }

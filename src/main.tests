@@ -728,6 +728,62 @@ test "those who join in one round are told in order of id, whichever side they j
   })
 }
 
+// ## Ending a feud
+
+// A feud's status, ending, winner and offer of peace. It has an `ended_at` just if it has ended.
+fn state_of(feud: Reply) -> Text {
+  expect (feud.json_at("ended_at") != "null") == (feud.text_at("status") == "ended")
+  fields = ["status", "ending", "winner", "peace_offered_by"]
+  fields.map(field => feud.json_at(field).replace(`"`, "")).join(" ")
+}
+
+fn feuds_listed(query: Str) -> List<Int> {
+  page = anonymous().get("/feuds?{query}")
+  List.filled_by(page.int_at("items.size"), at => page.int_at("items.{at}.id"))
+}
+
+test "a new feud is open, and is listed as such" {
+  with_realm(realm => {
+    _ = realm.wolves.agree(:pact, realm.otters)
+    expect state_of(realm.start_feud()) == "open null null null"
+    expect feuds_listed("status=open") == [1] and feuds_listed("guild_id=3&status=open") == [1]
+    expect feuds_listed("status=ended") == [] and feuds_listed("guild_id=4&status=open") == []
+    expect anonymous().get("/feuds").json_at("items.0.ending") == "null"
+    expect anonymous().get("/feuds?status=over").status() == 400
+  })
+}
+
+const two_old_feuds: Sql = """
+  insert into guild (name, name_key, members) values ('Ravens', 'ravens', 20), ('Wolves', 'wolves', 20);
+  with saved as (
+    insert into feud (attacker_id, defender_id, declared_at)
+    values (1, 2, now() - interval '1h'), (1, 2, now()) returning id)
+  insert into chronicle_entry (feud_id, position, round, guild_id, deed, side, partner_id, text)
+  select id, 0, 0, 1, 'declared', 'attackers', 2, 'First.' from saved
+  union all select id, 1, 0, 2, 'was_attacked', 'defenders', 1, 'Second.' from saved
+  """
+
+fn leader_of(id: Int) -> Party {
+  Party { id, client: with_token("{id}", game().post("/guilds/{id}/token", "").text_at("token")) }
+}
+
+test "feuds from the last build ended as they were declared" {
+  test_db.run(main, database.Migrations.steps[..19], inserts: [two_old_feuds], () => {
+    for id in [1, 2] {
+      feud = anonymous().get("/feuds/{id}")
+      expect state_of(feud) == "ended null null null" and sides_in(feud) == "[1] vs [2]"
+      expect feud.text_at("ended_at") == feud.text_at("declared_at")
+      expect anonymous().get("/feuds").text_at("items.{2 - id}.ended_at")
+        == feud.text_at("ended_at")
+      expect chronicle_of(feud).json_at("items.1")
+        == `{"round":0,"guild_id":2,"deed":"was_attacked","side":"defenders","partner_id":1,"text":"Second."}`
+    }
+
+    expect leader_of(1).declare(leader_of(2)).status() == 201
+    expect feuds_listed("status=open") == [3] and feuds_listed("guild_id=2&status=ended") == [2, 1]
+  })
+}
+
 // ## A plain model
 // It keeps the treaties in a list, and plays feuds with the proved `outcome.resolve`. So it tests
 // what the proofs can't see: which treaties are loaded, in what order, and what's saved and shown.
