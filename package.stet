@@ -12,4 +12,4 @@ limits src/main.stet
   nobody may use db.unchecked
 
   // Only the game's writes begin at once. A leader's goes through turns.change.
-  only src/guilds may use verbs.Verbs.change
+  only src/guilds, src/rulings may use verbs.Verbs.change

@@ -208,6 +208,13 @@ pub fn own_feuds(leader: Leader) -> sql.Writable<Feuds, sql.Everyone> {
   Feuds.rows().restrict_to("attacker_id = {leader.guild_id}")
 }
 
+// The feuds that the leader's guild declared, or that were declared on it.
+pub fn feuds_to_settle(leader: Leader) -> sql.Writable<Feuds, sql.Everyone> {
+  Feuds.rows().restrict_to("{leader.guild_id} in (attacker_id, defender_id)")
+}
+
+pub fn feuds_for_game(_: Staff<Caller>) -> sql.Writable<Feuds, sql.Everyone> { Feuds.rows() }
+
 pub fn chronicles() -> sql.Rows<Chronicles> { Chronicles.rows().read_only() }
 
 pub fn chronicles_to_write(_: Leader) -> sql.Writable<Chronicles, sql.Everyone> {

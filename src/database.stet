@@ -177,5 +177,20 @@ pub Migrations is db.Schema {
       "index_feuds_by_status",
       "create index concurrently if not exists feud_by_status on feud (status, id)",
     ),
+    // These two take the place of feud_is_never_edited. Only an open feud's offer or ending is set.
+    db_rules.on_update(
+      "feud_stays_as_declared",
+      "feud",
+      """
+        new.id = old.id and new.attacker_id = old.attacker_id and new.defender_id = old.defender_id
+        and new.declared_at = old.declared_at and new.saved_in = old.saved_in
+        """,
+    ),
+    db_rules.on_update(
+      "feud_ends_once",
+      "feud",
+      "old.status = 'open' and (new.status = 'open' or new.ending is not null)",
+    ),
+    db_rules.drop("feud_is_never_edited"),
   ]
 }

@@ -26,15 +26,15 @@ pub fn add_routes(edit router: http.Router<Caller>) {
   router.query("GET /feuds/:id/chronicle", read_chronicle)
 }
 
-type Status = open | ended
-Status is Json
-Status is Row
+pub type Status = open | ended
+pub Status is Json
+pub Status is Row
 
-type Ending = peace | surrender | ruling
-Ending is Json
-Ending is Row
+pub type Ending = peace | surrender | ruling
+pub Ending is Json
+pub Ending is Row
 
-data Feud is Row {
+pub data Feud is Row {
   id: Int,
   attacker_id: Int,
   defender_id: Int,
@@ -57,7 +57,11 @@ fn all_feuds() -> sql.Rows<Feud> {
     """
 }
 
-data FeudAndSides is Json { feud: format.Flat<Feud>, attackers: List<Int>, defenders: List<Int> }
+pub data FeudAndSides is Json {
+  feud: format.Flat<Feud>,
+  attackers: List<Int>,
+  defenders: List<Int>,
+}
 
 data StoredEntry is Row { feud_id: Int, position: Int, entry: Entry }
 data Declaration is Json { defender_id: Int }
@@ -146,10 +150,15 @@ fn list(_: Anyone, filter: Filter, paging: owned.Wanted<200>) -> Page<Feud> {
 }
 
 fn show(_: Anyone, edit tx: Tx, id: Int) -> FeudAndSides {
+  feud = error.found(tx.find<Feud>(all_feuds(), id))
+  with_sides(edit tx, feud)
+}
+
+pub fn with_sides(edit tx: Tx, feud: Feud) -> FeudAndSides {
   FeudAndSides {
-    feud: format.Flat(error.found(tx.find<Feud>(all_feuds(), id))),
-    attackers: guilds_on(edit tx, id, :attackers),
-    defenders: guilds_on(edit tx, id, :defenders),
+    feud: format.Flat(feud),
+    attackers: guilds_on(edit tx, feud.id, :attackers),
+    defenders: guilds_on(edit tx, feud.id, :defenders),
   }
 }
 

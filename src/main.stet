@@ -11,9 +11,11 @@ import server/db { Db }
 import server/http
 import ./access { Caller, Role }
 import ./database
+import ./endings
 import ./feuds
 import ./guilds
 import ./previews
+import ./rulings
 import ./treaties
 
 fn add_routes(edit router: http.Router<Caller>) {
@@ -21,6 +23,8 @@ fn add_routes(edit router: http.Router<Caller>) {
   treaties.add_routes(edit router)
   previews.add_routes(edit router)
   feuds.add_routes(edit router)
+  endings.add_routes(edit router)
+  rulings.add_routes(edit router)
   router.health("/healthz", () => true)
 }
 

@@ -753,6 +753,134 @@ test "a new feud is open, and is listed as such" {
   })
 }
 
+fn Party.offer_peace(self, feud: Int) -> Reply { @client.post("/feuds/{feud}/peace", "") }
+
+fn Party.withdraw_offer(self, feud: Int) -> Reply { @client.delete("/feuds/{feud}/peace") }
+
+fn Party.surrender(self, feud: Int) -> Reply { @client.post("/feuds/{feud}/surrender", "") }
+
+fn rule_on(feud: Int, winner: Str = "null") -> Reply {
+  game().post("/feuds/{feud}/end", "\{\"winner\":{winner}}")
+}
+
+fn refusal_in(reply: Reply) -> Text { "{reply.status()} {reply.text_at("code")}" }
+
+// The state that a write replied with, which has to be what anyone is now shown.
+fn state_after(write: Reply) -> Text {
+  expect write.status() == 200
+  expect anonymous().get("/feuds/{write.int_at("id")}").body == write.body
+  state_of(write)
+}
+
+test "a feud ends in peace when both original parties are offering it" {
+  with_realm(realm => {
+    (ravens, wolves) = (realm.ravens, realm.wolves)
+    pact = wolves.agree(:pact, realm.otters)
+    feud = realm.start_feud()
+    told = chronicle_of(feud).body
+    expect refusal_in(realm.otters.offer_peace(1)) == "403 not_a_party"
+
+    for _ in 0..2 {
+      expect state_after(ravens.offer_peace(1)) == "open null null 1"
+    }
+
+    expect state_after(wolves.withdraw_offer(1)) == "open null null 1"
+    for _ in 0..2 {
+      expect state_after(ravens.withdraw_offer(1)) == "open null null null"
+    }
+
+    expect state_after(wolves.offer_peace(1)) == "open null null 2"
+
+    ended = ravens.offer_peace(1)
+    expect state_after(ended) == "ended peace null null"
+    expect feuds_listed("guild_id=3&status=open") == []
+    expect feuds_listed("guild_id=3&status=ended") == [1]
+    expect sides_in(ended) == "[1] vs [2,3]" and chronicle_of(feud).body == told
+    expect public_status(pact) == "active"
+    expect refusal_in(wolves.surrender(1)) == "409 feud_ended"
+  })
+}
+
+test "when an original party surrenders, the other side wins and any offer is cleared" {
+  is_attacker = each(true, false)
+  with_realm(realm => {
+    _ = realm.start_feud()
+    _ = realm.ravens.offer_peace(1)
+    (loser, winner) = if is_attacker {
+      (realm.ravens, "defenders")
+    } else {
+      (realm.wolves, "attackers")
+    }
+
+    expect state_after(loser.surrender(1)) == "ended surrender {winner} null"
+  })
+}
+
+test "only the game rules on a feud, and it has to say who won, if anyone" {
+  winner = each(`"attackers"`, `"defenders"`, "null")
+  with_realm(realm => {
+    _ = realm.start_feud()
+    _ = realm.wolves.offer_peace(1)
+    expect realm.ravens.client.post("/feuds/1/end", `{"winner":null}`).status() == 403
+    expect anonymous().post("/feuds/1/end", `{"winner":null}`).status() == 401
+    expect game().post("/feuds/1/end", `{}`).status() == 400
+    expect rule_on(1, `"Ravens"`).status() == 400 and rule_on(2).status() == 404
+    expect state_after(rule_on(1, winner)) == "ended ruling {winner.replace(`"`, "")} null"
+  })
+}
+
+fn Party.try_to_end(self, feud: Int) -> List<Reply> {
+  [@offer_peace(feud), @withdraw_offer(feud), @surrender(feud)]
+}
+
+test "nobody but its original parties can make peace in a feud, or surrender" {
+  with_realm(realm => {
+    _ = realm.wolves.agree(:pact, realm.otters)
+    feud = realm.start_feud()
+    for other in [realm.otters, realm.moles] {
+      expect other.try_to_end(1).all(reply => refusal_in(reply) == "403 not_a_party")
+    }
+
+    expect Party { id: 0, client: game() }.try_to_end(1).all(reply => reply.status() == 403)
+    expect Party { id: 0, client: anonymous() }.try_to_end(1).all(reply => reply.status() == 401)
+    expect realm.ravens.try_to_end(2).all(reply => reply.status() == 404)
+    expect anonymous().get("/feuds/1").body == feud.body
+
+    ended = rule_on(1)
+    expect realm.otters.try_to_end(1).all(reply => refusal_in(reply) == "403 not_a_party")
+    for reply in realm.ravens.try_to_end(1) + realm.wolves.try_to_end(1) + [rule_on(1)] {
+      expect refusal_in(reply) == "409 feud_ended"
+    }
+
+    expect anonymous().get("/feuds/1").body == ended.body
+  })
+}
+
+test "of several endings that are sent at once, one is saved and the others are refused" {
+  with_realm(realm => {
+    _ = realm.start_feud()
+    _ = realm.ravens.offer_peace(1)
+    replies = simulate(only: [], () => tasks.map_index(3, i => match i {
+      0 => realm.ravens.surrender(1)
+      1 => realm.wolves.offer_peace(1)
+      else => rule_on(1, `"attackers"`)
+    }))
+
+    expect replies.map(reply => reply.status()).sorted() == [200, 409, 409]
+    expect replies.any(reply => reply.body == anonymous().get("/feuds/1").body)
+  })
+}
+
+test "two offers of peace that are sent at once end the feud" {
+  with_realm(realm => {
+    _ = realm.start_feud()
+    parties = [realm.ravens, realm.wolves]
+    replies = simulate(only: [], () => tasks.map_index(2, i => parties[i].offer_peace(1)))
+    expect replies.map(reply => reply.text_at("status")).sorted() == ["ended", "open"]
+    expect state_of(anonymous().get("/feuds/1")) == "ended peace null null"
+  })
+}
+
 const two_old_feuds: Sql = """
   insert into guild (name, name_key, members) values ('Ravens', 'ravens', 20), ('Wolves', 'wolves', 20);
   with saved as (
@@ -779,6 +907,7 @@ test "feuds from the last build ended as they were declared" {
         == `{"round":0,"guild_id":2,"deed":"was_attacked","side":"defenders","partner_id":1,"text":"Second."}`
     }
 
+    expect refusal_in(leader_of(1).surrender(2)) == "409 feud_ended"
     expect leader_of(1).declare(leader_of(2)).status() == 201
     expect feuds_listed("status=open") == [3] and feuds_listed("guild_id=2&status=ended") == [2, 1]
   })
@@ -1099,9 +1228,17 @@ table LeaderWrite | route: Str {
   sign            | "POST /treaties/:id/sign"
   renounce        | "POST /treaties/:id/renounce"
   declare         | "POST /feuds"
+  offer_peace     | "POST /feuds/:id/peace"
+  withdraw_offer  | "DELETE /feuds/:id/peace"
+  surrender       | "POST /feuds/:id/surrender"
 }
 
-const game_writes: List<Text> = ["POST /guilds", "PATCH /guilds/:id", "POST /guilds/:id/token"]
+const game_writes: List<Text> = [
+  "POST /guilds",
+  "PATCH /guilds/:id",
+  "POST /guilds/:id/token",
+  "POST /feuds/:id/end",
+]
 
 test "every route that writes is the game's, or is in the table of a leader's writes" {
   with_server(() => {
@@ -1111,13 +1248,15 @@ test "every route that writes is the game's, or is in the table of a leader's wr
   })
 }
 
-// A guild that can make any of those writes.
-type Writer { party: Party, partner: Party, offer: Text, pact: Text }
+// A guild that can make any of those writes. It's offering peace in one of the feuds on it.
+type Writer { party: Party, partner: Party, offer: Text, pact: Text, feuds: List<Int> }
 
 fn writer(name: Str) -> Writer {
   (party, partner) = (found(name).patient(), found("{name}' partners", 20))
+  attacks = List.filled_by(2, at => found("{name}' enemy {at}").declare(party).int_at("id"))
+  expect party.offer_peace(attacks[0]).status() == 200
   offer = partner.propose(:neutrality, party).text_at("id")
-  Writer { offer, pact: party.agree(:pact, partner), party, partner }
+  Writer { offer, pact: party.agree(:pact, partner), feuds: attacks, party, partner }
 }
 
 fn Writer.send(self, write: LeaderWrite) -> Reply {
@@ -1127,6 +1266,9 @@ fn Writer.send(self, write: LeaderWrite) -> Reply {
     :sign => @party.sign(@offer)
     :renounce => @party.renounce(@pact)
     :declare => @party.declare(@partner)
+    :offer_peace => @party.offer_peace(@feuds[1])
+    :withdraw_offer => @party.withdraw_offer(@feuds[0])
+    :surrender => @party.surrender(@feuds[1])
   }
 }
 
@@ -1311,6 +1453,9 @@ test "no kind of write by the guilds in a feud sets its declaration back, or fai
       for partner in [wolves, ravens] { _ = ally.party.agree(:pact, partner) }
     }
 
+    // A connection that the set-up has declared a feud on would be quicker the second time.
+    kill()
+    start([])
     slow_the_database()
     alone = time_to_declare(otters, moles)
     (among_others, statuses) = tasks.all(
@@ -1399,6 +1544,25 @@ test "a write that can't end a treaty doesn't wait for declarations or renunciat
         hasty = Party { ..ravens, client: ravens.client.with_timeout(5s) }
         expect hasty.propose(:pact, wolves).end is :status(201)
       },
+    )
+  })
+}
+
+test "a feud can be ended while another guild's declaration is held up" {
+  with_realm(realm => {
+    _ = realm.start_feud()
+    expect realm.bears.declare(realm.wolves).status() == 201
+    _ = tasks.all(
+      () => {
+        wait(1s)
+        expect realm.otters.patient().declare(realm.moles).status() == 201
+      },
+      () => with_locks_of("lock table treaty in access exclusive mode", () => {
+        wait(5s)
+        hasty = Party { ..realm.wolves, client: realm.wolves.client.with_timeout(1s) }
+        expect hasty.try_to_end(1).all(reply => reply.end is :status(200))
+        expect game().with_timeout(1s).post("/feuds/2/end", `{"winner":null}`).end is :status(200)
+      }),
     )
   })
 }
@@ -1493,13 +1657,36 @@ test "the database itself keeps a saved feud as it was declared" {
     world = triangle()
     feud = world.ravens.declare(world.wolves)
     told = chronicle_of(feud).body
-    expect refusal("update feud set attacker_id = 3").contains("feud_is_never_edited")
-    expect refusal("update feud set defender_id = 3").contains("feud_is_never_edited")
-    expect refusal("update feud set declared_at = 'epoch'").contains("feud_is_never_edited")
+    expect refusal("update feud set attacker_id = 3").contains("feud_stays_as_declared")
+    expect refusal("update feud set defender_id = 3").contains("feud_stays_as_declared")
+    expect refusal("update feud set declared_at = 'epoch'").contains("feud_stays_as_declared")
     expect refusal("delete from feud").contains("chronicle_entry_feud_id_fkey")
     expect refusal("truncate chronicle_entry") != ""  // This refusal doesn't name its rule.
     expect refusal("{late_entry}").contains("chronicle_is_never_added_to")
     expect anonymous().get("/feuds/1").body == feud.body and chronicle_of(feud).body == told
+  })
+}
+
+test "the database itself lets a feud end once, and keeps how it ended" {
+  with_realm(realm => {
+    _ = realm.start_feud()
+    expect refusal("update feud set id = 2") != ""
+    expect refusal("update feud set saved_in = pg_current_xact_id()")
+      .contains("feud_stays_as_declared")
+    expect refusal("update feud set status = 'ended'").contains("feud_ends_once")
+    expect refusal("update feud set ended_at = now()").contains("ending_is_dated")
+    expect refusal("update feud set ending = 'peace', ended_at = now()")
+      .contains("open_feud_has_no_ending")
+    expect refusal("update feud set winner = 'attackers'").contains("winner_fits_ending")
+    expect refusal("update feud set peace_offered_by = 3").contains("offer_is_a_partys")
+
+    ended = realm.ravens.surrender(1)
+    expect refusal("update feud set winner = 'attackers'").contains("feud_ends_once")
+    expect refusal("update feud set ending = 'ruling'").contains("feud_ends_once")
+    expect refusal("update feud set ended_at = 'epoch'").contains("feud_ends_once")
+    expect refusal("update feud set status = 'open', ended_at = null, ending = null, winner = null")
+      .contains("feud_ends_once")
+    expect anonymous().get("/feuds/1").body == ended.body
   })
 }
 
@@ -1513,7 +1700,8 @@ const old_feud: Sql = """
 test "the database itself also keeps a feud that was saved before it had those rules" {
   test_db.run(main, database.Migrations.steps[..8], inserts: [old_feud], () => {
     expect sides_in(anonymous().get("/feuds/1")) == "[1] vs [2]"
-    expect refusal("update feud set attacker_id = 3").contains("feud_is_never_edited")
+    expect refusal("update feud set attacker_id = 3").contains("feud_stays_as_declared")
+    expect refusal("update feud set status = 'open'").contains("feud_ends_once")
     expect refusal("{late_entry}").contains("chronicle_is_never_added_to")
   })
 }
