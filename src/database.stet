@@ -192,5 +192,19 @@ pub Migrations is db.Schema {
       "old.status = 'open' and (new.status = 'open' or new.ending is not null)",
     ),
     db_rules.drop("feud_is_never_edited"),
+    db.step(
+      "index_open_feuds",
+      """
+        create unique index concurrently if not exists one_open_feud_each on feud (attacker_id)
+          where status = 'open'
+        """,
+    ),
+    db.step(
+      "index_surrenders",
+      """
+        create index concurrently if not exists surrender_by_time on feud (ended_at)
+          where ending = 'surrender'
+        """,
+    ),
   ]
 }

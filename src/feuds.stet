@@ -71,8 +71,12 @@ fn declare(leader: Leader, edit tx: Tx, declaration: Declaration) -> Created<Feu
   guilds.check_defender(edit tx, attacker, defender)
   check_quota(edit tx, leader)
 
-  // A feud is dated when its turn comes, since it goes by the treaties that are in force then.
+  // No other feud can open during this turn, so what's checked next stays true.
   turn = access.wait_for_turn_to_end(leader, edit tx)
+  check_apart(edit tx, attacker, defender)
+  check_free_to_declare(edit tx, leader)
+
+  // A feud is dated when its turn comes, since it goes by the treaties that are in force then.
   feud = row.required(tx.execute_one<Feud>("""
     insert into {access.own_feuds(leader)} (attacker_id, defender_id, declared_at, status)
     values ({attacker}, {defender}, clock_timestamp(), 'open') returning *
@@ -102,6 +106,34 @@ fn check_quota(edit tx: Tx, leader: Leader) {
       429,
       "A guild can declare at most {max_feuds_a_day} feuds in 24 hours.",
       code: "too_many_feuds",
+    )
+  }
+}
+
+// The two mustn't be enemies or comrades.
+pub fn check_apart(edit tx: Tx, attacker: Int, defender: Int) {
+  shared_feuds = fought_by(fought_by(all_feuds(), attacker), defender)
+  if tx.one<Int>("select 1 from {shared_feuds} feud where status = 'open' limit 1") is not none {
+    fail error.conflict("These guilds are already in a feud.", code: "already_in_feud")
+  }
+}
+
+fn check_free_to_declare(edit tx: Tx, leader: Leader) {
+  if tx.one<Int>("select 1 from {access.own_feuds(leader)} where status = 'open'") is not none {
+    fail error.conflict("The last feud that you declared is still open.", code: "feud_still_open")
+  }
+
+  // now() is when the transaction began, which may have been long before its turn.
+  surrender = tx.one<Int>("""
+    select id from {access.feuds()}
+    where ending = 'surrender' and ended_at > statement_timestamp() - {24h}
+      and {leader.guild_id} = case winner when 'attackers' then defender_id else attacker_id end
+    limit 1
+    """)
+  if surrender is not none {
+    fail error.conflict(
+      "A guild can't declare a feud for 24 hours after it surrenders.",
+      code: "recently_surrendered",
     )
   }
 }
@@ -139,14 +171,15 @@ data Filter is http.Query { guild_id: Int? = none, status: Status? = none }
 fn list(_: Anyone, filter: Filter, paging: owned.Wanted<200>) -> Page<Feud> {
   var rows = all_feuds()
   if filter.status is some(status) { rows = rows.where("status = {status}") }
-  if filter.guild_id is some(id) {
-    rows = rows.where("""
-      id in (select entry.feud_id from {access.chronicles()} entry
-        where entry.guild_id = {id} and entry.deed <> 'broke')
-      """)
-  }
-
+  if filter.guild_id is some(id) { rows = fought_by(rows, id) }
   db.page<Feud>(rows, "id desc", paging.page())
+}
+
+fn fought_by(rows: sql.Rows<Feud>, guild_id: Int) -> sql.Rows<Feud> {
+  rows.where("""
+    id in (select entry.feud_id from {access.chronicles()} entry
+      where entry.guild_id = {guild_id} and entry.deed <> 'broke')
+    """)
 }
 
 fn show(_: Anyone, edit tx: Tx, id: Int) -> FeudAndSides {

@@ -545,6 +545,7 @@ test "a declaration triggers secret treaties, and reveals only those that its ch
 
     statuses = [broken, honored, not_needed, refused, kept].map(id => public_status(id))
     expect statuses == ["broken", "active", "hidden", "broken", "active"]
+    expect rule_on(1).status() == 200
     expect sides_in(ravens.preview(wolves)) == "[1] vs [2,3]"
   })
 }
@@ -570,9 +571,14 @@ test "a guild declares feuds only on other guilds, and only so many in a day" {
     expect ravens.declare(Party { ..wolves, id: 9 }).status() == 404
     expect game().post("/feuds", `{"defender_id":1}`).status() == 403
 
-    for _ in 0..50 { expect ravens.declare(wolves).status() == 201 }
+    for _ in 0..50 {
+      expect rule_on(ravens.declare(wolves).int_at("id")).status() == 200
+    }
+
     expect ravens.declare(wolves).text_at("code") == "too_many_feuds"
     expect wolves.declare(ravens).status() == 201
+    expect ravens.declare(wolves).text_at("code") == "too_many_feuds"
+    expect rule_on(51).status() == 200
     kill()
     wait(24h)
     start([])
@@ -583,7 +589,7 @@ test "a guild declares feuds only on other guilds, and only so many in a day" {
 test "players can find the feuds that their guild fought in, and see the sides" {
   with_server(() => {
     (ravens, wolves, otters) = (found("Ravens"), found("Wolves"), found("Otters"))
-    _ = ravens.declare(wolves)
+    _ = rule_on(ravens.declare(wolves).int_at("id"))
     for partner in [wolves, ravens] { _ = otters.agree(:pact, partner) }
     second = ravens.declare(wolves)
 
@@ -913,6 +919,77 @@ test "feuds from the last build ended as they were declared" {
   })
 }
 
+// ## Who may declare
+
+test "a guild can't declare on an enemy or a comrade, with a feud of its own open, or after surrendering" {
+  with_realm(realm => {
+    (ravens, wolves, otters, moles) = (realm.ravens, realm.wolves, realm.otters, realm.moles)
+    _ = wolves.agree(:pact, otters)
+    _ = realm.start_feud()
+    for (by, against) in [(wolves, ravens), (ravens, otters), (otters, wolves)] {
+      expect refusal_in(by.declare(against)) == "409 already_in_feud"
+      expect refusal_in(by.preview(against)) == "409 already_in_feud"
+    }
+
+    expect refusal_in(ravens.declare(moles)) == "409 feud_still_open"
+    expect ravens.preview(moles).status() == 200
+    expect ravens.surrender(1).text_at("winner") == "defenders"
+    expect refusal_in(ravens.declare(moles)) == "409 recently_surrendered"
+    expect ravens.preview(moles).status() == 200
+    expect otters.declare(wolves).int_at("id") == 2
+
+    scenarios.move_clock(24h - 1m)
+    expect refusal_in(ravens.declare(moles)) == "409 recently_surrendered"
+    scenarios.move_clock(1m)
+    expect ravens.declare(moles).status() == 201
+  })
+}
+
+test "a defender's surrender counts too, and a defeat by a ruling doesn't" {
+  with_realm(realm => {
+    _ = realm.start_feud()
+    expect realm.wolves.declare(realm.otters).status() == 201
+    expect realm.wolves.surrender(1).status() == 200
+    expect refusal_in(realm.wolves.declare(realm.moles)) == "409 feud_still_open"
+    expect rule_on(2, `"attackers"`).status() == 200
+    expect refusal_in(realm.wolves.declare(realm.moles)) == "409 recently_surrendered"
+    expect realm.otters.declare(realm.wolves).status() == 201
+    expect realm.ravens.declare(realm.wolves).status() == 201
+  })
+}
+
+test "a guild that stayed out of a feud is nobody's enemy, and enemies can still make treaties" {
+  with_realm(realm => {
+    _ = realm.otters.agree(:pact, realm.wolves)
+    _ = realm.otters.agree(:neutrality, realm.ravens)
+    expect story_of(realm.start_feud()).contains("Otters stayed out")
+    expect realm.ravens.renounce(realm.ravens.agree(:pact, realm.wolves)).status() == 200
+    expect realm.otters.declare(realm.wolves).status() == 201
+  })
+}
+
+test "of two guilds that declare on each other at once, and then surrender at once, one does each" {
+  with_realm(realm => {
+    rivals = [realm.ravens, realm.wolves]
+    (declarations, surrenders) = simulate(
+      only: [],
+      () => (
+        tasks.map_index(2, i => rivals[i].declare(rivals[1 - i])),
+        tasks.map_index(2, i => rivals[i].surrender(1)),
+      ),
+    )
+
+    first = declarations.find_where(reply => reply.status() == 201) else panic("both were refused")
+    expect refusal_in(declarations[1 - first]) == "409 already_in_feud"
+    loser = surrenders.find_where(reply => reply.status() == 200) else panic("both were refused")
+    expect refusal_in(surrenders[1 - loser]) == "409 feud_ended"
+    expect surrenders[loser].text_at("winner")
+      == if loser == first { "defenders" } else { "attackers" }
+    expect refusal_in(rivals[loser].declare(realm.moles)) == "409 recently_surrendered"
+    expect rivals[1 - loser].declare(realm.moles).status() == 201
+  })
+}
+
 // ## A plain model
 // It keeps the treaties in a list, and plays feuds with the proved `outcome.resolve`. So it tests
 // what the proofs can't see: which treaties are loaded, in what order, and what's saved and shown.
@@ -920,7 +997,16 @@ test "feuds from the last build ended as they were declared" {
 data ModelTreaty { pledge: Pledge, status: Text }
 
 // A treaty moves to the end of the list when it's signed. Guild n is parties[n - 1].
-type Model { parties: List<Party>, treaties: List<ModelTreaty> = [] }
+type Model { parties: List<Party>, treaties: List<ModelTreaty> = [], feuds: List<ModelFeud> = [] }
+
+// Feud n is feuds[n - 1]. Each side begins with its original party.
+data ModelFeud {
+  attackers: List<Int>,
+  defenders: List<Int>,
+  is_open: Bool = true,
+  offered_by: Int? = none,
+  surrendered_by: Int? = none,  // This is forgotten when a day passes.
+}
 
 fn ModelTreaty.is_own(self, party: Party) -> Bool {
   party.id == @pledge.proposer_id or party.id == @pledge.recipient_id
@@ -971,25 +1057,53 @@ fn Model.make_move(edit self, by: Party, move: Move, at: Size) {
 }
 
 // The sides and the chronicle of a feud among these treaties.
-fn play(treaties: [ModelTreaty], by: Party, against: Party) -> (Text, List<chronicle.Entry>) {
+fn play(treaties: [ModelTreaty], by: Party, against: Party) -> (ModelFeud, List<chronicle.Entry>) {
   in_force = treaties.filter(treaty => treaty.status == "active").map(treaty => copy treaty.pledge)
   played = outcome.resolve(in_force, by.id, against.id)
   (attackers, defenders) = (played.guilds_on(:attackers), played.guilds_on(:defenders))
   names = Map.of(played.guilds_involved(), guild => (guild, "Guild {guild}"))
-  ("{json.encode(attackers)} vs {json.encode(defenders)}", chronicle.write(played, names))
+  (ModelFeud { attackers, defenders }, chronicle.write(played, names))
+}
+
+fn ModelFeud.sides(self) -> Text { "{json.encode(@attackers)} vs {json.encode(@defenders)}" }
+
+fn ModelFeud.has(self, party: Party) -> Bool { (@attackers + @defenders).has(party.id) }
+
+fn Model.are_in_feud(self, one: Party, other: Party) -> Bool {
+  @feuds.any(feud => feud.is_open and feud.has(one) and feud.has(other))
 }
 
 fn Model.preview(self, by: Party, against: Party) {
-  (sides, entries) = play(@treaties.filter(treaty => treaty.is_seen_by(by)), by, against)
   reply = by.preview(against)
-  expect sides_in(reply) == sides and reply.json_at("chronicle") == json.encode(entries)
+  if @are_in_feud(by, against) {
+    expect refusal_in(reply) == "409 already_in_feud"
+    return
+  }
+
+  (feud, entries) = play(@treaties.filter(treaty => treaty.is_seen_by(by)), by, against)
+  expect sides_in(reply) == feud.sides() and reply.json_at("chronicle") == json.encode(entries)
+}
+
+fn Model.refusal(self, by: Party, against: Party) -> Text? {
+  if @are_in_feud(by, against) { return "already_in_feud" }
+  last = @feuds.last_where(feud => feud.attackers[0] == by.id)
+  if last?.is_open == true { return "feud_still_open" }
+  if @feuds.any(feud => feud.surrendered_by == by.id) { return "recently_surrendered" }
+  none
 }
 
 fn Model.declare(edit self, by: Party, against: Party) {
-  (sides, entries) = play(@treaties, by, against)
-  feud = by.declare(against)
-  expect sides_in(feud) == sides and chronicle_of(feud).json_at("items") == json.encode(entries)
-  expect anonymous().get("/feuds/{feud.int_at("id")}").body == feud.body
+  reply = by.declare(against)
+  if @refusal(by, against) is some(code) {
+    expect refusal_in(reply) == "409 {code}"
+    return
+  }
+
+  (feud, entries) = play(@treaties, by, against)
+  expect sides_in(reply) == feud.sides()
+  expect chronicle_of(reply).json_at("items") == json.encode(entries)
+  @feuds.push(feud)
+  expect anonymous().get("/feuds/{@feuds.size}").body == reply.body
 
   for edit treaty in @treaties {
     for entry in entries {
@@ -997,6 +1111,51 @@ fn Model.declare(edit self, by: Party, against: Party) {
       if is_cited and entry.deed == :broke { treaty.status = "broken" }
       if is_cited or entry.kept_treaty_id == treaty.pledge.id { treaty.pledge.is_secret = false }
     }
+  }
+}
+
+type Approach = offer | withdraw | surrender | ruling
+
+fn Model.settle(edit self, by: Party, approach: Approach, id: Int) {
+  edit feud = @feuds[id - 1]
+  reply = match approach {
+    :offer => by.offer_peace(id)
+    :withdraw => by.withdraw_offer(id)
+    :surrender => by.surrender(id)
+    :ruling => rule_on(id)
+  }
+
+  if approach != :ruling and by.id != feud.attackers[0] and by.id != feud.defenders[0] {
+    expect refusal_in(reply) == "403 not_a_party"
+  } else if not feud.is_open {
+    expect refusal_in(reply) == "409 feud_ended"
+  } else if approach == :withdraw
+      or (approach == :offer and (feud.offered_by else by.id) == by.id) {
+    if feud.offered_by == by.id { feud.offered_by = none }
+    if approach == :offer { feud.offered_by = by.id }
+    expect state_after(reply) == "open null null {json.encode(feud.offered_by)}"
+  } else {
+    feud.is_open = false
+    if approach == :surrender { feud.surrendered_by = by.id }
+    expect state_after(reply) == match approach {
+      :surrender if by.id == feud.attackers[0] => "ended surrender defenders null"
+      :surrender => "ended surrender attackers null"
+      :ruling => "ended ruling null null"
+      else => "ended peace null null"
+    }
+  }
+}
+
+fn Model.pass_a_day(edit self) {
+  scenarios.move_clock(24h)
+  for edit feud in @feuds { feud.surrendered_by = none }
+}
+
+fn Model.compare_feuds(self, party: Party) {
+  for (status, is_open) in [("open", true), ("ended", false)] {
+    ids = List.filled_by(@feuds.size, at => @feuds.size - at)
+    expected = ids.filter(id => @feuds[id - 1].is_open == is_open and @feuds[id - 1].has(party))
+    expect feuds_listed("guild_id={party.id}&status={status}") == expected
   }
 }
 
@@ -1019,7 +1178,7 @@ fn Model.take_step(edit self, edit rng: random.Rng) {
   rng.shuffle(edit parties)
   (by, other) = (parties[0], parties[1])
   proposals = @treaties.filter(treaty => treaty.status == "proposed")
-  match rng.below(20) {
+  match rng.below(27) {
     0..=7 => @propose(by, other, Kind.all[rng.below(3)], is_secret: rng.below(2) == 0)
     8..=13 => if rng.choice(proposals) is some(proposal) {
       at = @treaties.find(proposal) else panic("it's from that list")
@@ -1029,6 +1188,15 @@ fn Model.take_step(edit self, edit rng: random.Rng) {
       @make_move(by, Move.all[rng.below(3)], rng.below(@treaties.size))
     }
     17..=18 => @preview(by, other)
+    19..=22 => if not @feuds.is_empty() {
+      // Mostly it's an original party of a recent feud.
+      id = @feuds.size - rng.below(min(@feuds.size, 3))
+      guild = [@feuds[id - 1].attackers[0], @feuds[id - 1].defenders[0], by.id][rng.below(3)]
+      approach = [Approach.offer, :offer, :offer, :withdraw, :surrender, :ruling][rng.below(6)]
+      @settle(copy @parties[guild - 1], approach, id)
+      @compare_feuds(other)
+    }
+    23 => @pass_a_day()
     else => {
       @preview(by, other)
       @declare(by, other)
@@ -1044,7 +1212,7 @@ test "treaties, previews and feuds agree with a plain model" {
   var rng = random.new(each(0..6))
   with_server(() => {
     var model = Model { parties: List.filled_by(5, at => found("Guild {at + 1}", at + 1)) }
-    for _ in 0..150 {
+    for _ in 0..200 {
       model.take_step(edit rng)
       wait(1s)  // This keeps each leader under the limit on previews.
     }
@@ -1143,10 +1311,12 @@ fn triangle() -> Triangle {
 test "of two feuds declared at once, only one breaks a treaty" {
   with_server(() => {
     world = triangle()
-    rivals = [world.ravens, world.wolves]
-    feuds = simulate(only: [], () => tasks.map_index(2, i => rivals[i].declare(rivals[1 - i])))
-    expect feuds.count(feud => chronicle_of(feud).contains(world.newer)) == 1
-    expect feuds.all(feud => chronicle_of(feud).contains(world.older))
+    attackers = [found("Moles"), found("Hares")]
+
+    // In each feud, neutrality with its attacker keeps the Otters from their secret pact.
+    for attacker in attackers { _ = world.otters.agree(:neutrality, attacker) }
+    declared = simulate(only: [], () => tasks.map_index(2, i => attackers[i].declare(world.wolves)))
+    expect declared.count(feud => chronicle_of(feud).contains(world.older)) == 1
   })
 }
 
@@ -1249,14 +1419,22 @@ test "every route that writes is the game's, or is in the table of a leader's wr
 }
 
 // A guild that can make any of those writes. It's offering peace in one of the feuds on it.
-type Writer { party: Party, partner: Party, offer: Text, pact: Text, feuds: List<Int> }
+type Writer {
+  party: Party,
+  partner: Party,
+  stranger: Party,
+  offer: Text,
+  pact: Text,
+  feuds: List<Int>,
+}
 
 fn writer(name: Str) -> Writer {
   (party, partner) = (found(name).patient(), found("{name}' partners", 20))
+  stranger = found("{name}' stranger")
   attacks = List.filled_by(2, at => found("{name}' enemy {at}").declare(party).int_at("id"))
   expect party.offer_peace(attacks[0]).status() == 200
   offer = partner.propose(:neutrality, party).text_at("id")
-  Writer { offer, pact: party.agree(:pact, partner), feuds: attacks, party, partner }
+  Writer { offer, pact: party.agree(:pact, partner), feuds: attacks, party, partner, stranger }
 }
 
 fn Writer.send(self, write: LeaderWrite) -> Reply {
@@ -1265,7 +1443,7 @@ fn Writer.send(self, write: LeaderWrite) -> Reply {
     :drop => @party.client.delete("/treaties/{@offer}")
     :sign => @party.sign(@offer)
     :renounce => @party.renounce(@pact)
-    :declare => @party.declare(@partner)
+    :declare => @party.declare(@stranger)
     :offer_peace => @party.offer_peace(@feuds[1])
     :withdraw_offer => @party.withdraw_offer(@feuds[0])
     :surrender => @party.surrender(@feuds[1])
@@ -1505,7 +1683,8 @@ test "one leader's burst of declarations doesn't keep players from reading a chr
   set_time_limit(120s)
   with_server(() => {
     (ravens, wolves) = (found("Ravens"), found("Wolves"))
-    expect read_during(30, _ => ravens.patient().declare(wolves)).all(status => status == 201)
+    statuses = read_during(30, _ => ravens.patient().declare(wolves))
+    expect statuses.sorted() == [201] + List.filled(29, 409)
   })
 }
 
@@ -1679,6 +1858,8 @@ test "the database itself lets a feud end once, and keeps how it ended" {
       .contains("open_feud_has_no_ending")
     expect refusal("update feud set winner = 'attackers'").contains("winner_fits_ending")
     expect refusal("update feud set peace_offered_by = 3").contains("offer_is_a_partys")
+    expect refusal("insert into feud (attacker_id, defender_id, status) values (1, 3, 'open')")
+      .contains("one_open_feud_each")
 
     ended = realm.ravens.surrender(1)
     expect refusal("update feud set winner = 'attackers'").contains("feud_ends_once")

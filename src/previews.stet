@@ -6,6 +6,7 @@ import server/rate
 import server/verbs { Verbs }
 import ./access { Caller, ReadingLeader }
 import ./chronicle { Entry }
+import ./feuds
 import ./guilds
 import ./outcome
 import ./treaties
@@ -37,6 +38,7 @@ fn work_out(leader: ReadingLeader, request: http.Request, defender: Int) -> Text
   attacker = leader.guild_id
   pledges = db.snapshot(tx => {
     guilds.check_defender(edit tx, attacker, defender)
+    feuds.check_apart(edit tx, attacker, defender)
     treaties.in_force(edit tx, access.treaties_known_to(leader))
   })
 

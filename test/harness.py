@@ -51,6 +51,12 @@ def token_of(guild):
     return call("POST", f"/guilds/{guild}/token", GAME_TOKEN)["token"]
 
 
+def end_feuds():
+    while feuds := call("GET", "/feuds?status=open")["items"]:
+        for feud in feuds:
+            call("POST", f"/feuds/{feud['id']}/end", GAME_TOKEN, {"winner": None})
+
+
 def run_sql(statement):
     command = ["psql", os.environ["DATABASE_URL"], "-qAtv", "ON_ERROR_STOP=1", "-c", statement]
     return subprocess.run(command, check=True, stdout=subprocess.PIPE, text=True).stdout.strip()

@@ -4,8 +4,8 @@ import sys
 import time
 from concurrent.futures import ThreadPoolExecutor
 
-from harness import (GAME_TOKEN, add_guilds, call, crowd, replace_treaties, send_for_bytes, server,
-                     timed, token_of)
+from harness import (GAME_TOKEN, add_guilds, call, crowd, end_feuds, replace_treaties, send_for_bytes,
+                     server, timed, token_of)
 
 GUILDS = 10_000
 
@@ -62,7 +62,9 @@ def preview_in_bursts(process):
 
 def play_while_busy():
     """Feuds read every treaty while others are being made and renounced. Each has to finish."""
-    def declare(guild):
+    def declare(name):
+        """The attacker is new, so that it can't have been drawn into one of the others' feuds."""
+        guild = call("POST", "/guilds", GAME_TOKEN, {"name": name, "members": 1})["id"]
         timed("a declaration while busy", "POST", "/feuds", token_of(guild), {"defender_id": 2})
 
     def make_treaties(pair):
@@ -78,7 +80,7 @@ def play_while_busy():
 
     with ThreadPoolExecutor(7) as pool:
         jobs = [pool.submit(make_treaties, pair) for pair in range(4)]
-        jobs += [pool.submit(declare, guild) for guild in (3, 4, 5)]
+        jobs += [pool.submit(declare, name) for name in "xyz"]
         for job in jobs:
             job.result()
 
@@ -94,6 +96,7 @@ with server() as process:
     assert len(crowded["attackers"]) + len(crowded["defenders"]) > GUILDS // 2
     play_while_busy()
 
+    end_feuds()
     replace_treaties(
         f"select 'pact' as kind, n as one, n + 1 as other from generate_series(2, {GUILDS - 1}) n")
     assert play("one chain", token, 2)["defenders"] == list(range(2, GUILDS + 1))

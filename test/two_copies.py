@@ -3,7 +3,7 @@
 import time
 from concurrent.futures import ThreadPoolExecutor
 
-from harness import add_guilds, call, replace_treaties, run_sql, send, server, token_of
+from harness import add_guilds, call, end_feuds, replace_treaties, run_sql, send, server, token_of
 
 GUILDS = 2000
 
@@ -36,6 +36,7 @@ def race_for_the_last_treaty(guild):
 
 def pacts_with_both_sides():
     """A feud between guilds 1 and 2 breaks each other guild's pact with 1. Returns guild 3's."""
+    end_feuds()
     replace_treaties(f"""
         select 'pact' as kind, n as one, side as other
         from generate_series(3, {GUILDS}) n, generate_series(1, 2) side order by side desc""")
@@ -47,9 +48,33 @@ def times_broken(treaty):
 
 
 def race_two_feuds():
-    pact = pacts_with_both_sides()
-    replies = at_once([("POST", "/feuds", token_of(by), {"defender_id": 3 - by}) for by in (1, 2)])
+    """In each feud, neutrality with its attacker keeps all the others from their pacts with guild 1."""
+    end_feuds()
+    replace_treaties(f"""
+        select case other when 1 then 'pact' else 'neutrality' end as kind, n as one, other
+        from generate_series(4, {GUILDS}) n, generate_series(1, 3) other""")
+    pact = run_sql("select id from treaty where status = 'active' and proposer_id = 4 and recipient_id = 1")
+    replies = at_once([("POST", "/feuds", token_of(by), {"defender_id": 1}) for by in (2, 3)])
     assert [status for status, _ in replies] == [201, 201] and times_broken(pact) == 1
+
+
+def outcomes(replies):
+    return sorted((status, reply.get("code")) for status, reply in replies)
+
+
+def race_to_declare_and_to_surrender(rivals, third):
+    tokens = [token_of(guild) for guild in rivals]
+    replies = at_once([("POST", "/feuds", tokens[at], {"defender_id": rivals[1 - at]}) for at in (0, 1)])
+    assert outcomes(replies) == [(201, None), (409, "already_in_feud")], replies
+    path = next(f"/feuds/{reply['id']}" for status, reply in replies if status == 201)
+
+    replies = at_once([("POST", f"{path}/surrender", token) for token in tokens])
+    assert outcomes(replies) == [(200, None), (409, "feud_ended")], replies
+    loser = [status for status, _ in replies].index(200)
+    feud = call("GET", path)
+    assert feud == replies[loser][1] and feud[feud["winner"]] == [rivals[1 - loser]]
+    assert send("POST", "/feuds", tokens[loser], {"defender_id": third})[1]["code"] == "recently_surrendered"
+    call("POST", "/feuds", tokens[1 - loser], {"defender_id": third})
 
 
 def renounce_during_a_feud(delay):
@@ -85,6 +110,8 @@ def sign_while_declaring():
 
 with server(0), server(1):
     add_guilds(GUILDS)
+    for guild in range(30, 90, 3):
+        race_to_declare_and_to_surrender((guild, guild + 1), guild + 2)
     for guild in range(10, 20):
         race_for_the_last_feud(guild)
         race_for_the_last_treaty(guild)
