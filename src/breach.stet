@@ -1,6 +1,7 @@
 // Which pledges a feud broke, who broke each, and why. That's judged from where the guilds ended
 // up, so one that refused a call and later joined the caller's side has broken nothing.
-import ./cascade { Roll, Side }
+import ./allegiance { Allegiances, Lineup }
+import ./cascade { Call, Roll }
 import ./pledge { Ledger, Pledge }
 import ./rules
 
@@ -8,6 +9,7 @@ pub type Reason =
   | declared_feud      // It attacked its own partner.
   | already_committed  // It had taken a side by the time it knew its partner's.
   | kept(Size)         // It honored the pledge at this position, which outranks the broken one.
+  | kept_side(Int)     // The open feud with this id barred it from answering.
 
 // `broken` is the position of the pledge that `guild` broke.
 pub data Breach { guild: Int, broken: Size, round: Int, reason: Reason }
@@ -26,19 +28,28 @@ fn is_at_fault(pledge: Pledge, roll: Roll, guild: Int) -> Bool {
   own.round >= partner.round
 }
 
-// The neutrality that made a guild refuse a call to `side`.
-fn kept_neutrality(ledger: Ledger, roll: Roll, guild: Int, side: Side, round: Int) -> Reason {
-  proved require any pledge in ledger.pledges { rules.restrains(pledge, roll, guild, side, round) }
+// Why a guild refused a call, if it had no better one: a stronger promise of neutrality, or else a
+// feud that barred it.
+fn hindrance(ledger: Ledger, open: Allegiances, roll: Roll, lineup: Lineup, call: Call) -> Reason {
   claim never panics
 
-  :kept(
-    cascade.restraint(ledger, roll, guild, side, round)
-      else panic("a guild only refuses its strongest call if it's restrained")
+  restraint = cascade.restraint(ledger, roll, call.guild, call.side, call.round)
+  if restraint is some(held) and ledger.outranks(held, call.at) { return :kept(held) }
+  :kept_side(
+    lineup.oldest_bar(ledger, open, roll, call)
+      else panic("a guild only refuses its strongest call if it's restrained or barred")
   )
 }
 
 // When and why a guild that's at fault broke the pledge.
-fn explain(ledger: Ledger, roll: Roll, guild: Int, broken: Size) -> (Int, Reason) {
+fn explain(
+  ledger: Ledger,
+  open: Allegiances,
+  roll: Roll,
+  lineup: Lineup,
+  guild: Int,
+  broken: Size,
+) -> (Int, Reason) {
   proved require rules.is_played_out(ledger.pledges, roll)
   proved require every _, place in roll { place.round <= ledger.pledges.size }
   proved require broken < ledger.pledges.size
@@ -66,11 +77,12 @@ fn explain(ledger: Ledger, roll: Roll, guild: Int, broken: Size) -> (Int, Reason
     }
   }
 
-  (called_in, kept_neutrality(ledger, roll, guild, partner.side, called_in))
+  call = Call { guild, side: partner.side, round: called_in, at: broken }
+  (called_in, hindrance(ledger, open, roll, lineup, call))
 }
 
-// `roll` is what `cascade.spread` made of this ledger.
-pub fn find_all(ledger: Ledger, roll: Roll) -> List<Breach> {
+// `roll` and `lineup` are what `cascade.spread` made of this ledger and these open feuds.
+pub fn find_all(ledger: Ledger, open: Allegiances, roll: Roll, lineup: Lineup) -> List<Breach> {
   proved require rules.is_played_out(ledger.pledges, roll)
   proved require every _, place in roll { place.round <= ledger.pledges.size }
   claim every breach in result { rules.is_true_breach(ledger.pledges, roll, breach) }
@@ -81,7 +93,7 @@ pub fn find_all(ledger: Ledger, roll: Roll) -> List<Breach> {
   for broken, pledge in ledger.pledges {
     for guild in [pledge.proposer_id, pledge.recipient_id] {
       if not is_at_fault(pledge, roll, guild) { continue }
-      (round, reason) = explain(ledger, roll, guild, broken)
+      (round, reason) = explain(ledger, open, roll, lineup, guild, broken)
       breaches.push(Breach { guild, broken, round, reason })
     }
   }

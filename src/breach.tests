@@ -1,14 +1,26 @@
-import ./worlds { attacker, defender, letter }
+import ./cascade { Side }
+import ./worlds { World, attacker, defender, letter }
+
+fn play(world: World) -> (Roll, List<Breach>) {
+  (ledger, open) = (Ledger.new(world.pledges), worlds.allegiances(world.feuds))
+  (roll, lineup) = cascade.spread(ledger, open, attacker, defender)
+  breaches = find_all(ledger, open, roll, lineup)
+  (roll, breaches)
+}
 
 // Each breach, as the guild and the round, the pledge and the reason.
-fn broken(words: Str) -> Text {
+fn broken(words: Str) -> Text { broken_during("", words) }
+
+fn broken_during(feuds: Str, words: Str) -> Text {
   ledger = worlds.ledger(words)
-  find_all(ledger, cascade.spread(ledger, attacker, defender))
+  (_, breaches) = play(World { pledges: ledger.pledges, feuds: worlds.feuds(feuds) })
+  breaches
     .map(breach => {
       reason: Text = match breach.reason {
         :declared_feud => "by declaring"
         :already_committed => "too late"
         :kept(at) => "for {ledger.pledges[at].id}"
+        :kept_side(feud) => "for feud {feud}"
       }
 
       "{letter(breach.guild)}{breach.round} broke {ledger.pledges[breach.broken].id} {reason}"
@@ -56,10 +68,9 @@ test "a vassal that has already taken a side can't answer its liege" {
 }
 
 test "in any world, just the pledges that were let down are broken, each for a better one" {
-  for seed in 0..2000 {
-    ledger = Ledger.new(worlds.random_pledges(seed))
-    roll = cascade.spread(ledger, attacker, defender)
-    breaches = find_all(ledger, roll)
+  for world in List.filled_by(2000, seed => seed).flat_map(seed => worlds.from_seed(seed)) {
+    ledger = Ledger.new(world.pledges)
+    (roll, breaches) = play(world)
     for at, pledge in ledger.pledges {
       (first, second) = (roll.get(pledge.proposer_id)?.side, roll.get(pledge.recipient_id)?.side)
       was_let_down = match pledge.kind {
@@ -92,11 +103,35 @@ test "a liege is only blamed for attacking its own vassal" {
   expect broken("A>C") == ""
 }
 
+test "a barred call's treaty breaks in the round of that call, whatever the guild does then or later" {
+  expect broken_during("C/B", "C>B") == "C1 broke C>B for feud 1"
+  expect broken_during("C/B", "C>B C=A") == "C1 broke C>B for feud 1"
+  expect broken_during("C/B", "C=B D=A C>D") == "C1 broke C=B for feud 1"
+}
+
+test "a feud is only the reason if no other is true" {
+  expect broken_during("C/B", "C=B C~A") == "C1 broke C=B for C~A"
+  expect broken_during("C/B", "C=A C=B") == "C1 broke C=B for C=A"
+  expect broken_during("C/B", "C=A D=B C>D") == "C2 broke C>D too late"
+
+  // Neutrality wouldn't have kept it from an oath.
+  expect broken_during("C/B", "C>B C~A") == "C1 broke C>B for feud 1"
+}
+
+test "the feud that's named is the oldest that barred the call when it was first weighed" {
+  expect broken_during("C/X C/B CA/X", "C=B") == "C1 broke C=B for feud 2"
+  expect broken_during("C/D C/B", "D=B C=B") == "C1 broke C=B for feud 1"
+  expect broken_during("C/D C/B", "C=B D=B") == "C1 broke C=B for feud 2"
+  expect broken_during("C/D C/B", "C>B D=B C=B")
+    == "C1 broke C>B for feud 2, C1 broke C=B for feud 1"
+}
+
 // ## A plain model
 // It's written from NOTES.md, and shares no code with find_all. It replays the rounds as one party
 // to a pledge saw them, until that party does something that its partner can hold against it.
 
-fn model_breach(pledges: [Pledge], roll: Roll, broken: Size, guild: Int, partner: Int) -> Breach? {
+fn model_breach(world: World, roll: Roll, broken: Size, guild: Int, partner: Int) -> Breach? {
+  pledges = world.pledges[..]
   kind = pledges[broken].kind
   if (guild, partner) == (attacker, defender) {
     return Breach { guild, broken, round: 0, reason: :declared_feud }
@@ -115,15 +150,29 @@ fn model_breach(pledges: [Pledge], roll: Roll, broken: Size, guild: Int, partner
 
     joins_for = if own?.round == round { own?.honored } else { none }
     if kind == :neutrality and joins_for is none { continue }
-    kept = model_excuse(pledges, roll, broken, guild, joins_for, theirs.side, round)
-    return Breach { guild, broken, round, reason: :kept(kept) }
+    if model_excuse(pledges, roll, broken, guild, joins_for, theirs.side, round) is some(kept) {
+      return Breach { guild, broken, round, reason: :kept(kept) }
+    }
+
+    var ahead = copy roll
+    ahead.retain((_, place) => {
+      place.round < round or (place.round == round and is_better(pledges, place.honored, broken))
+    })
+
+    feud = world.bar(ahead, guild, theirs.side) else panic("the guild had no excuse")
+    return Breach { guild, broken, round, reason: :kept_side(feud) }
   }
 
   none
 }
 
+fn is_better(pledges: [Pledge], honored: Size?, broken: Size) -> Bool {
+  at = honored else return false
+  if pledges[at].kind == pledges[broken].kind { at < broken } else { pledges[at].kind == :oath }
+}
+
 // The promise that the guild joins for, if that's the better one. Otherwise it's the guild's oldest
-// neutrality with someone who is fighting the caller.
+// neutrality with someone who is fighting the caller, which only excuses a pact.
 fn model_excuse(
   pledges: [Pledge],
   roll: Roll,
@@ -132,34 +181,30 @@ fn model_excuse(
   joins_for: Size?,
   caller: Side,
   round: Int,
-) -> Size {
-  if joins_for is some(at) {
-    if pledges[at].kind == pledges[broken].kind and at < broken { return at }
-    if pledges[at].kind == :oath and pledges[broken].kind != :oath { return at }
-  }
-
+) -> Size? {
+  if is_better(pledges, joins_for, broken) { return joins_for }
+  if pledges[broken].kind != :pact { return none }
   pledges.find_where(pledge => {
     parties = [pledge.proposer_id, pledge.recipient_id]
     pledge.kind == :neutrality and parties.has(guild) and parties.any(other => {
       roll.get(other) is some(place) and place.side != caller and place.round < round
     })
-  }) else panic("the guild had no excuse")
+  })
 }
 
 test "who is blamed, in which round and why, agrees with a plain model" {
   for seed in 0..1000 {
-    for pledges in [worlds.random_pledges(seed), worlds.random_realm(seed)] {
-      ledger = Ledger.new(pledges)
-      roll = cascade.spread(ledger, attacker, defender)
+    for world in worlds.from_seed(seed) {
+      (roll, breaches) = play(world)
       var expected = List<Breach>()
-      for at, pledge in pledges {
+      for at, pledge in world.pledges {
         (one, other) = (pledge.proposer_id, pledge.recipient_id)
         for (guild, partner) in [(one, other), (other, one)] {
-          if model_breach(pledges, roll, at, guild, partner) is some(found) { expected.push(found) }
+          if model_breach(world, roll, at, guild, partner) is some(found) { expected.push(found) }
         }
       }
 
-      expect find_all(ledger, roll) == expected
+      expect breaches == expected
     }
   }
 }

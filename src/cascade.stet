@@ -3,6 +3,7 @@ part cascade_proofs
 
 import json { Json }
 import sql { Row }
+import ./allegiance { Allegiances, Lineup }
 import ./pledge { Ledger, Pledge }
 import ./rules { beats, can_honor, honors_strongest, is_prompt, may_stay_out, restrains, stands }
 
@@ -22,7 +23,10 @@ pub data Place { side: Side, round: Int, honored: Size? }
 // guilds from the lowest id up.
 pub type Roll = Map<Int, Place>
 
-// All guilds in a round decide at once, so they only know of those who joined in earlier rounds.
+// In this round, the pledge at `at` asks a guild to join a side.
+pub data Call { guild: Int, side: Side, round: Int, at: Size }
+
+// Calls and neutrality count only those who joined in earlier rounds.
 fn is_on_side(roll: Roll, guild: Int, side: Side, round: Int) -> Bool {
   roll.get(guild) is some(place) and place.side == side and place.round < round
 }
@@ -64,23 +68,6 @@ fn open_call(ledger: Ledger, roll: Roll, guild: Int, side: Side, round: Int) -> 
   call
 }
 
-// Where a guild that's still outside the feud goes in this round. It's none if the guild stays out.
-fn decide(ledger: Ledger, roll: Roll, guild: Int, round: Int) -> Place? {
-  claim if result is some(place) {
-    place.round == round and honors_strongest(ledger.pledges, roll, guild, place)
-  } else {
-    may_stay_out(ledger.pledges, roll, guild, round)
-  }
-
-  to_attack = open_call(ledger, roll, guild, :attackers, round)
-  to_defend = open_call(ledger, roll, guild, :defenders, round)
-  if to_attack is some(call) and not (to_defend is some(rival) and ledger.outranks(rival, call)) {
-    return Place { side: :attackers, round, honored: call }
-  }
-
-  Place { side: :defenders, round, honored: try to_defend }
-}
-
 // The guilds outside the feud that have a pledge with a newcomer. Nobody else has anything new to
 // decide.
 fn outside_partners(ledger: Ledger, roll: Roll, newcomers: Roll) -> Set<Int> {
@@ -112,71 +99,71 @@ fn outside_partners(ledger: Ledger, roll: Roll, newcomers: Roll) -> Set<Int> {
   partners
 }
 
-// The guilds that join in `round`, after `newcomers` joined in the one before.
-fn play_round(ledger: Ledger, roll: Roll, newcomers: Roll, round: Int) -> Roll {
-  proved require round >= 1
-  proved require every guild, place in roll { place.round < round - 1 or newcomers.has(guild) }
-  proved require every guild: Int {
-    roll.has(guild) or may_stay_out(ledger.pledges, roll, guild, round - 1)
+// Each guild's open call to each side, from the strongest to the weakest. Its other calls to that
+// side needn't be weighed, since whatever bars this one bars them too.
+fn calls_to_weigh(ledger: Ledger, roll: Roll, newcomers: Roll, round: Int) -> List<Call> {
+  var calls = List<Call>()
+  for guild in outside_partners(ledger, roll, newcomers) {
+    for side in Side.all {
+      if open_call(ledger, roll, guild, side, round) is some(at) {
+        calls.push(Call { guild, side, round, at })
+      }
+    }
   }
 
-  claim every guild, place in result {
-    not roll.has(guild)
-      and place.round == round
-      and honors_strongest(ledger.pledges, roll, guild, place)
-  }
+  calls.sort_with((one, other) => ledger.outranks(one.at, other.at))
+  calls
+}
 
-  claim every guild: Int {
-    roll.has(guild) or result.has(guild) or may_stay_out(ledger.pledges, roll, guild, round)
-  }
-
+// Adds the guilds that join in `round`, after `newcomers` joined in the one before, and returns
+// them.
+fn play_round(
+  ledger: Ledger,
+  open: Allegiances,
+  edit roll: Roll,
+  edit lineup: Lineup,
+  newcomers: Roll,
+  round: Int,
+) -> Roll {
   var joining = Roll()
-  partners = outside_partners(ledger, roll, newcomers)
-
-  // The order in which they were found depends on treaties that may be secret, so it mustn't show.
-  by_id = partners.keys().sorted()
-  for done, guild in by_id {
-    invariant every asked in by_id[..done] {
-      joining.has(asked) or may_stay_out(ledger.pledges, roll, asked, round)
-    }
-
-    if decide(ledger, roll, guild, round) is some(place) { joining[guild] = place }
-  }
-
-  // The others have heard nothing new since the last round.
-  prove every guild: Int {
-    if not roll.has(guild) and not partners.has(guild) {
-      may_stay_out(ledger.pledges, roll, guild, round)
-    }
+  calls = calls_to_weigh(ledger, roll, newcomers, round)
+  for call in calls {
+    if roll.has(call.guild) or lineup.oldest_bar(ledger, open, roll, call) is not none { continue }
+    place = Place { side: call.side, round, honored: call.at }
+    roll[call.guild] = place
+    joining[call.guild] = place
+    lineup.note(open, call.guild, call.side)
   }
 
   joining
 }
 
 // Plays rounds until one brings nobody in.
-pub fn spread(ledger: Ledger, attacker: Int, defender: Int) -> Roll {
+pub fn spread(ledger: Ledger, open: Allegiances, attacker: Int, defender: Int) -> (Roll, Lineup) {
   require attacker != defender
   claim never panics
   claim terminates
-  claim every _, place in result { place.round <= ledger.pledges.size }
-  claim result.get(attacker) == Place { side: :attackers, round: 0, honored: none }
-  claim result.get(defender) == Place { side: :defenders, round: 0, honored: none }
+  claim every _, place in result.0 { place.round <= ledger.pledges.size }
+  claim result.0.get(attacker) == Place { side: :attackers, round: 0, honored: none }
+  claim result.0.get(defender) == Place { side: :defenders, round: 0, honored: none }
 
   // Everyone else joined for its strongest promise, to a guild that was already on its side.
-  claim every guild, place in result {
+  claim every guild, place in result.0 {
     guild == attacker
       or guild == defender
-      or (place.round > 0 and honors_strongest(ledger.pledges, result, guild, place))
+      or (place.round > 0 and honors_strongest(ledger.pledges, result.0, guild, place))
   }
 
   // Nobody sat out a round in which it had a call to honor.
   claim every guild: Int {
-    every round: Int { is_prompt(ledger.pledges, result, guild, round) }
+    every round: Int { is_prompt(ledger.pledges, result.0, guild, round) }
   }
 
-  var roll = Roll(), round = 0
+  var roll = Roll(), lineup = Lineup(), round = 0
   roll[attacker] = Place { side: :attackers, round, honored: none }
   roll[defender] = Place { side: :defenders, round, honored: none }
+  lineup.note(open, attacker, :attackers)
+  lineup.note(open, defender, :defenders)
   var newcomers = copy roll
   while not newcomers.is_empty() {
     decreases ledger.pledges.size + 1 - round
@@ -196,20 +183,20 @@ pub fn spread(ledger: Ledger, attacker: Int, defender: Int) -> Roll {
     spec before = roll
     round += 1
     prove every guild: Int { is_prompt(ledger.pledges, roll, guild, round - 1) }
-    newcomers = play_round(ledger, roll, newcomers, round)
-    enroll(edit roll, newcomers)
+    newcomers = play_round(ledger, open, edit roll, edit lineup, newcomers, round)
     proof uses_a_pledge(ledger.pledges, before, newcomers, roll, round)
     proof stays_right(ledger.pledges, before, newcomers, roll, attacker, defender, round)
   }
 
   proof stays_quiet(ledger.pledges, roll, attacker, defender, round)
-  roll
+  (in_order_of_telling(roll), lineup)
 }
 
-fn enroll(edit roll: Roll, newcomers: Roll) {
-  claim every guild: Int {
-    roll.get(guild) == (newcomers.get(guild) else (old roll).get(guild))
-  }
+// Guilds join in the order that their calls are weighed, but each round is told by id.
+fn in_order_of_telling(roll: Roll) -> Roll {
+  claim every guild: Int { result.get(guild) == roll.get(guild) }
 
-  for guild, place in newcomers { roll[guild] = place }
+  var entries = roll.entry_list()
+  entries.sort_by(entry => (entry.value.round, if entry.value.round == 0 { 0 } else { entry.key }))
+  Map.of(entries, entry => (entry.key, entry.value))
 }

@@ -1,9 +1,15 @@
 import ./pledge { Kind, Pledge }
-import ./worlds { attacker, defender, letter }
+import ./worlds { World, attacker, defender, letter }
+
+fn roll_of(world: World) -> Roll {
+  spread(Ledger.new(world.pledges), worlds.allegiances(world.feuds), attacker, defender).0
+}
 
 // Each side's guilds, with the round in which they joined.
-fn sides(words: Str) -> Text {
-  roll = spread(worlds.ledger(words), attacker, defender)
+fn sides(words: Str) -> Text { sides_during("", words) }
+
+fn sides_during(feuds: Str, words: Str) -> Text {
+  roll = roll_of(World { pledges: worlds.pledges(words), feuds: worlds.feuds(feuds) })
   Side.all
     .map(side => {
       own = roll.entry_list().filter(entry => entry.value.side == side)
@@ -49,44 +55,61 @@ test "a guild knows nothing of the same round, and never changes sides" {
   expect sides("C>D C=A D=B E=C") == "A0 C1 E2 vs B0 D1"
 }
 
+test "not even an oath puts a guild beside an enemy or against a comrade" {
+  expect sides_during("C/B", "C>B") == "A0 vs B0" and sides_during("CA/X", "C>B") == "A0 vs B0"
+  expect sides_during("C/A", "C>B") == "A0 vs B0 C1"
+    and sides_during("X/BC", "C>B") == "A0 vs B0 C1"
+}
+
+test "a barred guild honors a weaker call from the other side, if it's free to" {
+  expect sides_during("C/B", "C>B C=A") == "A0 C1 vs B0"
+  expect sides_during("C/B", "C>B C=A C~B") == "A0 vs B0"
+  expect sides_during("C/B C/A", "C>B C=A") == "A0 vs B0"
+}
+
+test "a guild that has just joined bars those whose calls are weaker or newer" {
+  expect sides_during("C/D", "D=B C=B") == "A0 vs B0 D1"
+  expect sides_during("C/D", "D=B C>B") == "A0 vs B0 C1"
+  expect sides_during("CD/X", "C=A D>B C=B") == "A0 vs B0 C1 D1"
+}
+
+test "an enemy's enemy isn't a comrade, and a guild that stays out bars nobody" {
+  expect sides_during("C/X D/X", "C=A D=B") == "A0 C1 vs B0 D1"
+  expect sides_during("C/D", "C=B C~A D=B") == "A0 vs B0 D1"
+}
+
 // ## A plain model
-// It's written from NOTES.md, and shares no code with the cascade. In each round, every guild in
-// order of id goes through its promises from the strongest down, and keeps each that it still can.
+// It's written from NOTES.md, and shares no code with the cascade. In each round it goes through
+// every promise from the strongest down, and each guild keeps each of its own that it still can.
 
-fn model_choice(pledges: [Pledge], roll: Roll, guild: Int, round: Int) -> Place? {
-  var open_sides: List<Side> = [:attackers, :defenders]
+fn model_round(world: World, before: Roll, round: Int) -> Roll {
+  var joined = copy before, sworn_off = Set<(Int, Side)>()
   for kind in [Kind.oath, :neutrality, :pact] {
-    for at, pledge in pledges {
-      if pledge.kind != kind { continue }
-      other = if pledge.proposer_id == guild {
-        pledge.recipient_id
-      } else if pledge.recipient_id == guild and kind != :oath {
-        pledge.proposer_id
-      } else {
-        continue
-      }
-
-      theirs = roll.get(other) else continue
-      if kind == :neutrality {
-        open_sides.retain(side => side == theirs.side)
-      } else if open_sides.has(theirs.side) {
-        return Place { side: theirs.side, round, honored: at }
+    for at, pledge in world.pledges {
+      (one, other) = (pledge.proposer_id, pledge.recipient_id)
+      for (guild, partner) in [(one, other), (other, one)] {
+        if pledge.kind != kind or (kind == :oath and guild != one) or joined.has(guild) { continue }
+        side = before.get(partner)?.side else continue
+        if kind == :neutrality {
+          sworn_off.add((guild, if side == :attackers { :defenders } else { :attackers }))
+        } else if not sworn_off.has((guild, side)) and world.bar(joined, guild, side) is none {
+          joined[guild] = Place { side, round, honored: at }
+        }
       }
     }
   }
 
-  none
+  joined
 }
 
-fn model_roll(pledges: [Pledge]) -> Roll {
+fn model_roll(world: World) -> Roll {
   var roll = Roll()
   roll[attacker] = Place { side: :attackers, round: 0, honored: none }
   roll[defender] = Place { side: :defenders, round: 0, honored: none }
-  for round in 1..=9 {
-    before = copy roll
-    for guild in attacker..attacker + 9 {
-      if before.has(guild) { continue }
-      if model_choice(pledges, before, guild, round) is some(place) { roll[guild] = place }
+  for round in 1..=20 {
+    joined = model_round(world, roll, round)
+    for guild in attacker..attacker + 20 {
+      if joined.get(guild) is some(place) { roll[guild] = place }
     }
   }
 
@@ -95,8 +118,8 @@ fn model_roll(pledges: [Pledge]) -> Roll {
 
 test "the cascade agrees with a plain model" {
   for seed in 0..2000 {
-    pledges = worlds.random_pledges(seed)
-    roll = spread(Ledger.new(pledges), attacker, defender)
-    expect roll.entry_list() == model_roll(pledges).entry_list()
+    for world in worlds.from_seed(seed) {
+      expect roll_of(world).entry_list() == model_roll(world).entry_list()
+    }
   }
 }

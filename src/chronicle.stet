@@ -12,7 +12,8 @@ pub Deed is Json
 pub Deed is Row
 
 // What one guild did. `treaty_id` is the treaty with `partner_id` that it honored or broke, and
-// `kept_treaty_id` is one that it chose over a broken one. A guild that stayed out has no side.
+// `kept_treaty_id` is one that it chose over a broken one. `kept_feud_id` is an open feud that
+// barred it. A guild that stayed out has no side.
 pub data Entry {
   round: Int,
   guild_id: Int,
@@ -21,6 +22,7 @@ pub data Entry {
   partner_id: Int,
   treaty_id: Text? = none,
   kept_treaty_id: Text? = none,
+  kept_feud_id: Int? = none,
   text: Text,
 }
 
@@ -131,6 +133,7 @@ fn breaking(outcome: Outcome, names: Names, breach: Breach) -> Entry {
   why: Text = match breach.reason {
     :declared_feud => "by declaring the feud"
     :already_committed => "having already taken the other side"
+    :kept_side(feud) => "to keep their side in feud {feud}"
     :kept(at) => {
       merit = if pledges[at].kind == broken.kind { "older" } else { "stronger" }
       "to keep their {merit} {describe(pledges[at], names, guild)}"
@@ -145,6 +148,7 @@ fn breaking(outcome: Outcome, names: Names, breach: Breach) -> Entry {
     partner_id: broken.partner_of(guild),
     treaty_id: broken.id,
     kept_treaty_id: if breach.reason is :kept(at) { pledges[at].id } else { none },
+    kept_feud_id: if breach.reason is :kept_side(feud) { feud } else { none },
     text: "{name_of(names, guild)} {verb} their {describe(broken, names, guild)}, {why}.",
   }
 }

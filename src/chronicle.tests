@@ -1,10 +1,10 @@
-import ./worlds { attacker, defender, letter }
+import ./worlds { World, attacker, defender, letter }
 
 // All that players are told of a feud.
 data Account { attackers: List<Int>, defenders: List<Int>, entries: List<Entry> }
 
-fn account_of(pledges: [Pledge], by: Int = attacker, against: Int = defender) -> Account {
-  resolved = outcome.resolve(copy pledges, by, against)
+fn account_of(world: World, by: Int = attacker, against: Int = defender) -> Account {
+  resolved = outcome.resolve(world.pledges, worlds.allegiances(world.feuds), by, against)
   Account {
     attackers: resolved.guilds_on(:attackers),
     defenders: resolved.guilds_on(:defenders),
@@ -12,7 +12,7 @@ fn account_of(pledges: [Pledge], by: Int = attacker, against: Int = defender) ->
   }
 }
 
-fn entries_of(pledges: [Pledge]) -> List<Entry> { account_of(pledges).entries }
+fn entries_of(pledges: [Pledge]) -> List<Entry> { account_of(World { pledges }).entries }
 
 test "a chronicle tells each round in turn" {
   entries = entries_of(worlds.pledges("B>A C=A C>B? D=B D=A E=C E~A D=C F=D"))
@@ -41,6 +41,14 @@ test "a call that comes too late is told as such" {
   expect last == "C broke their oath of loyalty to D, having already taken the other side."
 }
 
+test "a barred guild's entry names the feud in which it kept its side" {
+  last =
+    account_of(World { pledges: worlds.pledges("C=B"), feuds: worlds.feuds("X/Y C/B") }).entries[2]
+  expect last.text
+    == "C stayed out and broke their defense pact with B, to keep their side in feud 2."
+  expect last.kept_feud_id == 2 and last.kept_treaty_id is none
+}
+
 test "in any world, a guild joins once, after the partner that called it" {
   for seed in 0..500 {
     var sides = Map<Int, Side?>()
@@ -59,12 +67,17 @@ fn is_named(pledge: Pledge, entries: [Entry]) -> Bool {
 
 test "in any world, a feud reads the same without the secret treaties that it doesn't name" {
   for seed in 0..1000 {
-    for pledges in [worlds.random_pledges(seed), worlds.random_realm(seed)] {
-      told = account_of(pledges)
+    for world in worlds.from_seed(seed) {
+      (pledges, told) = (world.pledges[..], account_of(world))
       hidden = pledges.filter(pledge => pledge.is_secret and not is_named(pledge, told.entries))
-      expect account_of(pledges.filter(pledge => not hidden.has(pledge))) == told
+      expect account_of(World {
+        ..world,
+        pledges: pledges.filter(pledge => not hidden.has(pledge)),
+      }) == told
+
       for secret in hidden {
-        expect account_of(pledges.filter(pledge => pledge != secret)) == told
+        expect account_of(World { ..world, pledges: pledges.filter(pledge => pledge != secret) })
+          == told
       }
     }
   }
@@ -72,8 +85,8 @@ test "in any world, a feud reads the same without the secret treaties that it do
 
 test "in any world, a kept promise is to a guild that joined before the entry's round" {
   for seed in 0..1000 {
-    for pledges in [worlds.random_pledges(seed), worlds.random_realm(seed)] {
-      told = entries_of(pledges)
+    for world in worlds.from_seed(seed) {
+      (pledges, told) = (world.pledges[..], account_of(world).entries)
       for entry in told {
         id = entry.kept_treaty_id else continue
         kept = pledges.first_where(pledge => pledge.id == id) else panic("no such treaty")
@@ -89,12 +102,12 @@ test "in any world, a kept promise is to a guild that joined before the entry's 
 }
 
 test "in any world, a round tells who joined by id, and then what was broken from the oldest" {
-  for seed in 0..500 {
-    pledges = worlds.random_realm(seed)
+  for world in List.filled_by(500, seed => seed).flat_map(seed => worlds.from_seed(seed)) {
+    pledges = world.pledges[..]
 
     // The attacker comes first, whichever of the two has the lower id.
     for (by, against) in [(attacker, defender), (defender, attacker)] {
-      told = account_of(pledges, by, against)
+      told = account_of(world, by, against)
       ranks = told.entries.map(entry => match entry.deed {
         :declared => (entry.round, 0, 0)
         :was_attacked => (entry.round, 0, 1)

@@ -206,5 +206,9 @@ pub Migrations is db.Schema {
           where ending = 'surrender'
         """,
     ),
+    db.step(
+      "add_kept_feud",
+      "alter table chronicle_entry add column kept_feud_id bigint references feud",
+    ),
   ]
 }

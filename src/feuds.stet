@@ -9,6 +9,7 @@ import server/owned
 import server/row
 import server/verbs { Verbs }
 import ./access { Caller, Leader, TurnToEnd }
+import ./allegiance { Allegiances }
 import ./cascade { Side }
 import ./chronicle { Entry }
 import ./guilds
@@ -83,7 +84,7 @@ fn declare(leader: Leader, edit tx: Tx, declaration: Declaration) -> Created<Feu
     """))
 
   pledges = treaties.in_force(edit tx, access.every_treaty(turn).read_only())
-  resolved = outcome.resolve(pledges, attacker, defender)
+  resolved = outcome.resolve(pledges, Allegiances(), attacker, defender)
   entries = chronicle.write(resolved, guilds.names(edit tx, resolved.guilds_involved()))
   save_chronicle(edit tx, leader, feud, entries)
   update_treaties(edit tx, turn, entries)

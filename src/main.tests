@@ -12,6 +12,7 @@ import server/scenarios {
 }
 import server/test_db
 import server/two_worlds
+import ./allegiance { Allegiances }
 import ./chronicle
 import ./outcome
 import ./pledge { Kind, Pledge }
@@ -1059,7 +1060,7 @@ fn Model.make_move(edit self, by: Party, move: Move, at: Size) {
 // The sides and the chronicle of a feud among these treaties.
 fn play(treaties: [ModelTreaty], by: Party, against: Party) -> (ModelFeud, List<chronicle.Entry>) {
   in_force = treaties.filter(treaty => treaty.status == "active").map(treaty => copy treaty.pledge)
-  played = outcome.resolve(in_force, by.id, against.id)
+  played = outcome.resolve(in_force, Allegiances(), by.id, against.id)
   (attackers, defenders) = (played.guilds_on(:attackers), played.guilds_on(:defenders))
   names = Map.of(played.guilds_involved(), guild => (guild, "Guild {guild}"))
   (ModelFeud { attackers, defenders }, chronicle.write(played, names))

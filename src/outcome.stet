@@ -1,6 +1,7 @@
 // All that follows from one declaration, whether it's real or only previewed.
 part unnamed_proofs
 
+import ./allegiance { Allegiances }
 import ./breach { Breach }
 import ./cascade { Place, Roll, Side }
 import ./pledge { Ledger, Pledge }
@@ -11,6 +12,7 @@ pub type Outcome {
   pub readonly attacker: Int,
   pub readonly defender: Int,
   pub readonly ledger: Ledger,
+  pub readonly open: Allegiances,
   pub readonly roll: Roll,
   pub readonly breaches: List<Breach>,
 }
@@ -29,7 +31,12 @@ pub type Outcome {
   claim rules.misses_none(@ledger.pledges, @roll, @breaches)
   claim rules.is_in_order(@ledger.pledges, @breaches)
 
-pub fn resolve(take oldest_first: List<Pledge>, attacker: Int, defender: Int) -> Outcome {
+pub fn resolve(
+  take oldest_first: List<Pledge>,
+  take open: Allegiances,
+  attacker: Int,
+  defender: Int,
+) -> Outcome {
   require attacker != defender
   claim never panics
   claim terminates
@@ -37,7 +44,7 @@ pub fn resolve(take oldest_first: List<Pledge>, attacker: Int, defender: Int) ->
   claim result.attacker == attacker and result.defender == defender
 
   ledger = Ledger.new(oldest_first)
-  roll = cascade.spread(ledger, attacker, defender)
+  (roll, lineup) = cascade.spread(ledger, open, attacker, defender)
   prove every guild, place in roll {
     origin = if place.side == :attackers { attacker } else { defender }
     rules.leads_back(ledger.pledges, roll, guild, place.side, origin, place.round + 1)
@@ -45,13 +52,18 @@ pub fn resolve(take oldest_first: List<Pledge>, attacker: Int, defender: Int) ->
     has_chain(ledger.pledges, roll, attacker, defender, guild, place.side, place.round + 1)
   }
 
-  breaches = breach.find_all(ledger, roll)
-  Outcome { attacker, defender, ledger, roll, breaches }
+  breaches = breach.find_all(ledger, open, roll, lineup)
+  Outcome { attacker, defender, ledger, open, roll, breaches }
 }
 
 // What the attacker can expect. The query that loads a preview's pledges already leaves out other
 // guilds' secrets. They're left out here as well, since a proof can't see what a query does.
-pub fn foresee(oldest_first: [Pledge], attacker: Int, defender: Int) -> Outcome {
+pub fn foresee(
+  oldest_first: [Pledge],
+  take open: Allegiances,
+  attacker: Int,
+  defender: Int,
+) -> Outcome {
   require attacker != defender
   claim never panics
   claim terminates
@@ -61,7 +73,7 @@ pub fn foresee(oldest_first: [Pledge], attacker: Int, defender: Int) -> Outcome 
   claim result.ledger.pledges == oldest_first.filter(pledge => rules.is_known_to(pledge, attacker))
 
   known = oldest_first.filter(pledge => not pledge.is_secret or pledge.has_party(attacker))
-  resolve(known, attacker, defender)
+  resolve(known, open, attacker, defender)
 }
 
 // The guilds on one side, in the order that the chronicle tells of their joining.
@@ -101,6 +113,7 @@ pub proof fn nobody_is_on_both_sides(outcome: Outcome, guild: Int) {
 // A secret treaty between other guilds makes no difference to a preview, whatever its age.
 pub proof fn preview_ignores_hidden_treaty(
   pledges: [Pledge],
+  open: Allegiances,
   at: Size,
   attacker: Int,
   defender: Int,
@@ -109,16 +122,24 @@ pub proof fn preview_ignores_hidden_treaty(
   require pledges[at].is_secret
   require pledges[at].proposer_id != attacker and pledges[at].recipient_id != attacker
   claim identical(
-    foresee(pledges, attacker, defender),
-    foresee(pledges.without(at), attacker, defender),
+    foresee(pledges, open, attacker, defender),
+    foresee(pledges.without(at), open, attacker, defender),
   )
 }
 
 // If nothing is hidden from the attacker, a declaration does just what its preview said.
-pub proof fn preview_comes_true(pledges: [Pledge], attacker: Int, defender: Int) {
+pub proof fn preview_comes_true(
+  pledges: [Pledge],
+  open: Allegiances,
+  attacker: Int,
+  defender: Int,
+) {
   require attacker != defender
   require every pledge in pledges { rules.is_known_to(pledge, attacker) }
-  claim identical(foresee(pledges, attacker, defender), resolve(pledges, attacker, defender))
+  claim identical(
+    foresee(pledges, open, attacker, defender),
+    resolve(pledges, open, attacker, defender),
+  )
 
   filter_all(pledges, pledge => not pledge.is_secret or pledge.has_party(attacker))
 }

@@ -5,6 +5,7 @@ import server/http
 import server/rate
 import server/verbs { Verbs }
 import ./access { Caller, ReadingLeader }
+import ./allegiance { Allegiances }
 import ./chronicle { Entry }
 import ./feuds
 import ./guilds
@@ -42,7 +43,7 @@ fn work_out(leader: ReadingLeader, request: http.Request, defender: Int) -> Text
     treaties.in_force(edit tx, access.treaties_known_to(leader))
   })
 
-  foreseen = request.compute(() => outcome.foresee(pledges, attacker, defender))
+  foreseen = request.compute(() => outcome.foresee(pledges, Allegiances(), attacker, defender))
   names = db.snapshot(tx => guilds.names(edit tx, foreseen.guilds_involved()))
   request.compute(() => json.encode(Preview {
     attackers: foreseen.guilds_on(:attackers),

@@ -114,6 +114,7 @@ pub spec fn is_explained(pledges: [Pledge], roll: Roll, breach: Breach) -> Bool 
         and partner.round > 0
         and breach.round == partner.round + 1
     }
+    :kept_side(_) => breach.round == partner.round + 1
     :kept(kept) => {
       // A call is refused as soon as it's heard, but neutrality is only broken by joining.
       is_dated = if broken.kind == :neutrality {

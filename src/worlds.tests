@@ -1,5 +1,7 @@
 // Small worlds for tests, in which each guild is a letter.
 import random
+import ./allegiance { Allegiances, OpenFeud }
+import ./cascade { Roll, Side }
 import ./pledge { Kind, Ledger, Pledge }
 
 // Reads pledges from the oldest to the newest. "A=B" is a pact, "A~B" is neutrality, and in "A>B",
@@ -19,6 +21,23 @@ pub fn pledges(words: Str) -> List<Pledge> {
 }
 
 pub fn ledger(words: Str) -> Ledger { Ledger.new(pledges(words)) }
+
+// Reads open feuds, whose ids count from 1. In "CD/E", C and D are attacking E.
+pub fn feuds(words: Str) -> List<OpenFeud> {
+  sides =
+    words.words().map(word => word.split('/').map(side => side.bytes.map(guild => Int(guild))))
+  List.filled_by(sides.size, at => OpenFeud {
+    id: at + 1,
+    attackers: sides[at][0],
+    defenders: sides[at][1],
+  })
+}
+
+pub fn allegiances(open: [OpenFeud]) -> Allegiances {
+  var made = Allegiances()
+  for feud in open { made.add(feud) }
+  made
+}
 
 pub fn letter(guild: Int) -> Text { "{Char(u8(guild))}" }
 
@@ -57,4 +76,48 @@ fn draw(edit rng: random.Rng, guilds: Int, treaties: Int) -> List<Pledge> {
   }
 
   made
+}
+
+pub data World { pledges: List<Pledge>, feuds: List<OpenFeud> = [] }
+
+// A small world and a larger one, each in peace and with some feuds open.
+pub fn from_seed(seed: Int) -> List<World> {
+  var rng = random.new(-1 - seed)
+  [
+    World { pledges: random_pledges(seed) },
+    World { pledges: random_realm(seed) },
+    World { pledges: random_pledges(seed), feuds: draw_feuds(edit rng, guilds: 9) },
+    World { pledges: random_realm(seed), feuds: draw_feuds(edit rng, guilds: 20) },
+  ]
+}
+
+// They come in any order. None has both the attacker and the defender, who couldn't feud if it did.
+fn draw_feuds(edit rng: random.Rng, guilds: Int) -> List<OpenFeud> {
+  var made = List<OpenFeud>()
+  for id in 1..=1 + rng.below(5) {
+    var members = List.filled_by(guilds, at => attacker + at)
+    members.remove(rng.below(2))
+    rng.shuffle(edit members)
+    size = 2 + rng.below(guilds / 2)
+    split = 1 + rng.below(size - 1)
+    made.push(OpenFeud { id, attackers: members[..split], defenders: members[split..size] })
+  }
+
+  rng.shuffle(edit made)
+  made
+}
+
+// ## A plain model of the bar
+// It's written from the ticket, and compares a guild with each of the others.
+
+// The oldest feud in which joining this side would put the guild beside an enemy or against a
+// comrade.
+pub fn World.bar(self, joined: Roll, guild: Int, side: Side) -> Int? {
+  barring = @feuds.filter(feud => joined.any((other, place) => {
+    members = feud.attackers + feud.defenders
+    are_comrades = feud.attackers.has(guild) == feud.attackers.has(other)
+    members.has(guild) and members.has(other) and are_comrades != (place.side == side)
+  }))
+
+  barring.map(feud => feud.id).min()
 }
