@@ -1,9 +1,11 @@
 // The sides that guilds have taken in the open feuds, and how those bar them from a side in a new
 // one.
+import sql { Row }
 import ./cascade { Call, Place, Roll, Side }
 import ./pledge { Ledger }
 
 pub data OpenFeud { id: Int, attackers: List<Int>, defenders: List<Int> }
+pub OpenFeud is Row
 
 // For a guild and a side, the open feuds in which it's on that side. An older feud has a lower id.
 pub type Allegiances { feud_ids: Map<(Int, Side), List<Int>> }

@@ -210,5 +210,22 @@ pub Migrations is db.Schema {
       "add_kept_feud",
       "alter table chronicle_entry add column kept_feud_id bigint references feud",
     ),
+    // Every cascade reads the sides of all the open feuds, and their chronicles would have a row
+    // for each guild. A feud from an earlier build has none here.
+    db.step(
+      "add_feud_sides",
+      """
+        alter table feud
+          add column attackers bigint[] not null default array[]::bigint[],
+          add column defenders bigint[] not null default array[]::bigint[],
+          add constraint open_feud_has_sides
+            check (status = 'ended' or (cardinality(attackers) > 0 and cardinality(defenders) > 0))
+        """,
+    ),
+    db_rules.on_update(
+      "feud_keeps_its_sides",
+      "feud",
+      "new.attackers = old.attackers and new.defenders = old.defenders",
+    ),
   ]
 }

@@ -9,7 +9,7 @@ import server/owned
 import server/row
 import server/verbs { Verbs }
 import ./access { Caller, Leader, TurnToEnd }
-import ./allegiance { Allegiances }
+import ./allegiance { Allegiances, OpenFeud }
 import ./cascade { Side }
 import ./chronicle { Entry }
 import ./guilds
@@ -77,22 +77,45 @@ fn declare(leader: Leader, edit tx: Tx, declaration: Declaration) -> Created<Feu
   check_apart(edit tx, attacker, defender)
   check_free_to_declare(edit tx, leader)
 
-  // A feud is dated when its turn comes, since it goes by the treaties that are in force then.
+  // A feud is dated when its turn comes, since it goes by the feuds and the treaties as they are
+  // then.
+  (declared_at, open) = open_now(edit tx)
+  pledges = treaties.in_force(edit tx, access.every_treaty(turn).read_only())
+  resolved = outcome.resolve(pledges, open, attacker, defender)
+  entries = chronicle.write(resolved, guilds.names(edit tx, resolved.guilds_involved()))
+  (attackers, defenders) = (resolved.guilds_on(:attackers), resolved.guilds_on(:defenders))
   feud = row.required(tx.execute_one<Feud>("""
-    insert into {access.own_feuds(leader)} (attacker_id, defender_id, declared_at, status)
-    values ({attacker}, {defender}, clock_timestamp(), 'open') returning *
+    insert into {access.own_feuds(leader)}
+      (attacker_id, defender_id, declared_at, status, attackers, defenders)
+    values ({attacker}, {defender}, {declared_at}, 'open', {attackers}::int8[], {defenders}::int8[])
+    returning *
     """))
 
-  pledges = treaties.in_force(edit tx, access.every_treaty(turn).read_only())
-  resolved = outcome.resolve(pledges, Allegiances(), attacker, defender)
-  entries = chronicle.write(resolved, guilds.names(edit tx, resolved.guilds_involved()))
   save_chronicle(edit tx, leader, feud, entries)
   update_treaties(edit tx, turn, entries)
-  Created(FeudAndSides {
-    feud: format.Flat(feud),
-    attackers: resolved.guilds_on(:attackers),
-    defenders: resolved.guilds_on(:defenders),
-  })
+  Created(FeudAndSides { feud: format.Flat(feud), attackers, defenders })
+}
+
+data RollCall is Row { taken_at: Moment, open_ids: List<Int> }
+
+// The time, and the sides of the feuds that are open at it. One statement finds both, so a feud
+// that's left out ended before that time. The sides never change, and are read in batches, since
+// each feud may have every guild in it.
+pub fn open_now(edit tx: Tx) -> (Moment, Allegiances) {
+  found = row.required(tx.one<RollCall>("""
+    select clock_timestamp() as taken_at,
+      array(select id from {access.feuds()} where status = 'open' order by id) as open_ids
+    """))
+
+  var open = Allegiances()
+  for ids in found.open_ids.chunks(100) {
+    batch = tx.all<OpenFeud>(
+      "select id, attackers, defenders from {access.feuds()} where id = any({ids}) order by id"
+    )
+    for feud in batch { open.add(feud) }
+  }
+
+  (found.taken_at, open)
 }
 
 const max_feuds_a_day = 50

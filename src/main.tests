@@ -12,7 +12,7 @@ import server/scenarios {
 }
 import server/test_db
 import server/two_worlds
-import ./allegiance { Allegiances }
+import ./allegiance { Allegiances, OpenFeud }
 import ./chronicle
 import ./outcome
 import ./pledge { Kind, Pledge }
@@ -991,6 +991,144 @@ test "of two guilds that declare on each other at once, and then surrender at on
   })
 }
 
+// ## Keeping sides
+
+// The last of the entries at this path, which is "items" in a chronicle and "chronicle" in a
+// preview.
+fn last_entry(reply: Reply, path: Str, field: Str) -> Text {
+  reply.json_at("{path}.{reply.int_at("{path}.size") - 1}.{field}").replace(`"`, "")
+}
+
+test "a guild stays out sooner than join an enemy, and its treaty is broken all the same" {
+  with_realm(realm => {
+    _ = realm.start_feud()
+    _ = realm.wolves.agree(:pact, realm.otters)
+    pact = realm.ravens.agree(:pact, realm.otters)
+
+    feud = realm.moles.declare(realm.otters)
+    expect sides_in(feud) == "[4] vs [3,2]" and public_status(pact) == "broken"
+    expect story_of(feud) == """
+      1: Wolves joined the defenders, honoring their defense pact with Otters.
+      1: Ravens stayed out and broke their defense pact with Otters, to keep their side in feud 1.
+      """
+    told = chronicle_of(feud)
+    expect told.int_at("items.3.kept_feud_id") == 1 and not told.contains("kept_treaty_id")
+  })
+}
+
+test "a barred guild that neutrality holds back too is said to have kept its neutrality" {
+  with_realm(realm => {
+    _ = realm.start_feud()
+    for party in [realm.wolves, realm.ravens] { _ = party.agree(:pact, realm.otters) }
+    neutrality = realm.ravens.agree(:neutrality, realm.moles)
+
+    told = chronicle_of(realm.moles.declare(realm.otters))
+    expect last_entry(told, "items", "text")
+      .ends_with("to keep their stronger promise of neutrality with Moles.")
+    expect last_entry(told, "items", "kept_treaty_id") == neutrality
+      and not told.contains("kept_feud_id")
+  })
+}
+
+test "of two enemies that are called to one side, the one with the stronger promise joins" {
+  with_realm(realm => {
+    _ = realm.start_feud()
+    _ = realm.wolves.agree(:pact, realm.bears)
+    _ = realm.ravens.agree(:oath, realm.bears)
+
+    feud = realm.moles.declare(realm.bears)
+    expect sides_in(feud) == "[4] vs [5,1]"
+    expect story_of(feud) == """
+      1: Ravens joined the defenders, honoring their oath of loyalty to Bears.
+      1: Wolves stayed out and broke their defense pact with Bears, to keep their side in feud 1.
+      """
+  })
+}
+
+test "an enemy's secret oath bars a guild in the declaration, and not in its preview" {
+  with_realm(realm => {
+    _ = realm.start_feud()
+    secret = realm.wolves.agree(:oath, realm.bears, is_secret: true)
+    _ = realm.ravens.agree(:oath, realm.bears)
+    _ = realm.ravens.agree(:pact, realm.moles)
+
+    foreseen = realm.moles.preview(realm.bears)
+    expect sides_in(foreseen) == "[4] vs [5,1]" and public_status(secret) == "hidden"
+    expect last_entry(foreseen, "chronicle", "text")
+      == "Ravens broke their defense pact with Moles, to keep their stronger oath of loyalty to Bears."
+
+    feud = realm.moles.declare(realm.bears)
+    expect sides_in(feud) == "[4,1] vs [5,2]" and public_status(secret) == "active"
+    expect story_of(feud) == """
+      1: Ravens joined the attackers, honoring their defense pact with Moles.
+      1: Wolves joined the defenders, honoring their secret oath of loyalty to Bears.
+      1: Ravens broke their oath of loyalty to Bears, to keep their side in feud 1.
+      """
+  })
+}
+
+test "a guild won't fight a comrade, until their feud has ended" {
+  with_realm(realm => {
+    _ = realm.wolves.agree(:pact, realm.otters)
+    _ = realm.start_feud()
+    _ = realm.otters.agree(:oath, realm.bears)
+
+    during = realm.bears.preview(realm.wolves)
+    expect sides_in(during) == "[5] vs [2,3]"
+      and last_entry(during, "chronicle", "kept_feud_id") == "1"
+    expect last_entry(during, "chronicle", "text")
+      == "Otters broke their oath of loyalty to Bears, to keep their side in feud 1."
+
+    expect realm.ravens.client.post("/feuds/1/end", `{"winner":"attackers"}`).status() == 403
+    expect rule_on(1, `"attackers"`).text_at("ending") == "ruling"
+    after = realm.bears.preview(realm.wolves)
+    expect sides_in(after) == "[5,3] vs [2]"
+    expect last_entry(after, "chronicle", "text")
+      == "Otters broke their defense pact with Wolves, to keep their stronger oath of loyalty to Bears."
+  })
+}
+
+test "a declaration goes by the feuds that are open when its turn comes" {
+  with_realm(realm => {
+    _ = realm.start_feud()
+    for party in [realm.wolves, realm.ravens] { _ = party.agree(:pact, realm.otters) }
+    turn: sql.Statement = "select pg_advisory_xact_lock(hashtext(current_schema() || '.treaty'))"
+    (feud, _) = tasks.all(
+      () => {
+        wait(1s)
+        realm.moles.declare(realm.otters)
+      },
+      () => with_locks_of(turn, () => {
+        wait(5s)
+        expect realm.ravens.surrender(1).status() == 200
+      }),
+    )
+
+    expect sides_in(feud) == "[4] vs [3,1,2]"
+    expect feud.text_at("declared_at") > anonymous().get("/feuds/1").text_at("ended_at")
+  })
+}
+
+test "two feuds that are declared at once don't make two guilds both comrades and enemies" {
+  with_realm(realm => {
+    // By itself, the Moles' feud has the Ravens beside the Wolves, and the Bears' has them apart.
+    hares = found("Hares")
+    _ = realm.ravens.agree(:pact, realm.otters)
+    _ = realm.wolves.agree(:pact, realm.otters)
+    _ = realm.ravens.agree(:oath, realm.bears)
+    _ = realm.wolves.agree(:pact, hares)
+    rivals = [(realm.moles, realm.otters), (realm.bears, hares)]
+    declared = simulate(only: [], () => tasks.map_index(2, i => rivals[i].0.declare(rivals[i].1)))
+
+    expect declared.map(feud => sides_in(feud))
+      == if declared[0].int_at("id") == 1 {
+        ["[4] vs [3,1,2,6]", "[5] vs [6,2,3,1]"]
+      } else {
+        ["[4] vs [3,1]", "[5,1,3] vs [6,2]"]
+      }
+  })
+}
+
 // ## A plain model
 // It keeps the treaties in a list, and plays feuds with the proved `outcome.resolve`. So it tests
 // what the proofs can't see: which treaties are loaded, in what order, and what's saved and shown.
@@ -1057,10 +1195,22 @@ fn Model.make_move(edit self, by: Party, move: Move, at: Size) {
   }
 }
 
-// The sides and the chronicle of a feud among these treaties.
-fn play(treaties: [ModelTreaty], by: Party, against: Party) -> (ModelFeud, List<chronicle.Entry>) {
+// The sides and the chronicle of a feud among these treaties, and the feuds that are open.
+fn Model.play(
+  self,
+  treaties: [ModelTreaty],
+  by: Party,
+  against: Party,
+) -> (ModelFeud, List<chronicle.Entry>) {
   in_force = treaties.filter(treaty => treaty.status == "active").map(treaty => copy treaty.pledge)
-  played = outcome.resolve(in_force, Allegiances(), by.id, against.id)
+  var open = Allegiances()
+  for at, feud in @feuds {
+    if feud.is_open {
+      open.add(OpenFeud { id: at + 1, attackers: feud.attackers, defenders: feud.defenders })
+    }
+  }
+
+  played = outcome.resolve(in_force, open, by.id, against.id)
   (attackers, defenders) = (played.guilds_on(:attackers), played.guilds_on(:defenders))
   names = Map.of(played.guilds_involved(), guild => (guild, "Guild {guild}"))
   (ModelFeud { attackers, defenders }, chronicle.write(played, names))
@@ -1081,7 +1231,7 @@ fn Model.preview(self, by: Party, against: Party) {
     return
   }
 
-  (feud, entries) = play(@treaties.filter(treaty => treaty.is_seen_by(by)), by, against)
+  (feud, entries) = @play(@treaties.filter(treaty => treaty.is_seen_by(by)), by, against)
   expect sides_in(reply) == feud.sides() and reply.json_at("chronicle") == json.encode(entries)
 }
 
@@ -1100,7 +1250,7 @@ fn Model.declare(edit self, by: Party, against: Party) {
     return
   }
 
-  (feud, entries) = play(@treaties, by, against)
+  (feud, entries) = @play(@treaties, by, against)
   expect sides_in(reply) == feud.sides()
   expect chronicle_of(reply).json_at("items") == json.encode(entries)
   @feuds.push(feud)
@@ -1853,13 +2003,20 @@ test "the database itself lets a feud end once, and keeps how it ended" {
     expect refusal("update feud set id = 2") != ""
     expect refusal("update feud set saved_in = pg_current_xact_id()")
       .contains("feud_stays_as_declared")
+    expect refusal("update feud set attackers = attackers || 3::bigint")
+      .contains("feud_keeps_its_sides")
+    expect refusal("update feud set defenders = defenders || 3::bigint")
+      .contains("feud_keeps_its_sides")
     expect refusal("update feud set status = 'ended'").contains("feud_ends_once")
     expect refusal("update feud set ended_at = now()").contains("ending_is_dated")
     expect refusal("update feud set ending = 'peace', ended_at = now()")
       .contains("open_feud_has_no_ending")
     expect refusal("update feud set winner = 'attackers'").contains("winner_fits_ending")
     expect refusal("update feud set peace_offered_by = 3").contains("offer_is_a_partys")
-    expect refusal("insert into feud (attacker_id, defender_id, status) values (1, 3, 'open')")
+    expect refusal("""
+      insert into feud (attacker_id, defender_id, status, attackers, defenders)
+      values (1, 3, 'open', array[1], array[3])
+      """)
       .contains("one_open_feud_each")
 
     ended = realm.ravens.surrender(1)
@@ -1883,7 +2040,8 @@ test "the database itself also keeps a feud that was saved before it had those r
   test_db.run(main, database.Migrations.steps[..8], inserts: [old_feud], () => {
     expect sides_in(anonymous().get("/feuds/1")) == "[1] vs [2]"
     expect refusal("update feud set attacker_id = 3").contains("feud_stays_as_declared")
-    expect refusal("update feud set status = 'open'").contains("feud_ends_once")
+    expect refusal("update feud set status = 'open'").contains("open_feud_has_sides")
+    expect refusal("update feud set ending = 'peace', ended_at = now()").contains("feud_ends_once")
     expect refusal("{late_entry}").contains("chronicle_is_never_added_to")
   })
 }

@@ -5,7 +5,6 @@ import server/http
 import server/rate
 import server/verbs { Verbs }
 import ./access { Caller, ReadingLeader }
-import ./allegiance { Allegiances }
 import ./chronicle { Entry }
 import ./feuds
 import ./guilds
@@ -37,13 +36,14 @@ fn preview(leader: ReadingLeader, request: http.Request, target: Target) -> http
 // or deleted, so the second one agrees with the first.
 fn work_out(leader: ReadingLeader, request: http.Request, defender: Int) -> Text {
   attacker = leader.guild_id
-  pledges = db.snapshot(tx => {
+  (open, pledges) = db.snapshot(tx => {
     guilds.check_defender(edit tx, attacker, defender)
     feuds.check_apart(edit tx, attacker, defender)
-    treaties.in_force(edit tx, access.treaties_known_to(leader))
+    (_, allegiances) = feuds.open_now(edit tx)
+    (allegiances, treaties.in_force(edit tx, access.treaties_known_to(leader)))
   })
 
-  foreseen = request.compute(() => outcome.foresee(pledges, Allegiances(), attacker, defender))
+  foreseen = request.compute(() => outcome.foresee(pledges, open, attacker, defender))
   names = db.snapshot(tx => guilds.names(edit tx, foreseen.guilds_involved()))
   request.compute(() => json.encode(Preview {
     attackers: foreseen.guilds_on(:attackers),
