@@ -174,8 +174,12 @@ pub Migrations is db.Schema {
         """,
     ),
     db.step(
-      "index_feuds_by_status",
-      "create index concurrently if not exists feud_by_status on feud (status, id)",
+      "index_open_feuds",
+      "create index concurrently if not exists open_feud on feud (id) where status = 'open'",
+    ),
+    db.step(
+      "index_ended_feuds",
+      "create index concurrently if not exists ended_feud on feud (id) where status = 'ended'",
     ),
     // These two take the place of feud_is_never_edited. Only an open feud's offer or ending is set.
     db_rules.on_update(
@@ -193,7 +197,7 @@ pub Migrations is db.Schema {
     ),
     db_rules.drop("feud_is_never_edited"),
     db.step(
-      "index_open_feuds",
+      "one_open_feud_each",
       """
         create unique index concurrently if not exists one_open_feud_each on feud (attacker_id)
           where status = 'open'

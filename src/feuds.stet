@@ -18,8 +18,9 @@ import ./treaties
 import ./turns
 
 pub fn add_routes(edit router: http.Router<Caller>) {
-  // A cascade can reach every guild in the game, so it gets more room than other requests.
-  roomy = http.Options { cpu: 30s, memory: 1 << 30 }
+  // A cascade can reach every guild in the game, and so can each open feud. So it gets more room
+  // than other requests.
+  roomy = http.Options { cpu: 60s, memory: 3 << 30 }
   router.with(roomy, group => turns.change(edit group, "POST /feuds", :endings, declare))
 
   router.read("GET /feuds", list)
@@ -76,6 +77,9 @@ fn declare(leader: Leader, edit tx: Tx, declaration: Declaration) -> Created<Feu
   turn = access.wait_for_turn_to_end(leader, edit tx)
   check_apart(edit tx, attacker, defender)
   check_free_to_declare(edit tx, leader)
+
+  // Postgres would otherwise end the transaction if the cascade took over 3 s.
+  tx.execute("set local idle_in_transaction_session_timeout = '60s'")
 
   // A feud is dated when its turn comes, since it goes by the feuds and the treaties as they are
   // then.
@@ -194,7 +198,10 @@ data Filter is http.Query { guild_id: Int? = none, status: Status? = none }
 // The newest come first. A guild's feuds are those that it fought in.
 fn list(_: Anyone, filter: Filter, paging: owned.Wanted<200>) -> Page<Feud> {
   var rows = all_feuds()
-  if filter.status is some(status) { rows = rows.where("status = {status}") }
+
+  // Each status has an index of its own, which Postgres can only count on if that's written out.
+  if filter.status == :open { rows = rows.where("status = 'open'") }
+  if filter.status == :ended { rows = rows.where("status = 'ended'") }
   if filter.guild_id is some(id) { rows = fought_by(rows, id) }
   db.page<Feud>(rows, "id desc", paging.page())
 }

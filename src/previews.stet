@@ -12,10 +12,11 @@ import ./outcome
 import ./treaties
 import ./turns
 
-// A cascade can reach every guild in the game, so it gets more room than other requests.
+// A cascade can reach every guild in the game, and so can each open feud. So it gets more room than
+// other requests.
 pub fn add_routes(edit router: http.Router<Caller>) {
   router.with(
-    http.Options { cpu: 10s, memory: 1 << 30, time_limit: 2m },
+    http.Options { cpu: 30s, memory: 3 << 30, time_limit: 2m },
     group => group.read("GET /preview", preview),
   )
 }

@@ -18,7 +18,7 @@ import ./access { Caller, Leader }
 pub table Line | at_once: Int {
   endings      | 1
   other_writes | 5
-  previews     | 3  // Each holds every treaty in memory.
+  previews     | 3  // Each holds every treaty and every open feud's sides in memory.
 }
 
 // A guild has one place in a line. So a leader can't fill it, or put a burst of writes ahead of the

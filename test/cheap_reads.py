@@ -2,7 +2,7 @@
 """Anyone may read treaties and feuds at any rate, so a read mustn't search rows that it won't show."""
 import time
 
-from harness import add_guilds, call, run_sql, server, token_of
+from harness import add_guilds, call, open_feuds, run_sql, server, token_of
 
 MANY = 20_000
 MOST_ROWS = 2000
@@ -25,7 +25,7 @@ def rows_read():
     others = "backend_type = 'client backend' and datname = current_database() and pid <> pg_backend_pid()"
     while run_sql(f"select count(*) from pg_stat_activity where {others}") != "0":
         time.sleep(0.02)
-    tables = "relname in ('treaty', 'chronicle_entry')"
+    tables = "relname in ('treaty', 'feud', 'chronicle_entry')"
     return int(run_sql(f"""
         select (select sum(seq_tup_read) from pg_stat_user_tables where {tables})
           + (select sum(idx_tup_read) from pg_stat_user_indexes where {tables})"""))
@@ -64,4 +64,13 @@ for token in (None, leader):
             too_dear += check(f"/treaties?guild_id={guild}&status={status}", token)
 for path in ("/feuds", "/feuds?guild_id=1", "/feuds?guild_id=5", "/feuds/1", "/feuds/1/chronicle"):
     too_dear += check(path)
+
+# First a few open feuds are newer than many that have ended, and then many are.
+for count in (3, MANY // 2):
+    open_feuds(f"""
+        select array[n] as attackers, array[n + 1] as defenders from generate_series(1, {count}) n
+        where n not in (select attacker_id from feud where status = 'open')""")
+    for guild in ("", 5):
+        for status in ("open", "ended"):
+            too_dear += check(f"/feuds?guild_id={guild}&status={status}")
 assert not too_dear, "; ".join(too_dear)

@@ -51,6 +51,16 @@ def token_of(guild):
     return call("POST", f"/guilds/{guild}/token", GAME_TOKEN)["token"]
 
 
+def read_chronicle(feud):
+    path = f"/feuds/{feud['id']}/chronicle"
+    page = call("GET", path)
+    entries = page["items"]
+    while page.get("next"):
+        page = call("GET", f"{path}?after={page['next']}")
+        entries += page["items"]
+    return entries
+
+
 def end_feuds():
     while feuds := call("GET", "/feuds?status=open")["items"]:
         for feud in feuds:
@@ -86,6 +96,32 @@ def crowd(guilds, each):
         select (array['pact', 'pact', 'pact', 'oath', 'neutrality'])[1 + step % 5] as kind,
           n as one, 1 + (n + abs(hashtext(n || ' ' || step)::bigint) % {guilds - 1}) % {guilds} as other
         from generate_series(1, {guilds}) n, generate_series(1, {each}) step""")
+
+
+def open_feuds(sides):
+    """`sides` is a query for each feud's attackers and defenders. A chronicle gets its first two entries."""
+    run_sql(f"""
+        with opened as (
+          insert into feud (attacker_id, defender_id, status, attackers, defenders)
+          select attackers[1], defenders[1], 'open', attackers, defenders from ({sides}) sides
+          returning id, attacker_id, defender_id)
+        insert into chronicle_entry (feud_id, position, round, guild_id, deed, side, partner_id, text)
+        select id, 0, 0, attacker_id, 'declared', 'attackers', defender_id, '' from opened
+        union all select id, 1, 0, defender_id, 'was_attacked', 'defenders', attacker_id, '' from opened;
+        analyze feud, chronicle_entry""")
+
+
+def add_outsiders_feuds(guilds, count):
+    """So many outsiders have each drawn all of the first guilds into a feud, even ids against odd."""
+    open_feuds(f"""
+        select n || array(select generate_series(2, {guilds}, 2)) as attackers,
+          array(select generate_series(1, {guilds}, 2)) as defenders
+        from generate_series({guilds + 1}, {guilds + count}) n""")
+
+
+def peak_megabytes(process):
+    with open(f"/proc/{process.pid}/status") as status:
+        return next(int(line.split()[1]) // 1024 for line in status if line.startswith("VmHWM"))
 
 
 def wait_until_up(copy):

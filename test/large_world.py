@@ -4,20 +4,10 @@ import sys
 import time
 from concurrent.futures import ThreadPoolExecutor
 
-from harness import (GAME_TOKEN, add_guilds, call, crowd, end_feuds, replace_treaties, send_for_bytes,
-                     server, timed, token_of)
+from harness import (GAME_TOKEN, add_guilds, call, crowd, end_feuds, peak_megabytes, read_chronicle,
+                     replace_treaties, send_for_bytes, server, timed, token_of)
 
 GUILDS = 10_000
-
-
-def read_chronicle(feud):
-    path = f"/feuds/{feud['id']}/chronicle"
-    page = call("GET", path)
-    entries = page["items"]
-    while page.get("next"):
-        page = call("GET", f"{path}?after={page['next']}")
-        entries += page["items"]
-    return entries
 
 
 def play(label, token, defender):
@@ -44,20 +34,16 @@ def play(label, token, defender):
 
 def preview_in_bursts(process):
     """Each preview holds every treaty in memory, so only a few may be worked out at once."""
-    def peak_megabytes():
-        with open(f"/proc/{process.pid}/status") as status:
-            return next(int(line.split()[1]) // 1024 for line in status if line.startswith("VmHWM"))
-
     # Parsing the replies would make this a slow reader, whose replies the server has to keep.
     def preview(token):
         assert send_for_bytes("GET", "/preview?defender_id=2", token)[0] == 200
 
     preview(token_of(6))
-    for_one = peak_megabytes()
+    for_one = peak_megabytes(process)
     with ThreadPoolExecutor(30) as pool:
         list(pool.map(preview, [token_of(guild) for guild in (7, 8, 9)] * 10))
-    print(f"one preview: {for_one} MB, thirty: {peak_megabytes()} MB")
-    assert peak_megabytes() < 6 * for_one
+    print(f"one preview: {for_one} MB, thirty: {peak_megabytes(process)} MB")
+    assert peak_megabytes(process) < 6 * for_one
 
 
 def play_while_busy():
