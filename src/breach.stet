@@ -31,6 +31,11 @@ fn is_at_fault(pledge: Pledge, roll: Roll, guild: Int) -> Bool {
 // Why a guild refused a call, if it had no better one: a stronger promise of neutrality, or else a
 // feud that barred it.
 fn hindrance(ledger: Ledger, open: Allegiances, roll: Roll, lineup: Lineup, call: Call) -> Reason {
+  proved require lineup.is_of(ledger.pledges, open, roll) and call.at < ledger.pledges.size
+  proved require rules.calls(ledger.pledges[call.at], roll, call.guild, call.side, call.round)
+  proved require not rules.can_honor(
+    ledger.pledges, open, roll, call.guild, call.side, call.round, call.at,
+  )
   claim never panics
 
   restraint = cascade.restraint(ledger, roll, call.guild, call.side, call.round)
@@ -50,12 +55,13 @@ fn explain(
   guild: Int,
   broken: Size,
 ) -> (Int, Reason) {
-  proved require rules.is_played_out(ledger.pledges, roll)
+  proved require rules.is_played_out(ledger.pledges, open, roll)
+  proved require lineup.is_of(ledger.pledges, open, roll)
   proved require every _, place in roll { place.round <= ledger.pledges.size }
   proved require broken < ledger.pledges.size
   proved require rules.is_to_blame(ledger.pledges[broken], roll, guild)
   claim never panics
-  claim rules.is_explained(ledger.pledges, roll, Breach {
+  claim rules.is_explained(ledger.pledges, open, roll, Breach {
     guild,
     broken,
     round: result.0,
@@ -83,9 +89,10 @@ fn explain(
 
 // `roll` and `lineup` are what `cascade.spread` made of this ledger and these open feuds.
 pub fn find_all(ledger: Ledger, open: Allegiances, roll: Roll, lineup: Lineup) -> List<Breach> {
-  proved require rules.is_played_out(ledger.pledges, roll)
+  proved require rules.is_played_out(ledger.pledges, open, roll)
+  proved require lineup.is_of(ledger.pledges, open, roll)
   proved require every _, place in roll { place.round <= ledger.pledges.size }
-  claim every breach in result { rules.is_true_breach(ledger.pledges, roll, breach) }
+  claim every breach in result { rules.is_true_breach(ledger.pledges, open, roll, breach) }
   claim rules.misses_none(ledger.pledges, roll, result)
   claim rules.is_in_order(ledger.pledges, result)
 
@@ -102,8 +109,10 @@ pub fn find_all(ledger: Ledger, open: Allegiances, roll: Roll, lineup: Lineup) -
 }
 
 // Whatever the rules of blame say, they wrong no guild.
-pub proof fn blame_does_no_harm(pledges: [Pledge], roll: Roll, breach: Breach) {
-  require rules.is_played_out(pledges, roll) and rules.is_true_breach(pledges, roll, breach)
+pub proof fn blame_does_no_harm(pledges: [Pledge], open: Allegiances, roll: Roll, breach: Breach) {
+  require rules.is_played_out(pledges, open, roll)
+    and rules.is_true_breach(pledges, open, roll, breach)
   claim rules.is_fair(pledges, roll, breach)
   claim rules.kept_a_better_promise(pledges, roll, breach)
+  claim rules.kept_a_real_side(pledges, open, roll, breach)
 }

@@ -5,7 +5,10 @@ import json { Json }
 import sql { Row }
 import ./allegiance { Allegiances, Lineup }
 import ./pledge { Ledger, Pledge }
-import ./rules { beats, can_honor, honors_strongest, is_prompt, may_stay_out, restrains, stands }
+import ./rules {
+  bars, beats, can_honor, honors_strongest, is_ahead, is_barred, is_prompt, is_unrestrained,
+  may_stay_out, restrains, stands,
+}
 
 pub type Side = attackers | defenders
 pub Side is Json
@@ -50,9 +53,12 @@ pub fn restraint(ledger: Ledger, roll: Roll, guild: Int, side: Side, round: Int)
 
 // The guild's strongest promise to help `side`, unless a stronger promise restrains it.
 fn open_call(ledger: Ledger, roll: Roll, guild: Int, side: Side, round: Int) -> Size? {
-  claim if result is some(call) { can_honor(ledger.pledges, roll, guild, side, round, call) }
+  claim if result is some(call) {
+    is_unrestrained(ledger.pledges, roll, guild, side, round, call)
+  }
+
   claim every at in 0..ledger.pledges.size {
-    if can_honor(ledger.pledges, roll, guild, side, round, at) {
+    if is_unrestrained(ledger.pledges, roll, guild, side, round, at) {
       result is some(call) and (call == at or beats(ledger.pledges, call, at))
     }
   }
@@ -101,10 +107,29 @@ fn outside_partners(ledger: Ledger, roll: Roll, newcomers: Roll) -> Set<Int> {
 
 // Each guild's open call to each side, from the strongest to the weakest. Its other calls to that
 // side needn't be weighed, since whatever bars this one bars them too.
-fn calls_to_weigh(ledger: Ledger, roll: Roll, newcomers: Roll, round: Int) -> List<Call> {
+fn calls_to_weigh(ledger: Ledger, roll: Roll, guilds: [Int], round: Int) -> List<Call> {
+  claim never panics
+  claim every call in result {
+    guilds.has(call.guild) and is_open(ledger.pledges, roll, round, call)
+  }
+
+  claim every guild in guilds {
+    every side: Side { has_best(ledger.pledges, roll, result, guild, side, round) }
+  }
+
+  claim is_strongest_first(ledger.pledges, result)
+
   var calls = List<Call>()
-  for guild in outside_partners(ledger, roll, newcomers) {
-    for side in Side.all {
+  for done, guild in guilds {
+    invariant every call in calls {
+      guilds.has(call.guild) and is_open(ledger.pledges, roll, round, call)
+    }
+
+    invariant every asked in guilds[..done] {
+      every side: Side { has_best(ledger.pledges, roll, calls, asked, side, round) }
+    }
+
+    for side in [Side.attackers, :defenders] {
       if open_call(ledger, roll, guild, side, round) is some(at) {
         calls.push(Call { guild, side, round, at })
       }
@@ -125,14 +150,68 @@ fn play_round(
   newcomers: Roll,
   round: Int,
 ) -> Roll {
+  proved require round >= 1 and lineup.is_of(ledger.pledges, open, roll)
+  proved require every guild, place in roll {
+    place.round < round and (place.round < round - 1 or newcomers.has(guild))
+  }
+
+  proved require every guild: Int {
+    roll.has(guild) or may_stay_out(ledger.pledges, open, roll, guild, round - 1)
+  }
+
+  claim lineup.is_of(ledger.pledges, open, roll) and grows_by(old roll, result, roll, round)
+  claim every guild, place in result { honors_strongest(ledger.pledges, open, roll, guild, place) }
+  claim every guild: Int {
+    roll.has(guild) or may_stay_out(ledger.pledges, open, roll, guild, round)
+  }
+
+  spec before = roll
+  partners = outside_partners(ledger, roll, newcomers).keys()
+  calls = calls_to_weigh(ledger, roll, partners, round)
+
+  // The others have heard nothing new since the last round.
+  prove every guild: Int {
+    if not roll.has(guild) and not partners.has(guild) {
+      hears_nothing_new(ledger.pledges, roll, guild, round)
+    }
+  }
+
   var joining = Roll()
-  calls = calls_to_weigh(ledger, roll, newcomers, round)
-  for call in calls {
+  for done, call in calls {
+    invariant lineup.is_of(ledger.pledges, open, roll) and grows_by(before, joining, roll, round)
+    invariant every guild, place in joining {
+      was_free(ledger.pledges, open, before, roll, guild, place)
+    }
+
+    invariant every _, place in joining {
+      every later in calls[done..] { is_as_good(ledger.pledges, place, later.at) }
+    }
+
+    invariant every weighed in calls[..done] { is_settled(ledger.pledges, open, roll, weighed) }
+
     if roll.has(call.guild) or lineup.oldest_bar(ledger, open, roll, call) is not none { continue }
+    spec until_now = roll
+    spec joined = joining
     place = Place { side: call.side, round, honored: call.at }
-    roll[call.guild] = place
+    lineup.enroll(ledger, open, edit roll, call.guild, place)
     joining[call.guild] = place
-    lineup.note(open, call.guild, call.side)
+    prove every guild, earlier in joining {
+      was_free(ledger.pledges, open, before, roll, guild, earlier)
+    } by {
+      stays_free(ledger.pledges, open, before, until_now, roll, call, guild, earlier)
+    }
+
+    prove every weighed in calls[..done] { is_settled(ledger.pledges, open, roll, weighed) } by {
+      stays_settled(ledger.pledges, open, until_now, roll, weighed)
+    }
+  }
+
+  prove every guild: Int {
+    before.has(guild) or chose_well(ledger.pledges, open, roll, guild, round)
+  } by {
+    if not before.has(guild) {
+      weighed_well(ledger.pledges, open, before, joining, roll, calls, guild, round)
+    }
   }
 
   joining
@@ -143,6 +222,7 @@ pub fn spread(ledger: Ledger, open: Allegiances, attacker: Int, defender: Int) -
   require attacker != defender
   claim never panics
   claim terminates
+  claim result.1.is_of(ledger.pledges, open, result.0)
   claim every _, place in result.0 { place.round <= ledger.pledges.size }
   claim result.0.get(attacker) == Place { side: :attackers, round: 0, honored: none }
   claim result.0.get(defender) == Place { side: :defenders, round: 0, honored: none }
@@ -151,23 +231,21 @@ pub fn spread(ledger: Ledger, open: Allegiances, attacker: Int, defender: Int) -
   claim every guild, place in result.0 {
     guild == attacker
       or guild == defender
-      or (place.round > 0 and honors_strongest(ledger.pledges, result.0, guild, place))
+      or (place.round > 0 and honors_strongest(ledger.pledges, open, result.0, guild, place))
   }
 
   // Nobody sat out a round in which it had a call to honor.
   claim every guild: Int {
-    every round: Int { is_prompt(ledger.pledges, result.0, guild, round) }
+    every round: Int { is_prompt(ledger.pledges, open, result.0, guild, round) }
   }
 
   var roll = Roll(), lineup = Lineup(), round = 0
-  roll[attacker] = Place { side: :attackers, round, honored: none }
-  roll[defender] = Place { side: :defenders, round, honored: none }
-  lineup.note(open, attacker, :attackers)
-  lineup.note(open, defender, :defenders)
+  lineup.enroll(ledger, open, edit roll, attacker, Place { side: :attackers, round, honored: none })
+  lineup.enroll(ledger, open, edit roll, defender, Place { side: :defenders, round, honored: none })
   var newcomers = copy roll
   while not newcomers.is_empty() {
     decreases ledger.pledges.size + 1 - round
-    invariant round >= 0
+    invariant round >= 0 and lineup.is_of(ledger.pledges, open, roll)
 
     // Each round but the last uses up a pledge.
     invariant round + unused(ledger.pledges, roll)
@@ -178,18 +256,20 @@ pub fn spread(ledger: Ledger, open: Allegiances, attacker: Int, defender: Int) -
       0 <= place.round <= round and (place.round < round or newcomers.has(guild))
     }
 
-    invariant is_right_until(ledger.pledges, roll, attacker, defender, round)
+    invariant is_right_until(ledger.pledges, open, roll, attacker, defender, round)
 
     spec before = roll
     round += 1
-    prove every guild: Int { is_prompt(ledger.pledges, roll, guild, round - 1) }
+    prove every guild: Int { is_prompt(ledger.pledges, open, roll, guild, round - 1) }
     newcomers = play_round(ledger, open, edit roll, edit lineup, newcomers, round)
-    proof uses_a_pledge(ledger.pledges, before, newcomers, roll, round)
-    proof stays_right(ledger.pledges, before, newcomers, roll, attacker, defender, round)
+    proof uses_a_pledge(ledger.pledges, open, before, newcomers, roll, round)
+    proof stays_right(ledger.pledges, open, before, roll, attacker, defender, round - 1)
   }
 
-  proof stays_quiet(ledger.pledges, roll, attacker, defender, round)
-  (in_order_of_telling(roll), lineup)
+  told = in_order_of_telling(roll)
+  proof stays_right(ledger.pledges, open, roll, told, attacker, defender, round)
+  proof stays_quiet(ledger.pledges, open, told, attacker, defender, round)
+  (told, lineup)
 }
 
 // Guilds join in the order that their calls are weighed, but each round is told by id.

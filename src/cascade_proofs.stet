@@ -1,5 +1,5 @@
-// Why the claims in cascade.stet hold. A guild's choice depends only on where its partners stood
-// before its round, so later rounds can't make it wrong.
+// Why the claims in cascade.stet hold. A guild's choice depends only on those who had joined when
+// its calls were weighed, so those who join later can't make it wrong.
 part of cascade
 
 // Each of the newcomer's partners is in the feud, or else among `partners`.
@@ -11,9 +11,10 @@ spec fn covers_partners(pledges: [Pledge], roll: Roll, partners: Set<Int>, newco
   }
 }
 
-// The rules hold for the guilds on the roll, and for each round up to `last`.
+// The rules hold for each round up to `last`, and for the guilds that joined in those.
 spec fn is_right_until(
   pledges: [Pledge],
+  open: Allegiances,
   roll: Roll,
   attacker: Int,
   defender: Int,
@@ -22,10 +23,11 @@ spec fn is_right_until(
   (every guild, place in roll {
     guild == attacker
       or guild == defender
-      or (place.round > 0 and honors_strongest(pledges, roll, guild, place))
+      or place.round > last
+      or (place.round > 0 and honors_strongest(pledges, open, roll, guild, place))
   })
     and every guild: Int {
-      every round: Int { round > last or is_prompt(pledges, roll, guild, round) }
+      every round: Int { round > last or is_prompt(pledges, open, roll, guild, round) }
     }
 }
 
@@ -37,84 +39,337 @@ spec fn grows_by(before: Roll, newcomers: Roll, after: Roll, round: Int) -> Bool
     }
 }
 
-proof fn choice_stands(
+// ## Within a round
+
+spec fn is_open(pledges: [Pledge], roll: Roll, round: Int, call: Call) -> Bool {
+  call.round == round and is_unrestrained(pledges, roll, call.guild, call.side, round, call.at)
+}
+
+// The guild's strongest open call to this side is among `calls`, if it has one.
+spec fn has_best(
   pledges: [Pledge],
-  before: Roll,
-  newcomers: Roll,
-  after: Roll,
+  roll: Roll,
+  calls: [Call],
+  guild: Int,
+  side: Side,
   round: Int,
+) -> Bool {
+  every at in 0..pledges.size {
+    if is_unrestrained(pledges, roll, guild, side, round, at) {
+      any call in calls {
+        call.guild == guild and call.side == side and (call.at == at or beats(pledges, call.at, at))
+      }
+    }
+  }
+}
+
+spec fn is_strongest_first(pledges: [Pledge], calls: [Call]) -> Bool {
+  every later, second in calls {
+    every first in calls[..later] { not beats(pledges, second.at, first.at) }
+  }
+}
+
+// Each of the guild's open calls was open in the round before.
+spec fn hears_nothing_new(pledges: [Pledge], roll: Roll, guild: Int, round: Int) -> Bool {
+  every side: Side {
+    every at in 0..pledges.size {
+      if is_unrestrained(pledges, roll, guild, side, round, at) {
+        is_unrestrained(pledges, roll, guild, side, round - 1, at)
+      }
+    }
+  }
+}
+
+// The guild in this place joined for the pledge at `at`, or for a better one.
+spec fn is_as_good(pledges: [Pledge], place: Place, at: Int) -> Bool {
+  place.honored is some(honored) and (honored == at or beats(pledges, honored, at))
+}
+
+// The guild joined for a call that was open as its round began, and that nobody ahead of it barred.
+spec fn was_free(
+  pledges: [Pledge],
+  open: Allegiances,
+  before: Roll,
+  now: Roll,
+  guild: Int,
+  place: Place,
+) -> Bool {
+  place.honored is some(at)
+    and is_unrestrained(pledges, before, guild, place.side, place.round, at)
+    and not is_barred(pledges, open, now, guild, place.side, place.round, at)
+}
+
+// The call is barred, or its guild has joined for it or for a better one.
+spec fn is_settled(pledges: [Pledge], open: Allegiances, roll: Roll, call: Call) -> Bool {
+  (roll.get(call.guild) is some(place) and is_as_good(pledges, place, call.at))
+    or is_barred(pledges, open, roll, call.guild, call.side, call.round, call.at)
+}
+
+spec fn chose_well(
+  pledges: [Pledge],
+  open: Allegiances,
+  roll: Roll,
+  guild: Int,
+  round: Int,
+) -> Bool {
+  if roll.get(guild) is some(place) {
+    honors_strongest(pledges, open, roll, guild, place)
+  } else {
+    may_stay_out(pledges, open, roll, guild, round)
+  }
+}
+
+// A bar holds for every call to that side that's weighed later, whoever joins meanwhile.
+proof fn bar_lasts(
+  pledges: [Pledge],
+  open: Allegiances,
+  before: Roll,
+  after: Roll,
+  guild: Int,
+  side: Side,
+  round: Int,
+  at: Int,
+  later: Int,
+  weaker: Int,
+) {
+  require every member, place in before { after.get(member) == place }
+  require round < later or (round == later and (at == weaker or beats(pledges, at, weaker)))
+  claim if is_barred(pledges, open, before, guild, side, round, at) {
+    is_barred(pledges, open, after, guild, side, later, weaker)
+  }
+
+  prove every feud: Int {
+    if bars(pledges, open, before, feud, guild, side, round, at) {
+      bars(pledges, open, after, feud, guild, side, later, weaker)
+    }
+  }
+}
+
+// A bar comes only from those who are ahead.
+proof fn bar_was_there(
+  pledges: [Pledge],
+  open: Allegiances,
+  before: Roll,
+  after: Roll,
+  guild: Int,
+  side: Side,
+  round: Int,
+  at: Int,
+) {
+  require every member, place in after {
+    if is_ahead(pledges, place, round, at) { before.get(member) == place }
+  }
+
+  claim if is_barred(pledges, open, after, guild, side, round, at) {
+    is_barred(pledges, open, before, guild, side, round, at)
+  }
+
+  prove every feud: Int {
+    if bars(pledges, open, after, feud, guild, side, round, at) {
+      bars(pledges, open, before, feud, guild, side, round, at)
+    }
+  }
+}
+
+// `after` is `now` with the guild that answered `call`.
+proof fn stays_free(
+  pledges: [Pledge],
+  open: Allegiances,
+  before: Roll,
+  now: Roll,
+  after: Roll,
+  call: Call,
   guild: Int,
   place: Place,
 ) {
-  require grows_by(before, newcomers, after, round) and place.round <= round
-  require honors_strongest(pledges, before, guild, place)
-  claim honors_strongest(pledges, after, guild, place)
+  require every member, own in after {
+    now.get(member) == own or (own.round == place.round and own.honored == call.at)
+  }
+
+  require is_as_good(pledges, place, call.at) and was_free(pledges, open, before, now, guild, place)
+  claim was_free(pledges, open, before, after, guild, place)
+
+  if place.honored is some(at) {
+    bar_was_there(pledges, open, now, after, guild, place.side, place.round, at)
+  }
 }
 
-proof fn staying_out_stands(
+proof fn stays_settled(
   pledges: [Pledge],
+  open: Allegiances,
   before: Roll,
-  newcomers: Roll,
   after: Roll,
-  round: Int,
-  guild: Int,
-  earlier: Int,
+  call: Call,
 ) {
-  require grows_by(before, newcomers, after, round) and earlier <= round
-  claim may_stay_out(pledges, after, guild, earlier)
-    == may_stay_out(pledges, before, guild, earlier)
+  require every member, place in before { after.get(member) == place }
+  require is_settled(pledges, open, before, call)
+  claim is_settled(pledges, open, after, call)
+
+  bar_lasts(
+    pledges, open, before, after, call.guild, call.side, call.round, call.at, call.round, call.at,
+  )
+}
+
+// Once every call is settled, a guild that was outside has done as it should.
+proof fn weighed_well(
+  pledges: [Pledge],
+  open: Allegiances,
+  before: Roll,
+  joining: Roll,
+  after: Roll,
+  calls: [Call],
+  guild: Int,
+  round: Int,
+) {
+  require grows_by(before, joining, after, round) and not before.has(guild)
+  require may_stay_out(pledges, open, before, guild, round - 1)
+  require hears_nothing_new(pledges, before, guild, round)
+    or every side: Side { has_best(pledges, before, calls, guild, side, round) }
+  require every call in calls {
+    call.round == round and is_settled(pledges, open, after, call)
+  }
+
+  require if joining.get(guild) is some(place) {
+    was_free(pledges, open, before, after, guild, place)
+  }
+
+  claim chose_well(pledges, open, after, guild, round)
+
+  prove every side: Side {
+    every at in 0..pledges.size {
+      is_unrestrained(pledges, after, guild, side, round, at)
+        == is_unrestrained(pledges, before, guild, side, round, at)
+    }
+  }
+
+  prove every side: Side {
+    every at in 0..pledges.size {
+      if can_honor(pledges, open, after, guild, side, round, at) {
+        after.get(guild) is some(place) and is_as_good(pledges, place, at)
+      }
+    }
+  } by {
+    bar_lasts(pledges, open, before, after, guild, side, round - 1, at, round, at)
+    if calls.first_where(
+      call => call.guild == guild
+        and call.side == side
+        and (call.at == at or beats(pledges, call.at, at))
+    ) is some(call) {
+      bar_lasts(pledges, open, after, after, guild, side, round, call.at, round, at)
+    }
+  }
+}
+
+// ## From round to round
+
+// The same guilds joined in the same places, in each round up to `last`.
+spec fn agree_until(one: Roll, other: Roll, last: Int) -> Bool {
+  (every guild, place in one { place.round > last or other.get(guild) == place })
+    and every guild, place in other { place.round > last or one.get(guild) == place }
+}
+
+// The guild had the same calls to honor in this round.
+spec fn has_same_calls(
+  pledges: [Pledge],
+  open: Allegiances,
+  one: Roll,
+  other: Roll,
+  guild: Int,
+  round: Int,
+) -> Bool {
+  every side: Side {
+    every at in 0..pledges.size {
+      can_honor(pledges, open, one, guild, side, round, at)
+        == can_honor(pledges, open, other, guild, side, round, at)
+    }
+  }
+}
+
+proof fn calls_stand(
+  pledges: [Pledge],
+  open: Allegiances,
+  before: Roll,
+  after: Roll,
+  guild: Int,
+  round: Int,
+) {
+  require agree_until(before, after, round)
+  claim has_same_calls(pledges, open, before, after, guild, round)
+
+  prove every side: Side {
+    every at in 0..pledges.size {
+      can_honor(pledges, open, before, guild, side, round, at)
+        == can_honor(pledges, open, after, guild, side, round, at)
+    }
+  } by {
+    bar_was_there(pledges, open, before, after, guild, side, round, at)
+    bar_was_there(pledges, open, after, before, guild, side, round, at)
+    prove is_unrestrained(pledges, after, guild, side, round, at)
+      == is_unrestrained(pledges, before, guild, side, round, at)
+  }
 }
 
 proof fn stays_right(
   pledges: [Pledge],
+  open: Allegiances,
   before: Roll,
-  newcomers: Roll,
   after: Roll,
   attacker: Int,
   defender: Int,
-  round: Int,
+  last: Int,
 ) {
-  require round >= 1 and grows_by(before, newcomers, after, round)
-  require every _, place in before { place.round < round }
-  require is_right_until(pledges, before, attacker, defender, round - 1)
-  require every guild, place in newcomers { honors_strongest(pledges, before, guild, place) }
-  require every guild: Int {
-    before.has(guild) or newcomers.has(guild) or may_stay_out(pledges, before, guild, round)
-  }
-
-  claim is_right_until(pledges, after, attacker, defender, round)
+  require agree_until(before, after, last)
+  require is_right_until(pledges, open, before, attacker, defender, last)
+  claim is_right_until(pledges, open, after, attacker, defender, last)
 
   prove every guild, place in after {
-    if guild != attacker and guild != defender {
-      place.round > 0 and honors_strongest(pledges, after, guild, place)
+    if guild != attacker and guild != defender and place.round <= last {
+      place.round > 0 and honors_strongest(pledges, open, after, guild, place)
     }
   } by {
-    choice_stands(pledges, before, newcomers, after, round, guild, place)
-  }
-
-  prove every guild: Int {
-    every earlier: Int {
-      if earlier <= round { is_prompt(pledges, after, guild, earlier) }
-    }
-  } by {
-    staying_out_stands(pledges, before, newcomers, after, round, guild, earlier)
-  }
-}
-
-// Once a round has brought nobody in, no later one would.
-proof fn stays_quiet(pledges: [Pledge], roll: Roll, attacker: Int, defender: Int, last: Int) {
-  require is_right_until(pledges, roll, attacker, defender, last)
-  require every _, place in roll { place.round < last }
-  claim every guild: Int {
-    every round: Int { is_prompt(pledges, roll, guild, round) }
+    calls_stand(pledges, open, before, after, guild, place.round)
   }
 
   prove every guild: Int {
     every round: Int {
-      if round > last { is_prompt(pledges, roll, guild, round) }
+      if round <= last { is_prompt(pledges, open, after, guild, round) }
     }
   } by {
-    prove is_prompt(pledges, roll, guild, last)
+    prove is_prompt(pledges, open, before, guild, round)
+    calls_stand(pledges, open, before, after, guild, round)
+  }
+}
+
+// Once a round has brought nobody in, no later one would.
+proof fn stays_quiet(
+  pledges: [Pledge],
+  open: Allegiances,
+  roll: Roll,
+  attacker: Int,
+  defender: Int,
+  last: Int,
+) {
+  require is_right_until(pledges, open, roll, attacker, defender, last)
+  require every _, place in roll { place.round < last }
+  claim every guild: Int {
+    every round: Int { is_prompt(pledges, open, roll, guild, round) }
+  }
+
+  prove every guild: Int {
+    every round: Int {
+      if round > last { is_prompt(pledges, open, roll, guild, round) }
+    }
+  } by {
+    prove is_prompt(pledges, open, roll, guild, last)
+    prove every side: Side {
+      every at in 0..pledges.size {
+        if can_honor(pledges, open, roll, guild, side, round, at) {
+          can_honor(pledges, open, roll, guild, side, last, at)
+        }
+      }
+    } by {
+      bar_lasts(pledges, open, roll, roll, guild, side, last, at, round, at)
+    }
   }
 }
 
@@ -124,9 +379,16 @@ spec fn unused(pledges: [Pledge], roll: Roll) -> Int {
 }
 
 // The pledge that a newcomer honored now has both of its parties in the feud.
-proof fn uses_a_pledge(pledges: [Pledge], before: Roll, newcomers: Roll, after: Roll, round: Int) {
+proof fn uses_a_pledge(
+  pledges: [Pledge],
+  open: Allegiances,
+  before: Roll,
+  newcomers: Roll,
+  after: Roll,
+  round: Int,
+) {
   require grows_by(before, newcomers, after, round)
-  require every guild, place in newcomers { honors_strongest(pledges, before, guild, place) }
+  require every guild, place in newcomers { honors_strongest(pledges, open, after, guild, place) }
   claim unused(pledges, after) <= unused(pledges, before)
   claim newcomers.is_empty() or unused(pledges, after) < unused(pledges, before)
 }

@@ -122,7 +122,7 @@ fn joining(outcome: Outcome, names: Names, guild: Int, place: Place) -> Entry {
 }
 
 fn breaking(outcome: Outcome, names: Names, breach: Breach) -> Entry {
-  proved require rules.is_true_breach(outcome.ledger.pledges, outcome.roll, breach)
+  proved require rules.is_true_breach(outcome.ledger.pledges, outcome.open, outcome.roll, breach)
   claim never panics except [name_of]
   claim is_breaking(result, outcome, breach)
 

@@ -5,7 +5,7 @@ import ./allegiance { Allegiances }
 import ./breach { Breach }
 import ./cascade { Place, Roll, Side }
 import ./pledge { Ledger, Pledge }
-import ./rules { beats, calls, can_honor, is_prompt, restrains }
+import ./rules { bars, beats, calls, can_honor, is_ahead, is_prompt, is_unrestrained, restrains }
 
 // The claims are on the type, so they hold of whatever a route shows or saves.
 pub type Outcome {
@@ -19,7 +19,7 @@ pub type Outcome {
   claim @roll.get(@attacker) == Place { side: :attackers, round: 0, honored: none }
   claim @roll.get(@defender) == Place { side: :defenders, round: 0, honored: none }
   claim every guild, place in @roll { guild == @attacker or guild == @defender or place.round > 0 }
-  claim rules.is_played_out(@ledger.pledges, @roll)
+  claim rules.is_played_out(@ledger.pledges, @open, @roll)
 
   // Each guild has a chain of treaties back to the original party on its side.
   claim every guild, place in @roll {
@@ -27,7 +27,7 @@ pub type Outcome {
     rules.leads_back(@ledger.pledges, @roll, guild, place.side, origin, place.round + 1)
   }
 
-  claim every breach in @breaches { rules.is_true_breach(@ledger.pledges, @roll, breach) }
+  claim every breach in @breaches { rules.is_true_breach(@ledger.pledges, @open, @roll, breach) }
   claim rules.misses_none(@ledger.pledges, @roll, @breaches)
   claim rules.is_in_order(@ledger.pledges, @breaches)
 
@@ -42,6 +42,7 @@ pub fn resolve(
   claim terminates
   claim result.ledger.pledges == old oldest_first
   claim result.attacker == attacker and result.defender == defender
+  claim identical(result.open, old open)
 
   ledger = Ledger.new(oldest_first)
   (roll, lineup) = cascade.spread(ledger, open, attacker, defender)
@@ -49,7 +50,7 @@ pub fn resolve(
     origin = if place.side == :attackers { attacker } else { defender }
     rules.leads_back(ledger.pledges, roll, guild, place.side, origin, place.round + 1)
   } by {
-    has_chain(ledger.pledges, roll, attacker, defender, guild, place.side, place.round + 1)
+    has_chain(ledger.pledges, open, roll, attacker, defender, guild, place.side, place.round + 1)
   }
 
   breaches = breach.find_all(ledger, open, roll, lineup)
@@ -68,6 +69,7 @@ pub fn foresee(
   claim never panics
   claim terminates
   claim result.attacker == attacker and result.defender == defender
+  claim identical(result.open, old open)
 
   // It uses all that the attacker knows of, in their order of age, and nothing else.
   claim result.ledger.pledges == oldest_first.filter(pledge => rules.is_known_to(pledge, attacker))
@@ -110,6 +112,29 @@ pub proof fn nobody_is_on_both_sides(outcome: Outcome, guild: Int) {
   claim not (outcome.guilds_on(:attackers).has(guild) and outcome.guilds_on(:defenders).has(guild))
 }
 
+// Unless the original parties are comrades, no two guilds become both comrades and enemies.
+pub proof fn nobody_changes_sides(outcome: Outcome) {
+  require every feud: Int {
+    not rules.clash(outcome.open, feud, outcome.attacker, :attackers, outcome.defender, :defenders)
+  }
+
+  claim rules.keeps_every_side(outcome.open, outcome.roll)
+}
+
+// A call that no neutrality stands in the way of is answered, or a better one is, unless answering
+// would have put the guild beside an enemy or against a comrade.
+pub proof fn only_a_clash_bars(outcome: Outcome, guild: Int, side: Side, round: Int, at: Int) {
+  require rules.is_unrestrained(outcome.ledger.pledges, outcome.roll, guild, side, round, at)
+  require every feud: Int {
+    not rules.would_clash(outcome.open, outcome.roll, feud, guild, side)
+  }
+
+  claim outcome.roll.get(guild) is some(place)
+    and (place.honored == at or rules.is_ahead(outcome.ledger.pledges, place, round, at))
+
+  prove is_prompt(outcome.ledger.pledges, outcome.open, outcome.roll, guild, round)
+}
+
 // A secret treaty between other guilds makes no difference to a preview, whatever its age.
 pub proof fn preview_ignores_hidden_treaty(
   pledges: [Pledge],
@@ -125,6 +150,9 @@ pub proof fn preview_ignores_hidden_treaty(
     foresee(pledges, open, attacker, defender),
     foresee(pledges.without(at), open, attacker, defender),
   )
+
+  prove pledges.filter(pledge => not pledge.is_secret or pledge.has_party(attacker))
+    == pledges.without(at).filter(pledge => not pledge.is_secret or pledge.has_party(attacker))
 }
 
 // If nothing is hidden from the attacker, a declaration does just what its preview said.
@@ -146,6 +174,7 @@ pub proof fn preview_comes_true(
 
 proof fn has_chain(
   pledges: [Pledge],
+  open: Allegiances,
   roll: Roll,
   attacker: Int,
   defender: Int,
@@ -158,7 +187,7 @@ proof fn has_chain(
   require every member, place in roll {
     member == attacker
       or member == defender
-      or (place.round > 0 and rules.honors_strongest(pledges, roll, member, place))
+      or (place.round > 0 and rules.honors_strongest(pledges, open, roll, member, place))
   }
 
   require rules.stands(roll, guild, side, round)
@@ -175,6 +204,7 @@ proof fn has_chain(
   if roll.get(guild) is some(place) and place.honored is some(honored) {
     has_chain(
       pledges,
+      open,
       roll,
       attacker,
       defender,

@@ -1,5 +1,6 @@
 // The rules of a cascade, as NOTES.md words them, for the claims in cascade.stet and breach.stet.
 // Nothing here runs, and nothing here calls the code that it judges.
+import ./allegiance { Allegiances }
 import ./breach { Breach }
 import ./cascade { Place, Roll, Side }
 import ./chronicle { Entry }
@@ -33,7 +34,7 @@ pub spec fn beats(pledges: [Pledge], one: Int, other: Int) -> Bool {
 }
 
 // The pledge at `at` calls the guild to this side, and beats any neutrality that's in the way.
-pub spec fn can_honor(
+pub spec fn is_unrestrained(
   pledges: [Pledge],
   roll: Roll,
   guild: Int,
@@ -48,44 +49,129 @@ pub spec fn can_honor(
     }
 }
 
+// The guild in this place had joined when the call at `at` was weighed in this round.
+pub spec fn is_ahead(pledges: [Pledge], place: Place, round: Int, at: Int) -> Bool {
+  place.round < round
+    or (place.round == round and place.honored is some(honored) and beats(pledges, honored, at))
+}
+
+// On these sides, two guilds would be beside an enemy or against a comrade from this open feud.
+pub spec fn clash(
+  open: Allegiances,
+  feud: Int,
+  one: Int,
+  side: Side,
+  other: Int,
+  their_side: Side,
+) -> Bool {
+  (attacks, defends) = (open.has(feud, one, :attackers), open.has(feud, one, :defenders))
+  if side == their_side {
+    (attacks and open.has(feud, other, :defenders))
+      or (defends and open.has(feud, other, :attackers))
+  } else {
+    (attacks and open.has(feud, other, :attackers))
+      or (defends and open.has(feud, other, :defenders))
+  }
+}
+
+// This open feud keeps the guild from this side, when the call at `at` is weighed in this round.
+pub spec fn bars(
+  pledges: [Pledge],
+  open: Allegiances,
+  roll: Roll,
+  feud: Int,
+  guild: Int,
+  side: Side,
+  round: Int,
+  at: Int,
+) -> Bool {
+  any other, place in roll {
+    is_ahead(pledges, place, round, at) and clash(open, feud, guild, side, other, place.side)
+  }
+}
+
+pub spec fn is_barred(
+  pledges: [Pledge],
+  open: Allegiances,
+  roll: Roll,
+  guild: Int,
+  side: Side,
+  round: Int,
+  at: Int,
+) -> Bool {
+  any feud: Int { bars(pledges, open, roll, feud, guild, side, round, at) }
+}
+
+// The pledge at `at` calls the guild to this side, and the guild is free to answer.
+pub spec fn can_honor(
+  pledges: [Pledge],
+  open: Allegiances,
+  roll: Roll,
+  guild: Int,
+  side: Side,
+  round: Int,
+  at: Int,
+) -> Bool {
+  is_unrestrained(pledges, roll, guild, side, round, at)
+    and not is_barred(pledges, open, roll, guild, side, round, at)
+}
+
 // The guild joined for a promise that beats every other that it could have honored, on either side.
-pub spec fn honors_strongest(pledges: [Pledge], roll: Roll, guild: Int, place: Place) -> Bool {
+pub spec fn honors_strongest(
+  pledges: [Pledge],
+  open: Allegiances,
+  roll: Roll,
+  guild: Int,
+  place: Place,
+) -> Bool {
   place.honored is some(honored)
-    and can_honor(pledges, roll, guild, place.side, place.round, honored)
+    and can_honor(pledges, open, roll, guild, place.side, place.round, honored)
     and every at in 0..pledges.size {
-      if can_honor(pledges, roll, guild, :attackers, place.round, at)
-          or can_honor(pledges, roll, guild, :defenders, place.round, at) {
+      if can_honor(pledges, open, roll, guild, :attackers, place.round, at)
+          or can_honor(pledges, open, roll, guild, :defenders, place.round, at) {
         at == honored or beats(pledges, honored, at)
       }
     }
 }
 
 // In this round, the guild has no call that it can honor.
-pub spec fn may_stay_out(pledges: [Pledge], roll: Roll, guild: Int, round: Int) -> Bool {
+pub spec fn may_stay_out(
+  pledges: [Pledge],
+  open: Allegiances,
+  roll: Roll,
+  guild: Int,
+  round: Int,
+) -> Bool {
   every at in 0..pledges.size {
-    not can_honor(pledges, roll, guild, :attackers, round, at)
-      and not can_honor(pledges, roll, guild, :defenders, round, at)
+    not can_honor(pledges, open, roll, guild, :attackers, round, at)
+      and not can_honor(pledges, open, roll, guild, :defenders, round, at)
   }
 }
 
 // By the end of this round the guild had joined, or else it had no call to honor in it.
-pub spec fn is_prompt(pledges: [Pledge], roll: Roll, guild: Int, round: Int) -> Bool {
+pub spec fn is_prompt(
+  pledges: [Pledge],
+  open: Allegiances,
+  roll: Roll,
+  guild: Int,
+  round: Int,
+) -> Bool {
   (roll.get(guild) is some(place) and place.round <= round)
-    or may_stay_out(pledges, roll, guild, round)
+    or may_stay_out(pledges, open, roll, guild, round)
 }
 
 // After round 0, each guild joined for its strongest promise, and none sat out a call that it could
 // honor.
-pub spec fn is_played_out(pledges: [Pledge], roll: Roll) -> Bool {
+pub spec fn is_played_out(pledges: [Pledge], open: Allegiances, roll: Roll) -> Bool {
   (every guild, place in roll {
     if place.honored is none {
       place.round == 0
     } else {
-      place.round > 0 and honors_strongest(pledges, roll, guild, place)
+      place.round > 0 and honors_strongest(pledges, open, roll, guild, place)
     }
   })
     and every guild: Int {
-      every round: Int { is_prompt(pledges, roll, guild, round) }
+      every round: Int { is_prompt(pledges, open, roll, guild, round) }
     }
 }
 
@@ -102,7 +188,7 @@ pub spec fn is_to_blame(pledge: Pledge, roll: Roll, guild: Int) -> Bool {
 }
 
 // Each reason is given only where it's true, and with its own round. No two fit the same breach.
-pub spec fn is_explained(pledges: [Pledge], roll: Roll, breach: Breach) -> Bool {
+pub spec fn is_explained(pledges: [Pledge], open: Allegiances, roll: Roll, breach: Breach) -> Bool {
   broken = pledges.get(breach.broken) else return false
   partner = roll.get(other_party(broken, breach.guild)) else return false
   own = roll.get(breach.guild)
@@ -114,7 +200,11 @@ pub spec fn is_explained(pledges: [Pledge], roll: Roll, breach: Breach) -> Bool 
         and partner.round > 0
         and breach.round == partner.round + 1
     }
-    :kept_side(_) => breach.round == partner.round + 1
+    :kept_side(feud) => {
+      breach.round == partner.round + 1
+        and not (own is some(place) and place.round < breach.round)
+        and is_only_excuse(pledges, open, roll, breach, partner.side, feud)
+    }
     :kept(kept) => {
       // A call is refused as soon as it's heard, but neutrality is only broken by joining.
       is_dated = if broken.kind == :neutrality {
@@ -130,26 +220,50 @@ pub spec fn is_explained(pledges: [Pledge], roll: Roll, breach: Breach) -> Bool 
 }
 
 // It's the promise that the guild joined for in the round of the breach, if that beats the broken
-// one. Otherwise it's the oldest neutrality that kept the guild from its partner's side then.
+// one. Otherwise it's the oldest neutrality that kept the guild from its partner's side then, if
+// that does.
 spec fn is_excuse(pledges: [Pledge], roll: Roll, breach: Breach, side: Side, kept: Int) -> Bool {
   (guild, round) = (breach.guild, breach.round)
   if roll.get(guild) is some(own) and own.round == round and own.honored is some(honored) {
     if beats(pledges, honored, breach.broken) { return kept == honored }
   }
 
-  0 <= kept < pledges.size
+  beats(pledges, kept, breach.broken)
     and restrains(pledges[kept], roll, guild, side, round)
     and every older in 0..kept { not restrains(pledges[older], roll, guild, side, round) }
 }
 
+// Neither a better call nor a stronger neutrality accounts for the breach, and this is the oldest
+// feud that barred the broken pledge's call in its round.
+spec fn is_only_excuse(
+  pledges: [Pledge],
+  open: Allegiances,
+  roll: Roll,
+  breach: Breach,
+  side: Side,
+  feud: Int,
+) -> Bool {
+  (guild, round, at) = (breach.guild, breach.round, breach.broken)
+  not (roll.get(guild) is some(own) and is_ahead(pledges, own, round, at))
+    and is_unrestrained(pledges, roll, guild, side, round, at)
+    and bars(pledges, open, roll, feud, guild, side, round, at)
+    and every older: Int {
+      older >= feud or not bars(pledges, open, roll, older, guild, side, round, at)
+    }
+}
+
 // If the guild sat out the round in which the broken pledge first called it, the breach is in that
-// round, and what it kept is the oldest neutrality that held it back then.
+// round. What it kept is the oldest neutrality that held it back then, or else its side in a feud.
 pub spec fn dates_refusal(pledges: [Pledge], roll: Roll, breach: Breach) -> Bool {
   broken = pledges.get(breach.broken) else return false
   caller = roll.get(other_party(broken, breach.guild)) else return false
   (guild, side, round) = (breach.guild, caller.side, caller.round + 1)
   had_joined = roll.get(guild) is some(own) and own.round <= round
   if had_joined or not calls(broken, roll, guild, side, round) { return true }
+
+  if is_unrestrained(pledges, roll, guild, side, round, breach.broken) {
+    return breach.round == round and breach.reason is :kept_side(_)
+  }
 
   :kept(kept) = breach.reason else return false
   breach.round == round
@@ -159,11 +273,16 @@ pub spec fn dates_refusal(pledges: [Pledge], roll: Roll, breach: Breach) -> Bool
 }
 
 // A party was let down, this guild is to blame, and the round and the reason are true.
-pub spec fn is_true_breach(pledges: [Pledge], roll: Roll, breach: Breach) -> Bool {
+pub spec fn is_true_breach(
+  pledges: [Pledge],
+  open: Allegiances,
+  roll: Roll,
+  breach: Breach,
+) -> Bool {
   broken = pledges.get(breach.broken) else return false
   was_let_down(broken, roll)
     and is_to_blame(broken, roll, breach.guild)
-    and is_explained(pledges, roll, breach)
+    and is_explained(pledges, open, roll, breach)
     and dates_refusal(pledges, roll, breach)
     and kept_what_bound_it(pledges, roll, breach)
 }
@@ -212,6 +331,7 @@ pub spec fn tells_of_joining(
     and entry.round == place.round
     and entry.side == place.side
     and entry.kept_treaty_id is none
+    and entry.kept_feud_id is none
 }
 
 pub spec fn tells_of_breach(entry: Entry, pledges: [Pledge], roll: Roll, breach: Breach) -> Bool {
@@ -222,6 +342,7 @@ pub spec fn tells_of_breach(entry: Entry, pledges: [Pledge], roll: Roll, breach:
   }
 
   is_right_excuse
+    and entry.kept_feud_id == (if breach.reason is :kept_side(feud) { some(feud) } else { none })
     and entry.deed == :broke
     and entry.guild_id == breach.guild
     and entry.round == breach.round
@@ -309,4 +430,36 @@ pub spec fn is_fair(pledges: [Pledge], roll: Roll, breach: Breach) -> Bool {
 pub spec fn kept_a_better_promise(pledges: [Pledge], roll: Roll, breach: Breach) -> Bool {
   :kept(at) = breach.reason else return true
   beats(pledges, at, breach.broken) and not was_let_down(pledges[at], roll)
+}
+
+// No two guilds in the feud are comrades in it and enemies in an open one, or the other way round.
+pub spec fn keeps_every_side(open: Allegiances, roll: Roll) -> Bool {
+  every one, own in roll {
+    every other, theirs in roll {
+      every feud: Int {
+        one == other or not clash(open, feud, one, own.side, other, theirs.side)
+      }
+    }
+  }
+}
+
+// Had the guild taken this side, it would have been beside an enemy or against a comrade.
+pub spec fn would_clash(open: Allegiances, roll: Roll, feud: Int, guild: Int, side: Side) -> Bool {
+  any other, place in roll {
+    other != guild and clash(open, feud, guild, side, other, place.side)
+  }
+}
+
+// A guild is only said to have kept its side in a feud if answering its partner would have cost it
+// that.
+pub spec fn kept_a_real_side(
+  pledges: [Pledge],
+  open: Allegiances,
+  roll: Roll,
+  breach: Breach,
+) -> Bool {
+  :kept_side(feud) = breach.reason else return true
+  broken = pledges.get(breach.broken) else return false
+  partner = roll.get(other_party(broken, breach.guild)) else return false
+  would_clash(open, roll, feud, breach.guild, partner.side)
 }

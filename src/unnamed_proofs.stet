@@ -15,6 +15,7 @@ spec fn is_unnamed(outcome: Outcome, at: Int) -> Bool {
 spec fn differ_by_unnamed(whole: Outcome, rest: Outcome, gone: Int) -> Bool {
   whole.attacker == rest.attacker
     and whole.defender == rest.defender
+    and identical(whole.open, rest.open)
     and 0 <= gone < whole.ledger.pledges.size
     and rest.ledger.pledges == whole.ledger.pledges.without(gone)
     and is_unnamed(whole, gone)
@@ -129,30 +130,141 @@ proof fn same_until(whole: Outcome, rest: Outcome, gone: Size, round: Int) {
         is_same_place(whole.roll.get(guild), rest.roll.get(guild), gone)
       }
     } by {
-      if not joined_before(whole.roll, guild, round - 1) {
-        same_choice(whole, rest, gone, round - 1, guild)
+      if whole.roll.get(guild) is some(place)
+          and place.round == round - 1
+          and place.honored is some(at) {
+        same_choice(whole, rest, gone, round - 1, guild, at)
+      }
+
+      if rest.roll.get(guild) is some(place)
+          and place.round == round - 1
+          and place.honored is some(at) {
+        same_choice(whole, rest, gone, round - 1, guild, in_whole(at, gone))
       }
     }
   }
 }
 
-proof fn same_choice(whole: Outcome, rest: Outcome, gone: Size, round: Int, guild: Int) {
+// Where a pledge comes in the order that a round's calls are weighed in.
+spec fn turn_of(pledges: [Pledge], at: Int) -> Int {
+  match pledges.get(at)?.kind {
+    some(:oath) => at
+    some(:neutrality) => pledges.size + at
+    else => 2 * pledges.size + at
+  }
+}
+
+spec fn joins_for(roll: Roll, guild: Int, round: Int, call: Int) -> Bool {
+  roll.get(guild) is some(place)
+    and place.round == round
+    and place.honored is some(at)
+    and at == call
+}
+
+// Those who had joined either feud when this call was weighed have the same place in both.
+spec fn agree_ahead(whole: Outcome, rest: Outcome, gone: Int, round: Int, call: Int) -> Bool {
+  (every guild, place in whole.roll {
+    if is_ahead(whole.ledger.pledges, place, round, call) {
+      is_same_place(place, rest.roll.get(guild), gone)
+    }
+  })
+    and every guild, place in rest.roll {
+      if is_ahead(rest.ledger.pledges, place, round, in_rest(call, gone)) {
+        is_same_place(whole.roll.get(guild), place, gone)
+      }
+    }
+}
+
+// A guild that answers a call in either feud does so in both, since those ahead of it did.
+proof fn same_choice(whole: Outcome, rest: Outcome, gone: Size, round: Int, guild: Int, call: Int) {
   require differ_by_unnamed(whole, rest, gone) and round >= 1
   require agree_before(whole.roll, rest.roll, gone, round)
-  require not joined_before(whole.roll, guild, round)
-  require whole.roll.get(guild)?.round == round or rest.roll.get(guild)?.round == round
+  require 0 <= call < whole.ledger.pledges.size and call != gone
+  require joins_for(whole.roll, guild, round, call)
+    or joins_for(rest.roll, guild, round, in_rest(call, gone))
   claim is_same_place(whole.roll.get(guild), rest.roll.get(guild), gone)
+  decreases turn_of(whole.ledger.pledges, call)
 
-  // In neither feud did the guild sit out a call that it could honor.
-  prove is_prompt(whole.ledger.pledges, whole.roll, guild, round)
-  prove is_prompt(rest.ledger.pledges, rest.roll, guild, round)
-
-  if whole.roll.get(guild) is some(place) and place.round == round and place.honored is some(at) {
-    still_can_honor(whole, rest, gone, round, guild, place.side, at)
+  prove every other, place in whole.roll {
+    if is_ahead(whole.ledger.pledges, place, round, call) {
+      is_same_place(place, rest.roll.get(other), gone)
+    }
+  } by {
+    if place.round == round and place.honored is some(at) {
+      same_choice(whole, rest, gone, round, other, at)
+    }
   }
 
-  if rest.roll.get(guild) is some(place) and place.round == round and place.honored is some(at) {
-    no_better_call(whole, rest, gone, round, guild, place.side, at)
+  prove every other, place in rest.roll {
+    if is_ahead(rest.ledger.pledges, place, round, in_rest(call, gone)) {
+      is_same_place(whole.roll.get(other), place, gone)
+    }
+  } by {
+    if place.round == round and place.honored is some(at) {
+      prove beats(whole.ledger.pledges, in_whole(at, gone), call)
+      same_choice(whole, rest, gone, round, other, in_whole(at, gone))
+    }
+  }
+
+  if whole.roll.get(guild) is some(place) and joins_for(whole.roll, guild, round, call) {
+    still_can_honor(whole, rest, gone, round, guild, place.side, call)
+    takes_the_best(rest, round, guild, place.side, in_rest(call, gone))
+  }
+
+  if rest.roll.get(guild) is some(place)
+      and joins_for(rest.roll, guild, round, in_rest(call, gone)) {
+    no_better_call(whole, rest, gone, round, guild, place.side, in_rest(call, gone))
+  }
+}
+
+// A guild doesn't sit out a call that it can honor.
+proof fn takes_the_best(outcome: Outcome, round: Int, guild: Int, side: Side, call: Int) {
+  require round >= 1 and not joined_before(outcome.roll, guild, round)
+  require can_honor(outcome.ledger.pledges, outcome.open, outcome.roll, guild, side, round, call)
+  claim joins_for_as_good(outcome, guild, round, call)
+
+  prove is_prompt(outcome.ledger.pledges, outcome.open, outcome.roll, guild, round)
+}
+
+// The same feuds bar a call in both.
+proof fn same_bars(
+  whole: Outcome,
+  rest: Outcome,
+  gone: Size,
+  round: Int,
+  guild: Int,
+  side: Side,
+  call: Int,
+) {
+  require differ_by_unnamed(whole, rest, gone) and agree_ahead(whole, rest, gone, round, call)
+  require 0 <= call < whole.ledger.pledges.size and call != gone
+  claim every feud: Int {
+    bars(whole.ledger.pledges, whole.open, whole.roll, feud, guild, side, round, call) == bars(
+      rest.ledger.pledges,
+      rest.open,
+      rest.roll,
+      feud,
+      guild,
+      side,
+      round,
+      in_rest(call, gone),
+    )
+  }
+
+  prove every other, place in whole.roll {
+    if is_ahead(whole.ledger.pledges, place, round, call) {
+      rest.roll.get(other) is some(same)
+        and same.side == place.side
+        and is_ahead(rest.ledger.pledges, same, round, in_rest(call, gone))
+    }
+  }
+
+  prove every other, place in rest.roll {
+    if is_ahead(rest.ledger.pledges, place, round, in_rest(call, gone)) {
+      whole.roll.get(other) is some(same)
+        and same.side == place.side
+        and is_ahead(whole.ledger.pledges, same, round, call)
+    }
   }
 }
 
@@ -167,8 +279,13 @@ proof fn still_can_honor(
   at: Int,
 ) {
   require differ_by_unnamed(whole, rest, gone) and agree_before(whole.roll, rest.roll, gone, round)
-  require at != gone and can_honor(whole.ledger.pledges, whole.roll, guild, side, round, at)
-  claim can_honor(rest.ledger.pledges, rest.roll, guild, side, round, in_rest(at, gone))
+  require at != gone
+    and can_honor(whole.ledger.pledges, whole.open, whole.roll, guild, side, round, at)
+  require agree_ahead(whole, rest, gone, round, at)
+  claim can_honor(rest.ledger.pledges, rest.open, rest.roll, guild, side, round, in_rest(at, gone))
+
+  same_bars(whole, rest, gone, round, guild, side, at)
+  prove is_unrestrained(rest.ledger.pledges, rest.roll, guild, side, round, in_rest(at, gone))
 }
 
 // Nor does it open a better one than the guild chose, or the chronicle would have named it.
@@ -183,7 +300,8 @@ proof fn no_better_call(
 ) {
   require differ_by_unnamed(whole, rest, gone) and agree_before(whole.roll, rest.roll, gone, round)
   require round >= 1 and not joined_before(whole.roll, guild, round)
-  require can_honor(rest.ledger.pledges, rest.roll, guild, side, round, at)
+  require can_honor(rest.ledger.pledges, rest.open, rest.roll, guild, side, round, at)
+  require agree_ahead(whole, rest, gone, round, in_whole(at, gone))
   claim joins_for_as_good(whole, guild, round, in_whole(at, gone))
 
   pledges = whole.ledger.pledges
@@ -197,9 +315,10 @@ proof fn no_better_call(
     prove restrains(rest.ledger.pledges[in_rest(other, gone)], rest.roll, guild, side, round)
   }
 
-  // If the call was open in the whole feud too, the guild didn't sit it out.
-  prove is_prompt(pledges, whole.roll, guild, round)
-  if not can_honor(pledges, whole.roll, guild, side, round, call) {
+  same_bars(whole, rest, gone, round, guild, side, call)
+  if is_unrestrained(pledges, whole.roll, guild, side, round, call) {
+    takes_the_best(whole, round, guild, side, call)
+  } else {
     lone_restraint_is_named(whole, gone, round, guild, side, call)
   }
 }
@@ -229,6 +348,9 @@ proof fn lone_restraint_is_named(
     restrains(pledge, outcome.roll, guild, side, round) == (at == held)
   }
 
+  require not rules.is_barred(
+    outcome.ledger.pledges, outcome.open, outcome.roll, guild, side, round, call,
+  )
   require is_unnamed(outcome, held)
   claim joins_for_as_good(outcome, guild, round, call)
 
@@ -237,7 +359,11 @@ proof fn lone_restraint_is_named(
   prove rules.is_to_blame(pledges[call], outcome.roll, guild)
   if outcome.breaches.first_where(breach => breach.broken == call and breach.guild == guild)
       is some(breach) {
-    prove rules.is_explained(pledges, outcome.roll, breach)
+    prove rules.is_explained(pledges, outcome.open, outcome.roll, breach)
+    prove breach.round <= round
+    prove if breach.reason is :kept_side(feud) {
+      bars(pledges, outcome.open, outcome.roll, feud, guild, side, round, call)
+    }
   }
 }
 
@@ -251,12 +377,19 @@ proof fn same_reason(whole: Outcome, rest: Outcome, gone: Size, one: Breach, oth
   require one.guild == other.guild and one.broken == in_whole(other.broken, gone)
   claim is_same_breach(one, other, gone)
 
-  prove rules.is_explained(whole.ledger.pledges, whole.roll, one)
-  prove rules.is_explained(rest.ledger.pledges, rest.roll, other)
+  prove rules.is_explained(whole.ledger.pledges, whole.open, whole.roll, one)
+  prove rules.is_explained(rest.ledger.pledges, rest.open, rest.roll, other)
   prove one.round == other.round
 
-  if one.reason is :kept(kept) and other.reason is :kept(at) {
+  if whole.roll.get(whole.ledger.pledges[one.broken].partner_of(one.guild)) is some(partner) {
+    same_bars(whole, rest, gone, one.round, one.guild, partner.side, one.broken)
+  }
+
+  if one.reason is :kept(kept) {
     prove whole.ledger.pledges[kept] == rest.ledger.pledges[in_rest(kept, gone)]
+  }
+
+  if other.reason is :kept(at) {
     prove whole.ledger.pledges[in_whole(at, gone)] == rest.ledger.pledges[at]
   }
 }
