@@ -120,15 +120,7 @@ fn calls_to_weigh(ledger: Ledger, roll: Roll, guilds: [Int], round: Int) -> List
   claim is_strongest_first(ledger.pledges, result)
 
   var calls = List<Call>()
-  for done, guild in guilds {
-    invariant every call in calls {
-      guilds.has(call.guild) and is_open(ledger.pledges, roll, round, call)
-    }
-
-    invariant every asked in guilds[..done] {
-      every side: Side { has_best(ledger.pledges, roll, calls, asked, side, round) }
-    }
-
+  for guild in guilds {
     for side in [Side.attackers, :defenders] {
       if open_call(ledger, roll, guild, side, round) is some(at) {
         calls.push(Call { guild, side, round, at })

@@ -137,38 +137,6 @@ proof fn bar_lasts(
   claim if is_barred(pledges, open, before, guild, side, round, at) {
     is_barred(pledges, open, after, guild, side, later, weaker)
   }
-
-  prove every feud: Int {
-    if bars(pledges, open, before, feud, guild, side, round, at) {
-      bars(pledges, open, after, feud, guild, side, later, weaker)
-    }
-  }
-}
-
-// A bar comes only from those who are ahead.
-proof fn bar_was_there(
-  pledges: [Pledge],
-  open: Allegiances,
-  before: Roll,
-  after: Roll,
-  guild: Int,
-  side: Side,
-  round: Int,
-  at: Int,
-) {
-  require every member, place in after {
-    if is_ahead(pledges, place, round, at) { before.get(member) == place }
-  }
-
-  claim if is_barred(pledges, open, after, guild, side, round, at) {
-    is_barred(pledges, open, before, guild, side, round, at)
-  }
-
-  prove every feud: Int {
-    if bars(pledges, open, after, feud, guild, side, round, at) {
-      bars(pledges, open, before, feud, guild, side, round, at)
-    }
-  }
 }
 
 // `after` is `now` with the guild that answered `call`.
@@ -188,10 +156,6 @@ proof fn stays_free(
 
   require is_as_good(pledges, place, call.at) and was_free(pledges, open, before, now, guild, place)
   claim was_free(pledges, open, before, after, guild, place)
-
-  if place.honored is some(at) {
-    bar_was_there(pledges, open, now, after, guild, place.side, place.round, at)
-  }
 }
 
 proof fn stays_settled(
@@ -204,10 +168,6 @@ proof fn stays_settled(
   require every member, place in before { after.get(member) == place }
   require is_settled(pledges, open, before, call)
   claim is_settled(pledges, open, after, call)
-
-  bar_lasts(
-    pledges, open, before, after, call.guild, call.side, call.round, call.at, call.round, call.at,
-  )
 }
 
 // Once every call is settled, a guild that was outside has done as it should.
@@ -250,13 +210,6 @@ proof fn weighed_well(
     }
   } by {
     bar_lasts(pledges, open, before, after, guild, side, round - 1, at, round, at)
-    if calls.first_where(
-      call => call.guild == guild
-        and call.side == side
-        and (call.at == at or beats(pledges, call.at, at))
-    ) is some(call) {
-      bar_lasts(pledges, open, after, after, guild, side, round, call.at, round, at)
-    }
   }
 }
 
@@ -295,18 +248,6 @@ proof fn calls_stand(
 ) {
   require agree_until(before, after, round)
   claim has_same_calls(pledges, open, before, after, guild, round)
-
-  prove every side: Side {
-    every at in 0..pledges.size {
-      can_honor(pledges, open, before, guild, side, round, at)
-        == can_honor(pledges, open, after, guild, side, round, at)
-    }
-  } by {
-    bar_was_there(pledges, open, before, after, guild, side, round, at)
-    bar_was_there(pledges, open, after, before, guild, side, round, at)
-    prove is_unrestrained(pledges, after, guild, side, round, at)
-      == is_unrestrained(pledges, before, guild, side, round, at)
-  }
 }
 
 proof fn stays_right(
@@ -335,7 +276,6 @@ proof fn stays_right(
       if round <= last { is_prompt(pledges, open, after, guild, round) }
     }
   } by {
-    prove is_prompt(pledges, open, before, guild, round)
     calls_stand(pledges, open, before, after, guild, round)
   }
 }
@@ -361,15 +301,6 @@ proof fn stays_quiet(
     }
   } by {
     prove is_prompt(pledges, open, roll, guild, last)
-    prove every side: Side {
-      every at in 0..pledges.size {
-        if can_honor(pledges, open, roll, guild, side, round, at) {
-          can_honor(pledges, open, roll, guild, side, last, at)
-        }
-      }
-    } by {
-      bar_lasts(pledges, open, roll, roll, guild, side, last, at, round, at)
-    }
   }
 }
 

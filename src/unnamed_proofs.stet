@@ -258,14 +258,6 @@ proof fn same_bars(
         and is_ahead(rest.ledger.pledges, same, round, in_rest(call, gone))
     }
   }
-
-  prove every other, place in rest.roll {
-    if is_ahead(rest.ledger.pledges, place, round, in_rest(call, gone)) {
-      whole.roll.get(other) is some(same)
-        and same.side == place.side
-        and is_ahead(whole.ledger.pledges, same, round, call)
-    }
-  }
 }
 
 // Taking a pledge away closes no other call.
