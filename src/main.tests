@@ -1370,6 +1370,51 @@ test "treaties, previews and feuds agree with a plain model" {
   })
 }
 
+// It reads the sides as a player would, and shares nothing with the cascade or the model.
+fn is_anyone_comrade_and_enemy() -> Bool {
+  var are_comrades = Map<(Int, Int), Bool>()
+  for id in feuds_listed("status=open") {
+    feud = anonymous().get("/feuds/{id}")
+    sides = ["attackers", "defenders"].map(side => json.decode<List<Int>>(feud.json_at(side)))
+    for one in sides[0] + sides[1] {
+      for other in sides[0] + sides[1] {
+        is_comrade = sides[0].has(one) == sides[0].has(other)
+        if are_comrades.get_or_insert((one, other), is_comrade) != is_comrade { return true }
+      }
+    }
+  }
+
+  false
+}
+
+// The histories above have too few guilds for many feuds to be open at once.
+test "in a realm with many open feuds, nobody is both a comrade and an enemy" {
+  set_time_limit(5m)
+  var rng = random.new(each(0..3))
+  with_server(() => {
+    var model = Model { parties: List.filled_by(14, at => found("Guild {at + 1}", at + 1)) }
+    for _ in 0..30 {
+      var parties = copy model.parties
+      rng.shuffle(edit parties)
+      model.preview(parties[0], parties[1])
+      model.declare(parties[0], parties[1])
+      expect not is_anyone_comrade_and_enemy()
+
+      signed = model.treaties.size
+      model.propose(parties[2], parties[3], Kind.all[rng.below(3)], is_secret: rng.below(2) == 0)
+      if model.treaties.size > signed { model.make_move(parties[3], :sign, signed) }
+      if rng.below(4) == 0 {
+        model.settle(parties[0], :ruling, 1 + rng.below(model.feuds.size))
+      }
+
+      wait(1s)
+    }
+
+    barred = test_db.rows("select count(*) from chronicle_entry where kept_feud_id is not null")
+    expect barred[0][0] != "0"
+  })
+}
+
 // ## What an outsider can tell
 // Each scene is played with and without the secret, and the outsiders then try every route.
 
