@@ -1,6 +1,6 @@
 # Guild Treaty Cascade
 
-An HTTP service on Postgres that follows the treaties among an online game's guilds, to show who gets drawn into a feud, and on which side. Leaders sign treaties, preview a feud and declare it. Anyone can read its chronicle.
+An HTTP service on Postgres that follows the treaties among an online game's guilds, to show who gets drawn into a feud, and on which side. Leaders sign treaties, preview a feud, declare it and end it. Anyone can read its chronicle.
 
 ## How a feud spreads
 
@@ -11,6 +11,8 @@ An HTTP service on Postgres that follows the treaties among an online game's gui
 | `pact` | Each guild fights for the other |
 
 In round 0, the attacker and the defender take their sides. In each later round, every other guild weighs its promises to those who are already in. It answers its strongest call for help, unless a stronger promise of neutrality stands in the way. Between equally strong promises, the one that was signed first wins. A guild that has joined never changes sides, and the cascade ends when a round brings nobody in.
+
+A feud stays open until its two original parties both offer peace, one of them surrenders, or the game rules on it. Meanwhile its guilds are comrades if they're on the same side, and enemies if not. A guild is barred from a side of a new feud if joining would put it beside an enemy or against a comrade. That outranks even an oath, so it answers the strongest call that it's free to, and still breaks the treaty that it couldn't honor. A round's calls are weighed one at a time, from the strongest, and a guild that has just joined bars others at once.
 
 A preview uses the public treaties and the caller's own secret ones. A declaration uses them all. The treaties that it breaks end, and the secret ones that its chronicle names become public. The other secret ones leave no trace in the feud. NOTES.md has the finer rules.
 
@@ -57,7 +59,11 @@ To upgrade, stop the old copies first. The server reads the saved names as it st
 | `GET /treaties?guild_id=&status=`, `GET /treaties/:id` | Anyone | Shows public treaties, and a leader's own. A status is `proposed`, `active`, `renounced` or `broken` |
 | `GET /preview?defender_id=` | A leader | Returns the `attackers`, `defenders` and `chronicle` to expect |
 | `POST /feuds` | A leader | Declares a feud on `{defender_id}`, and returns its sides |
-| `GET /feuds?guild_id=`, `GET /feuds/:id` | Anyone | Lists feuds, newest first, or shows the sides of one |
+| `POST /feuds/:id/peace` | Either original party | Offers peace, and ends the feud if the other is offering it too |
+| `DELETE /feuds/:id/peace` | Either original party | Withdraws the caller's own offer, if any |
+| `POST /feuds/:id/surrender` | Either original party | Ends the feud, and the other side wins |
+| `POST /feuds/:id/end` | The game | Rules that `{winner}` is `attackers`, `defenders` or null |
+| `GET /feuds?guild_id=&status=`, `GET /feuds/:id` | Anyone | Lists feuds, newest first, or shows the sides of one. A status is `open` or `ended` |
 | `GET /feuds/:id/chronicle` | Anyone | Tells who joined or broke a treaty, and why |
 | `GET /healthz` | Anyone | Says whether the server is ready |
 
@@ -70,40 +76,58 @@ So "⚔️ Iron Fist" and "🏴‍☠️ Corsairs" are accepted, but some emoji 
 
 The two routes that show treaties give 401 if there's an `Authorization` header that holds neither the game's token nor a leader's current one. The other routes for anyone ignore that header.
 
-A chronicle's entry has its `round`, `guild_id`, `deed` (`declared`, `was_attacked`, `joined` or `broke`), `partner_id` and a sentence in `text`. Where they apply, it also has the guild's `side`, the `treaty_id` that it honored or broke, and the `kept_treaty_id` that it preferred.
+A feud has its `status`, and `ended_at`, `ending` (`peace`, `surrender` or `ruling`), `winner` and `peace_offered_by`, which are null where they don't apply. The routes that offer peace or end a feud return it with its sides, or 409 `feud_ended`. Another leader gets 403 `not_a_party`. A declaration can get 409 `already_in_feud`, `feud_still_open` or `recently_surrendered`, and a preview the first of those.
+
+A chronicle's entry has its `round`, `guild_id`, `deed` (`declared`, `was_attacked`, `joined` or `broke`), `partner_id` and a sentence in `text`. Where they apply, it also has the guild's `side`, the `treaty_id` that it honored or broke, and either the `kept_treaty_id` that it preferred or the `kept_feud_id` in which it kept its side.
 
 A list is `{items, next}`. Pass `next` as `after` for the following page, and `limit` for a shorter one. An error is `{error, code}`, though not all have a code. To retry a write safely, send it with an `Idempotency-Key` header.
 
 ## What's proved, and what's tested
 
-**Proved,** of every preview and declaration, for any list of treaties (src/rules.stet has the exact terms):
+**Proved,** of every preview and declaration, for any list of treaties and any open feuds (src/rules.stet has the exact terms):
 - Working out who joins and what's broken always finishes, and never panics.
 - No guild is listed on both sides.
 - Each guild in a feud has a chain of treaties, all on its own side, back to that side's original party.
 - Each guild joins for the strongest call that it could honor in that round, the older winning a tie, and sits out no round in which it had one.
+- No two guilds in the feud are comrades in it and enemies in an open feud, or the other way round.
+- An open feud keeps a guild from a call only if answering would put it beside an enemy or against a comrade.
 - A treaty is broken just when one of its parties was let down. Each party that NOTES.md holds to blame is named, once, and no other.
-- Each breach has the round and the reason that NOTES.md gives, whether the guild declared the feud, had already taken a side, sat out a call or joined the other side.
+- Each breach has the round and the reason that NOTES.md gives, whether the guild declared the feud, had already taken a side, sat out a call or joined the other side. A feud is only the reason if no other is true, and is then the oldest that barred the call when it was first weighed.
 - No guild is blamed for a treaty that isn't its own, or by a partner that's on its side or outside the feud. A liege is only blamed for an oath if it attacked its vassal.
 - A promise that a guild is said to have kept is its own, outranks the broken one, and wasn't broken too. Its partner joined before the round of the breach.
-- A chronicle has an entry for each joining and each breach, with the right guild, round, side, partner and treaties, and no other entries. The rounds are in order, and in each, those who joined come first.
-- A preview uses every public treaty and each of the caller's own, and a secret treaty between other guilds makes no difference to its outcome. If there's no such secret, a declaration on the same treaties has the same outcome.
+- A chronicle has an entry for each joining and each breach, with the right guild, round, side, partner, treaties and kept feud, and no other entries. The rounds are in order, and in each, those who joined come first.
+- A preview uses every public treaty and each of the caller's own, and a secret treaty between other guilds makes no difference to its outcome. If there's no such secret, a declaration on the same treaties and open feuds has the same outcome.
 - Without a treaty that the chronicle doesn't name, the same guilds would join the same sides in the same rounds for the same treaties, and break the same treaties in the same rounds for the same reasons.
 
-The proofs begin at a list of treaties and end at a chronicle's entries. They don't cover SQL, the routes, an entry's sentence, or a request that runs out of time or memory. They assume that the attacker isn't the defender, which the routes check. Writing a chronicle panics if a guild's name wasn't loaded. It's proved to need only the names that are asked for.
+The proofs begin at a list of treaties and the open feuds' sides, and end at a chronicle's entries. They don't cover SQL, the routes, an entry's sentence, or a request that runs out of time or memory. They assume that the attacker isn't the defender, and the one about comrades and enemies that those two aren't comrades. The routes check both. Those checks, and finding the open feuds, are only tested. Writing a chronicle panics if a guild's name wasn't loaded. It's proved to need only the names that are asked for.
 
 **Checked by the database on every write:**
 - No guild joins a saved feud twice, so none is on both sides.
-- A feud and its chronicle's entries are never edited or deleted, and only the transaction that saves a feud can add entries to it.
+- A feud's parties, date and sides never change. It and its chronicle's entries are never deleted, the entries are never edited, and only the transaction that saves a feud can add entries to it.
+- A feud that has ended never changes, so it ends at most once. Only an original party of an open feud can be offering peace.
+- A guild has at most one open feud that it declared.
 - A signed treaty is never deleted, and its kind, its parties and its age never change. An ended treaty never comes back, and a public one never turns secret.
 - A guild's name never changes.
 
 **Only tested:**
-- Against a plain model, on drawn histories: that a treaty binds only from when its recipient signs it until it ends, that a route loads the right treaties in the order that they were signed, that it shows and saves what was worked out, and that a feud ends the treaties that it breaks and reveals just those that it names.
+- Against a plain model, on drawn histories: that a treaty binds only from when its recipient signs it until it ends, that a route loads the right treaties in the order that they were signed, that it shows and saves what was worked out, that a feud ends the treaties that it breaks and reveals just those that it names, that a route goes by just the feuds that are open, which declarations are refused, and how each offer, surrender and ruling ends.
 - On every short name from ten kinds of character, and on every character beside an emoji's marks: which names are accepted.
 - On drawn names: that a name is taken just when it looks like a saved one apart from case and invisible characters, whichever build saved that.
 - By playing a scene with and without the secret: that no reply tells an outsider of a secret treaty of any kind, a proposal, a renounced secret treaty, or one that a declared feud doesn't name. How long a reply takes isn't compared.
 - On drawn worlds: the rest of the order within a round, the order of the sides' lists, and that the wording and the order are the same without unnamed secret treaties.
-- By examples and simulations: the wording, saving a feud whole under races and faults, the quotas and rate limits, who may call each route, that nothing is saved with a replaced token, that a bad token gets 401 wherever a good one would show more, that other writes don't set a declaration back, and that a burst of writes or previews doesn't keep others from reading.
-- On the built server: races between two copies for quotas, feuds, renounced treaties and names, starting on 10,000 old names, how much memory a burst of previews takes, and how many rows a public read searches.
+- By examples and simulations: the wording, saving a feud whole under races and faults, endings that are sent at once, feuds from earlier builds, the quotas and rate limits, who may call each route, that nothing is saved with a replaced token, that a bad token gets 401 wherever a good one would show more, that other writes don't set a declaration back, and that a burst of writes or previews doesn't keep others from reading.
+- On the built server: races between two copies for quotas, feuds, surrenders, renounced treaties and names, starting on 10,000 old names, how much memory a burst of previews takes, and how many rows a public read searches.
 
-test/large_world.py runs the built server on 10,000 guilds with 100,000 treaties, where a preview takes up to half a second and a declaration about 6 s. slow/largest_world.py has a million treaties, which is as many as those guilds may have, and a chronicle of 770,000 entries. There they take about 5 s and 70 s. Other declarations and renunciations wait meanwhile, and most other requests carry on.
+test/large_world.py runs the built server on 10,000 guilds with 100,000 treaties. slow/largest_world.py has a million treaties, which is as many as those guilds may have, and a chronicle of 770,000 entries. Other declarations and renunciations wait for a declaration, and most other requests carry on.
+
+Each preview and declaration reads the sides of every open feud. These times were measured on four cores, with the open feuds put straight into the database. A slower machine has taken twice as long.
+
+| Open feuds | Treaties | Preview | Declaration | Script |
+|-|-|-|-|-|
+| None | 100,000 | 0.25 s | 3 s | test/large_world.py |
+| 5,000, of two guilds each | 100,000 | 0.25 s | 3 s | test/many_feuds.py |
+| 500, of 5,000 guilds each | 100,000 | 0.45 s | 2.3 s | test/many_feuds.py |
+| None | A million | 2.5 s | 37 s | slow/largest_world.py |
+| 10,000, of 10,000 guilds each | A million | 13 s | 39 s | slow/most_feuds.py |
+
+A declaration's time is mostly that of saving its chronicle, and those differ in length. The last row is more than 10,000 guilds could have open among themselves, and one preview there takes the server to 3 GB. Offering peace or surrendering takes about 0.01 s even then.
