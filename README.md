@@ -130,4 +130,4 @@ Each preview and declaration reads the sides of every open feud. These times wer
 | None | A million | 2.5 s | 37 s | slow/largest_world.py |
 | 10,000, of 10,000 guilds each | A million | 13 s | 39 s | slow/most_feuds.py |
 
-A declaration's time is mostly that of saving its chronicle, and those differ in length. The last row is more than 10,000 guilds could have open among themselves, and one preview there takes the server to 3 GB. Offering peace or surrendering takes about 0.01 s even then.
+A declaration's time is mostly that of saving its chronicle, and those differ in length. Ten thousand guilds couldn't have more open among themselves than the last row has, and one preview there takes the server to 3 GB. Offering peace or surrendering takes about 0.01 s even then.
