@@ -1,7 +1,10 @@
 # Notes
 
 ## Open questions
-None.
+- Should a guild's record count its secret treaties for everyone? The ticket's `in_force` and
+  `renounced` make no exception for them, but a count that moved would give one away, against rule 4.
+  So they count only for their two parties, and a guild that walks out of a secret treaty still looks
+  spotless to everyone else.
 
 ## Rules that must always hold
 1. No guild is on both sides of a feud.
@@ -20,13 +23,16 @@ None.
 9. Once the game is told that a guild's token is replaced, nothing more is saved with the old one.
 10. A declaration never has to begin again because of other guilds' writes.
 11. No burst of leaders' writes or previews keeps other players from reading.
-12. If I send a token for treaties, I'm either shown all that my token lets me see, or told that it's
-    no good.
+12. If I send a token for treaties or a guild's record, I'm either shown all that my token lets me
+    see, or told that it's no good.
 13. No new guild gets a name that differs from another's only by invisible characters.
 14. No two guilds are ever comrades in one open feud and enemies in another.
 15. A feud ends at most once, and how it ended never changes.
 16. An open feud keeps my guild from a call only if answering would put it beside an enemy or against
     a comrade.
+17. My guild is never charged with a treaty that only its partner broke or renounced.
+18. A guild can't clean its record: for any one reader, `honored`, `broken` and `renounced` never go
+    down.
 
 ## Other rules
 - An oath is the strongest promise, then neutrality, then a defense pact.
@@ -51,7 +57,11 @@ None.
 - Only its two parties see a proposal or a secret treaty, even after it's renounced. The game's own
   token doesn't.
 - Replies aren't padded, so their timing isn't promised to hide secret treaties.
-- A treaty can be renounced at any time, with no notice.
+- A treaty can be renounced at any time, with no notice. It then shows who did that, in
+  `renounced_by`. One that was renounced under an earlier build doesn't, and counts against neither
+  party.
+- A record's `in_force` and `renounced` count just the treaties that its reader can see. `honored` and
+  `broken` come from the chronicles of all feuds, open or ended, so they're the same for everyone.
 - Declarations and renunciations are carried out one at a time. A feud is dated when its turn comes,
   and goes by the treaties in force and the feuds that are open then. A treaty that's signed while
   it's being saved plays no part, and a feud that ends meanwhile still counts as open in it.
