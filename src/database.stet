@@ -231,5 +231,20 @@ pub Migrations is db.Schema {
       "feud",
       "new.attackers = old.attackers and new.defenders = old.defenders",
     ),
+    // Earlier builds didn't save who renounced a treaty, so theirs have null here for good.
+    db.step(
+      "add_renounced_by",
+      """
+        alter table treaty
+          add column renounced_by bigint,
+          add constraint renouncer_is_a_party check (renounced_by is null
+            or (status = 'renounced' and renounced_by in (proposer_id, recipient_id)))
+        """,
+    ),
+    db_rules.on_update(
+      "renouncer_never_changes",
+      "treaty",
+      "old.status = 'active' or new.renounced_by is not distinct from old.renounced_by",
+    ),
   ]
 }

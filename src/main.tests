@@ -1129,6 +1129,60 @@ test "two feuds that are declared at once don't make two guilds both comrades an
   })
 }
 
+// ## Who renounced a treaty
+
+// The treaty's `renounced_by` as JSON, or "" if that's left out.
+fn renouncer_in(treaty: Reply) -> Text {
+  if treaty.contains("renounced_by") { treaty.json_at("renounced_by") } else { "" }
+}
+
+test "a renounced treaty shows who renounced it, and no other treaty has that field" {
+  with_realm(realm => {
+    pact = realm.ravens.agree(:pact, realm.wolves)
+    expect renouncer_in(realm.wolves.renounce(pact)) == "2"
+    expect renouncer_in(anonymous().get("/treaties/{pact}")) == "2"
+    expect anonymous().get("/treaties").int_at("items.0.renounced_by") == 2
+
+    proposal = realm.ravens.propose(:pact, realm.wolves)
+    id = proposal.text_at("id")
+    expect renouncer_in(proposal) == "" and renouncer_in(realm.wolves.sign(id)) == ""
+    _ = realm.start_feud()
+    expect public_status(id) == "broken" and renouncer_in(anonymous().get("/treaties/{id}")) == ""
+  })
+}
+
+// The Otters joined the Wolves against the Ravens, and the Moles renounced a pact with the Bears.
+const old_realm: Sql = """
+  insert into guild (name, name_key, members) select n, n, 20 from generate_series(1, 5) n;
+  insert into treaty (id, kind, proposer_id, recipient_id, is_secret, status, signed_at, seniority)
+  values ('honored', 'pact', 3, 2, false, 'active', now(), nextval('treaty_seniority')),
+    ('broken', 'pact', 3, 1, false, 'broken', now(), nextval('treaty_seniority')),
+    ('renounced', 'pact', 4, 5, false, 'renounced', now(), nextval('treaty_seniority'));
+  with saved as (
+    insert into feud (attacker_id, defender_id, status, attackers, defenders)
+    values (1, 2, 'open', array[1], array[2, 3]))
+  insert into chronicle_entry
+    (feud_id, position, round, guild_id, deed, side, partner_id, treaty_id, kept_treaty_id, text)
+  values (1, 0, 0, 1, 'declared', 'attackers', 2, null, null, ''),
+    (1, 1, 0, 2, 'was_attacked', 'defenders', 1, null, null, ''),
+    (1, 2, 1, 3, 'joined', 'defenders', 2, 'honored', null, ''),
+    (1, 3, 1, 3, 'broke', 'defenders', 1, 'broken', 'honored', '')
+  """
+
+fn with_old_realm(scene: fn()) {
+  test_db.run(main, database.Migrations.steps[..30], inserts: [old_realm], scene)
+}
+
+test "a treaty that was renounced under the last build doesn't say by whom" {
+  with_old_realm(() => {
+    expect public_status("renounced") == "renounced"
+    expect renouncer_in(anonymous().get("/treaties/renounced")) == ""
+    expect refusal("update treaty set renounced_by = 4 where id = 'renounced'")
+      .contains("renouncer_never_changes")
+    expect renouncer_in(leader_of(2).renounce("honored")) == "2"
+  })
+}
+
 // ## A plain model
 // It keeps the treaties in a list, and plays feuds with the proved `outcome.resolve`. So it tests
 // what the proofs can't see: which treaties are loaded, in what order, and what's saved and shown.
@@ -2011,6 +2065,21 @@ test "the database itself keeps a treaty's terms, and deletes only proposals" {
 
     expect refusal("delete from treaty where status = 'proposed'") == ""
     expect test_db.rows("select count(*) from treaty")[0][0] == "2"
+  })
+}
+
+test "the database itself keeps who renounced a treaty, which has to be one of its parties" {
+  with_server(() => {
+    world = triangle()
+    expect refusal("update treaty set renounced_by = 3").contains("renouncer_is_a_party")
+    expect refusal("update treaty set status = 'renounced', renounced_by = 1")
+      .contains("renouncer_is_a_party")
+
+    expect world.otters.renounce(world.newer).status() == 200
+    for other in [some(world.ravens.id), none] {
+      expect refusal("update treaty set renounced_by = {other} where id = {world.newer}")
+        .contains("renouncer_never_changes")
+    }
   })
 }
 

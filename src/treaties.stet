@@ -36,6 +36,7 @@ data Treaty is Json, Row {
   status: Status,
   proposed_at: Moment,
   signed_at: Moment?,
+  renounced_by: Int?,
 }
 
 // Those of `rows` that bind their parties now, from the oldest to the newest.
@@ -153,7 +154,7 @@ fn renounce(leader: Leader, edit tx: Tx, id: Str) -> Treaty {
     fail error.conflict("That treaty isn't in force.", code: "not_active")
   }
 
-  renounced = Treaty { ..copy treaty, status: :renounced }
+  renounced = Treaty { ..copy treaty, status: :renounced, renounced_by: leader.guild_id }
   tx.save(access.own_treaties(leader), treaty, renounced)
   renounced
 }
