@@ -15,6 +15,7 @@ import ./endings
 import ./feuds
 import ./guilds
 import ./previews
+import ./records
 import ./rulings
 import ./treaties
 
@@ -25,6 +26,7 @@ fn add_routes(edit router: http.Router<Caller>) {
   feuds.add_routes(edit router)
   endings.add_routes(edit router)
   rulings.add_routes(edit router)
+  records.add_routes(edit router)
   router.health("/healthz", () => true)
 }
 

@@ -1183,6 +1183,130 @@ test "a treaty that was renounced under the last build doesn't say by whom" {
   })
 }
 
+// ## A guild's record
+
+// In force, honored, broken and renounced.
+type Counts = (Int, Int, Int, Int)
+
+fn Party.record(self, reader: TestClient = anonymous()) -> Counts {
+  reply = reader.get("/guilds/{@id}/record")
+  expect reply.int_at("guild_id") == @id
+  (
+    reply.int_at("in_force"),
+    reply.int_at("honored"),
+    reply.int_at("broken"),
+    reply.int_at("renounced"),
+  )
+}
+
+test "a record counts the treaties in force, whoever proposed them, and no proposals" {
+  with_realm(realm => {
+    pact = realm.ravens.propose(:pact, realm.wolves).text_at("id")
+    expect anonymous().get("/guilds/1/record").body
+      == `{"guild_id":1,"in_force":0,"honored":0,"broken":0,"renounced":0}`
+    expect realm.ravens.record(realm.ravens.client) == (0, 0, 0, 0)
+    expect anonymous().get("/guilds/99/record").status() == 404
+
+    expect realm.wolves.sign(pact).status() == 200
+    _ = realm.ravens.agree(:oath, realm.bears)
+    expect realm.ravens.record() == (2, 0, 0, 0)
+    expect realm.wolves.record() == (1, 0, 0, 0) and realm.bears.record() == (1, 0, 0, 0)
+  })
+}
+
+test "a renunciation counts against one party, even if both send it at once" {
+  with_realm(realm => {
+    expect realm.wolves.renounce(realm.ravens.agree(:pact, realm.wolves)).status() == 200
+    expect realm.wolves.record() == (0, 0, 0, 1) and realm.ravens.record() == (0, 0, 0, 0)
+
+    pact = realm.ravens.agree(:pact, realm.wolves)
+    parties = [realm.ravens, realm.wolves]
+    replies = simulate(only: [], () => tasks.map_index(2, i => parties[i].renounce(pact)))
+    first = if replies[0].status() == 200 { 0 } else { 1 }
+    expect replies[first].status() == 200 and refusal_in(replies[1 - first]) == "409 not_active"
+    expect replies[first].int_at("renounced_by") == parties[first].id
+    expect anonymous().get("/treaties/{pact}").body == replies[first].body
+    expect realm.ravens.record() == (0, 0, 0, 1 - first)
+    expect realm.wolves.record() == (0, 0, 0, 1 + first)
+  })
+}
+
+test "a treaty is honored in each feud that it's answered in, ended or not, and in no preview" {
+  with_realm(realm => {
+    _ = realm.wolves.agree(:pact, realm.otters)
+    expect realm.ravens.preview(realm.wolves).status() == 200
+    expect realm.otters.record() == (1, 0, 0, 0)
+
+    _ = realm.start_feud()
+    expect realm.otters.record() == (1, 1, 0, 0) and realm.wolves.record() == (1, 0, 0, 0)
+
+    expect rule_on(1).status() == 200 and realm.moles.declare(realm.wolves).status() == 201
+    expect realm.otters.record() == (1, 2, 0, 0)
+  })
+}
+
+test "a guild that's called by both sides has honored one treaty and broken the other" {
+  with_realm(realm => {
+    for partner in [realm.wolves, realm.ravens] { _ = realm.otters.agree(:pact, partner) }
+    _ = realm.start_feud()
+    expect realm.otters.record() == (1, 1, 1, 0)
+    expect realm.wolves.record() == (1, 0, 0, 0) and realm.ravens.record() == (0, 0, 0, 0)
+  })
+}
+
+test "a guild that attacks its partner has broken each treaty between them, and the partner none" {
+  with_realm(realm => {
+    for kind in [Kind.pact, :neutrality] { _ = realm.ravens.agree(kind, realm.wolves) }
+    _ = realm.start_feud()
+    expect realm.ravens.record() == (0, 0, 2, 0) and realm.wolves.record() == (0, 0, 0, 0)
+  })
+}
+
+test "a treaty that both parties broke counts for each" {
+  with_realm(realm => {
+    _ = realm.otters.agree(:pact, realm.ravens)
+    _ = realm.moles.agree(:pact, realm.wolves)
+    _ = realm.otters.agree(:neutrality, realm.moles)
+    _ = realm.start_feud()
+    expect realm.otters.record() == (1, 1, 1, 0) and realm.moles.record() == (1, 1, 1, 0)
+  })
+}
+
+test "a guild that stays out to keep its side has broken its treaty" {
+  with_realm(realm => {
+    _ = realm.start_feud()
+    for party in [realm.wolves, realm.ravens] { _ = party.agree(:pact, realm.otters) }
+    expect realm.moles.declare(realm.otters).status() == 201
+    expect realm.ravens.record() == (0, 0, 1, 0) and realm.wolves.record() == (1, 1, 0, 0)
+    expect realm.otters.record() == (1, 0, 0, 0)
+  })
+}
+
+test "the last build's feuds count, and its renunciations count against nobody" {
+  with_old_realm(() => {
+    expect leader_of(3).record() == (1, 1, 1, 0)
+    expect leader_of(4).record() == (0, 0, 0, 0) and leader_of(5).record() == (0, 0, 0, 0)
+  })
+}
+
+test "a secret treaty counts only for its two parties, until a chronicle names it" {
+  with_realm(realm => {
+    (wolves, otters) = (realm.wolves, realm.otters)
+    expect otters.renounce(otters.agree(:pact, wolves, is_secret: true)).status() == 200
+    pact = otters.agree(:pact, wolves, is_secret: true)
+    _ = otters.agree(:neutrality, realm.moles, is_secret: true)
+    expect otters.record(otters.client) == (2, 0, 0, 1)
+    expect otters.record(wolves.client) == (1, 0, 0, 1)
+    expect otters.record(realm.moles.client) == (1, 0, 0, 0)
+    for outsider in outsiders(realm.ravens) { expect otters.record(outsider) == (0, 0, 0, 0) }
+
+    expect realm.ravens.declare(wolves).status() == 201
+    for outsider in outsiders(realm.ravens) { expect otters.record(outsider) == (1, 1, 0, 0) }
+    expect otters.renounce(pact).status() == 200
+    expect otters.record() == (0, 1, 0, 1) and otters.record(otters.client) == (1, 1, 0, 2)
+  })
+}
+
 // ## A plain model
 // It keeps the treaties in a list, and plays feuds with the proved `outcome.resolve`. So it tests
 // what the proofs can't see: which treaties are loaded, in what order, and what's saved and shown.
@@ -1488,10 +1612,15 @@ test "an outsider can't tell that two guilds have a secret treaty, of any kind" 
     expect ravens.client.delete("/treaties/{ravens.propose(:pact, wolves).text_at("id")}").status()
       == 204
     worlds.also_get(["/preview?defender_id={wolves.id}", "/treaties?limit=1"])
+    worlds.also_get(record_paths([wolves, otters]))
   })
 }
 
 fn outsiders(leader: Party) -> List<TestClient> { [leader.client, game(), anonymous()] }
+
+fn record_paths(parties: [Party]) -> List<Text> {
+  parties.map(party => "/guilds/{party.id}/record")
+}
 
 type NotInForce = public_proposal | secret_proposal | renounced
 
@@ -1521,6 +1650,7 @@ test "an outsider can't tell of a proposal or a renounced secret treaty, even by
       "/treaties?status=proposed",
       "/treaties?status=renounced&guild_id={otters.id}",
     ])
+    worlds.also_get(record_paths([wolves, otters]))
   })
 }
 
@@ -1543,6 +1673,7 @@ test "an outsider can't tell of secret treaties that a feud's chronicle doesn't 
     expect ravens.client.delete("/treaties/{ravens.propose(:pact, wolves).text_at("id")}").status()
       == 204
     worlds.also_get(["/preview?defender_id={wolves.id}", "/treaties?limit=1"])
+    worlds.also_get(record_paths([wolves, otters]))
   })
 }
 
@@ -1796,7 +1927,7 @@ test "a route that shows a leader more than a stranger refuses a bad token, and 
       path = route.replace("/treaties/:id", "/treaties/{world.pact}").replace(":id", "1")
       public = anonymous().get(path)
       needs_token = world.ravens.client.get(path).body != public.body
-      expect needs_token or not route.starts_with("/treaties")
+      expect needs_token or not (route.starts_with("/treaties") or route.ends_with("/record"))
       for sender in senders {
         reply = sender.get(path)
         if needs_token {
@@ -2179,6 +2310,7 @@ test "each route keeps a guild's treaties from other guilds" {
   access_test.run(with_server, set_up_guilds, [
     :shared("GET /guilds"),
     :shared("GET /guilds/:id"),
+    :shared("GET /guilds/:id/record"),
     :shared("/feuds/*"),
     :shared_input("GET /preview", "defender_id"),
     :shared_input("POST /treaties", "recipient_id"),
