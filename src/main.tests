@@ -1311,7 +1311,13 @@ test "a secret treaty counts only for its two parties, until a chronicle names i
 // It keeps the treaties in a list, and plays feuds with the proved `outcome.resolve`. So it tests
 // what the proofs can't see: which treaties are loaded, in what order, and what's saved and shown.
 
-data ModelTreaty { pledge: Pledge, status: Text }
+data ModelTreaty {
+  pledge: Pledge,
+  status: Text,
+  honored_by: List<Int> = [],  // A guild is here once for each feud that it joined for this treaty.
+  broken_by: List<Int> = [],
+  renounced_by: Int? = none,
+}
 
 // A treaty moves to the end of the list when it's signed. Guild n is parties[n - 1].
 type Model { parties: List<Party>, treaties: List<ModelTreaty> = [], feuds: List<ModelFeud> = [] }
@@ -1369,7 +1375,10 @@ fn Model.make_move(edit self, by: Party, move: Move, at: Size) {
     expect reply.status() == if move == :drop { 204 } else { 200 }
     @treaties.remove(at)
     status = if move == :sign { "active" } else { "renounced" }
-    if move != :drop { @treaties.push(ModelTreaty { ..treaty, status }) }
+    renounced_by: Int? = if move == :renounce { by.id } else { none }
+    if move != :drop {
+      @treaties.push(ModelTreaty { ..treaty, status, renounced_by })
+    }
   }
 }
 
@@ -1437,7 +1446,12 @@ fn Model.declare(edit self, by: Party, against: Party) {
   for edit treaty in @treaties {
     for entry in entries {
       is_cited = entry.treaty_id == treaty.pledge.id
-      if is_cited and entry.deed == :broke { treaty.status = "broken" }
+      if is_cited and entry.deed == :joined { treaty.honored_by.push(entry.guild_id) }
+      if is_cited and entry.deed == :broke {
+        treaty.status = "broken"
+        treaty.broken_by.push(entry.guild_id)
+      }
+
       if is_cited or entry.kept_treaty_id == treaty.pledge.id { treaty.pledge.is_secret = false }
     }
   }
@@ -1492,13 +1506,31 @@ fn Model.compare_treaties(self, viewer: Party) {
   reply = viewer.client.get("/treaties")
   listed = List.filled_by(reply.int_at("items.size"), at => {
     (id, status) = (reply.text_at("items.{at}.id"), reply.text_at("items.{at}.status"))
-    "{id} {status} {reply.json_at("items.{at}.is_secret")}"
+    renouncer = if status == "renounced" {
+      reply.json_at("items.{at}.renounced_by")
+    } else {
+      "null"
+    }
+
+    "{id} {status} {reply.json_at("items.{at}.is_secret")} {renouncer}"
   })
 
-  expected = @treaties
-    .filter(treaty => treaty.is_seen_by(viewer))
-    .map(treaty => "{treaty.pledge.id} {treaty.status} {treaty.pledge.is_secret}")
+  expected = @treaties.filter(treaty => treaty.is_seen_by(viewer)).map(treaty => {
+    "{treaty.pledge.id} {treaty.status} {treaty.pledge.is_secret} {json.encode(treaty.renounced_by)}"
+  })
+
   expect listed.sorted() == expected.sorted()
+}
+
+fn Model.compare_record(self, party: Party, viewer: Party) {
+  seen = @treaties.filter(treaty => treaty.is_own(party) and treaty.is_seen_by(viewer))
+  expect party.record(viewer.client)
+    == (
+      seen.count(treaty => treaty.status == "active"),
+      @treaties.sum(treaty => treaty.honored_by.count(guild => guild == party.id)),
+      @treaties.count(treaty => treaty.broken_by.has(party.id)),
+      seen.count(treaty => treaty.renounced_by == party.id),
+    )
 }
 
 // Most steps make or sign a treaty, so that feuds have enough of them to spread through.
@@ -1530,13 +1562,15 @@ fn Model.take_step(edit self, edit rng: random.Rng) {
       @preview(by, other)
       @declare(by, other)
       for viewer in @parties { @compare_treaties(viewer) }
+      for party in @parties { @compare_record(party, viewer: by) }
     }
   }
 
   @compare_treaties(other)
+  @compare_record(by, viewer: parties[rng.below(2)])
 }
 
-test "treaties, previews and feuds agree with a plain model" {
+test "treaties, previews, feuds and records agree with a plain model" {
   set_time_limit(5m)
   var rng = random.new(each(0..6))
   with_server(() => {
@@ -1545,6 +1579,33 @@ test "treaties, previews and feuds agree with a plain model" {
       model.take_step(edit rng)
       wait(1s)  // This keeps each leader under the limit on previews.
     }
+  })
+}
+
+// This goes by the replies alone, and not by what the model expects of them.
+test "whatever its leaders do, a guild's record never goes down" {
+  set_time_limit(5m)
+  var rng = random.new(each(6..8))
+  with_server(() => {
+    var model = Model { parties: List.filled_by(4, at => found("Guild {at + 1}", at + 1)) }
+    readers = [anonymous(), model.parties[0].client]
+    var last = Map<(Int, Int), Counts>()
+    for _ in 0..150 {
+      model.take_step(edit rng)
+      for party in model.parties {
+        for at, reader in readers {
+          now = party.record(reader)
+          before = last.get((party.id, at)) else (0, 0, 0, 0)
+          expect now.1 >= before.1 and now.2 >= before.2 and now.3 >= before.3
+          last[(party.id, at)] = now
+        }
+      }
+
+      wait(1s)  // This keeps each leader under the limit on previews.
+    }
+
+    ends = last.values()
+    expect ends.any(end => end.1 > 0) and ends.any(end => end.2 > 0) and ends.any(end => end.3 > 0)
   })
 }
 
@@ -1711,6 +1772,24 @@ test "a treaty that's renounced during a declaration is either renounced or brok
     ending = (replies[1].status(), public_status(world.newer))
     was_broken = chronicle_of(replies[0]).contains(world.newer)
     expect ending == if was_broken { (409, "broken") } else { (200, "renounced") }
+    expect world.otters.record() == if was_broken { (1, 1, 1, 0) } else { (1, 1, 0, 1) }
+    expect world.ravens.record() == (0, 0, 0, 0)
+  })
+}
+
+test "a record that's read during a declaration has all of that feud or none of it" {
+  with_server(() => {
+    world = triangle()
+    (feud, records) = simulate(
+      only: [],
+      () => tasks.all(
+        () => world.ravens.declare(world.wolves),
+        () => List.filled_by(12, _ => world.otters.record()),
+      ),
+    )
+
+    expect feud.status() == 201
+    expect records.all(record => record == (1, 0, 0, 0) or record == (1, 1, 1, 0))
   })
 }
 
