@@ -40,3 +40,5 @@ with server(), ThreadPoolExecutor(2) as pool:
     assert renunciation.result()["status"] == "renounced"
     assert (feud.result()["attackers"], feud.result()["defenders"]) == (preview["attackers"], preview["defenders"])
     assert int(run_sql("select count(*) from chronicle_entry")) == len(preview["chronicle"])
+    record = timed("record", "GET", f"/guilds/{honored['guild_id']}/record")
+    assert (record["honored"], record["renounced"]) == (1, 1)

@@ -246,5 +246,34 @@ pub Migrations is db.Schema {
       "treaty",
       "old.status = 'active' or new.renounced_by is not distinct from old.renounced_by",
     ),
+    // Anyone may read a record at any rate, so it mustn't have to search the rest of a history.
+    db.step(
+      "index_active_proposers",
+      """
+        create index concurrently if not exists active_treaty_by_proposer on treaty (proposer_id)
+          where status = 'active'
+        """,
+    ),
+    db.step(
+      "index_active_recipients",
+      """
+        create index concurrently if not exists active_treaty_by_recipient on treaty (recipient_id)
+          where status = 'active'
+        """,
+    ),
+    db.step(
+      "index_renouncers",
+      """
+        create index concurrently if not exists treaty_by_renouncer on treaty (renounced_by)
+          where renounced_by is not null
+        """,
+    ),
+    db.step(
+      "index_deeds",
+      """
+        create index concurrently if not exists deed_by_guild on chronicle_entry (guild_id, deed)
+          where deed in ('joined', 'broke')
+        """,
+    ),
   ]
 }

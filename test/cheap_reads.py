@@ -1,5 +1,6 @@
 #!/usr/bin/env python3
-"""Anyone may read treaties and feuds at any rate, so a read mustn't search rows that it won't show."""
+"""Anyone may read treaties, feuds and records at any rate, so a read mustn't search rows that it won't
+show or count."""
 import time
 
 from harness import add_guilds, call, open_feuds, run_sql, server, token_of
@@ -73,4 +74,26 @@ for count in (3, MANY // 2):
     for guild in ("", 5):
         for status in ("open", "ended"):
             too_dear += check(f"/feuds?guild_id={guild}&status={status}")
+
+# Each other guild has a proposal to guild 1, has renounced a treaty with it and broken another, and
+# has attacked it. None of that is on guild 1's record.
+run_sql(f"""
+    insert into treaty
+      (id, kind, proposer_id, recipient_id, is_secret, status, signed_at, seniority, renounced_by)
+    select md5(n || status), 'pact', n, 1, false, status,
+      case when status <> 'proposed' then now() end,
+      case when status <> 'proposed' then nextval('treaty_seniority') end,
+      case when status = 'renounced' then n end
+    from generate_series(2, {MANY}) n, unnest(array['proposed', 'renounced', 'broken']) status;
+    with saved as (
+      insert into feud (attacker_id, defender_id) select n, 1 from generate_series(2, {MANY}) n
+      returning id, attacker_id)
+    insert into chronicle_entry (feud_id, position, round, guild_id, deed, side, partner_id, text)
+    select id, 0, 0, attacker_id, 'declared', 'attackers', 1, '' from saved
+    union all select id, 1, 0, 1, 'was_attacked', 'defenders', attacker_id, '' from saved
+    union all select id, 2, 0, attacker_id, 'broke', 'attackers', 1, '' from saved;
+    analyze treaty, feud, chronicle_entry""")
+for token in (None, leader):
+    for guild in (1, 5):
+        too_dear += check(f"/guilds/{guild}/record", token)
 assert not too_dear, "; ".join(too_dear)

@@ -11,6 +11,7 @@ GUILDS = 10_000
 
 
 def play(label, token, defender):
+    records = {guild: call("GET", f"/guilds/{guild}/record") for guild in range(1, 21)}
     preview = timed(f"{label}, preview", "GET", f"/preview?defender_id={defender}", token)
     feud = timed(f"{label}, declaration", "POST", "/feuds", token, {"defender_id": defender})
     assert call("GET", f"/feuds/{feud['id']}") == feud
@@ -29,6 +30,17 @@ def play(label, token, defender):
     joinings = [(entry["round"], entry["guild_id"]) for entry in entries if entry["deed"] == "joined"]
     assert joinings == sorted(joinings)
     print(f"{label}: {len(sides)} guilds, {len(entries)} entries, {entries[-1]['round']} rounds")
+
+    for guild, before in records.items():
+        deeds = [entry["deed"] for entry in entries if entry["guild_id"] == guild]
+        ended = {entry["treaty_id"] for entry in entries
+                 if entry["deed"] == "broke" and guild in (entry["guild_id"], entry["partner_id"])}
+        assert call("GET", f"/guilds/{guild}/record") == {
+            **before,
+            "in_force": before["in_force"] - len(ended),
+            "honored": before["honored"] + deeds.count("joined"),
+            "broken": before["broken"] + deeds.count("broke"),
+        }
     return feud
 
 
