@@ -1,6 +1,6 @@
 # Guild Treaty Cascade
 
-An HTTP service on Postgres that follows the treaties among an online game's guilds, to show who gets drawn into a feud, and on which side. Leaders sign treaties, preview a feud, declare it and end it. Anyone can read its chronicle.
+An HTTP service on Postgres that follows the treaties among an online game's guilds, to show who gets drawn into a feud, and on which side. Leaders sign treaties, preview a feud, declare it and end it. Anyone can read its chronicle, and see how well each guild keeps its word.
 
 ## How a feud spreads
 
@@ -51,11 +51,12 @@ To upgrade, stop the old copies first. The server reads the saved names as it st
 | `PATCH /guilds/:id` | The game | Sets `{members}` |
 | `POST /guilds/:id/token` | The game | Issues the leader's token, and ends the last one |
 | `GET /guilds`, `GET /guilds/:id` | Anyone | Shows guilds |
+| `GET /guilds/:id/record` | Anyone | Counts the guild's treaties in force, and how often it has honored, broken or renounced one |
 | `GET /my-guild` | A leader | Shows the caller's guild |
 | `POST /treaties` | A leader | Proposes `{kind, recipient_id, is_secret}` |
 | `POST /treaties/:id/sign` | The recipient | Puts a proposal in force |
 | `DELETE /treaties/:id` | Either party | Withdraws or declines a proposal |
-| `POST /treaties/:id/renounce` | Either party | Ends a treaty |
+| `POST /treaties/:id/renounce` | Either party | Ends a treaty, which then has the caller's guild in `renounced_by` |
 | `GET /treaties?guild_id=&status=`, `GET /treaties/:id` | Anyone | Shows public treaties, and a leader's own. A status is `proposed`, `active`, `renounced` or `broken` |
 | `GET /preview?defender_id=` | A leader | Returns the `attackers`, `defenders` and `chronicle` to expect |
 | `POST /feuds` | A leader | Declares a feud on `{defender_id}`, and returns its sides |
@@ -74,7 +75,9 @@ A guild's name has 1 to 60 characters, and is saved and shown exactly as it was 
 
 So "⚔️ Iron Fist" and "🏴‍☠️ Corsairs" are accepted, but some emoji still get 400: keycaps such as "1️⃣", those that put U+FE0F after any other character, such as "©️" and "↔️", and flags that are spelled with tags, such as Scotland's. A name that's otherwise allowed, but differs from a saved one only in case or by invisible characters, gets 409 `name_taken`.
 
-The two routes that show treaties give 401 if there's an `Authorization` header that holds neither the game's token nor a leader's current one. The other routes for anyone ignore that header.
+A record has `guild_id` and four counts: the guild's treaties that are `in_force`, the times that it `honored` a call by joining a feud, the treaties that a chronicle blames it for having `broken`, and those that it `renounced` itself. Until a chronicle names it, a secret treaty is counted only for a reader who sends the token of one of its parties. A treaty that was renounced under an earlier build has no `renounced_by`, and counts against neither party.
+
+The two routes that show treaties, and the one that shows a record, give 401 if there's an `Authorization` header that holds neither the game's token nor a leader's current one. The other routes for anyone ignore that header.
 
 A feud has its `status`, and `ended_at`, `ending` (`peace`, `surrender` or `ruling`), `winner` and `peace_offered_by`, which are null where they don't apply. The routes that offer peace or end a feud return it with its sides, or 409 `feud_ended`. Another leader gets 403 `not_a_party`. A declaration can get 409 `already_in_feud`, `feud_still_open` or `recently_surrendered`, and a preview the first of those.
 
@@ -107,15 +110,17 @@ The proofs begin at a list of treaties and the open feuds' sides, and end at a c
 - A feud that has ended never changes, so it ends at most once. Only an original party of an open feud can be offering peace.
 - A guild has at most one open feud that it declared.
 - A signed treaty is never deleted, and its kind, its parties and its age never change. An ended treaty never comes back, and a public one never turns secret.
+- Only one of its parties can be saved as having renounced a treaty, and that never changes.
 - A guild's name never changes.
 
 **Only tested:**
-- Against a plain model, on drawn histories: that a treaty binds only from when its recipient signs it until it ends, that a route loads the right treaties in the order that they were signed, that it shows and saves what was worked out, that a feud ends the treaties that it breaks and reveals just those that it names, that a route goes by just the feuds that are open, which declarations are refused, and how each offer, surrender and ruling ends.
+- Against a plain model, on drawn histories: that a treaty binds only from when its recipient signs it until it ends, that a route loads the right treaties in the order that they were signed, that it shows and saves what was worked out, that a feud ends the treaties that it breaks and reveals just those that it names, that a route goes by just the feuds that are open, which declarations are refused, how each offer, surrender and ruling ends, and what a record counts for each reader, so that no guild is charged with what only its partner did.
+- On drawn histories: that a record's `honored`, `broken` and `renounced` never go down.
 - On every short name from ten kinds of character, and on every character beside an emoji's marks: which names are accepted.
 - On drawn names: that a name is taken just when it looks like a saved one apart from case and invisible characters, whichever build saved that.
 - By playing a scene with and without the secret: that no reply tells an outsider of a secret treaty of any kind, a proposal, a renounced secret treaty, or one that a declared feud doesn't name. How long a reply takes isn't compared.
 - On drawn worlds: the rest of the order within a round, the order of the sides' lists, and that the wording and the order are the same without unnamed secret treaties.
-- By examples and simulations: the wording, saving a feud whole under races and faults, endings that are sent at once, feuds from earlier builds, the quotas and rate limits, who may call each route, that nothing is saved with a replaced token, that a bad token gets 401 wherever a good one would show more, that other writes don't set a declaration back, and that a burst of writes or previews doesn't keep others from reading.
+- By examples and simulations: the wording, saving a feud whole under races and faults, endings and renunciations that are sent at once, feuds and records from earlier builds, the quotas and rate limits, who may call each route, that nothing is saved with a replaced token, that a bad token gets 401 wherever a good one would show more, that other writes don't set a declaration back, and that a burst of writes or previews doesn't keep others from reading.
 - On the built server: races between two copies for quotas, feuds, surrenders, renounced treaties and names, starting on 10,000 old names, how much memory a burst of previews takes, and how many rows a public read searches.
 
 test/large_world.py runs the built server on 10,000 guilds with 100,000 treaties. slow/largest_world.py has a million treaties, which is as many as those guilds may have, and a chronicle of 770,000 entries. Other declarations and renunciations wait for a declaration, and most other requests carry on.
@@ -131,3 +136,5 @@ Each preview and declaration reads the sides of every open feud. These times wer
 | 10,000, of 10,000 guilds each | A million | 13 s | 39 s | slow/most_feuds.py |
 
 A declaration's time is mostly that of saving its chronicle, and those differ in length. Ten thousand guilds couldn't have more open among themselves than the last row has, and one preview there takes the server to 3 GB. Offering peace or surrendering takes about 0.01 s even then.
+
+A record is counted each time that it's read. That takes 0.01 s among a million treaties, and up to 0.25 s for a guild whose own counts add up to 1.2 million.
