@@ -87,22 +87,24 @@ A list is `{items, next}`. Pass `next` as `after` for the following page, and `l
 
 ## What's proved, and what's tested
 
-**Proved,** of every preview and declaration, for any list of treaties and any open feuds (src/rules.stet has the exact terms):
-- Working out who joins and what's broken always finishes, and never panics.
-- No guild is listed on both sides.
-- Each guild in a feud has a chain of treaties, all on its own side, back to that side's original party.
-- Each guild joins for the strongest call that it could honor in that round, the older winning a tie, and sits out no round in which it had one.
-- No two guilds in the feud are comrades in it and enemies in an open feud, or the other way round.
-- An open feud keeps a guild from a call only if answering would put it beside an enemy or against a comrade.
-- A treaty is broken just when one of its parties was let down. Each party that NOTES.md holds to blame is named, once, and no other.
-- Each breach has the round and the reason that NOTES.md gives, whether the guild declared the feud, had already taken a side, sat out a call or joined the other side. A feud is only the reason if no other is true, and is then the oldest that barred the call when it was first weighed.
-- No guild is blamed for a treaty that isn't its own, or by a partner that's on its side or outside the feud. A liege is only blamed for an oath if it attacked its vassal.
-- A promise that a guild is said to have kept is its own, outranks the broken one, and wasn't broken too. Its partner joined before the round of the breach.
-- A chronicle has an entry for each joining and each breach, with the right guild, round, side, partner, treaties and kept feud, and no other entries. The rounds are in order, and in each, those who joined come first.
-- A preview uses every public treaty and each of the caller's own, and a secret treaty between other guilds makes no difference to its outcome. If there's no such secret, a declaration on the same treaties and open feuds has the same outcome.
-- Without a treaty that the chronicle doesn't name, the same guilds would join the same sides in the same rounds for the same treaties, and break the same treaties in the same rounds for the same reasons.
+The proofs cover the step that every preview and declaration shares: from any list of treaties and any open feuds, it works out the sides and the chronicle's entries. What comes before and after is only tested: loading the right treaties in order of age, finding the open feuds, wording each entry, saving and showing the result, and counting a record.
 
-The proofs begin at a list of treaties and the open feuds' sides, and end at a chronicle's entries. They don't cover SQL, the routes, an entry's sentence, or a request that runs out of time or memory. They assume that the attacker isn't the defender, and the one about comrades and enemies that those two aren't comrades. The routes check both. Those checks, and finding the open feuds, are only tested. Writing a chronicle panics if a guild's name wasn't loaded. It's proved to need only the names that are asked for.
+**Proved** (src/rules.stet has the exact terms):
+- Working out who joins and what's broken always finishes, and never panics. A request can still run out of time or memory.
+- No guild is on both sides.
+- Each guild in a feud has a chain of treaties, all on its own side, back to that side's original party.
+- A guild that's called joins in the first round in which it's free to answer. It answers the strongest call that it can in that round, and the older wins a tie.
+- No guild ends up beside an enemy, or against a comrade, from an open feud. An open feud keeps a guild from a call for no other reason.
+- A pact is broken just when one party is in the feud and the other isn't on its side. An oath is broken just when the liege is in the feud and its vassal isn't on its side. A neutrality is broken just when its parties are on opposite sides.
+- Each broken treaty is blamed on just the party or parties that NOTES.md says, once each, with the round and the reason that it gives.
+- A guild is only blamed for a treaty of its own, and only if its partner is in the feud and it isn't on that partner's side.
+- A liege is only blamed for an oath if it declared the feud on its vassal. Otherwise the vassal is, even if the vassal was attacked and its liege then joined the attackers.
+- If a guild is said to have broken one promise to keep another, the kept one is its own, is stronger or else as strong and older, and wasn't broken too. Its partner in that promise had joined in an earlier round.
+- A chronicle has one entry for each guild in the feud, one for each time that a guild is blamed, and no others. Each has the right guild, round, side, partner, treaties and kept feud. The rounds are in order, and in each, those who joined come first.
+- Of the treaties that were loaded, a preview uses just the public ones and the caller's own, so a secret treaty between other guilds makes no difference to it. If there's no such secret, a declaration on the same treaties and open feuds has the same outcome.
+- A treaty that the chronicle doesn't name makes no difference to who joins which side or who breaks what, or to when or why.
+
+The proofs assume that the attacker isn't the defender, and the one about comrades and enemies assumes that the two aren't comrades. The routes refuse both cases, which is only tested. Wording a chronicle would panic if the name of a guild in it hadn't been loaded. It's proved that the right names are asked for, and loading them is only tested.
 
 **Checked by the database on every write:**
 - No guild joins a saved feud twice, so none is on both sides.
@@ -114,7 +116,7 @@ The proofs begin at a list of treaties and the open feuds' sides, and end at a c
 - A guild's name never changes.
 
 **Only tested:**
-- Against a plain model, on drawn histories: that a treaty binds only from when its recipient signs it until it ends, that a route loads the right treaties in the order that they were signed, that it shows and saves what was worked out, that a feud ends the treaties that it breaks and reveals just those that it names, that a route goes by just the feuds that are open, which declarations are refused, how each offer, surrender and ruling ends, and what a record counts for each reader, so that no guild is charged with what only its partner did.
+- Against a plain model, on drawn histories: that a treaty binds only from when its recipient signs it until it ends, that a route loads the right treaties in the order that they were signed, that it shows and saves what was worked out, that a feud ends the treaties that it breaks and reveals just those that it names, that a route goes by just the feuds that are open, which declarations are refused, how each offer, surrender and ruling ends, and what a record counts for each reader, so that a guild is charged only with the treaties that it renounced or that a chronicle blames it for.
 - On drawn histories: that a record's `honored`, `broken` and `renounced` never go down.
 - On every short name from ten kinds of character, and on every character beside an emoji's marks: which names are accepted.
 - On drawn names: that a name is taken just when it looks like a saved one apart from case and invisible characters, whichever build saved that.
