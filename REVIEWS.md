@@ -11,7 +11,7 @@ All of it was on the built server and Postgres.
   every record and every paged list of a guild's treaties or feuds agreed.
 - Strangers, replaced tokens, repeated and reused idempotency keys, odd names, numbers, ids and
   cursors, the two quotas, and README.md's example. Nothing panicked.
-- A declaration among about 940,000 treaties, with reads, writes and a retry meanwhile. It took 53 s,
+- A declaration among about 950,000 treaties, with reads, writes and a retry meanwhile. It took 53 s,
   and the retry got the same feud.
 - A copy that was killed during a declaration. Nothing was saved, and the retry succeeded.
 
@@ -37,7 +37,7 @@ which takes about 20 s.
      `POST /feuds/:id/surrender` to B.
    - Right: only the renunciation waits. NOTES.md says, "Ending a feud doesn't wait for other guilds'
      declarations." When both are sent to A, the surrender takes 0.01 s.
-   - Seen: the surrender took 21.6 s, until guild 1's declaration was saved. Among 940,000 treaties it
+   - Seen: the surrender took 21.6 s, until guild 1's declaration was saved. Among 950,000 treaties it
      took 51 s.
 
 3. **A few invisible characters still make a taken name a new one.** This is minor: they're rare, and
