@@ -1307,6 +1307,84 @@ test "a secret treaty counts only for its two parties, until a chronicle names i
   })
 }
 
+// ## A liege that turns on its vassal
+
+test "a liege that joins an attack on its vassal breaks the oath, and the vassal doesn't" {
+  with_realm(realm => {
+    oath = realm.wolves.agree(:oath, realm.bears)
+    _ = realm.bears.agree(:pact, realm.ravens, is_secret: true)
+
+    feud = realm.start_feud()
+    expect story_of(feud) == """
+      1: Bears joined the attackers, honoring their secret defense pact with Ravens.
+      1: Bears broke their oath of loyalty from Wolves, by joining the attack.
+      """
+    told = chronicle_of(feud)
+    expect told.text_at("items.3.side") == "attackers" and told.int_at("items.3.partner_id") == 2
+    expect told.text_at("items.3.treaty_id") == oath and not told.contains("kept_")
+    expect public_status(oath) == "broken"
+    expect realm.wolves.record() == (0, 0, 0, 0) and realm.bears.record() == (1, 1, 1, 0)
+  })
+}
+
+test "a liege that joins the attack later breaks the defender's oath then, and no other vassal's" {
+  with_realm(realm => {
+    _ = realm.otters.agree(:oath, realm.bears)
+    secret = realm.wolves.agree(:oath, realm.bears, is_secret: true)
+    _ = realm.otters.agree(:pact, realm.wolves)
+    _ = realm.moles.agree(:pact, realm.ravens)
+    _ = realm.bears.agree(:pact, realm.moles)
+    foreseen = realm.ravens.preview(realm.wolves)
+    expect foreseen.int_at("chronicle.size") == 6 and not foreseen.contains(secret)
+
+    expect story_of(realm.ravens.declare(realm.wolves)) == """
+      1: Otters joined the defenders, honoring their defense pact with Wolves.
+      1: Moles joined the attackers, honoring their defense pact with Ravens.
+      2: Bears joined the attackers, honoring their defense pact with Moles.
+      2: Bears broke their secret oath of loyalty from Wolves, by joining the attack.
+      3: Otters broke their oath of loyalty to Bears, having already taken the other side.
+      """
+    expect public_status(secret) == "broken" and realm.wolves.record() == (1, 0, 0, 0)
+    expect realm.otters.record() == (1, 1, 1, 0) and realm.bears.record() == (1, 1, 1, 0)
+  })
+}
+
+test "a vassal that declares a feud breaks its oath if its liege joins the defenders" {
+  with_realm(realm => {
+    _ = realm.ravens.agree(:oath, realm.bears)
+    _ = realm.bears.agree(:pact, realm.wolves)
+    expect story_of(realm.start_feud()) == """
+      1: Bears joined the defenders, honoring their defense pact with Wolves.
+      2: Ravens broke their oath of loyalty to Bears, having already taken the other side.
+      """
+  })
+}
+
+// Guild 3 joined guild 1's attack on its vassal, guild 2.
+const vassal_blamed: Sql = """
+  insert into guild (name, name_key, members) select n, n, 20 from generate_series(1, 3) n;
+  insert into treaty (id, kind, proposer_id, recipient_id, is_secret, status, signed_at, seniority)
+  values ('oath', 'oath', 2, 3, false, 'broken', now(), nextval('treaty_seniority')),
+    ('pact', 'pact', 3, 1, false, 'active', now(), nextval('treaty_seniority'));
+  with saved as (
+    insert into feud (attacker_id, defender_id, status, attackers, defenders)
+    values (1, 2, 'open', array[1, 3], array[2]))
+  insert into chronicle_entry
+    (feud_id, position, round, guild_id, deed, side, partner_id, treaty_id, text)
+  values (1, 0, 0, 1, 'declared', 'attackers', 2, null, ''),
+    (1, 1, 0, 2, 'was_attacked', 'defenders', 1, null, ''),
+    (1, 2, 1, 3, 'joined', 'attackers', 1, 'pact', ''),
+    (1, 3, 2, 2, 'broke', 'defenders', 3, 'oath', '2 broke their oath of loyalty to 3.')
+  """
+
+test "a chronicle that an earlier build saved still blames the vassal" {
+  test_db.run(main, database.Migrations.steps, inserts: [vassal_blamed], () => {
+    expect last_entry(anonymous().get("/feuds/1/chronicle"), "items", "text")
+      == "2 broke their oath of loyalty to 3."
+    expect leader_of(2).record() == (0, 0, 1, 0) and leader_of(3).record() == (1, 1, 0, 0)
+  })
+}
+
 // ## A plain model
 // It keeps the treaties in a list, and plays feuds with the proved `outcome.resolve`. So it tests
 // what the proofs can't see: which treaties are loaded, in what order, and what's saved and shown.
