@@ -33,6 +33,7 @@
 17. My guild is never charged with a treaty that only its partner broke or renounced.
 18. A guild can't clean its record: for any one reader, `honored`, `broken` and `renounced` never go
     down.
+19. My guild is never blamed for a treaty in a feud that was declared on it.
 
 ## Other rules
 - An oath is the strongest promise, then neutrality, then a defense pact.

@@ -112,6 +112,11 @@ pub proof fn nobody_is_on_both_sides(outcome: Outcome, guild: Int) {
   claim not (outcome.guilds_on(:attackers).has(guild) and outcome.guilds_on(:defenders).has(guild))
 }
 
+// Whatever its treaties are, and whatever its partners do.
+pub proof fn defender_is_never_blamed(outcome: Outcome) {
+  claim every breach in outcome.breaches { breach.guild != outcome.defender }
+}
+
 // Unless the original parties are comrades, no two guilds become both comrades and enemies.
 pub proof fn nobody_changes_sides(outcome: Outcome) {
   require every feud: Int {
