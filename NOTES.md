@@ -41,7 +41,7 @@
   its side is final. So it can break an oath because a pact had already put it on the other side.
 - A defense pact calls for help whichever side its partner is on, even if that partner declared the
   feud.
-- A liege owes its vassal nothing. For that, the two sign a pact as well.
+- A liege owes its vassal no help. For that, the two sign a pact as well.
 - A preview uses the caller's own secret treaties, as well as the public ones.
 - Every treaty that a real feud's chronicle names becomes public. The other secret ones stay secret.
 - A guild's name never changes. README.md says which characters it may have.
@@ -77,10 +77,12 @@
   or neutrality can join opposite sides at once, and then both have broken it. Otherwise the later one
   has.
 - If a liege is in a feud and its vassal isn't on its side, the vassal has broken its oath, even if
-  it joined first. But a liege that declares a feud on its own vassal takes the blame.
+  it joined first. But if the feud was declared on the vassal, a liege that declared it or joins the
+  attackers breaks the oath alone, in the round in which it joins, and is said to have kept nothing.
+  A chronicle that an earlier build saved may blame that vassal, and still counts in its record.
 - A guild that's to blame though it had already taken a side broke the treaty in the round after its
   partner joined.
-- A guild that breaks a treaty by joining the other side does so in the round in which it joins. It
+- A guild that breaks any other treaty by joining the other side does so in the round in which it joins. It
   kept the promise that it joined for, if that outranks the broken one, and otherwise the oldest
   neutrality that stood in the way of its partner's call.
 - A guild that refuses a call, and later joins that side after all, hasn't broken that promise.

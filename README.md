@@ -98,7 +98,8 @@ The proofs cover the step that every preview and declaration shares: from any li
 - A pact is broken just when one party is in the feud and the other isn't on its side. An oath is broken just when the liege is in the feud and its vassal isn't on its side. A neutrality is broken just when its parties are on opposite sides.
 - Each broken treaty is blamed on just the party or parties that NOTES.md says, once each, with the round and the reason that it gives.
 - A guild is only blamed for a treaty of its own, and only if its partner is in the feud and it isn't on that partner's side.
-- A liege is only blamed for an oath if it declared the feud on its vassal. Otherwise the vassal is, even if the vassal was attacked and its liege then joined the attackers.
+- The guild that a feud is declared on is never blamed for a treaty in it.
+- A liege is only blamed for an oath if the feud was declared on its vassal, and it declared it or joined the attackers. Otherwise the vassal is.
 - If a guild is said to have broken one promise to keep another, the kept one is its own, is stronger or else as strong and older, and wasn't broken too. Its partner in that promise had joined in an earlier round.
 - A chronicle has one entry for each guild in the feud, one for each time that a guild is blamed, and no others. Each has the right guild, round, side, partner, treaties and kept feud. The rounds are in order, and in each, those who joined come first.
 - Of the treaties that were loaded, a preview uses just the public ones and the caller's own, so a secret treaty between other guilds makes no difference to it. If there's no such secret, a declaration on the same treaties and open feuds has the same outcome.

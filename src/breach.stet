@@ -1,18 +1,21 @@
 // Which pledges a feud broke, who broke each, and why. That's judged from where the guilds ended
 // up, so one that refused a call and later joined the caller's side has broken nothing.
 import ./allegiance { Allegiances, Lineup }
-import ./cascade { Call, Roll }
+import ./cascade { Call, Place, Roll }
 import ./pledge { Ledger, Pledge }
 import ./rules
 
 pub type Reason =
   | declared_feud      // It attacked its own partner.
+  | joined_attack      // It joined the attack on its own vassal.
   | already_committed  // It had taken a side by the time it knew its partner's.
   | kept(Size)         // It honored the pledge at this position, which outranks the broken one.
   | kept_side(Int)     // The open feud with this id barred it from answering.
 
 // `broken` is the position of the pledge that `guild` broke.
 pub data Breach { guild: Int, broken: Size, round: Int, reason: Reason }
+
+fn was_attacked(place: Place) -> Bool { place.round == 0 and place.side == :defenders }
 
 // Whether this party answers for breaking the pledge.
 fn is_at_fault(pledge: Pledge, roll: Roll, guild: Int) -> Bool {
@@ -22,7 +25,10 @@ fn is_at_fault(pledge: Pledge, roll: Roll, guild: Int) -> Bool {
   own = roll.get(guild) else return pledge.owes_help(guild)
   if own.side == partner.side { return false }
   if own.round == 0 and partner.round == 0 { return own.side == :attackers }
-  if pledge.kind == :oath { return pledge.owes_help(guild) }
+  if pledge.kind == :oath {
+    // A vassal can't choose to be attacked, so then it's the liege that has turned on it.
+    return if pledge.owes_help(guild) { not was_attacked(own) } else { was_attacked(partner) }
+  }
 
   // It bound both, so the fault lies with whichever took the field against the other.
   own.round >= partner.round
@@ -74,6 +80,7 @@ fn explain(
   called_in = partner.round + 1
   if roll.get(guild) is some(own) {
     if own.round == 0 and partner.round == 0 { return (0, :declared_feud) }
+    if pledge.kind == :oath and not pledge.owes_help(guild) { return (own.round, :joined_attack) }
     if own.round < called_in { return (called_in, :already_committed) }
 
     // The promise that a guild joins for can't explain a call that it has already sat out.

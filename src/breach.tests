@@ -18,6 +18,7 @@ fn broken_during(feuds: Str, words: Str) -> Text {
     .map(breach => {
       reason: Text = match breach.reason {
         :declared_feud => "by declaring"
+        :joined_attack => "by joining"
         :already_committed => "too late"
         :kept(at) => "for {ledger.pledges[at].id}"
         :kept_side(feud) => "for feud {feud}"
@@ -64,7 +65,7 @@ test "partners who join opposite sides at once both break their pledge" {
 
 test "a vassal that has already taken a side can't answer its liege" {
   expect broken("C>D C=A D=B") == "C2 broke C>D too late"
-  expect broken("B>C C=A") == "B2 broke B>C too late"
+  expect broken("A>C C=B") == "A2 broke A>C too late"
 }
 
 test "in any world, just the pledges that were let down are broken, each for a better one" {
@@ -98,9 +99,17 @@ test "of two partners on opposite sides, the later one is blamed" {
 
 test "a liege is only blamed for attacking its own vassal" {
   expect broken("B>A") == "A0 broke B>A by declaring"
+  expect broken("B>C C=A") == "C1 broke B>C by joining"
+  expect broken("B>C B>D D=A C>D") == "C2 broke B>C by joining, D1 broke B>D by joining"
   expect broken("A>B") == "A0 broke A>B by declaring"
   expect broken("C>D C=A E=B D=E") == "C3 broke C>D too late"
   expect broken("A>C") == ""
+}
+
+test "a liege that joins the attack on its vassal has no excuse for the oath, whatever its others are" {
+  expect broken("B>C C=A C=B") == "C1 broke B>C by joining, C1 broke C=B for C=A"
+  expect broken("C>A B>C") == "C1 broke B>C by joining"
+  expect broken_during("C/B", "B>C C=B C=A") == "C1 broke B>C by joining, C1 broke C=B for feud 1"
 }
 
 test "a barred call's treaty breaks in the round of that call, whatever the guild does then or later" {
@@ -137,10 +146,13 @@ fn model_breach(world: World, roll: Roll, broken: Size, guild: Int, partner: Int
     return Breach { guild, broken, round: 0, reason: :declared_feud }
   }
 
-  if (guild, partner) == (defender, attacker) { return none }
-  if kind == :oath and guild == pledges[broken].recipient_id { return none }
+  if guild == defender { return none }
   (own, theirs) = (roll.get(guild), try roll.get(partner))
   if own?.side == theirs.side { return none }
+  if kind == :oath and guild == pledges[broken].recipient_id {
+    if partner != defender { return none }
+    return Breach { guild, broken, round: (try own).round, reason: :joined_attack }
+  }
 
   for round in theirs.round + 1..=roll.size {
     if own is some(place) and place.round < round {

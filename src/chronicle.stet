@@ -132,6 +132,7 @@ fn breaking(outcome: Outcome, names: Names, breach: Breach) -> Entry {
   verb = if side is none { "stayed out and broke" } else { "broke" }
   why: Text = match breach.reason {
     :declared_feud => "by declaring the feud"
+    :joined_attack => "by joining the attack"
     :already_committed => "having already taken the other side"
     :kept_side(feud) => "to keep their side in feud {feud}"
     :kept(at) => {

@@ -175,13 +175,23 @@ pub spec fn is_played_out(pledges: [Pledge], open: Allegiances, roll: Roll) -> B
     }
 }
 
-// The attacker answers for every pledge with the defender, and a vassal for any other oath. For a
-// pact or neutrality it's whichever party stayed out or joined later, and both if they joined at
-// once.
+// The pledge is the original defender's oath, and its liege has joined the attackers.
+spec fn liege_joined_attack(pledge: Pledge, roll: Roll) -> Bool {
+  (vassal, liege) = (roll.get(pledge.proposer_id), roll.get(pledge.recipient_id))
+  pledge.kind == :oath
+    and vassal?.round == 0
+    and vassal?.side == :defenders
+    and liege?.side == :attackers
+}
+
+// The attacker answers for every pledge with the defender, a liege for joining the attack on its
+// vassal, and a vassal for any other oath. For a pact or neutrality it's whichever party stayed out
+// or joined later, and both if they joined at once.
 pub spec fn is_to_blame(pledge: Pledge, roll: Roll, guild: Int) -> Bool {
   if not (is_party(pledge, guild) and was_let_down(pledge, roll)) { return false }
   (own, theirs) = (roll.get(guild), roll.get(other_party(pledge, guild)))
   if own?.round == 0 and theirs?.round == 0 { return own?.side == :attackers }
+  if liege_joined_attack(pledge, roll) { return guild == pledge.recipient_id }
   if pledge.kind == :oath { return guild == pledge.proposer_id }
   place = own else return true
   theirs is some(partner) and partner.round <= place.round
@@ -192,8 +202,13 @@ pub spec fn is_explained(pledges: [Pledge], open: Allegiances, roll: Roll, breac
   broken = pledges.get(breach.broken) else return false
   partner = roll.get(other_party(broken, breach.guild)) else return false
   own = roll.get(breach.guild)
+  if liege_joined_attack(broken, roll) and own?.round != 0 {
+    return breach.reason == :joined_attack and own?.round == breach.round
+  }
+
   match breach.reason {
     :declared_feud => own?.round == 0 and partner.round == 0 and breach.round == 0
+    :joined_attack => false
     :already_committed => {
       own is some(place)
         and place.round <= partner.round
@@ -416,14 +431,15 @@ pub spec fn kept_what_bound_it(pledges: [Pledge], roll: Roll, breach: Breach) ->
 }
 
 // A guild is only blamed for going back on its own word to a guild that's in the feud, and never by
-// one that it fought beside. A liege gave no word, unless it's the one that attacked its vassal.
+// one that it fought beside. A liege gave no word, unless the feud was declared on its vassal, and
+// it's among the attackers.
 pub spec fn is_fair(pledges: [Pledge], roll: Roll, breach: Breach) -> Bool {
   broken = pledges.get(breach.broken) else return false
   partner = roll.get(other_party(broken, breach.guild)) else return false
   is_liege = broken.kind == :oath and breach.guild != broken.proposer_id
   is_party(broken, breach.guild)
     and roll.get(breach.guild)?.side != partner.side
-    and (not is_liege or breach.reason == :declared_feud)
+    and (not is_liege or (partner.round == 0 and roll.get(breach.guild)?.side == :attackers))
 }
 
 // A promise that the guild is said to have kept beats the one that it broke, and really was kept.
