@@ -5,6 +5,7 @@ import subprocess
 import time
 import urllib.error
 import urllib.request
+from collections import namedtuple
 from contextlib import contextmanager
 
 GAME_TOKEN = "the-game-token-for-this-script"
@@ -49,6 +50,14 @@ def timed(label, *request):
 
 def token_of(guild):
     return call("POST", f"/guilds/{guild}/token", GAME_TOKEN)["token"]
+
+
+Guild = namedtuple("Guild", "id token")
+
+
+def register(name, members=20):
+    guild = call("POST", "/guilds", GAME_TOKEN, {"name": name, "members": members})["id"]
+    return Guild(guild, token_of(guild))
 
 
 def read_chronicle(feud):
