@@ -34,6 +34,7 @@
 18. A guild can't clean its record: for any one reader, `honored`, `broken` and `renounced` never go
     down.
 19. My guild is never blamed for a treaty in a feud that was declared on it.
+20. A feud goes by just the treaties that were in force at its `declared_at`.
 
 ## Other rules
 - An oath is the strongest promise, then neutrality, then a defense pact.

@@ -4,6 +4,7 @@ import keys { FakeKeys }
 import random
 import sql
 import tasks
+import time
 import unicode
 import server/access_test { Customer }
 import server/db { Schema }
@@ -608,14 +609,16 @@ test "players can find the feuds that their guild fought in, and see the sides" 
 // The guilds' ids are 1 to 5, in this order.
 type Realm { ravens: Party, wolves: Party, otters: Party, moles: Party, bears: Party }
 
-fn with_realm(scene: fn(Realm)) {
-  with_server(() => scene(Realm {
+fn with_realm(scene: fn(Realm)) { with_server(() => scene(found_realm())) }
+
+fn found_realm() -> Realm {
+  Realm {
     ravens: found("Ravens", 20),
     wolves: found("Wolves", 20),
     otters: found("Otters", 20),
     moles: found("Moles", 20),
     bears: found("Bears", 50),
-  }))
+  }
 }
 
 // The Ravens declare a feud on the Wolves. Their preview and the saved feud have to agree with it.
@@ -1891,6 +1894,82 @@ test "whatever fails, a feud is saved whole or not at all, and a retry doesn't d
     expect saved[0][0] == "1 4 1 0" or saved[0][0] == "0 0 0 1"
     expect chronicle_of(ravens.declare(world.wolves)).int_at("items.size") == 4
     expect anonymous().get("/feuds").int_at("items.size") == 1
+  })
+}
+
+// ## A feud's date
+
+// Lets a test hold a real write just before it commits, when it has taken its date and all its
+// locks. See `while_held`.
+const gates: Sql = """
+  create function wait_at_gate() returns trigger language plpgsql as $$
+  begin
+    perform pg_advisory_xact_lock_shared(hashtext(tg_argv[0]));
+    return null;
+  end $$;
+  create constraint trigger declaration after insert on feud initially deferred
+    for each row execute function wait_at_gate('declaration');
+  create constraint trigger ending after update on feud initially deferred
+    for each row execute function wait_at_gate('ending');
+  create constraint trigger signing after update on treaty initially deferred
+    for each row when (old.status = 'proposed') execute function wait_at_gate('signing')
+  """
+
+type Gate = declaration | ending | signing
+
+fn with_gates(scene: fn(Realm)) {
+  test_db.run(main, database.Migrations.steps, inserts: [gates], () => scene(found_realm()))
+}
+
+// No write of this kind can commit while `f` runs.
+fn while_held(gate: Gate, f: fn()) {
+  with_locks_of("select pg_advisory_xact_lock(hashtext({gate.name}))", f)
+}
+
+fn date_in(reply: Reply, field: Str) -> Moment {
+  time.parse(reply.text_at(field)) else panic("it isn't a date")
+}
+
+// Each has a date that players can compare with a feud's.
+type DatedChange = signing | peace | surrender | ruling
+
+// Makes the change, and returns its date.
+fn Realm.make(self, change: DatedChange, proposal: Str) -> Moment {
+  match change {
+    :signing => date_in(@bears.sign(proposal), "signed_at")
+    :peace => date_in(@wolves.offer_peace(1), "ended_at")
+    :surrender => date_in(@wolves.surrender(1), "ended_at")
+    :ruling => date_in(rule_on(1), "ended_at")
+  }
+}
+
+test "a feud goes by just the changes that are dated before it, however late they commit" {
+  set_time_limit(120s)
+  (change, held_for, step) = (each(DatedChange.all), each(0s, 10s), each(0..=12))
+  with_gates(realm => {
+    expect realm.ravens.offer_peace(realm.start_feud().int_at("id")).status() == 200
+    for party in [realm.ravens, realm.wolves] { _ = party.agree(:pact, realm.otters) }
+    proposal = realm.otters.propose(:pact, realm.bears).text_at("id")
+
+    set_peer("sql", :slow(100ms))
+    (_, feud, changed_at) = tasks.all(
+      () => while_held(if change == :signing { :signing } else { :ending }, () => wait(held_for)),
+      () => {
+        wait(2s)
+        realm.moles.declare(realm.otters)
+      },
+      () => {
+        wait(1.5s + 150ms * step)
+        realm.make(change, proposal)
+      },
+    )
+
+    // The Bears come once they've signed, and the Wolves once they're no longer the Ravens'
+    // enemies.
+    helper = if change == :signing { "Bears" } else { "Wolves" }
+    is_earlier = changed_at < date_in(feud, "declared_at")
+    expect story_of(feud).contains("{helper} joined") == is_earlier
+    if step is 0 | 12 { expect is_earlier == (step == 0) }
   })
 }
 
