@@ -65,8 +65,9 @@
 - A record's `in_force` and `renounced` count just the treaties that its reader can see. `honored` and
   `broken` come from the chronicles of all feuds, open or ended, so they're the same for everyone.
 - Declarations and renunciations are carried out one at a time. A feud is dated when its turn comes,
-  and goes by the treaties in force and the feuds that are open then. A treaty that's signed while
-  it's being saved plays no part, and a feud that ends meanwhile still counts as open in it.
+  and goes by the treaties in force and the feuds that are open then. A treaty whose `signed_at` is
+  later plays no part, and a feud whose `ended_at` is later still counts as open in it. Signing doesn't
+  wait for another guild's feud to be saved.
 - A renunciation waits for the declarations ahead of it, since they may break that treaty.
 - The database needn't refuse a feud with no chronicle, since no route can save one.
 - A leader's write that's under way when their token is replaced is saved first, and the game's reply

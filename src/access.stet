@@ -177,8 +177,7 @@ pub fn visible_treaties(viewer: IfSignedIn<Caller>) -> sql.Rows<Treaties> {
 }
 
 // Writes that can end a treaty go one at a time, across all copies of the server. So the treaties
-// that a declaration has read stay in force until it commits. Others may be signed meanwhile, and
-// count as signed after it.
+// that a declaration has read stay in force until it commits. Others may be signed meanwhile.
 pub check TurnToEnd {}
 
 // A write that waits for such a turn needs this long, since in the largest world a declaration
@@ -188,6 +187,24 @@ pub const time_to_outlast_a_feud = 5m
 pub fn wait_for_turn_to_end(_: Leader, edit tx: Tx) -> TurnToEnd {
   _ = tx.one<Int>("select 1 from pg_advisory_xact_lock(hashtext(current_schema() || '.treaty'))")
   TurnToEnd {}
+}
+
+// Call this just before reading the clock for a date that feuds go by, as a signing or a feud's
+// ending does. It takes a lock that's this transaction's own, for `wait_for_dated_changes` to find.
+pub fn begin_dated_change(edit tx: Tx) {
+  tx.execute("""
+    select pg_advisory_xact_lock(
+      hashtext(current_schema() || '.dated'), pg_current_xact_id()::text::bigint::bit(32)::int)
+    """)
+}
+
+// A change is dated a moment before it commits. Once this returns, all that were dated before it
+// was called can be seen. It holds up no other write, since none will ask for those locks again.
+pub fn wait_for_dated_changes(edit tx: Tx) {
+  _ = tx.all<Text?>("""
+    select pg_advisory_xact_lock_shared(classid::int, objid::int)::text from pg_locks
+    where locktype = 'advisory' and classid = hashtext(current_schema() || '.dated')::oid
+    """)
 }
 
 // Secret ones too. package.stet lets only the declaration of a feud call this.

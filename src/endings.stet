@@ -36,6 +36,7 @@ pub fn end(
   ending: Ending,
   winner: Side?,
 ) -> FeudAndSides {
+  access.begin_dated_change(edit tx)
   ended = row.required(tx.execute_one<Feud>("""
     update {rows} set status = 'ended', ended_at = clock_timestamp(), ending = {ending},
       winner = {winner}, peace_offered_by = null

@@ -82,9 +82,13 @@ fn declare(leader: Leader, edit tx: Tx, declaration: Declaration) -> Created<Feu
   tx.execute("set local idle_in_transaction_session_timeout = '60s'")
 
   // A feud is dated when its turn comes, since it goes by the feuds and the treaties as they are
-  // then.
-  (declared_at, open) = open_now(edit tx)
-  pledges = treaties.in_force(edit tx, access.every_treaty(turn).read_only())
+  // then. So it waits to see what's dated earlier, and leaves out what's dated later.
+  roll_call = call_roll(edit tx)
+  declared_at = roll_call.taken_at
+  access.wait_for_dated_changes(edit tx)
+  open = open_at(edit tx, roll_call)
+  signed = access.every_treaty(turn).read_only().where("signed_at <= {declared_at}")
+  pledges = treaties.in_force(edit tx, signed)
   resolved = outcome.resolve(pledges, open, attacker, defender)
   entries = chronicle.write(resolved, guilds.names(edit tx, resolved.guilds_involved()))
   (attackers, defenders) = (resolved.guilds_on(:attackers), resolved.guilds_on(:defenders))
@@ -102,24 +106,33 @@ fn declare(leader: Leader, edit tx: Tx, declaration: Declaration) -> Created<Feu
 
 data RollCall is Row { taken_at: Moment, open_ids: List<Int> }
 
-// The time, and the sides of the feuds that are open at it. One statement finds both, so a feud
-// that's left out ended before that time. The sides never change, and are read in batches, since
-// each feud may have every guild in it.
-pub fn open_now(edit tx: Tx) -> (Moment, Allegiances) {
-  found = row.required(tx.one<RollCall>("""
+// The time, and the feuds that haven't been seen to end. One statement finds both, so a feud that's
+// left out ended before that time.
+fn call_roll(edit tx: Tx) -> RollCall {
+  row.required(tx.one<RollCall>("""
     select clock_timestamp() as taken_at,
       array(select id from {access.feuds()} where status = 'open' order by id) as open_ids
     """))
+}
 
+// The sides of the feuds that were open at the roll call. They never change, and are read in
+// batches, since each feud may have every guild in it.
+fn open_at(edit tx: Tx, roll_call: RollCall) -> Allegiances {
   var open = Allegiances()
-  for ids in found.open_ids.chunks(100) {
-    batch = tx.all<OpenFeud>(
-      "select id, attackers, defenders from {access.feuds()} where id = any({ids}) order by id"
-    )
+  for ids in roll_call.open_ids.chunks(100) {
+    batch = tx.all<OpenFeud>("""
+      select id, attackers, defenders from {access.feuds()}
+      where id = any({ids}) and (status = 'open' or ended_at > {roll_call.taken_at}) order by id
+      """)
     for feud in batch { open.add(feud) }
   }
 
-  (found.taken_at, open)
+  open
+}
+
+pub fn open_now(edit tx: Tx) -> Allegiances {
+  roll_call = call_roll(edit tx)
+  open_at(edit tx, roll_call)
 }
 
 const max_feuds_a_day = 50

@@ -40,8 +40,7 @@ fn work_out(leader: ReadingLeader, request: http.Request, defender: Int) -> Text
   (open, pledges) = db.snapshot(tx => {
     guilds.check_defender(edit tx, attacker, defender)
     feuds.check_apart(edit tx, attacker, defender)
-    (_, allegiances) = feuds.open_now(edit tx)
-    (allegiances, treaties.in_force(edit tx, access.treaties_known_to(leader)))
+    (feuds.open_now(edit tx), treaties.in_force(edit tx, access.treaties_known_to(leader)))
   })
 
   foreseen = request.compute(() => outcome.foresee(pledges, open, attacker, defender))

@@ -140,6 +140,7 @@ fn sign(leader: Leader, edit tx: Tx, id: Str) -> Treaty {
   check_is_proposal(treaty)
   check_parties(edit tx, treaty.kind, treaty.proposer_id, treaty.recipient_id)
   check_quota(edit tx, leader)
+  access.begin_dated_change(edit tx)
   row.required(tx.execute_one<Treaty>("""
     update {access.own_treaties(leader)}
     set status = 'active', signed_at = clock_timestamp(), seniority = nextval('treaty_seniority')
