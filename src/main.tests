@@ -1,6 +1,7 @@
 // These tests run the real server beside an empty database, on a simulated network and clock.
 import json
 import keys { FakeKeys }
+import net
 import random
 import sql
 import tasks
@@ -2376,6 +2377,79 @@ test "none of the game's writes waits for a feud that only names the guild" {
 }
 
 fn Party.patient(self) -> Party { Party { ..self, client: @client.with_timeout(10m) } }
+
+// ## During another guild's declaration
+
+// The ports of two copies of the server, which share the database.
+const copy_a: net.Port = 8090
+const copy_b: net.Port = 8200
+
+fn with_two_copies(scene: fn(Realm)) {
+  with_gates(realm => {
+    scenarios.main_host().start_service("PORT={copy_b} DATABASE_URL={test_db.url}")
+    scene(realm)
+  })
+}
+
+fn at_once(client: TestClient, port: net.Port) -> TestClient {
+  client.with_port(port).with_timeout(1s)
+}
+
+fn Party.at_once(self, port: net.Port) -> Party { Party { ..self, client: at_once(@client, port) } }
+
+fn Party.through(self, port: net.Port) -> Party {
+  Party { ..self, client: @client.with_port(port) }
+}
+
+// This guild declares a feud through copy A, which is held just before it commits. Meanwhile the
+// requests are sent, and a little later `meanwhile` runs. Returns the requests' statuses.
+fn Party.declare_slowly(
+  self,
+  defender: Party,
+  count: Int,
+  request: concurrent fn(Int) -> Reply,
+  meanwhile: fn(),
+) -> List<Int> {
+  (_, feud, statuses) = tasks.all(
+    () => while_held(:declaration, () => {
+      wait(10s)
+      meanwhile()
+    }),
+    () => {
+      wait(1s)
+      @declare(defender)
+    },
+    () => {
+      wait(3s)
+      tasks.map_index(count, i => request(i).status())
+    },
+  )
+
+  expect feud.status() == 201
+  statuses
+}
+
+fn Party.oust_at_once(self, port: net.Port) {
+  expect at_once(game(), port).post("/guilds/{@id}/token", "").end is :status(201)
+  expect at_once(@client, port).get("/my-guild").end is :status(401)
+}
+
+test "an ousted leader's declaration or renunciation that's waiting on another copy gets 401" {
+  is_declaration = each(true, false)
+  with_two_copies(realm => {
+    ravens = realm.ravens.through(copy_b)
+    pact = ravens.agree(:pact, realm.bears)
+    statuses = realm.otters.declare_slowly(
+      realm.moles,
+      1,
+      _ => if is_declaration { ravens.declare(realm.wolves) } else { ravens.renounce(pact) },
+      () => ravens.oust_at_once(copy_b),
+    )
+
+    expect statuses == [401]
+    expect feuds_listed("guild_id={ravens.id}") == [] and public_status(pact) == "active"
+  })
+}
 
 // ## The database's own rules
 
