@@ -2401,6 +2401,8 @@ fn Party.through(self, port: net.Port) -> Party {
   Party { ..self, client: @client.with_port(port) }
 }
 
+fn Writer.through(self, port: net.Port) -> Writer { Writer { ..self, party: @party.through(port) } }
+
 // This guild declares a feud through copy A, which is held just before it commits. Meanwhile the
 // requests are sent, and a little later `meanwhile` runs. Returns the requests' statuses.
 fn Party.declare_slowly(
@@ -2448,6 +2450,28 @@ test "an ousted leader's declaration or renunciation that's waiting on another c
 
     expect statuses == [401]
     expect feuds_listed("guild_id={ravens.id}") == [] and public_status(pact) == "active"
+  })
+}
+
+test "whatever a leader has sent to whichever copy, their token is replaced at once" {
+  set_time_limit(120s)
+  (write, sent_to, ousted_on) = (each(LeaderWrite.all), each(copy_a, copy_b), each(copy_a, copy_b))
+  with_two_copies(realm => {
+    hares = writer("Hares").through(sent_to)
+    var when_ousted = List<scenarios.StoredRow>()
+    statuses = realm.otters.declare_slowly(
+      realm.moles,
+      1,
+      _ => hares.send(write),
+      () => {
+        hares.party.oust_at_once(ousted_on)
+        when_ousted = treaties_and_feuds()
+      },
+    )
+
+    // All that's been saved since is the Otters' feud.
+    expect treaties_and_feuds().count(row => not when_ousted.has(row)) == 1
+    expect if write is :declare | :renounce { statuses == [401] } else { 200 <= statuses[0] < 300 }
   })
 }
 
