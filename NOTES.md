@@ -69,10 +69,11 @@
   and goes by the treaties in force and the feuds that are open then. A treaty whose `signed_at` is
   later plays no part, and a feud whose `ended_at` is later still counts as open in it. Signing doesn't
   wait for another guild's feud to be saved.
-- A renunciation waits for the declarations ahead of it, since they may break that treaty.
+- A renunciation waits for the declarations ahead of it, since they may break that treaty. Neither is
+  checked until its turn comes, so even one that's refused may have waited.
 - The database needn't refuse a feud with no chronicle, since no route can save one.
-- A leader's write that's under way when their token is replaced is saved first, and the game's reply
-  waits for it. Those that are still waiting get 401.
+- A leader's write whose turn has come when their token is replaced is saved first, and the game's
+  reply waits for it. Those that are still waiting, on any copy, get 401 when their turn comes.
 - A leader's write may wait and run for five minutes in all, and a preview for two. Each copy of the
   server works on one preview at a time for each guild, and three in all.
 - Declaring a feud on a partner is allowed, and breaks every treaty between the two.

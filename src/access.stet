@@ -178,16 +178,26 @@ pub fn visible_treaties(viewer: IfSignedIn<Caller>) -> sql.Rows<Treaties> {
 
 // Writes that can end a treaty go one at a time, across all copies of the server. So the treaties
 // that a declaration has read stay in force until it commits. Others may be signed meanwhile.
-pub check TurnToEnd {}
+//
+// The turn comes before the leader is admitted, and there's no other way to take it. So a write
+// that's waiting for it has nothing locked, and gets 401 if its token is replaced meanwhile.
+pub check TurnToEnd { pub readonly leader: Leader }
+
+pub TurnToEnd is verbs.Caller<Caller> {
+  checks = Leader.checks
+
+  fn enter(by: SignedIn<Caller>, request: http.Request) { Leader.enter(by, request) }
+
+  fn admit(take by: SignedIn<Caller>, _given: (), edit tx: Tx) -> TurnToEnd {
+    _ = bearer_of(by)
+    _ = tx.one<Int>("select 1 from pg_advisory_xact_lock(hashtext(current_schema() || '.treaty'))")
+    TurnToEnd { leader: Leader.admit(by, (), edit tx) }
+  }
+}
 
 // A write that waits for such a turn needs this long, since in the largest world a declaration
 // takes over a minute. So does one that waits for the row of a guild that's declaring.
 pub const time_to_outlast_a_feud = 5m
-
-pub fn wait_for_turn_to_end(_: Leader, edit tx: Tx) -> TurnToEnd {
-  _ = tx.one<Int>("select 1 from pg_advisory_xact_lock(hashtext(current_schema() || '.treaty'))")
-  TurnToEnd {}
-}
 
 // Call this just before reading the clock for a date that feuds go by, as a signing or a feud's
 // ending does. It takes a lock that's this transaction's own, for `wait_for_dated_changes` to find.

@@ -68,13 +68,13 @@ pub data FeudAndSides is Json {
 data StoredEntry is Row { feud_id: Int, position: Int, entry: Entry }
 data Declaration is Json { defender_id: Int }
 
-fn declare(leader: Leader, edit tx: Tx, declaration: Declaration) -> Created<FeudAndSides> {
+fn declare(turn: TurnToEnd, edit tx: Tx, declaration: Declaration) -> Created<FeudAndSides> {
+  leader = turn.leader
   (attacker, defender) = (leader.guild_id, declaration.defender_id)
   guilds.check_defender(edit tx, attacker, defender)
   check_quota(edit tx, leader)
 
   // No other feud can open during this turn, so what's checked next stays true.
-  turn = access.wait_for_turn_to_end(leader, edit tx)
   check_apart(edit tx, attacker, defender)
   check_free_to_declare(edit tx, leader)
 

@@ -10,7 +10,7 @@ import server/owned
 import server/row
 import server/row_ids { Id }
 import server/verbs { Verbs }
-import ./access { Caller, Guild, Leader, Treaties }
+import ./access { Caller, Guild, Leader, Treaties, TurnToEnd }
 import ./pledge { Kind, Pledge }
 import ./turns
 
@@ -148,8 +148,8 @@ fn sign(leader: Leader, edit tx: Tx, id: Str) -> Treaty {
     """))
 }
 
-fn renounce(leader: Leader, edit tx: Tx, id: Str) -> Treaty {
-  _ = access.wait_for_turn_to_end(leader, edit tx)
+fn renounce(turn: TurnToEnd, edit tx: Tx, id: Str) -> Treaty {
+  leader = turn.leader
   treaty = find_own(edit tx, leader, id)
   if treaty.status != :active {
     fail error.conflict("That treaty isn't in force.", code: "not_active")

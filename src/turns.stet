@@ -5,13 +5,13 @@ import error
 import json
 import type_parts
 import server/db { Tx }
-import server/http { Input, SignedIn }
+import server/http { Input }
 import server/marks
 import server/repeats
 import server/row_ids
 import server/slots
 import server/verbs
-import ./access { Caller, Leader }
+import ./access { Caller }
 
 // Writes that wait for an access.TurnToEnd are `endings`, so that other writes don't wait for them.
 // Together the lines leave several of the 16 connections free, for reads and for the game.
@@ -34,26 +34,26 @@ pub fn wait_in<R, E>(line: Line, f: fn() -> R fails E) -> R {
 }
 
 // Like `router.change`, for a leader's write, which waits in `line` before its transaction begins.
-pub inline fn change<A: record of Input, O: row_ids.Searchable + verbs.Outcome of db.Recorded>(
+pub inline fn change<W: verbs.Caller<Caller>, A: record of Input, O: row_ids.Searchable + verbs.Outcome of db.Recorded>(
   edit router: http.Router<Caller>,
-  route: Route<A>,
+  route: Route<W, A>,
   line: Line,
-  handler: pure fn(Leader, edit Tx, ..A) -> O fails error.Error | json.Error allowing marks.InTx,
+  handler: pure fn(W, edit Tx, ..A) -> O fails error.Error | json.Error allowing marks.InTx,
 ) {
   from handler
 
   router.with(
     http.Options { time_limit: access.time_to_outlast_a_feud },
     group => group.writes(route.planned, call => {
-      Leader.enter(call.by, call.request)
+      W.enter(call.by, call.request)
       key = repeats.key_sent(call)
       wait_in(
         line,
-        () => verbs.change_once<http.Router<Caller>, Leader, A, O>(
+        () => verbs.change_once<http.Router<Caller>, W, A, O>(
           call,
           key,
           :optional,
-          (leader, tx) => handler(leader, edit tx, ..call.inputs<A>()),
+          (caller, tx) => handler(caller, edit tx, ..call.inputs<A>()),
         ),
       )
     }),
@@ -61,17 +61,15 @@ pub inline fn change<A: record of Input, O: row_ids.Searchable + verbs.Outcome o
 }
 
 // A method and a path, as in "POST /feuds", which are checked against the handler's inputs.
-pub type Route<A> { planned: read http.Planned<http.Writes, SignedIn<Caller>> }
+pub type Route<W: verbs.Caller<Caller>, A> { planned: read http.Planned<http.Writes, W.By> }
 
-pub Route<A: record of Input> is FromLiteral<()> {
-  fn plan(
-    pieces: [Str],
-    _known: [type_parts.Nothing?],
-  ) -> http.Planned<http.Writes, SignedIn<Caller>> fails type_parts.Refused {
-    http.plan<http.Writes, Caller, SignedIn<Caller>>(pieces[0], Leader.checks, http.taken_by<A>)
+pub Route<W: verbs.Caller<Caller>, A: record of Input> is FromLiteral<()> {
+  fn plan(pieces: [Str], _known: [type_parts.Nothing?]) -> http.Planned<http.Writes, W.By>
+      fails type_parts.Refused {
+    http.plan<http.Writes, Caller, W.By>(pieces[0], W.checks, http.taken_by<A>, role: W.role)
   }
 
-  fn fill(plan: http.Planned<http.Writes, SignedIn<Caller>>, .._holes: ()) -> Route<A> {
+  fn fill(plan: http.Planned<http.Writes, W.By>, .._holes: ()) -> Route<W, A> {
     Route { planned: plan }
   }
 }
