@@ -2475,6 +2475,48 @@ test "whatever a leader has sent to whichever copy, their token is replaced at o
   })
 }
 
+test "a guild surrenders at once, though its renunciation is waiting for a declaration" {
+  with_two_copies(realm => {
+    expect realm.bears.declare(realm.wolves).status() == 201
+    pact = realm.wolves.agree(:pact, realm.otters)
+    statuses = realm.ravens.declare_slowly(
+      realm.moles,
+      1,
+      _ => realm.wolves.through(copy_b).renounce(pact),
+      () => {
+        expect realm.wolves.at_once(copy_b).surrender(1).end is :status(200)
+        expect public_status(pact) == "active"
+      },
+    )
+
+    expect statuses == [200]
+  })
+}
+
+test "feuds end at once, though guilds are proposing again the treaties that a declaration breaks" {
+  with_gates(realm => {
+    expect realm.bears.declare(realm.wolves).status() == 201
+    expect realm.ravens.declare(realm.moles).status() == 201
+    (attacker, defender) = (realm.otters, found("Hares"))
+    allies = List.filled_by(10, at => found("Ally {at}"))
+    for ally in allies {
+      for partner in [defender, attacker] { _ = ally.agree(:pact, partner) }
+    }
+
+    _ = attacker.declare_slowly(
+      defender,
+      10,
+      at => allies[at].propose(:pact, attacker),
+      () => {
+        expect realm.wolves.at_once(copy_a).surrender(1).end is :status(200)
+        expect realm.ravens.at_once(copy_a).offer_peace(2).end is :status(200)
+      },
+    )
+
+    for ally in allies { expect ally.record() == (1, 1, 1, 0) }
+  })
+}
+
 // ## The database's own rules
 
 // Why the database refuses a statement, or "" if it doesn't. The tests look for a rule's name in
