@@ -35,7 +35,8 @@
     down.
 19. My guild is never blamed for a treaty in a feud that was declared on it.
 20. A feud goes by just the treaties that were in force at its `declared_at`.
-21. Another guild's declaration never keeps the game from replacing my token.
+21. Another guild's declaration never keeps me from reading or from ending my feud, or the game from
+    replacing my token.
 
 ## Other rules
 - An oath is the strongest promise, then neutrality, then a defense pact.

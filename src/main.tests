@@ -18,6 +18,7 @@ import ./allegiance { Allegiances, OpenFeud }
 import ./chronicle
 import ./outcome
 import ./pledge { Kind, Pledge }
+import ./turns
 
 with scenarios
 
@@ -2514,6 +2515,55 @@ test "feuds end at once, though guilds are proposing again the treaties that a d
     )
 
     for ally in allies { expect ally.record() == (1, 1, 1, 0) }
+  })
+}
+
+// What the declaration is doing to the treaty that a write is about.
+type Fate = untouched | broken | revealed
+
+// The Otters' feud on the Moles calls this guild to both sides. Its writes are about a treaty that
+// has this fate.
+fn Realm.drawn_in(self, name: Str, fate: Fate) -> Writer {
+  guild = writer(name)
+  revealed = guild.party.agree(:oath, @moles, is_secret: true)
+  broken = guild.party.agree(:oath, @otters)
+  match fate {
+    :untouched => guild
+    :broken => Writer { ..guild, partner: @otters, offer: broken, pact: broken }
+    :revealed => Writer { ..guild, partner: @moles, offer: revealed, pact: revealed }
+  }
+}
+
+// The guild reads and ends two feuds, and the game rules on one and replaces the guild's token.
+// None of that may wait.
+fn Party.carry_on(self, feuds: [Int], port: net.Port) {
+  hasty = @at_once(port)
+  for path in ["/my-guild", "/treaties", "/feuds/{feuds[0]}", "/feuds/{feuds[0]}/chronicle"] {
+    expect hasty.client.get(path).end is :status(200)
+  }
+
+  expect hasty.try_to_end(feuds[0]).all(reply => reply.end is :status(200))
+  expect at_once(game(), port).post("/feuds/{feuds[1]}/end", `{"winner":null}`).end is :status(200)
+  @oust_at_once(port)
+}
+
+test "whatever the guilds in a declaration have sent, they can still read and end their feuds" {
+  set_time_limit(120s)
+  (write, fate, port) = (each(LeaderWrite.all), each(Fate.all), each(copy_a, copy_b))
+  if fate != :untouched and write is not (:propose | :drop | :sign | :renounce) { return }
+  with_two_copies(realm => {
+    // There are more of them than any line has places.
+    most = turns.Line.all.map(line => line.at_once).max() else panic("there are lines")
+    guilds = List.filled_by(most + 1, at => realm.drawn_in("Guild {at}", fate).through(port))
+    statuses = realm.otters.declare_slowly(
+      realm.moles,
+      guilds.size,
+      at => guilds[at].send(write),
+      () => guilds[0].party.carry_on([guilds[0].feuds[0], guilds[1].feuds[0]], port),
+    )
+
+    is_refused = fate == :broken or (fate == :revealed and write != :renounce)
+    expect statuses[1..].all(status => if is_refused { status == 409 } else { 200 <= status < 300 })
   })
 }
 
