@@ -111,7 +111,11 @@
   sides, its chronicle and the treaties as they are.
 - A leader who isn't an original party gets 403 `not_a_party`, even if the feud has ended.
 - A ruling has to have a `winner`, even if that's null. One that leaves it out gets 400.
-- Ending a feud doesn't wait for other guilds' declarations.
+- Surrendering, offering peace, withdrawing an offer and the game's ruling never wait for another
+  guild's declaration, whatever else is waiting. A guild's writes do wait for its own, once its turn
+  has come.
+- A treaty that a declaration is breaking is in force until that's saved. Proposing it again
+  meanwhile gets 409 `treaty_exists` at once.
 - Feuds from earlier builds ended at their `declared_at`, with no `ending`.
 - After its other checks, a declaration gets 409 with the first code that fits: `already_in_feud` if
   the two are enemies or comrades, `feud_still_open` if the last feud that the attacker declared is

@@ -11,9 +11,9 @@ import ./feuds { Ending, Feud, FeudAndSides }
 import ./turns
 
 pub fn add_routes(edit router: http.Router<Caller>) {
-  turns.change(edit router, "POST /feuds/:id/peace", :other_writes, offer_peace)
-  turns.change(edit router, "DELETE /feuds/:id/peace", :other_writes, withdraw_offer)
-  turns.change(edit router, "POST /feuds/:id/surrender", :other_writes, surrender)
+  turns.change(edit router, "POST /feuds/:id/peace", :feud_endings, offer_peace)
+  turns.change(edit router, "DELETE /feuds/:id/peace", :feud_endings, withdraw_offer)
+  turns.change(edit router, "POST /feuds/:id/surrender", :feud_endings, surrender)
 }
 
 // A feud that stays open until the commit, unless this transaction ends it.

@@ -21,7 +21,7 @@ pub fn add_routes(edit router: http.Router<Caller>) {
   // A cascade can reach every guild in the game, and so can each open feud. So it gets more room
   // than other requests.
   roomy = http.Options { cpu: 60s, memory: 3 << 30 }
-  router.with(roomy, group => turns.change(edit group, "POST /feuds", :endings, declare))
+  router.with(roomy, group => turns.change(edit group, "POST /feuds", :treaty_endings, declare))
 
   router.read("GET /feuds", list)
   router.query("GET /feuds/:id", show)

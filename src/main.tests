@@ -2563,7 +2563,10 @@ test "whatever the guilds in a declaration have sent, they can still read and en
     )
 
     is_refused = fate == :broken or (fate == :revealed and write != :renounce)
-    expect statuses[1..].all(status => if is_refused { status == 409 } else { 200 <= status < 300 })
+    refused = if write == :sign { 403 } else { 409 }  // The guilds proposed these treaties.
+    for status in statuses[1..] {
+      expect if is_refused { status == refused } else { 200 <= status < 300 }
+    }
   })
 }
 

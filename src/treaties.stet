@@ -20,7 +20,7 @@ pub fn add_routes(edit router: http.Router<Caller>) {
   turns.change(edit router, "POST /treaties", :other_writes, propose)
   turns.change(edit router, "DELETE /treaties/:id", :other_writes, drop_proposal)
   turns.change(edit router, "POST /treaties/:id/sign", :other_writes, sign)
-  turns.change(edit router, "POST /treaties/:id/renounce", :endings, renounce)
+  turns.change(edit router, "POST /treaties/:id/renounce", :treaty_endings, renounce)
 }
 
 type Status = proposed | active | renounced | broken
@@ -70,6 +70,7 @@ fn propose(leader: Leader, edit tx: Tx, proposal: Proposal) -> Created<Treaty> {
 
   check_parties(edit tx, proposal.kind, leader.guild_id, proposal.recipient_id)
   check_quota(edit tx, leader)
+  check_is_new(edit tx, leader, proposal)
   Created(
     tx.execute_one<Treaty>("""
       insert into {access.own_treaties(leader)} (id, kind, proposer_id, recipient_id, is_secret)
@@ -77,10 +78,27 @@ fn propose(leader: Leader, edit tx: Tx, proposal: Proposal) -> Created<Treaty> {
         {proposal.recipient_id}, {proposal.is_secret})
       on conflict do nothing returning *
       """)
-      else fail error.conflict(
-        "These guilds already have such a treaty, or a proposal for one.",
-        code: "treaty_exists",
-      )
+      else fail treaty_exists()
+  )
+}
+
+// The insert would find such a treaty too, but only after waiting for a declaration that's ending
+// it. After this it can only meet a new proposal, which this guild would have to sign.
+fn check_is_new(edit tx: Tx, leader: Leader, proposal: Proposal) {
+  (one, other) = (leader.guild_id, proposal.recipient_id)
+  existing = tx.one<Int>("""
+    select 1 from {access.own_treaties(leader)}
+    where least(proposer_id, recipient_id) = {min(one, other)}
+      and greatest(proposer_id, recipient_id) = {max(one, other)}
+      and kind = {proposal.kind} and status in ('proposed', 'active')
+    """)
+  if existing is not none { fail treaty_exists() }
+}
+
+fn treaty_exists() -> error.Error {
+  error.conflict(
+    "These guilds already have such a treaty, or a proposal for one.",
+    code: "treaty_exists",
   )
 }
 
@@ -111,9 +129,15 @@ fn check_quota(edit tx: Tx, leader: Leader) {
   }
 }
 
-// It's locked, since the other party may be acting on it too.
+// A proposal is locked, since the other party may be acting on it too. A signed treaty isn't, since
+// it only changes during a TurnToEnd, and a declaration may have it locked for a long time.
 fn find_own(edit tx: Tx, leader: Leader, id: Str) -> Treaty {
-  error.found(tx.find_for_update<Treaty>(access.own_treaties(leader), id))
+  rows = access.own_treaties(leader)
+  if tx.find_for_update<Treaty>(rows.where("status = 'proposed'"), id) is some(proposal) {
+    return proposal
+  }
+
+  error.found(tx.find<Treaty>(rows, id))
 }
 
 // The proposer withdraws it, or the recipient declines it.

@@ -13,12 +13,14 @@ import server/slots
 import server/verbs
 import ./access { Caller }
 
-// Writes that wait for an access.TurnToEnd are `endings`, so that other writes don't wait for them.
-// Together the lines leave several of the 16 connections free, for reads and for the game.
-pub table Line | at_once: Int {
-  endings      | 1
-  other_writes | 5
-  previews     | 3  // Each holds every treaty and every open feud's sides in memory.
+// Writes that wait for an access.TurnToEnd are `treaty_endings`, so that other writes don't wait
+// for them. Together the lines leave several of the 16 connections free, for reads and for the
+// game.
+pub table Line   | at_once: Int {
+  treaty_endings | 1
+  feud_endings   | 3
+  other_writes   | 5
+  previews       | 3  // Each holds every treaty and every open feud's sides in memory.
 }
 
 // A guild has one place in a line. So a leader can't fill it, or put a burst of writes ahead of the
