@@ -2570,6 +2570,27 @@ test "whatever the guilds in a declaration have sent, they can still read and en
   })
 }
 
+test "twenty updates to a guild that's declaring shut nobody else out" {
+  with_gates(realm => {
+    expect realm.bears.declare(realm.wolves).status() == 201
+    statuses = realm.ravens.declare_slowly(
+      realm.moles,
+      20,
+      _ => game().patch("/guilds/{realm.ravens.id}", `{"members":21}`),
+      () => {
+        for path in ["/feuds/1", "/feuds/1/chronicle"] {
+          expect at_once(anonymous(), copy_a).get(path).end is :status(200)
+        }
+
+        expect realm.wolves.at_once(copy_a).surrender(1).end is :status(200)
+        realm.otters.oust_at_once(copy_a)
+      },
+    )
+
+    expect statuses.all(status => status == 200)
+  })
+}
+
 // ## The database's own rules
 
 // Why the database refuses a statement, or "" if it doesn't. The tests look for a rule's name in
