@@ -37,6 +37,8 @@
 20. A feud goes by just the treaties that were in force at its `declared_at`.
 21. Another guild's declaration never keeps me from reading or from ending my feud, or the game from
     replacing my token.
+22. The game's writes to a guild that's declaring may wait for it, but however many there are, they
+    hold up no read, no ending of a feud, and no write to another guild.
 
 ## Other rules
 - An oath is the strongest promise, then neutrality, then a defense pact.

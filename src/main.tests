@@ -2591,6 +2591,38 @@ test "twenty updates to a guild that's declaring shut nobody else out" {
   })
 }
 
+// Sends one of `game_writes` that's about a guild. `id` is spelled as it is in the path.
+fn write_to_guild(client: TestClient, route: Str, id: Str) -> Reply {
+  (method, path) = route.cut(' ')
+  client.call(method, (path else panic("it has a path")).replace(":id", id), `{"members":21}`)
+}
+
+test "however much is sent to a guild that's declaring, everyone else carries on" {
+  set_time_limit(120s)
+  route = each(game_writes.filter(route => route.contains("/guilds/:id")))
+  port = each(copy_a, copy_b)
+  with_two_copies(realm => {
+    (hares, stoats) = (writer("Hares").through(port), writer("Stoats"))
+    own = LeaderWrite.all
+    statuses = hares.party.through(copy_a).declare_slowly(
+      realm.moles,
+      own.size + 60,
+      at => {
+        if at < own.size { return hares.send(own[at]) }
+        write_to_guild(game().with_port(port), route, hares.party.id.zero_pad(at % 20))
+      },
+      () => {
+        hasty = at_once(game(), port)
+        expect write_to_guild(hasty, "PATCH /guilds/:id", "{realm.moles.id}").end is :status(200)
+        expect stoats.party.at_once(port).propose(:pact, hares.party).end is :status(201)
+        stoats.party.carry_on([stoats.feuds[0], hares.feuds[1]], port)
+      },
+    )
+
+    expect statuses[own.size..].all(status => 200 <= status < 300)
+  })
+}
+
 // ## The database's own rules
 
 // Why the database refuses a statement, or "" if it doesn't. The tests look for a rule's name in
