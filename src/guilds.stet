@@ -10,19 +10,17 @@ import server/owned
 import server/verbs { Verbs }
 import ./access { Caller, Guild, ReadingLeader, SavedName }
 import ./naming { Name }
+import ./turns
 
 pub fn add_routes(edit router: http.Router<Caller>) {
   router.read("GET /guilds", list)
   router.read("GET /guilds/:id", show)
   router.change("POST /guilds", register)
   router.read("GET /my-guild", show_own)
+  turns.change(edit router, "PATCH /guilds/:id", :guild_updates, resize)
 
-  router.with(http.Options { time_limit: access.time_to_outlast_a_feud }, group => {
-    group.change("PATCH /guilds/:id", resize)
-
-    // A token is never stored, so a retry can't be sent the same one. It gets a new one.
-    group.change("POST /guilds/:id/token", replace_token, key: :ignored)
-  })
+  // A token is never stored, so a retry can't be sent the same one. It gets a new one.
+  turns.change(edit router, "POST /guilds/:id/token", :new_tokens, replace_token, key: :ignored)
 }
 
 fn list(_: Anyone, paging: owned.Wanted<200>) -> Page<Guild> {
