@@ -2570,6 +2570,46 @@ test "whatever the guilds in a declaration have sent, they can still read and en
   })
 }
 
+test "a feud ends at once, though a declaration is saying that a guild kept its side in it" {
+  with_gates(realm => {
+    _ = realm.start_feud()
+    for party in [realm.wolves, realm.ravens] { _ = party.agree(:pact, realm.otters) }
+    _ = realm.moles.declare_slowly(
+      realm.otters,
+      1,
+      _ => anonymous().get("/feuds/1"),
+      () => {
+        expect realm.ravens.at_once(copy_a).try_to_end(1).all(reply => reply.end is :status(200))
+      },
+    )
+
+    expect last_entry(anonymous().get("/feuds/2/chronicle"), "items", "kept_feud_id") == "1"
+  })
+}
+
+test "a feud ends at once, though a declaration is waiting for a signing to commit" {
+  with_gates(realm => {
+    _ = realm.start_feud()
+    proposal = realm.otters.propose(:pact, realm.bears).text_at("id")
+    (_, _, feud) = tasks.all(
+      () => while_held(:signing, () => {
+        wait(5s)
+        expect realm.ravens.at_once(copy_a).try_to_end(1).all(reply => reply.end is :status(200))
+      }),
+      () => {
+        wait(1s)
+        realm.bears.sign(proposal)
+      },
+      () => {
+        wait(2s)
+        realm.moles.declare(realm.otters)
+      },
+    )
+
+    expect sides_in(feud) == "[4] vs [3,5]"
+  })
+}
+
 test "twenty updates to a guild that's declaring shut nobody else out" {
   with_gates(realm => {
     expect realm.bears.declare(realm.wolves).status() == 201
