@@ -1,10 +1,7 @@
 # Notes
 
 ## Open questions
-- Should a guild's record count its secret treaties for everyone? The ticket's `in_force` and
-  `renounced` make no exception for them, but a count that moved would give one away, against rule 4.
-  So they count only for their two parties, and a guild that walks out of a secret treaty still looks
-  spotless to everyone else.
+None.
 
 ## Rules that must always hold
 1. No guild is on both sides of a feud.
@@ -66,8 +63,9 @@
 - A treaty can be renounced at any time, with no notice. It then shows who did that, in
   `renounced_by`. One that was renounced under an earlier build doesn't, and counts against neither
   party.
-- A record's `in_force` and `renounced` count just the treaties that its reader can see. `honored` and
-  `broken` come from the chronicles of all feuds, open or ended, so they're the same for everyone.
+- A record's `in_force` and `renounced` count just the treaties that its reader can see. So a secret
+  treaty counts only in the records that its two parties read, until a chronicle names it. `honored`
+  and `broken` come from the chronicles of all feuds, open or ended, so they're the same for everyone.
 - Declarations and renunciations are carried out one at a time. A feud is dated when its turn comes,
   and goes by the treaties in force and the feuds that are open then. A treaty whose `signed_at` is
   later plays no part, and a feud whose `ended_at` is later still counts as open in it. Signing doesn't
@@ -77,8 +75,8 @@
 - The database needn't refuse a feud with no chronicle, since no route can save one.
 - A leader's write whose turn has come when their token is replaced is saved first, and the game's
   reply waits for it. Those that are still waiting, on any copy, get 401 when their turn comes.
-- A leader's write may wait and run for five minutes in all, and a preview for two. Each copy of the
-  server works on one preview at a time for each guild, and three in all.
+- A leader's write, or the game's to a guild, may wait and run for five minutes in all, and a preview
+  for two. Each copy of the server works on one preview at a time for each guild, and three in all.
 - Declaring a feud on a partner is allowed, and breaks every treaty between the two.
 - Calls and neutrality count only those who joined in earlier rounds. So two guilds that have a pact
   or neutrality can join opposite sides at once, and then both have broken it. Otherwise the later one
@@ -89,9 +87,9 @@
   A chronicle that an earlier build saved may blame that vassal, and still counts in its record.
 - A guild that's to blame though it had already taken a side broke the treaty in the round after its
   partner joined.
-- A guild that breaks any other treaty by joining the other side does so in the round in which it joins. It
-  kept the promise that it joined for, if that outranks the broken one, and otherwise the oldest
-  neutrality that stood in the way of its partner's call.
+- A guild that breaks any other treaty by joining the other side does so in the round in which it
+  joins. It kept the promise that it joined for, if that outranks the broken one, and otherwise the
+  oldest neutrality that stood in the way of its partner's call.
 - A guild that refuses a call, and later joins that side after all, hasn't broken that promise.
 - A guild that sits out the round in which a pact calls it, and never joins that side, broke the pact
   in that round. It kept the neutrality that held it back then, the oldest if there were several. If

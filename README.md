@@ -14,7 +14,7 @@ In round 0, the attacker and the defender take their sides. In each later round,
 
 A feud stays open until its two original parties both offer peace, one of them surrenders, or the game rules on it. Meanwhile its guilds are comrades if they're on the same side, and enemies if not. A guild is barred from a side of a new feud if joining would put it beside an enemy or against a comrade. That outranks even an oath, so it answers the strongest call that it's free to, and still breaks the treaty that it couldn't honor. A round's calls are weighed one at a time, from the strongest, and a guild that has just joined bars others at once.
 
-A preview uses the public treaties and the caller's own secret ones. A declaration uses them all. The treaties that it breaks end, and the secret ones that its chronicle names become public. The other secret ones leave no trace in the feud. NOTES.md has the finer rules.
+A preview uses the public treaties and the caller's own secret ones. A declaration uses all that are in force at its `declared_at`. The treaties that it breaks end, and the secret ones that its chronicle names become public. The other secret ones leave no trace in the feud. The defender is never blamed for a treaty, so a liege that joins the attack on its vassal is the one that breaks the oath. NOTES.md has the finer rules.
 
 ## Running it
 
@@ -124,9 +124,12 @@ The proofs assume that the attacker isn't the defender, and the one about comrad
 - By playing a scene with and without the secret: that no reply tells an outsider of a secret treaty of any kind, a proposal, a renounced secret treaty, or one that a declared feud doesn't name. How long a reply takes isn't compared.
 - On drawn worlds: the rest of the order within a round, the order of the sides' lists, and that the wording and the order are the same without unnamed secret treaties.
 - By examples and simulations: the wording, saving a feud whole under races and faults, endings and renunciations that are sent at once, feuds and records from earlier builds, the quotas and rate limits, who may call each route, that nothing is saved with a replaced token, that a bad token gets 401 wherever a good one would show more, that other writes don't set a declaration back, and that a burst of writes or previews doesn't keep others from reading.
-- On the built server: races between two copies for quotas, feuds, surrenders, renounced treaties and names, starting on 10,000 old names, how much memory a burst of previews takes, and how many rows a public read searches.
+- By holding a real write just before it commits: that a feud goes by just the signings and endings that are dated before it, and, on two copies, that another guild's declaration keeps nobody from reading, from ending a feud or from having a token replaced, whichever kind of write is waiting. An ousted leader's waiting write then gets 401.
+- On the built server: races between two copies for quotas, feuds, surrenders, renounced treaties and names, treaties that are signed as a feud is declared, starting on 10,000 old names, how much memory a burst of previews takes, and how many rows a public read searches.
 
-test/large_world.py runs the built server on 10,000 guilds with 100,000 treaties. slow/largest_world.py has a million treaties, which is as many as those guilds may have, and a chronicle of 770,000 entries. Other declarations and renunciations wait for a declaration, and most other requests carry on.
+test/large_world.py runs the built server on 10,000 guilds with 100,000 treaties. slow/largest_world.py has a million treaties, which is as many as those guilds may have, and a chronicle of 770,000 entries. Other declarations and renunciations wait for a declaration, and so do the declaring guild's own writes and the game's writes to it. slow/long_declaration.py checks that the rest are answered within a second among 950,000 treaties, with 1,000 of the game's updates waiting.
+
+A declaration keeps one core busy while it works out the cascade, since code in a transaction can't pause for other requests. That took 0.4 s in that script, 2 s with a large feud open, and 6 s with 10,000 of them. The other cores take new requests meanwhile, but one that had already begun on that core waits. So give each copy more than one core.
 
 Each preview and declaration reads the sides of every open feud. These times were measured on four cores, with the open feuds put straight into the database. A slower machine has taken twice as long.
 

@@ -189,7 +189,7 @@ pub TurnToEnd is verbs.Caller<Caller> {
   fn enter(by: SignedIn<Caller>, request: http.Request) { Leader.enter(by, request) }
 
   fn admit(take by: SignedIn<Caller>, _given: (), edit tx: Tx) -> TurnToEnd {
-    _ = bearer_of(by)
+    _ = bearer_of(by)  // The game is refused before it waits.
     _ = tx.one<Int>("select 1 from pg_advisory_xact_lock(hashtext(current_schema() || '.treaty'))")
     TurnToEnd { leader: Leader.admit(by, (), edit tx) }
   }

@@ -1,6 +1,6 @@
-// Requests that can be slow wait for each other here, where they hold none of the
-// database's connections. This only shares out one copy of the server. The locks in access.stet are
-// what keep the data right.
+// Requests that can be slow wait for each other here, where they hold none of the database's
+// connections. This only shares out one copy of the server. The locks in access.stet are what keep
+// the data right.
 import error
 import json
 import type_parts
@@ -22,7 +22,7 @@ pub table Line   | at_once: Int | is_per_guild: Bool {
   treaty_endings | 1            | false
   feud_endings   | 3            | false
   other_writes   | 5            | false
-  previews       | 3            | false  // Each holds every treaty and every open feud's sides in memory.
+  previews       | 3            | false  // Each holds every treaty and open feud in memory.
   guild_updates  | 1            | true
   new_tokens     | 1            | true
 }
