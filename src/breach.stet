@@ -105,10 +105,17 @@ pub fn find_all(ledger: Ledger, open: Allegiances, roll: Roll, lineup: Lineup) -
 
   var breaches = List<Breach>()
   for broken, pledge in ledger.pledges {
+    prove if rules.was_let_down(pledge, roll) {
+      rules.is_to_blame(pledge, roll, pledge.proposer_id)
+        or rules.is_to_blame(pledge, roll, pledge.recipient_id)
+    }
+
     for guild in [pledge.proposer_id, pledge.recipient_id] {
       if not is_at_fault(pledge, roll, guild) { continue }
       (round, reason) = explain(ledger, open, roll, lineup, guild, broken)
-      breaches.push(Breach { guild, broken, round, reason })
+      breach = Breach { guild, broken, round, reason }
+      prove rules.is_true_breach(ledger.pledges, open, roll, breach)
+      breaches.push(breach)
     }
   }
 
