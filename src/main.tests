@@ -36,6 +36,26 @@ fn with_token(name: Str, token: Str) -> TestClient {
 
 fn game() -> TestClient { with_token("game", admin_token) }
 
+// ## Starting up
+
+fn check_refuses_to_start(why: Str) {
+  test_db.run(main, database.Migrations.steps, autostart: false, () => {
+    ended = scenarios.run_command("")
+    expect ended.exit_code == 2 and ended.stderr.contains(why)
+  })
+}
+
+test "the server doesn't start without the game's token"
+    with Keys, KeyChecks = FakeKeys.with_keys([("DATABASE_URL", "".bytes)]) {
+  check_refuses_to_start("ADMIN_TOKEN: it isn't set")
+}
+
+test "the server doesn't start with a token of 15 bytes"
+    with Keys, KeyChecks =
+      FakeKeys.with_keys([("DATABASE_URL", "".bytes), ("ADMIN_TOKEN", "123456789012345".bytes)]) {
+  check_refuses_to_start("ADMIN_TOKEN: it's under 16 bytes, so it could be guessed")
+}
+
 // ## Guilds
 
 fn register(name: Str, members: Int = 10) -> Reply {
@@ -406,6 +426,16 @@ test "a leader's pages have each treaty once and in order, though a public one i
   })
 }
 
+test "an oath outlasts a change in size, and its liege can't swear one back" {
+  with_realm(realm => {
+    _ = realm.wolves.agree(:oath, realm.bears)
+    expect game().patch("/guilds/{realm.bears.id}", `{"members":5}`).status() == 200
+    expect refusal_in(realm.bears.propose(:oath, realm.wolves)) == "409 treaty_exists"
+    expect story_of(realm.ravens.declare(realm.bears))
+      == "1: Wolves joined the defenders, honoring their oath of loyalty to Bears."
+  })
+}
+
 test "a liege still has to be larger when it signs" {
   with_server(() => {
     (ravens, wolves) = (found("Ravens", 10), found("Wolves", 11))
@@ -450,6 +480,37 @@ test "a full quota stops its own guild, and tells others nothing" {
     expect wolves.sign(last).status() == 200
     expect busy.renounce(last).status() == 200 and busy.sign(offer).status() == 200
     expect wolves.propose(:pact, busy).status() == 201
+  })
+}
+
+test "a pact that's renounced and signed again is as young as its new signing" {
+  with_realm(realm => {
+    first = realm.otters.agree(:pact, realm.wolves)
+    _ = realm.otters.agree(:pact, realm.ravens)
+    expect realm.otters.renounce(first).status() == 200
+    _ = realm.otters.agree(:pact, realm.wolves)
+    expect story_of(realm.start_feud()) == """
+      1: Otters joined the attackers, honoring their defense pact with Ravens.
+      1: Otters broke their defense pact with Wolves, to keep their older defense pact with Ravens.
+      """
+    expect realm.otters.record() == (1, 1, 1, 1)
+  })
+}
+
+test "a feud leaves proposals as they are, and signing one afterward doesn't change the feud" {
+  with_realm(realm => {
+    neutrality = realm.ravens.propose(:neutrality, realm.wolves).text_at("id")
+    pact = realm.wolves.propose(:pact, realm.otters).text_at("id")
+    feud = realm.start_feud()
+    told = chronicle_of(feud)
+    expect told.int_at("items.size") == 2 and told.int_at("items.1.round") == 0
+    for id in [neutrality, pact] {
+      expect realm.wolves.client.get("/treaties/{id}").text_at("status") == "proposed"
+    }
+
+    expect realm.otters.sign(pact).status() == 200
+    expect anonymous().get("/feuds/1").body == feud.body and chronicle_of(feud).body == told.body
+    expect realm.otters.record() == (1, 0, 0, 0)
   })
 }
 
@@ -1880,11 +1941,7 @@ test "whatever fails, a feud is saved whole or not at all, and a retry doesn't d
   set_time_limit(120s)
   with_server(() => {
     world = triangle()
-    ravens = Party {
-      ..world.ravens,
-      client: world.ravens.client.with_header("idempotency-key", "k"),
-    }
-
+    ravens = world.ravens.with_key("k")
     _ = simulate(() => ravens.declare(world.wolves))
     expect becomes_true(5m, () => anonymous().get("/feuds").end is :status(200))
 
@@ -1896,6 +1953,46 @@ test "whatever fails, a feud is saved whole or not at all, and a retry doesn't d
     expect saved[0][0] == "1 4 1 0" or saved[0][0] == "0 0 0 1"
     expect chronicle_of(ravens.declare(world.wolves)).int_at("items.size") == 4
     expect anonymous().get("/feuds").int_at("items.size") == 1
+  })
+}
+
+// ## Retries
+
+fn Party.with_key(self, key: Str) -> Party {
+  Party { ..self, client: @client.with_header("idempotency-key", key) }
+}
+
+test "a surrender that's sent again gets the same reply with its key, and is refused without it" {
+  with_realm(realm => {
+    _ = realm.start_feud()
+    first = realm.wolves.with_key("k").surrender(1)
+    again = realm.wolves.with_key("k").surrender(1)
+    expect first.status() == 200 and again.status() == 200 and again.body == first.body
+    expect refusal_in(realm.wolves.surrender(1)) == "409 feud_ended"
+  })
+}
+
+test "a declaration's key passes to the guild's next leader, and is no good for another feud" {
+  with_realm(realm => {
+    ousted = realm.ravens.with_key("k")
+    feud = ousted.declare(realm.wolves)
+    heir = leader_of(ousted.id).with_key("k")
+    expect ousted.declare(realm.wolves).status() == 401
+
+    again = heir.declare(realm.wolves)
+    expect feud.status() == 201 and again.status() == 201 and again.body == feud.body
+    expect feuds_listed("guild_id={heir.id}") == [1]
+    expect refusal_in(heir.declare(realm.otters)) == "409 key_reused"
+  })
+}
+
+test "asking for a token again with the same key issues a new one, and ends the first" {
+  with_realm(_ => {
+    asker = game().with_header("idempotency-key", "k")
+    replies = List.filled_by(2, _ => asker.post("/guilds/1/token", ""))
+    expect replies.map(reply => reply.status()) == [201, 201]
+    leaders = replies.map(reply => with_token("Ravens", reply.text_at("token")))
+    expect leaders.map(leader => leader.get("/my-guild").status()) == [401, 200]
   })
 }
 
