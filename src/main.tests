@@ -135,8 +135,7 @@ test "a name may have an emoji from a phone's keyboard, and is shown as it was s
     expect register(name).status() == 201
     expect anonymous().get("/guilds/1").text_at("name") == name
 
-    token = game().post("/guilds/1/token", "").text_at("token")
-    feud = Party { id: 1, client: with_token("fist", token) }.declare(found("Wolves"))
+    feud = new_leader(1).declare(found("Wolves"))
     expect chronicle_of(feud).text_at("items.0.text").starts_with("{name} ")
     expect is_taken("\u{2694} IRON FIST")
   })
@@ -279,21 +278,25 @@ test "anyone can look guilds up, and only the game changes their size" {
 // A guild, and a client who is its leader.
 type Party { id: Int, client: TestClient }
 
-fn found(name: Str, members: Int = 10) -> Party {
-  id = register(name, members).int_at("id")
-  Party { id, client: with_token(name, game().post("/guilds/{id}/token", "").text_at("token")) }
+fn issue_token(id: Int, by: TestClient = game()) -> Reply { by.post("/guilds/{id}/token", "") }
+
+// The guild gets a new token, so any earlier leader is ousted.
+fn new_leader(id: Int) -> Party {
+  Party { id, client: with_token("leader {id}", issue_token(id).text_at("token")) }
 }
+
+fn found(name: Str, members: Int = 10) -> Party { new_leader(register(name, members).int_at("id")) }
 
 test "only the game hands out tokens, and a new token ends the last one" {
   with_server(() => {
     ravens = found("Ravens")
     expect ravens.client.get("/my-guild").text_at("name") == "Ravens"
     expect game().get("/my-guild").status() == 403
-    expect ravens.client.post("/guilds/1/token", "").status() == 403
+    expect issue_token(1, by: ravens.client).status() == 403
     expect ravens.client.patch("/guilds/1", `{"members":99}`).status() == 403
 
-    expect game().post("/guilds/2/token", "").status() == 404
-    expect game().post("/guilds/1/token", "").status() == 201
+    expect issue_token(2).status() == 404
+    expect issue_token(1).status() == 201
     expect ravens.client.get("/my-guild").status() == 401
   })
 }
@@ -430,7 +433,7 @@ test "an oath outlasts a change in size, and its liege can't swear one back" {
   with_realm(realm => {
     _ = realm.wolves.agree(:oath, realm.bears)
     expect game().patch("/guilds/{realm.bears.id}", `{"members":5}`).status() == 200
-    expect refusal_in(realm.bears.propose(:oath, realm.wolves)) == "409 treaty_exists"
+    expect status_and_code(realm.bears.propose(:oath, realm.wolves)) == "409 treaty_exists"
     expect story_of(realm.ravens.declare(realm.bears))
       == "1: Wolves joined the defenders, honoring their oath of loyalty to Bears."
   })
@@ -470,8 +473,7 @@ const nearly_full_quota: Sql = """
 
 test "a full quota stops its own guild, and tells others nothing" {
   test_db.run(main, database.Migrations.steps, inserts: [nearly_full_quota], () => {
-    token = game().post("/guilds/1/token", "").text_at("token")
-    (busy, wolves) = (Party { id: 1, client: with_token("busy", token) }, found("Wolves"))
+    (busy, wolves) = (new_leader(1), found("Wolves"))
     offer = wolves.propose(:neutrality, busy).text_at("id")
     last = busy.propose(:pact, wolves).text_at("id")
     expect busy.propose(:oath, wolves).text_at("code") == "too_many_treaties"
@@ -836,7 +838,7 @@ fn rule_on(feud: Int, winner: Str = "null") -> Reply {
   game().post("/feuds/{feud}/end", "\{\"winner\":{winner}}")
 }
 
-fn refusal_in(reply: Reply) -> Text { "{reply.status()} {reply.text_at("code")}" }
+fn status_and_code(reply: Reply) -> Text { "{reply.status()} {reply.text_at("code")}" }
 
 // The state that a write replied with, which has to be what anyone is now shown.
 fn state_after(write: Reply) -> Text {
@@ -851,7 +853,7 @@ test "a feud ends in peace when both original parties are offering it" {
     pact = wolves.agree(:pact, realm.otters)
     feud = realm.start_feud()
     told = chronicle_of(feud).body
-    expect refusal_in(realm.otters.offer_peace(1)) == "403 not_a_party"
+    expect status_and_code(realm.otters.offer_peace(1)) == "403 not_a_party"
 
     for _ in 0..2 {
       expect state_after(ravens.offer_peace(1)) == "open null null 1"
@@ -870,7 +872,7 @@ test "a feud ends in peace when both original parties are offering it" {
     expect feuds_listed("guild_id=3&status=ended") == [1]
     expect sides_in(ended) == "[1] vs [2,3]" and chronicle_of(feud).body == told
     expect public_status(pact) == "active"
-    expect refusal_in(wolves.surrender(1)) == "409 feud_ended"
+    expect status_and_code(wolves.surrender(1)) == "409 feud_ended"
   })
 }
 
@@ -911,7 +913,7 @@ test "nobody but its original parties can make peace in a feud, or surrender" {
     _ = realm.wolves.agree(:pact, realm.otters)
     feud = realm.start_feud()
     for other in [realm.otters, realm.moles] {
-      expect other.try_to_end(1).all(reply => refusal_in(reply) == "403 not_a_party")
+      expect other.try_to_end(1).all(reply => status_and_code(reply) == "403 not_a_party")
     }
 
     expect Party { id: 0, client: game() }.try_to_end(1).all(reply => reply.status() == 403)
@@ -920,9 +922,9 @@ test "nobody but its original parties can make peace in a feud, or surrender" {
     expect anonymous().get("/feuds/1").body == feud.body
 
     ended = rule_on(1)
-    expect realm.otters.try_to_end(1).all(reply => refusal_in(reply) == "403 not_a_party")
+    expect realm.otters.try_to_end(1).all(reply => status_and_code(reply) == "403 not_a_party")
     for reply in realm.ravens.try_to_end(1) + realm.wolves.try_to_end(1) + [rule_on(1)] {
-      expect refusal_in(reply) == "409 feud_ended"
+      expect status_and_code(reply) == "409 feud_ended"
     }
 
     expect anonymous().get("/feuds/1").body == ended.body
@@ -964,10 +966,6 @@ const two_old_feuds: Sql = """
   union all select id, 1, 0, 2, 'was_attacked', 'defenders', 1, 'Second.' from saved
   """
 
-fn leader_of(id: Int) -> Party {
-  Party { id, client: with_token("{id}", game().post("/guilds/{id}/token", "").text_at("token")) }
-}
-
 test "feuds from the last build ended as they were declared" {
   test_db.run(main, database.Migrations.steps[..19], inserts: [two_old_feuds], () => {
     for id in [1, 2] {
@@ -980,8 +978,8 @@ test "feuds from the last build ended as they were declared" {
         == `{"round":0,"guild_id":2,"deed":"was_attacked","side":"defenders","partner_id":1,"text":"Second."}`
     }
 
-    expect refusal_in(leader_of(1).surrender(2)) == "409 feud_ended"
-    expect leader_of(1).declare(leader_of(2)).status() == 201
+    expect status_and_code(new_leader(1).surrender(2)) == "409 feud_ended"
+    expect new_leader(1).declare(new_leader(2)).status() == 201
     expect feuds_listed("status=open") == [3] and feuds_listed("guild_id=2&status=ended") == [2, 1]
   })
 }
@@ -994,19 +992,19 @@ test "a guild can't declare on an enemy or a comrade, with a feud of its own ope
     _ = wolves.agree(:pact, otters)
     _ = realm.start_feud()
     for (by, against) in [(wolves, ravens), (ravens, otters), (otters, wolves)] {
-      expect refusal_in(by.declare(against)) == "409 already_in_feud"
-      expect refusal_in(by.preview(against)) == "409 already_in_feud"
+      expect status_and_code(by.declare(against)) == "409 already_in_feud"
+      expect status_and_code(by.preview(against)) == "409 already_in_feud"
     }
 
-    expect refusal_in(ravens.declare(moles)) == "409 feud_still_open"
+    expect status_and_code(ravens.declare(moles)) == "409 feud_still_open"
     expect ravens.preview(moles).status() == 200
     expect ravens.surrender(1).text_at("winner") == "defenders"
-    expect refusal_in(ravens.declare(moles)) == "409 recently_surrendered"
+    expect status_and_code(ravens.declare(moles)) == "409 recently_surrendered"
     expect ravens.preview(moles).status() == 200
     expect otters.declare(wolves).int_at("id") == 2
 
     scenarios.move_clock(24h - 1m)
-    expect refusal_in(ravens.declare(moles)) == "409 recently_surrendered"
+    expect status_and_code(ravens.declare(moles)) == "409 recently_surrendered"
     scenarios.move_clock(1m)
     expect ravens.declare(moles).status() == 201
   })
@@ -1017,9 +1015,9 @@ test "a defender's surrender counts too, and a defeat by a ruling doesn't" {
     _ = realm.start_feud()
     expect realm.wolves.declare(realm.otters).status() == 201
     expect realm.wolves.surrender(1).status() == 200
-    expect refusal_in(realm.wolves.declare(realm.moles)) == "409 feud_still_open"
+    expect status_and_code(realm.wolves.declare(realm.moles)) == "409 feud_still_open"
     expect rule_on(2, `"attackers"`).status() == 200
-    expect refusal_in(realm.wolves.declare(realm.moles)) == "409 recently_surrendered"
+    expect status_and_code(realm.wolves.declare(realm.moles)) == "409 recently_surrendered"
     expect realm.otters.declare(realm.wolves).status() == 201
     expect realm.ravens.declare(realm.wolves).status() == 201
   })
@@ -1047,12 +1045,12 @@ test "of two guilds that declare on each other at once, and then surrender at on
     )
 
     first = declarations.find_where(reply => reply.status() == 201) else panic("both were refused")
-    expect refusal_in(declarations[1 - first]) == "409 already_in_feud"
+    expect status_and_code(declarations[1 - first]) == "409 already_in_feud"
     loser = surrenders.find_where(reply => reply.status() == 200) else panic("both were refused")
-    expect refusal_in(surrenders[1 - loser]) == "409 feud_ended"
+    expect status_and_code(surrenders[1 - loser]) == "409 feud_ended"
     expect surrenders[loser].text_at("winner")
       == if loser == first { "defenders" } else { "attackers" }
-    expect refusal_in(rivals[loser].declare(realm.moles)) == "409 recently_surrendered"
+    expect status_and_code(rivals[loser].declare(realm.moles)) == "409 recently_surrendered"
     expect rivals[1 - loser].declare(realm.moles).status() == 201
   })
 }
@@ -1243,9 +1241,9 @@ test "a treaty that was renounced under the last build doesn't say by whom" {
   with_old_realm(() => {
     expect public_status("renounced") == "renounced"
     expect renouncer_in(anonymous().get("/treaties/renounced")) == ""
-    expect refusal("update treaty set renounced_by = 4 where id = 'renounced'")
+    expect database_error("update treaty set renounced_by = 4 where id = 'renounced'")
       .contains("renouncer_never_changes")
-    expect renouncer_in(leader_of(2).renounce("honored")) == "2"
+    expect renouncer_in(new_leader(2).renounce("honored")) == "2"
   })
 }
 
@@ -1289,7 +1287,8 @@ test "a renunciation counts against one party, even if both send it at once" {
     parties = [realm.ravens, realm.wolves]
     replies = simulate(only: [], () => tasks.map_index(2, i => parties[i].renounce(pact)))
     first = if replies[0].status() == 200 { 0 } else { 1 }
-    expect replies[first].status() == 200 and refusal_in(replies[1 - first]) == "409 not_active"
+    expect replies[first].status() == 200
+      and status_and_code(replies[1 - first]) == "409 not_active"
     expect replies[first].int_at("renounced_by") == parties[first].id
     expect anonymous().get("/treaties/{pact}").body == replies[first].body
     expect realm.ravens.record() == (0, 0, 0, 1 - first)
@@ -1350,8 +1349,8 @@ test "a guild that stays out to keep its side has broken its treaty" {
 
 test "the last build's feuds count, and its renunciations count against nobody" {
   with_old_realm(() => {
-    expect leader_of(3).record() == (1, 1, 1, 0)
-    expect leader_of(4).record() == (0, 0, 0, 0) and leader_of(5).record() == (0, 0, 0, 0)
+    expect new_leader(3).record() == (1, 1, 1, 0)
+    expect new_leader(4).record() == (0, 0, 0, 0) and new_leader(5).record() == (0, 0, 0, 0)
   })
 }
 
@@ -1447,7 +1446,7 @@ test "a chronicle that an earlier build saved still blames the vassal" {
   test_db.run(main, database.Migrations.steps, inserts: [vassal_blamed], () => {
     expect last_entry(anonymous().get("/feuds/1/chronicle"), "items", "text")
       == "2 broke their oath of loyalty to 3."
-    expect leader_of(2).record() == (0, 0, 1, 0) and leader_of(3).record() == (1, 1, 0, 0)
+    expect new_leader(2).record() == (0, 0, 1, 0) and new_leader(3).record() == (1, 1, 0, 0)
   })
 }
 
@@ -1558,7 +1557,7 @@ fn Model.are_in_feud(self, one: Party, other: Party) -> Bool {
 fn Model.preview(self, by: Party, against: Party) {
   reply = by.preview(against)
   if @are_in_feud(by, against) {
-    expect refusal_in(reply) == "409 already_in_feud"
+    expect status_and_code(reply) == "409 already_in_feud"
     return
   }
 
@@ -1566,7 +1565,7 @@ fn Model.preview(self, by: Party, against: Party) {
   expect sides_in(reply) == feud.sides() and reply.json_at("chronicle") == json.encode(entries)
 }
 
-fn Model.refusal(self, by: Party, against: Party) -> Text? {
+fn Model.why_not_declare(self, by: Party, against: Party) -> Text? {
   if @are_in_feud(by, against) { return "already_in_feud" }
   last = @feuds.last_where(feud => feud.attackers[0] == by.id)
   if last?.is_open == true { return "feud_still_open" }
@@ -1576,8 +1575,8 @@ fn Model.refusal(self, by: Party, against: Party) -> Text? {
 
 fn Model.declare(edit self, by: Party, against: Party) {
   reply = by.declare(against)
-  if @refusal(by, against) is some(code) {
-    expect refusal_in(reply) == "409 {code}"
+  if @why_not_declare(by, against) is some(code) {
+    expect status_and_code(reply) == "409 {code}"
     return
   }
 
@@ -1613,9 +1612,9 @@ fn Model.settle(edit self, by: Party, approach: Approach, id: Int) {
   }
 
   if approach != :ruling and by.id != feud.attackers[0] and by.id != feud.defenders[0] {
-    expect refusal_in(reply) == "403 not_a_party"
+    expect status_and_code(reply) == "403 not_a_party"
   } else if not feud.is_open {
-    expect refusal_in(reply) == "409 feud_ended"
+    expect status_and_code(reply) == "409 feud_ended"
   } else if approach == :withdraw
       or (approach == :offer and (feud.offered_by else by.id) == by.id) {
     if feud.offered_by == by.id { feud.offered_by = none }
@@ -1968,7 +1967,7 @@ test "a surrender that's sent again gets the same reply with its key, and is ref
     first = realm.wolves.with_key("k").surrender(1)
     again = realm.wolves.with_key("k").surrender(1)
     expect first.status() == 200 and again.status() == 200 and again.body == first.body
-    expect refusal_in(realm.wolves.surrender(1)) == "409 feud_ended"
+    expect status_and_code(realm.wolves.surrender(1)) == "409 feud_ended"
   })
 }
 
@@ -1976,20 +1975,20 @@ test "a declaration's key passes to the guild's next leader, and is no good for 
   with_realm(realm => {
     ousted = realm.ravens.with_key("k")
     feud = ousted.declare(realm.wolves)
-    heir = leader_of(ousted.id).with_key("k")
+    heir = new_leader(ousted.id).with_key("k")
     expect ousted.declare(realm.wolves).status() == 401
 
     again = heir.declare(realm.wolves)
     expect feud.status() == 201 and again.status() == 201 and again.body == feud.body
     expect feuds_listed("guild_id={heir.id}") == [1]
-    expect refusal_in(heir.declare(realm.otters)) == "409 key_reused"
+    expect status_and_code(heir.declare(realm.otters)) == "409 key_reused"
   })
 }
 
 test "asking for a token again with the same key issues a new one, and ends the first" {
   with_realm(_ => {
     asker = game().with_header("idempotency-key", "k")
-    replies = List.filled_by(2, _ => asker.post("/guilds/1/token", ""))
+    replies = List.filled_by(2, _ => issue_token(1, by: asker))
     expect replies.map(reply => reply.status()) == [201, 201]
     leaders = replies.map(reply => with_token("Ravens", reply.text_at("token")))
     expect leaders.map(leader => leader.get("/my-guild").status()) == [401, 200]
@@ -2087,7 +2086,7 @@ fn oust_during(
     () => tasks.map_index(count, i => request(i).status()),
     () => {
       wait(delay)
-      expect game().post("/guilds/{guild.id}/token", "").status() == 201
+      expect issue_token(guild.id).status() == 201
       treaties_and_feuds()
     },
   )
@@ -2195,9 +2194,7 @@ fn succession() -> Succession {
   (first, wolves) = (found("Ravens"), found("Wolves"))
   pact = first.agree(:pact, wolves, is_secret: true)
   neutrality = first.agree(:neutrality, wolves)
-  heir = with_token("heir", game().post("/guilds/1/token", "").text_at("token"))
-  ravens = Party { id: first.id, client: heir }
-  Succession { ousted: first.client, ravens, pact, neutrality }
+  Succession { ousted: first.client, ravens: new_leader(first.id), pact, neutrality }
 }
 
 fn with_authorization(value: Str) -> TestClient { anonymous().with_header("authorization", value) }
@@ -2295,7 +2292,7 @@ test "a leader who reads while their token is replaced gets all of their treatie
         wait(200ms * at)
         world.ravens.client.get("/treaties")
       }),
-      () => game().post("/guilds/1/token", "").status(),
+      () => issue_token(1).status(),
     )
 
     expect replies[0].status() == 200 and replies[9].status() == 401
@@ -2469,7 +2466,7 @@ test "none of the game's writes waits for a feud that only names the guild" {
     with_locks_of("insert into feud (attacker_id, defender_id) values (1, 2)", () => {
       expect hasty.post("/guilds", `{"name":"Otters","members":1}`).end is :status(201)
       expect hasty.patch("/guilds/2", `{"members":2}`).end is :status(200)
-      expect hasty.post("/guilds/2/token", "").end is :status(201)
+      expect issue_token(2, by: hasty).end is :status(201)
     })
   })
 }
@@ -2530,7 +2527,7 @@ fn Party.declare_slowly(
 }
 
 fn Party.oust_at_once(self, port: net.Port) {
-  expect at_once(game(), port).post("/guilds/{@id}/token", "").end is :status(201)
+  expect issue_token(@id, by: at_once(game(), port)).end is :status(201)
   expect at_once(@client, port).get("/my-guild").end is :status(401)
 }
 
@@ -2764,7 +2761,7 @@ test "however much is sent to a guild that's declaring, everyone else carries on
 
 // Why the database refuses a statement, or "" if it doesn't. The tests look for a rule's name in
 // it, so that a mistake in the statement, or some other rule, can't pass for that one.
-fn refusal(statement: sql.Statement) -> Text {
+fn database_error(statement: sql.Statement) -> Text {
   with db.Pool = db.new_pool(), db.Db = test_db.of_scene() {
     db.transaction(tx => tx.execute(statement)) catch e { return "{e.detail()}" }
   }
@@ -2776,18 +2773,20 @@ test "the database itself refuses to rewrite history" {
   with_server(() => {
     world = triangle()
     expect world.ravens.declare(world.wolves).status() == 201
-    expect refusal("update guild set members = 5") == ""
-    expect refusal("update chronicle_entry set text = ''").contains("chronicle_is_never_edited")
-    expect refusal("delete from chronicle_entry").contains("chronicle_is_never_deleted")
-    expect refusal("update treaty set status = 'active'").contains("treaty_never_goes_back")
-    expect refusal("""
+    expect database_error("update guild set members = 5") == ""
+    expect database_error("update chronicle_entry set text = ''")
+      .contains("chronicle_is_never_edited")
+    expect database_error("delete from chronicle_entry").contains("chronicle_is_never_deleted")
+    expect database_error("update treaty set status = 'active'").contains("treaty_never_goes_back")
+    expect database_error("""
       update treaty set status = 'proposed', signed_at = null, seniority = null
       where status = 'active'
       """)
       .contains("treaty_never_goes_back")
-    expect refusal("update treaty set is_secret = true").contains("treaty_never_goes_back")
-    expect refusal("update treaty set seniority = -seniority").contains("treaty_never_goes_back")
-    expect refusal("""
+    expect database_error("update treaty set is_secret = true").contains("treaty_never_goes_back")
+    expect database_error("update treaty set seniority = -seniority")
+      .contains("treaty_never_goes_back")
+    expect database_error("""
       insert into chronicle_entry (feud_id, position, round, guild_id, deed, side, partner_id, text)
       values (1, 9, 1, 3, 'joined', 'attackers', 1, '')
       """)
@@ -2802,18 +2801,23 @@ test "the database itself keeps a treaty's terms, and deletes only proposals" {
     _ = world.ravens.propose(:neutrality, world.wolves)
 
     terms = "treaty_terms_never_change"
-    expect refusal("update treaty set kind = 'oath' where status = 'active'").contains(terms)
-    expect refusal("update treaty set proposer_id = 2 where status = 'active'").contains(terms)
-    expect refusal("update treaty set recipient_id = 2 where status = 'active'").contains(terms)
-    expect refusal("update treaty set signed_at = 'epoch' where status = 'active'").contains(terms)
-    expect refusal("update treaty set id = 'other' where status = 'active'").contains(terms)
-    expect refusal("update treaty set kind = 'oath' where status = 'proposed'").contains(terms)
+    expect database_error("update treaty set kind = 'oath' where status = 'active'").contains(terms)
+    expect database_error("update treaty set proposer_id = 2 where status = 'active'")
+      .contains(terms)
+    expect database_error("update treaty set recipient_id = 2 where status = 'active'")
+      .contains(terms)
+    expect database_error("update treaty set signed_at = 'epoch' where status = 'active'")
+      .contains(terms)
+    expect database_error("update treaty set id = 'other' where status = 'active'").contains(terms)
+    expect database_error("update treaty set kind = 'oath' where status = 'proposed'")
+      .contains(terms)
 
     for status in ["active", "renounced"] {
-      expect refusal("delete from treaty where status = {status}").contains("signed_treaty_is_kept")
+      expect database_error("delete from treaty where status = {status}")
+        .contains("signed_treaty_is_kept")
     }
 
-    expect refusal("delete from treaty where status = 'proposed'") == ""
+    expect database_error("delete from treaty where status = 'proposed'") == ""
     expect test_db.rows("select count(*) from treaty")[0][0] == "2"
   })
 }
@@ -2821,13 +2825,13 @@ test "the database itself keeps a treaty's terms, and deletes only proposals" {
 test "the database itself keeps who renounced a treaty, which has to be one of its parties" {
   with_server(() => {
     world = triangle()
-    expect refusal("update treaty set renounced_by = 3").contains("renouncer_is_a_party")
-    expect refusal("update treaty set status = 'renounced', renounced_by = 1")
+    expect database_error("update treaty set renounced_by = 3").contains("renouncer_is_a_party")
+    expect database_error("update treaty set status = 'renounced', renounced_by = 1")
       .contains("renouncer_is_a_party")
 
     expect world.otters.renounce(world.newer).status() == 200
     for other in [some(world.ravens.id), none] {
-      expect refusal("update treaty set renounced_by = {other} where id = {world.newer}")
+      expect database_error("update treaty set renounced_by = {other} where id = {world.newer}")
         .contains("renouncer_never_changes")
     }
   })
@@ -2836,8 +2840,8 @@ test "the database itself keeps who renounced a treaty, which has to be one of i
 test "the database itself refuses to rename a guild" {
   with_server(() => {
     _ = register("Ravens")
-    expect refusal("update guild set name = 'Crows'").contains("guild_is_never_renamed")
-    expect refusal("update guild set name_key = 'crows'").contains("guild_is_never_renamed")
+    expect database_error("update guild set name = 'Crows'").contains("guild_is_never_renamed")
+    expect database_error("update guild set name_key = 'crows'").contains("guild_is_never_renamed")
   })
 }
 
@@ -2851,12 +2855,13 @@ test "the database itself keeps a saved feud as it was declared" {
     world = triangle()
     feud = world.ravens.declare(world.wolves)
     told = chronicle_of(feud).body
-    expect refusal("update feud set attacker_id = 3").contains("feud_stays_as_declared")
-    expect refusal("update feud set defender_id = 3").contains("feud_stays_as_declared")
-    expect refusal("update feud set declared_at = 'epoch'").contains("feud_stays_as_declared")
-    expect refusal("delete from feud").contains("chronicle_entry_feud_id_fkey")
-    expect refusal("truncate chronicle_entry") != ""  // This refusal doesn't name its rule.
-    expect refusal("{late_entry}").contains("chronicle_is_never_added_to")
+    expect database_error("update feud set attacker_id = 3").contains("feud_stays_as_declared")
+    expect database_error("update feud set defender_id = 3").contains("feud_stays_as_declared")
+    expect database_error("update feud set declared_at = 'epoch'")
+      .contains("feud_stays_as_declared")
+    expect database_error("delete from feud").contains("chronicle_entry_feud_id_fkey")
+    expect database_error("truncate chronicle_entry") != ""  // This refusal doesn't name its rule.
+    expect database_error("{late_entry}").contains("chronicle_is_never_added_to")
     expect anonymous().get("/feuds/1").body == feud.body and chronicle_of(feud).body == told
   })
 }
@@ -2864,31 +2869,32 @@ test "the database itself keeps a saved feud as it was declared" {
 test "the database itself lets a feud end once, and keeps how it ended" {
   with_realm(realm => {
     _ = realm.start_feud()
-    expect refusal("update feud set id = 2") != ""
-    expect refusal("update feud set saved_in = pg_current_xact_id()")
+    expect database_error("update feud set id = 2") != ""
+    expect database_error("update feud set saved_in = pg_current_xact_id()")
       .contains("feud_stays_as_declared")
-    expect refusal("update feud set attackers = attackers || 3::bigint")
+    expect database_error("update feud set attackers = attackers || 3::bigint")
       .contains("feud_keeps_its_sides")
-    expect refusal("update feud set defenders = defenders || 3::bigint")
+    expect database_error("update feud set defenders = defenders || 3::bigint")
       .contains("feud_keeps_its_sides")
-    expect refusal("update feud set status = 'ended'").contains("feud_ends_once")
-    expect refusal("update feud set ended_at = now()").contains("ending_is_dated")
-    expect refusal("update feud set ending = 'peace', ended_at = now()")
+    expect database_error("update feud set status = 'ended'").contains("feud_ends_once")
+    expect database_error("update feud set ended_at = now()").contains("ending_is_dated")
+    expect database_error("update feud set ending = 'peace', ended_at = now()")
       .contains("open_feud_has_no_ending")
-    expect refusal("update feud set winner = 'attackers'").contains("winner_fits_ending")
-    expect refusal("update feud set peace_offered_by = 3").contains("offer_is_a_partys")
-    expect refusal("""
+    expect database_error("update feud set winner = 'attackers'").contains("winner_fits_ending")
+    expect database_error("update feud set peace_offered_by = 3").contains("offer_is_a_partys")
+    expect database_error("""
       insert into feud (attacker_id, defender_id, status, attackers, defenders)
       values (1, 3, 'open', array[1], array[3])
       """)
       .contains("one_open_feud_each")
 
     ended = realm.ravens.surrender(1)
-    expect refusal("update feud set winner = 'attackers'").contains("feud_ends_once")
-    expect refusal("update feud set ending = 'ruling'").contains("feud_ends_once")
-    expect refusal("update feud set ended_at = 'epoch'").contains("feud_ends_once")
-    expect refusal("update feud set status = 'open', ended_at = null, ending = null, winner = null")
-      .contains("feud_ends_once")
+    expect database_error("update feud set winner = 'attackers'").contains("feud_ends_once")
+    expect database_error("update feud set ending = 'ruling'").contains("feud_ends_once")
+    expect database_error("update feud set ended_at = 'epoch'").contains("feud_ends_once")
+    expect database_error(
+      "update feud set status = 'open', ended_at = null, ending = null, winner = null"
+    ).contains("feud_ends_once")
     expect anonymous().get("/feuds/1").body == ended.body
   })
 }
@@ -2903,10 +2909,11 @@ const old_feud: Sql = """
 test "the database itself also keeps a feud that was saved before it had those rules" {
   test_db.run(main, database.Migrations.steps[..8], inserts: [old_feud], () => {
     expect sides_in(anonymous().get("/feuds/1")) == "[1] vs [2]"
-    expect refusal("update feud set attacker_id = 3").contains("feud_stays_as_declared")
-    expect refusal("update feud set status = 'open'").contains("open_feud_has_sides")
-    expect refusal("update feud set ending = 'peace', ended_at = now()").contains("feud_ends_once")
-    expect refusal("{late_entry}").contains("chronicle_is_never_added_to")
+    expect database_error("update feud set attacker_id = 3").contains("feud_stays_as_declared")
+    expect database_error("update feud set status = 'open'").contains("open_feud_has_sides")
+    expect database_error("update feud set ending = 'peace', ended_at = now()")
+      .contains("feud_ends_once")
+    expect database_error("{late_entry}").contains("chronicle_is_never_added_to")
   })
 }
 
