@@ -28,7 +28,25 @@ const admin_token: Str = "the game's token for tests"
 with Keys, KeyChecks =
   FakeKeys.with_keys([("DATABASE_URL", "".bytes), ("ADMIN_TOKEN", admin_token.bytes)])
 
-fn with_server(scene: fn()) { test_db.run(main, database.Migrations.steps, scene) }
+fn with_server(scene: fn()) { with_rows([], scene) }
+
+// The server starts on a database that's up to date, and that these statements have filled.
+fn with_rows(inserts: [Sql], scene: fn()) {
+  test_db.run(main, database.Migrations.steps, inserts: inserts, scene)
+}
+
+// Some of the migrations in database.stet, by name, each with how many come before it.
+table Migration        | position: Size {
+  feud_is_never_edited | 8
+  create_reserved_name | 18
+  add_feud_status      | 19
+  add_renounced_by     | 30
+}
+
+// The server starts on rows that were saved by the last build without this migration.
+fn with_rows_before(migration: Migration, inserts: [Sql], scene: fn()) {
+  test_db.run(main, database.Migrations.steps[..migration.position], inserts: inserts, scene)
+}
 
 fn with_token(name: Str, token: Str) -> TestClient {
   as_user(name).with_header("authorization", "Bearer {token}")
@@ -177,8 +195,7 @@ test "an emoji's marks count toward a name's 60 characters" {
 
 // Starts the server on guilds that were saved as earlier builds saved them.
 fn with_old_guilds(names: [Str], scene: fn()) {
-  inserts = names.map(name => old_guild(name))
-  test_db.run(main, database.Migrations.steps[..18], inserts: inserts, scene)
+  with_rows_before(:create_reserved_name, names.map(name => old_guild(name)), scene)
 }
 
 fn old_guild(name: Str) -> Sql {
@@ -472,7 +489,7 @@ const nearly_full_quota: Sql = """
   """
 
 test "a full quota stops its own guild, and tells others nothing" {
-  test_db.run(main, database.Migrations.steps, inserts: [nearly_full_quota], () => {
+  with_rows([nearly_full_quota], () => {
     (busy, wolves) = (new_leader(1), found("Wolves"))
     offer = wolves.propose(:neutrality, busy).text_at("id")
     last = busy.propose(:pact, wolves).text_at("id")
@@ -966,8 +983,8 @@ const two_old_feuds: Sql = """
   union all select id, 1, 0, 2, 'was_attacked', 'defenders', 1, 'Second.' from saved
   """
 
-test "feuds from the last build ended as they were declared" {
-  test_db.run(main, database.Migrations.steps[..19], inserts: [two_old_feuds], () => {
+test "feuds that were saved before they had a status ended as they were declared" {
+  with_rows_before(:add_feud_status, [two_old_feuds], () => {
     for id in [1, 2] {
       feud = anonymous().get("/feuds/{id}")
       expect state_of(feud) == "ended null null null" and sides_in(feud) == "[1] vs [2]"
@@ -1233,11 +1250,9 @@ const old_realm: Sql = """
     (1, 3, 1, 3, 'broke', 'defenders', 1, 'broken', 'honored', '')
   """
 
-fn with_old_realm(scene: fn()) {
-  test_db.run(main, database.Migrations.steps[..30], inserts: [old_realm], scene)
-}
+fn with_old_realm(scene: fn()) { with_rows_before(:add_renounced_by, [old_realm], scene) }
 
-test "a treaty that was renounced under the last build doesn't say by whom" {
+test "a treaty that was renounced before `renounced_by` was saved doesn't say by whom" {
   with_old_realm(() => {
     expect public_status("renounced") == "renounced"
     expect renouncer_in(anonymous().get("/treaties/renounced")) == ""
@@ -1347,7 +1362,7 @@ test "a guild that stays out to keep its side has broken its treaty" {
   })
 }
 
-test "the last build's feuds count, and its renunciations count against nobody" {
+test "a record counts older feuds, and no renunciation from before `renounced_by` was saved" {
   with_old_realm(() => {
     expect new_leader(3).record() == (1, 1, 1, 0)
     expect new_leader(4).record() == (0, 0, 0, 0) and new_leader(5).record() == (0, 0, 0, 0)
@@ -1443,7 +1458,7 @@ const vassal_blamed: Sql = """
   """
 
 test "a chronicle that an earlier build saved still blames the vassal" {
-  test_db.run(main, database.Migrations.steps, inserts: [vassal_blamed], () => {
+  with_rows([vassal_blamed], () => {
     expect last_entry(anonymous().get("/feuds/1/chronicle"), "items", "text")
       == "2 broke their oath of loyalty to 3."
     expect new_leader(2).record() == (0, 0, 1, 0) and new_leader(3).record() == (1, 1, 0, 0)
@@ -2015,9 +2030,7 @@ const gates: Sql = """
 
 type Gate = declaration | ending | signing
 
-fn with_gates(scene: fn(Realm)) {
-  test_db.run(main, database.Migrations.steps, inserts: [gates], () => scene(found_realm()))
-}
+fn with_gates(scene: fn(Realm)) { with_rows([gates], () => scene(found_realm())) }
 
 // No write of this kind can commit while `f` runs.
 fn while_held(gate: Gate, f: fn()) {
@@ -2907,7 +2920,7 @@ const old_feud: Sql = """
   """
 
 test "the database itself also keeps a feud that was saved before it had those rules" {
-  test_db.run(main, database.Migrations.steps[..8], inserts: [old_feud], () => {
+  with_rows_before(:feud_is_never_edited, [old_feud], () => {
     expect sides_in(anonymous().get("/feuds/1")) == "[1] vs [2]"
     expect database_error("update feud set attacker_id = 3").contains("feud_stays_as_declared")
     expect database_error("update feud set status = 'open'").contains("open_feud_has_sides")
