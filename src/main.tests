@@ -851,8 +851,8 @@ fn Party.withdraw_offer(self, feud: Int) -> Reply { @client.delete("/feuds/{feud
 
 fn Party.surrender(self, feud: Int) -> Reply { @client.post("/feuds/{feud}/surrender", "") }
 
-fn rule_on(feud: Int, winner: Str = "null") -> Reply {
-  game().post("/feuds/{feud}/end", "\{\"winner\":{winner}}")
+fn rule_on(feud: Int, winner: Str = "null", by: TestClient = game()) -> Reply {
+  by.post("/feuds/{feud}/end", "\{\"winner\":{winner}}")
 }
 
 fn status_and_code(reply: Reply) -> Text { "{reply.status()} {reply.text_at("code")}" }
@@ -2398,7 +2398,7 @@ fn read_during(count: Int, request: concurrent fn(Int) -> Reply) -> List<Int> {
     },
     () => with_locks_of("lock table treaty in access exclusive mode", () => {
       wait(5s)
-      expect anonymous().with_timeout(1s).get("/feuds/1/chronicle").end is :status(200)
+      expect hasty(anonymous()).get("/feuds/1/chronicle").end is :status(200)
     }),
   )
 
@@ -2446,8 +2446,7 @@ test "a write that can't end a treaty doesn't wait for declarations or renunciat
       ),
       () => {
         wait(3s)
-        hasty = Party { ..ravens, client: ravens.client.with_timeout(5s) }
-        expect hasty.propose(:pact, wolves).end is :status(201)
+        expect ravens.hasty(limit: 5s).propose(:pact, wolves).end is :status(201)
       },
     )
   })
@@ -2464,9 +2463,8 @@ test "a feud can be ended while another guild's declaration is held up" {
       },
       () => with_locks_of("lock table treaty in access exclusive mode", () => {
         wait(5s)
-        hasty = Party { ..realm.wolves, client: realm.wolves.client.with_timeout(1s) }
-        expect hasty.try_to_end(1).all(reply => reply.end is :status(200))
-        expect game().with_timeout(1s).post("/feuds/2/end", `{"winner":null}`).end is :status(200)
+        expect realm.wolves.hasty().try_to_end(1).all(reply => reply.end is :status(200))
+        expect rule_on(2, by: hasty(game())).end is :status(200)
       }),
     )
   })
@@ -2475,11 +2473,10 @@ test "a feud can be ended while another guild's declaration is held up" {
 test "none of the game's writes waits for a feud that only names the guild" {
   with_server(() => {
     for name in ["Ravens", "Wolves"] { _ = found(name) }
-    hasty = game().with_timeout(1s)
     with_locks_of("insert into feud (attacker_id, defender_id) values (1, 2)", () => {
-      expect hasty.post("/guilds", `{"name":"Otters","members":1}`).end is :status(201)
-      expect hasty.patch("/guilds/2", `{"members":2}`).end is :status(200)
-      expect issue_token(2, by: hasty).end is :status(201)
+      expect hasty(game()).post("/guilds", `{"name":"Otters","members":1}`).end is :status(201)
+      expect hasty(game()).patch("/guilds/2", `{"members":2}`).end is :status(200)
+      expect issue_token(2, by: hasty(game())).end is :status(201)
     })
   })
 }
@@ -2499,11 +2496,14 @@ fn with_two_copies(scene: fn(Realm)) {
   })
 }
 
-fn at_once(client: TestClient, port: net.Port) -> TestClient {
-  client.with_port(port).with_timeout(1s)
+// A client for requests that mustn't wait. It gives up if one does, so test a reply's `end`.
+fn hasty(client: TestClient, port: net.Port = copy_a, limit: Duration = 1s) -> TestClient {
+  client.with_port(port).with_timeout(limit)
 }
 
-fn Party.at_once(self, port: net.Port) -> Party { Party { ..self, client: at_once(@client, port) } }
+fn Party.hasty(self, port: net.Port = copy_a, limit: Duration = 1s) -> Party {
+  Party { ..self, client: hasty(@client, port, limit) }
+}
 
 fn Party.through(self, port: net.Port) -> Party {
   Party { ..self, client: @client.with_port(port) }
@@ -2513,7 +2513,7 @@ fn Writer.through(self, port: net.Port) -> Writer { Writer { ..self, party: @par
 
 // This guild declares a feud through copy A, which is held just before it commits. Meanwhile the
 // requests are sent, and a little later `meanwhile` runs. Returns the requests' statuses.
-fn Party.declare_slowly(
+fn Party.hold_declaration(
   self,
   defender: Party,
   count: Int,
@@ -2539,9 +2539,9 @@ fn Party.declare_slowly(
   statuses
 }
 
-fn Party.oust_at_once(self, port: net.Port) {
-  expect issue_token(@id, by: at_once(game(), port)).end is :status(201)
-  expect at_once(@client, port).get("/my-guild").end is :status(401)
+fn Party.oust_without_delay(self, port: net.Port = copy_a) {
+  expect issue_token(@id, by: hasty(game(), port)).end is :status(201)
+  expect hasty(@client, port).get("/my-guild").end is :status(401)
 }
 
 test "an ousted leader's declaration or renunciation that's waiting on another copy gets 401" {
@@ -2549,11 +2549,11 @@ test "an ousted leader's declaration or renunciation that's waiting on another c
   with_two_copies(realm => {
     ravens = realm.ravens.through(copy_b)
     pact = ravens.agree(:pact, realm.bears)
-    statuses = realm.otters.declare_slowly(
+    statuses = realm.otters.hold_declaration(
       realm.moles,
       1,
       _ => if is_declaration { ravens.declare(realm.wolves) } else { ravens.renounce(pact) },
-      () => ravens.oust_at_once(copy_b),
+      () => ravens.oust_without_delay(copy_b),
     )
 
     expect statuses == [401]
@@ -2567,12 +2567,12 @@ test "whatever a leader has sent to whichever copy, their token is replaced at o
   with_two_copies(realm => {
     hares = writer("Hares").through(sent_to)
     var when_ousted = List<scenarios.StoredRow>()
-    statuses = realm.otters.declare_slowly(
+    statuses = realm.otters.hold_declaration(
       realm.moles,
       1,
       _ => hares.send(write),
       () => {
-        hares.party.oust_at_once(ousted_on)
+        hares.party.oust_without_delay(ousted_on)
         when_ousted = treaties_and_feuds()
       },
     )
@@ -2587,12 +2587,12 @@ test "a guild surrenders at once, though its renunciation is waiting for a decla
   with_two_copies(realm => {
     expect realm.bears.declare(realm.wolves).status() == 201
     pact = realm.wolves.agree(:pact, realm.otters)
-    statuses = realm.ravens.declare_slowly(
+    statuses = realm.ravens.hold_declaration(
       realm.moles,
       1,
       _ => realm.wolves.through(copy_b).renounce(pact),
       () => {
-        expect realm.wolves.at_once(copy_b).surrender(1).end is :status(200)
+        expect realm.wolves.hasty(copy_b).surrender(1).end is :status(200)
         expect public_status(pact) == "active"
       },
     )
@@ -2611,13 +2611,13 @@ test "feuds end at once, though guilds are proposing again the treaties that a d
       for partner in [defender, attacker] { _ = ally.agree(:pact, partner) }
     }
 
-    _ = attacker.declare_slowly(
+    _ = attacker.hold_declaration(
       defender,
       10,
       at => allies[at].propose(:pact, attacker),
       () => {
-        expect realm.wolves.at_once(copy_a).surrender(1).end is :status(200)
-        expect realm.ravens.at_once(copy_a).offer_peace(2).end is :status(200)
+        expect realm.wolves.hasty().surrender(1).end is :status(200)
+        expect realm.ravens.hasty().offer_peace(2).end is :status(200)
       },
     )
 
@@ -2644,14 +2644,14 @@ fn Realm.drawn_in(self, name: Str, fate: Fate) -> Writer {
 // The guild reads and ends two feuds, and the game rules on one and replaces the guild's token.
 // None of that may wait.
 fn Party.carry_on(self, feuds: [Int], port: net.Port) {
-  hasty = @at_once(port)
+  leader = @hasty(port)
   for path in ["/my-guild", "/treaties", "/feuds/{feuds[0]}", "/feuds/{feuds[0]}/chronicle"] {
-    expect hasty.client.get(path).end is :status(200)
+    expect leader.client.get(path).end is :status(200)
   }
 
-  expect hasty.try_to_end(feuds[0]).all(reply => reply.end is :status(200))
-  expect at_once(game(), port).post("/feuds/{feuds[1]}/end", `{"winner":null}`).end is :status(200)
-  @oust_at_once(port)
+  expect leader.try_to_end(feuds[0]).all(reply => reply.end is :status(200))
+  expect rule_on(feuds[1], by: hasty(game(), port)).end is :status(200)
+  @oust_without_delay(port)
 }
 
 test "whatever the guilds in a declaration have sent, they can still read and end their feuds" {
@@ -2662,7 +2662,7 @@ test "whatever the guilds in a declaration have sent, they can still read and en
     // There are more of them than any line has places.
     most = turns.Line.all.map(line => line.at_once).max() else panic("there are lines")
     guilds = List.filled_by(most + 1, at => realm.drawn_in("Guild {at}", fate).through(port))
-    statuses = realm.otters.declare_slowly(
+    statuses = realm.otters.hold_declaration(
       realm.moles,
       guilds.size,
       at => guilds[at].send(write),
@@ -2681,12 +2681,12 @@ test "a feud ends at once, though a declaration is saying that a guild kept its 
   with_gates(realm => {
     _ = realm.start_feud()
     for party in [realm.wolves, realm.ravens] { _ = party.agree(:pact, realm.otters) }
-    _ = realm.moles.declare_slowly(
+    _ = realm.moles.hold_declaration(
       realm.otters,
       1,
       _ => anonymous().get("/feuds/1"),
       () => {
-        expect realm.ravens.at_once(copy_a).try_to_end(1).all(reply => reply.end is :status(200))
+        expect realm.ravens.hasty().try_to_end(1).all(reply => reply.end is :status(200))
       },
     )
 
@@ -2701,7 +2701,7 @@ test "a feud ends at once, though a declaration is waiting for a signing to comm
     (_, _, feud) = tasks.all(
       () => while_held(:signing, () => {
         wait(5s)
-        expect realm.ravens.at_once(copy_a).try_to_end(1).all(reply => reply.end is :status(200))
+        expect realm.ravens.hasty().try_to_end(1).all(reply => reply.end is :status(200))
       }),
       () => {
         wait(1s)
@@ -2720,17 +2720,17 @@ test "a feud ends at once, though a declaration is waiting for a signing to comm
 test "twenty updates to a guild that's declaring shut nobody else out" {
   with_gates(realm => {
     expect realm.bears.declare(realm.wolves).status() == 201
-    statuses = realm.ravens.declare_slowly(
+    statuses = realm.ravens.hold_declaration(
       realm.moles,
       20,
       _ => game().patch("/guilds/{realm.ravens.id}", `{"members":21}`),
       () => {
         for path in ["/feuds/1", "/feuds/1/chronicle"] {
-          expect at_once(anonymous(), copy_a).get(path).end is :status(200)
+          expect hasty(anonymous()).get(path).end is :status(200)
         }
 
-        expect realm.wolves.at_once(copy_a).surrender(1).end is :status(200)
-        realm.otters.oust_at_once(copy_a)
+        expect realm.wolves.hasty().surrender(1).end is :status(200)
+        realm.otters.oust_without_delay()
       },
     )
 
@@ -2751,7 +2751,7 @@ test "however much is sent to a guild that's declaring, everyone else carries on
   with_two_copies(realm => {
     (hares, stoats) = (writer("Hares").through(port), writer("Stoats"))
     own = LeaderWrite.all
-    statuses = hares.party.through(copy_a).declare_slowly(
+    statuses = hares.party.through(copy_a).hold_declaration(
       realm.moles,
       own.size + 60,
       at => {
@@ -2759,9 +2759,9 @@ test "however much is sent to a guild that's declaring, everyone else carries on
         write_to_guild(game().with_port(port), route, hares.party.id.zero_pad(at % 20))
       },
       () => {
-        hasty = at_once(game(), port)
-        expect write_to_guild(hasty, "PATCH /guilds/:id", "{realm.moles.id}").end is :status(200)
-        expect stoats.party.at_once(port).propose(:pact, hares.party).end is :status(201)
+        staff = hasty(game(), port)
+        expect write_to_guild(staff, "PATCH /guilds/:id", "{realm.moles.id}").end is :status(200)
+        expect stoats.party.hasty(port).propose(:pact, hares.party).end is :status(201)
         stoats.party.carry_on([stoats.feuds[0], hares.feuds[1]], port)
       },
     )
