@@ -1,6 +1,5 @@
 // These tests run the real server beside an empty database, on a simulated network and clock.
 import json
-import keys { FakeKeys }
 import net
 import random
 import sql
@@ -19,34 +18,15 @@ import ./chronicle
 import ./outcome
 import ./pledge { Kind, Pledge }
 import ./turns
+import ./scenes/helpers/replies {
+  chronicle_of, feuds_listed, last_entry, public_status, renouncer_in, sides_in, state_after,
+  state_of, status_and_code, story_of,
+}
+import ./scenes/helpers/stage {
+  admin_token, database_error, with_rows, with_rows_before, with_server,
+}
 
 with scenarios
-
-const admin_token: Str = "the game's token for tests"
-
-// The test database accepts any client, so its password is empty.
-with Keys, KeyChecks =
-  FakeKeys.with_keys([("DATABASE_URL", "".bytes), ("ADMIN_TOKEN", admin_token.bytes)])
-
-fn with_server(scene: fn()) { with_rows([], scene) }
-
-// The server starts on a database that's up to date, and that these statements have filled.
-fn with_rows(inserts: [Sql], scene: fn()) {
-  test_db.run(main, database.Migrations.steps, inserts: inserts, scene)
-}
-
-// Some of the migrations in database.stet, by name, each with how many come before it.
-table Migration        | position: Size {
-  feud_is_never_edited | 8
-  create_reserved_name | 18
-  add_feud_status      | 19
-  add_renounced_by     | 30
-}
-
-// The server starts on rows that were saved by the last build without this migration.
-fn with_rows_before(migration: Migration, inserts: [Sql], scene: fn()) {
-  test_db.run(main, database.Migrations.steps[..migration.position], inserts: inserts, scene)
-}
 
 fn with_token(name: Str, token: Str) -> TestClient {
   as_user(name).with_header("authorization", "Bearer {token}")
@@ -56,22 +36,22 @@ fn game() -> TestClient { with_token("game", admin_token) }
 
 // ## Starting up
 
-fn check_refuses_to_start(why: Str) {
+fn check_refuses_to_start(settings: Str, why: Str) {
   test_db.run(main, database.Migrations.steps, autostart: false, () => {
-    ended = scenarios.run_command("")
+    ended = scenarios.run_command(settings)
     expect ended.exit_code == 2 and ended.stderr.contains(why)
   })
 }
 
-test "the server doesn't start without the game's token"
-    with Keys, KeyChecks = FakeKeys.with_keys([("DATABASE_URL", "".bytes)]) {
-  check_refuses_to_start("ADMIN_TOKEN: it isn't set")
+test "the server doesn't start without the game's token" {
+  check_refuses_to_start("", "ADMIN_TOKEN: it isn't set")
 }
 
-test "the server doesn't start with a token of 15 bytes"
-    with Keys, KeyChecks =
-      FakeKeys.with_keys([("DATABASE_URL", "".bytes), ("ADMIN_TOKEN", "123456789012345".bytes)]) {
-  check_refuses_to_start("ADMIN_TOKEN: it's under 16 bytes, so it could be guessed")
+test "the server doesn't start with a token of 15 bytes" {
+  check_refuses_to_start(
+    "ADMIN_TOKEN=123456789012345",
+    "ADMIN_TOKEN: it's under 16 bytes, so it could be guessed",
+  )
 }
 
 // ## Guilds
@@ -539,10 +519,6 @@ fn Party.preview(self, defender: Party) -> Reply {
   @client.get("/preview?defender_id={defender.id}")
 }
 
-fn sides_in(reply: Reply) -> Text {
-  "{reply.json_at("attackers")} vs {reply.json_at("defenders")}"
-}
-
 test "a preview follows public treaties and the caller's own secret ones, and changes nothing" {
   with_server(() => {
     (ravens, wolves) = (found("Ravens", 20), found("Wolves"))
@@ -599,14 +575,6 @@ test "a treaty binds from when it's signed until it's renounced, and its age run
 
 fn Party.declare(self, defender: Party) -> Reply {
   @client.post("/feuds", json.object().put("defender_id", defender.id).finish())
-}
-
-fn chronicle_of(feud: Reply) -> Reply { anonymous().get("/feuds/{feud.int_at("id")}/chronicle") }
-
-// What anyone can see of a treaty.
-fn public_status(id: Str) -> Text {
-  reply = anonymous().get("/treaties/{id}")
-  if reply.status() == 404 { "hidden" } else { reply.text_at("status") }
 }
 
 test "a declaration triggers secret treaties, and reveals only those that its chronicle names" {
@@ -713,16 +681,6 @@ fn Realm.start_feud(self) -> Reply {
   feud
 }
 
-// The chronicle after its two opening entries, each with its round.
-fn story_of(feud: Reply) -> Text {
-  told = chronicle_of(feud)
-  List
-    .filled_by(told.int_at("items.size") - 2, at => {
-      "{told.int_at("items.{at + 2}.round")}: {told.text_at("items.{at + 2}.text")}"
-    })
-    .join("\n")
-}
-
 test "a guild that sits out a call and later joins the enemy broke its pact when it was called" {
   with_realm(realm => {
     refused = realm.otters.agree(:pact, realm.wolves)
@@ -822,18 +780,6 @@ test "those who join in one round are told in order of id, whichever side they j
 
 // ## Ending a feud
 
-// A feud's status, ending, winner and offer of peace. It has an `ended_at` just if it has ended.
-fn state_of(feud: Reply) -> Text {
-  expect (feud.json_at("ended_at") != "null") == (feud.text_at("status") == "ended")
-  fields = ["status", "ending", "winner", "peace_offered_by"]
-  fields.map(field => feud.json_at(field).replace(`"`, "")).join(" ")
-}
-
-fn feuds_listed(query: Str) -> List<Int> {
-  page = anonymous().get("/feuds?{query}")
-  List.filled_by(page.int_at("items.size"), at => page.int_at("items.{at}.id"))
-}
-
 test "a new feud is open, and is listed as such" {
   with_realm(realm => {
     _ = realm.wolves.agree(:pact, realm.otters)
@@ -853,15 +799,6 @@ fn Party.surrender(self, feud: Int) -> Reply { @client.post("/feuds/{feud}/surre
 
 fn rule_on(feud: Int, winner: Str = "null", by: TestClient = game()) -> Reply {
   by.post("/feuds/{feud}/end", "\{\"winner\":{winner}}")
-}
-
-fn status_and_code(reply: Reply) -> Text { "{reply.status()} {reply.text_at("code")}" }
-
-// The state that a write replied with, which has to be what anyone is now shown.
-fn state_after(write: Reply) -> Text {
-  expect write.status() == 200
-  expect anonymous().get("/feuds/{write.int_at("id")}").body == write.body
-  state_of(write)
 }
 
 test "a feud ends in peace when both original parties are offering it" {
@@ -1074,12 +1011,6 @@ test "of two guilds that declare on each other at once, and then surrender at on
 
 // ## Keeping sides
 
-// The last of the entries at this path, which is "items" in a chronicle and "chronicle" in a
-// preview.
-fn last_entry(reply: Reply, path: Str, field: Str) -> Text {
-  reply.json_at("{path}.{reply.int_at("{path}.size") - 1}.{field}").replace(`"`, "")
-}
-
 test "a guild stays out sooner than join an enemy, and its treaty is broken all the same" {
   with_realm(realm => {
     _ = realm.start_feud()
@@ -1211,11 +1142,6 @@ test "two feuds that are declared at once don't make two guilds both comrades an
 }
 
 // ## Who renounced a treaty
-
-// The treaty's `renounced_by` as JSON, or "" if that's left out.
-fn renouncer_in(treaty: Reply) -> Text {
-  if treaty.contains("renounced_by") { treaty.json_at("renounced_by") } else { "" }
-}
 
 test "a renounced treaty shows who renounced it, and no other treaty has that field" {
   with_realm(realm => {
@@ -2771,16 +2697,6 @@ test "however much is sent to a guild that's declaring, everyone else carries on
 }
 
 // ## The database's own rules
-
-// Why the database refuses a statement, or "" if it doesn't. The tests look for a rule's name in
-// it, so that a mistake in the statement, or some other rule, can't pass for that one.
-fn database_error(statement: sql.Statement) -> Text {
-  with db.Pool = db.new_pool(), db.Db = test_db.of_scene() {
-    db.transaction(tx => tx.execute(statement)) catch e { return "{e.detail()}" }
-  }
-
-  ""
-}
 
 test "the database itself refuses to rewrite history" {
   with_server(() => {
