@@ -8,9 +8,7 @@ import time
 import unicode
 import server/access_test { Customer }
 import server/db { Schema }
-import server/scenarios {
-  Reply, TestClient, anonymous, as_user, becomes_true, kill, set_peer, start, wait,
-}
+import server/scenarios { Reply, TestClient, anonymous, becomes_true, kill, set_peer, start, wait }
 import server/test_db
 import server/two_worlds
 import ./allegiance { Allegiances, OpenFeud }
@@ -18,6 +16,10 @@ import ./chronicle
 import ./outcome
 import ./pledge { Kind, Pledge }
 import ./turns
+import ./scenes/helpers/players {
+  Counts, Party, Realm, found, found_realm, game, issue_token, new_leader, outsiders, register,
+  rule_on, triangle, with_realm, with_token,
+}
 import ./scenes/helpers/replies {
   chronicle_of, feuds_listed, last_entry, public_status, renouncer_in, sides_in, state_after,
   state_of, status_and_code, story_of,
@@ -27,12 +29,6 @@ import ./scenes/helpers/stage {
 }
 
 with scenarios
-
-fn with_token(name: Str, token: Str) -> TestClient {
-  as_user(name).with_header("authorization", "Bearer {token}")
-}
-
-fn game() -> TestClient { with_token("game", admin_token) }
 
 // ## Starting up
 
@@ -55,10 +51,6 @@ test "the server doesn't start with a token of 15 bytes" {
 }
 
 // ## Guilds
-
-fn register(name: Str, members: Int = 10) -> Reply {
-  game().post("/guilds", json.object().put("name", name).put("members", members).finish())
-}
 
 test "the game registers guilds, each under a name of its own" {
   with_server(() => {
@@ -272,18 +264,6 @@ test "anyone can look guilds up, and only the game changes their size" {
   })
 }
 
-// A guild, and a client who is its leader.
-type Party { id: Int, client: TestClient }
-
-fn issue_token(id: Int, by: TestClient = game()) -> Reply { by.post("/guilds/{id}/token", "") }
-
-// The guild gets a new token, so any earlier leader is ousted.
-fn new_leader(id: Int) -> Party {
-  Party { id, client: with_token("leader {id}", issue_token(id).text_at("token")) }
-}
-
-fn found(name: Str, members: Int = 10) -> Party { new_leader(register(name, members).int_at("id")) }
-
 test "only the game hands out tokens, and a new token ends the last one" {
   with_server(() => {
     ravens = found("Ravens")
@@ -308,11 +288,6 @@ test "a leader who floods the server is slowed down, and others aren't" {
 }
 
 // ## Treaties
-
-fn Party.propose(self, kind: Kind, to: Party, is_secret: Bool = false) -> Reply {
-  body = json.object().put("kind", kind).put("recipient_id", to.id).put("is_secret", is_secret)
-  @client.post("/treaties", body.finish())
-}
 
 test "only its two parties see a proposal, and either can drop it" {
   with_server(() => {
@@ -359,15 +334,6 @@ test "an oath is only sworn to a larger guild" {
     expect ravens.propose(:oath, otters).text_at("code") == "liege_not_larger"
     expect ravens.propose(:oath, wolves).status() == 201
   })
-}
-
-fn Party.sign(self, id: Str) -> Reply { @client.post("/treaties/{id}/sign", "") }
-
-fn Party.renounce(self, id: Str) -> Reply { @client.post("/treaties/{id}/renounce", "") }
-
-// Proposes a treaty, has it signed, and returns its id.
-fn Party.agree(self, kind: Kind, to: Party, is_secret: Bool = false) -> Text {
-  to.sign(@propose(kind, to, is_secret).text_at("id")).text_at("id")
 }
 
 test "only the recipient signs a treaty, and either party can renounce it" {
@@ -515,10 +481,6 @@ test "a feud leaves proposals as they are, and signing one afterward doesn't cha
 
 // ## Previews
 
-fn Party.preview(self, defender: Party) -> Reply {
-  @client.get("/preview?defender_id={defender.id}")
-}
-
 test "a preview follows public treaties and the caller's own secret ones, and changes nothing" {
   with_server(() => {
     (ravens, wolves) = (found("Ravens", 20), found("Wolves"))
@@ -572,10 +534,6 @@ test "a treaty binds from when it's signed until it's renounced, and its age run
 }
 
 // ## Feuds
-
-fn Party.declare(self, defender: Party) -> Reply {
-  @client.post("/feuds", json.object().put("defender_id", defender.id).finish())
-}
 
 test "a declaration triggers secret treaties, and reveals only those that its chronicle names" {
   with_server(() => {
@@ -655,31 +613,6 @@ test "players can find the feuds that their guild fought in, and see the sides" 
 }
 
 // ## What a feud tells, and what it keeps secret
-
-// The guilds' ids are 1 to 5, in this order.
-type Realm { ravens: Party, wolves: Party, otters: Party, moles: Party, bears: Party }
-
-fn with_realm(scene: fn(Realm)) { with_server(() => scene(found_realm())) }
-
-fn found_realm() -> Realm {
-  Realm {
-    ravens: found("Ravens", 20),
-    wolves: found("Wolves", 20),
-    otters: found("Otters", 20),
-    moles: found("Moles", 20),
-    bears: found("Bears", 50),
-  }
-}
-
-// The Ravens declare a feud on the Wolves. Their preview and the saved feud have to agree with it.
-fn Realm.start_feud(self) -> Reply {
-  foreseen = @ravens.preview(@wolves)
-  feud = @ravens.declare(@wolves)
-  expect sides_in(feud) == sides_in(foreseen)
-  expect chronicle_of(feud).json_at("items") == foreseen.json_at("chronicle")
-  expect anonymous().get("/feuds/{feud.int_at("id")}").body == feud.body
-  feud
-}
 
 test "a guild that sits out a call and later joins the enemy broke its pact when it was called" {
   with_realm(realm => {
@@ -791,16 +724,6 @@ test "a new feud is open, and is listed as such" {
   })
 }
 
-fn Party.offer_peace(self, feud: Int) -> Reply { @client.post("/feuds/{feud}/peace", "") }
-
-fn Party.withdraw_offer(self, feud: Int) -> Reply { @client.delete("/feuds/{feud}/peace") }
-
-fn Party.surrender(self, feud: Int) -> Reply { @client.post("/feuds/{feud}/surrender", "") }
-
-fn rule_on(feud: Int, winner: Str = "null", by: TestClient = game()) -> Reply {
-  by.post("/feuds/{feud}/end", "\{\"winner\":{winner}}")
-}
-
 test "a feud ends in peace when both original parties are offering it" {
   with_realm(realm => {
     (ravens, wolves) = (realm.ravens, realm.wolves)
@@ -856,10 +779,6 @@ test "only the game rules on a feud, and it has to say who won, if anyone" {
     expect rule_on(1, `"Ravens"`).status() == 400 and rule_on(2).status() == 404
     expect state_after(rule_on(1, winner)) == "ended ruling {winner.replace(`"`, "")} null"
   })
-}
-
-fn Party.try_to_end(self, feud: Int) -> List<Reply> {
-  [@offer_peace(feud), @withdraw_offer(feud), @surrender(feud)]
 }
 
 test "nobody but its original parties can make peace in a feud, or surrender" {
@@ -1189,20 +1108,6 @@ test "a treaty that was renounced before `renounced_by` was saved doesn't say by
 }
 
 // ## A guild's record
-
-// In force, honored, broken and renounced.
-type Counts = (Int, Int, Int, Int)
-
-fn Party.record(self, reader: TestClient = anonymous()) -> Counts {
-  reply = reader.get("/guilds/{@id}/record")
-  expect reply.int_at("guild_id") == @id
-  (
-    reply.int_at("in_force"),
-    reply.int_at("honored"),
-    reply.int_at("broken"),
-    reply.int_at("renounced"),
-  )
-}
 
 test "a record counts the treaties in force, whoever proposed them, and no proposals" {
   with_realm(realm => {
@@ -1761,8 +1666,6 @@ test "an outsider can't tell that two guilds have a secret treaty, of any kind" 
   })
 }
 
-fn outsiders(leader: Party) -> List<TestClient> { [leader.client, game(), anonymous()] }
-
 fn record_paths(parties: [Party]) -> List<Text> {
   parties.map(party => "/guilds/{party.id}/record")
 }
@@ -1823,16 +1726,6 @@ test "an outsider can't tell of secret treaties that a feud's chronicle doesn't 
 }
 
 // ## Races and faults
-
-// Otters have a pact with each of the other two, so a feud between those breaks the newer one.
-type Triangle { ravens: Party, wolves: Party, otters: Party, older: Text, newer: Text }
-
-fn triangle() -> Triangle {
-  (ravens, wolves, otters) = (found("Ravens"), found("Wolves"), found("Otters"))
-  older = otters.agree(:pact, wolves, is_secret: true)
-  newer = otters.agree(:pact, ravens)
-  Triangle { ravens, wolves, otters, older, newer }
-}
 
 test "of two feuds declared at once, only one breaks a treaty" {
   with_server(() => {
@@ -1897,10 +1790,6 @@ test "whatever fails, a feud is saved whole or not at all, and a retry doesn't d
 }
 
 // ## Retries
-
-fn Party.with_key(self, key: Str) -> Party {
-  Party { ..self, client: @client.with_header("idempotency-key", key) }
-}
 
 test "a surrender that's sent again gets the same reply with its key, and is refused without it" {
   with_realm(realm => {
