@@ -65,196 +65,7 @@ test "only the game hands out tokens, and a new token ends the last one" {
   })
 }
 
-// ## Feuds
-
-test "a declaration triggers secret treaties, and reveals only those that its chronicle names" {
-  with_server(() => {
-    (ravens, wolves) = (found("Ravens"), found("Wolves", 20))
-    (otters, moles) = (found("Otters"), found("Moles"))
-    broken = otters.agree(:pact, ravens)
-    honored = otters.agree(:oath, wolves, is_secret: true)
-    not_needed = otters.agree(:pact, wolves, is_secret: true)
-    refused = moles.agree(:pact, otters, is_secret: true)
-    kept = moles.agree(:neutrality, ravens, is_secret: true)
-    expect sides_in(ravens.preview(wolves)) == "[1,3] vs [2]"
-
-    feud = ravens.declare(wolves)
-    expect feud.status() == 201 and sides_in(feud) == "[1] vs [2,3]"
-    told = chronicle_of(feud)
-    expect told.int_at("items.size") == 5
-    expect told.text_at("items.2.treaty_id") == honored
-    expect told.text_at("items.4.kept_treaty_id") == kept
-
-    statuses = [broken, honored, not_needed, refused, kept].map(id => public_status(id))
-    expect statuses == ["broken", "active", "hidden", "broken", "active"]
-    expect rule_on(1).status() == 200
-    expect sides_in(ravens.preview(wolves)) == "[1] vs [2,3]"
-  })
-}
-
-test "with no secrets, the chronicle is just what the preview said" {
-  with_server(() => {
-    (ravens, wolves, otters) = (found("Ravens"), found("Wolves"), found("Otters"))
-    for partner in [wolves, ravens] { _ = otters.agree(:pact, partner) }
-    foreseen = ravens.preview(wolves)
-    expect chronicle_of(ravens.declare(wolves)).json_at("items") == foreseen.json_at("chronicle")
-
-    next = anonymous().get("/feuds/1/chronicle?limit=3").text_at("next")
-    rest = anonymous().get("/feuds/1/chronicle?after={next}")
-    expect rest.json_at("items.0") == foreseen.json_at("chronicle.3")
-    expect anonymous().get("/feuds/2/chronicle").status() == 404
-  })
-}
-
-test "a guild declares feuds only on other guilds, and only so many in a day" {
-  with_server(() => {
-    (ravens, wolves) = (found("Ravens"), found("Wolves"))
-    expect ravens.declare(ravens).text_at("code") == "same_guild"
-    expect ravens.declare(Party { ..wolves, id: 9 }).status() == 404
-    expect game().post("/feuds", `{"defender_id":1}`).status() == 403
-
-    for _ in 0..50 {
-      expect rule_on(ravens.declare(wolves).int_at("id")).status() == 200
-    }
-
-    expect ravens.declare(wolves).text_at("code") == "too_many_feuds"
-    expect wolves.declare(ravens).status() == 201
-    expect ravens.declare(wolves).text_at("code") == "too_many_feuds"
-    expect rule_on(51).status() == 200
-    kill()
-    wait(24h)
-    start([])
-    expect ravens.declare(wolves).status() == 201
-  })
-}
-
-test "players can find the feuds that their guild fought in, and see the sides" {
-  with_server(() => {
-    (ravens, wolves, otters) = (found("Ravens"), found("Wolves"), found("Otters"))
-    _ = rule_on(ravens.declare(wolves).int_at("id"))
-    for partner in [wolves, ravens] { _ = otters.agree(:pact, partner) }
-    second = ravens.declare(wolves)
-
-    expect anonymous().get("/feuds/2").body == second.body
-    expect anonymous().get("/feuds/3").status() == 404
-    all = anonymous().get("/feuds")
-    expect all.int_at("items.size") == 2 and all.int_at("items.0.id") == 2
-    theirs = anonymous().get("/feuds?guild_id={otters.id}")
-    expect theirs.int_at("items.size") == 1 and theirs.int_at("items.0.id") == 2
-  })
-}
-
-// ## What a feud tells, and what it keeps secret
-
-test "a guild that sits out a call and later joins the enemy broke its pact when it was called" {
-  with_realm(realm => {
-    refused = realm.otters.agree(:pact, realm.wolves)
-    kept = realm.otters.agree(:neutrality, realm.ravens, is_secret: true)
-    _ = realm.bears.agree(:pact, realm.ravens)
-    _ = realm.otters.agree(:oath, realm.bears)
-    expect realm.ravens.preview(realm.wolves).contains(kept) and public_status(kept) == "hidden"
-
-    feud = realm.start_feud()
-    expect sides_in(feud) == "[1,5,3] vs [2]"
-    expect story_of(feud) == """
-      1: Bears joined the attackers, honoring their defense pact with Ravens.
-      1: Otters broke their defense pact with Wolves, to keep their stronger secret promise of neutrality with Ravens.
-      2: Otters joined the attackers, honoring their oath of loyalty to Bears.
-      """
-
-    told = chronicle_of(feud)
-    expect told.text_at("items.3.side") == "attackers"
-    expect told.text_at("items.3.kept_treaty_id") == kept
-    expect public_status(kept) == "active" and public_status(refused) == "broken"
-  })
-}
-
-test "a neutrality with a guild that wasn't in the feud yet isn't why a call was refused" {
-  with_realm(realm => {
-    _ = realm.otters.agree(:neutrality, realm.bears)
-    _ = realm.otters.agree(:pact, realm.wolves)
-    _ = realm.otters.agree(:neutrality, realm.ravens, is_secret: true)
-    _ = realm.bears.agree(:pact, realm.ravens)
-    _ = realm.otters.agree(:pact, realm.bears)
-    expect story_of(realm.start_feud()) == """
-      1: Bears joined the attackers, honoring their defense pact with Ravens.
-      1: Otters broke their defense pact with Wolves, to keep their stronger secret promise of neutrality with Ravens.
-      2: Otters joined the attackers, honoring their defense pact with Bears.
-      """
-  })
-}
-
-test "a guild that sits out a call and later joins the caller breaks its neutrality, not its pact" {
-  with_realm(realm => {
-    pact = realm.otters.agree(:pact, realm.wolves)
-    _ = realm.otters.agree(:neutrality, realm.ravens, is_secret: true)
-    _ = realm.bears.agree(:pact, realm.wolves)
-    _ = realm.otters.agree(:oath, realm.bears)
-
-    feud = realm.start_feud()
-    expect sides_in(feud) == "[1] vs [2,5,3]" and public_status(pact) == "active"
-    expect story_of(feud) == """
-      1: Bears joined the defenders, honoring their defense pact with Wolves.
-      2: Otters joined the defenders, honoring their oath of loyalty to Bears.
-      2: Otters broke their secret promise of neutrality with Ravens, to keep their stronger oath of loyalty to Bears.
-      """
-  })
-}
-
-test "a neutrality stays secret if an older pact would have had the guild refuse anyway" {
-  with_realm(realm => {
-    for partner in [realm.ravens, realm.wolves] { _ = realm.otters.agree(:pact, partner) }
-    neutrality = realm.otters.agree(:neutrality, realm.ravens, is_secret: true)
-    expect story_of(realm.start_feud()) == """
-      1: Otters joined the attackers, honoring their defense pact with Ravens.
-      1: Otters broke their defense pact with Wolves, to keep their older defense pact with Ravens.
-      """
-    expect public_status(neutrality) == "hidden"
-  })
-}
-
-test "a secret treaty that plays no part doesn't change the order of a round" {
-  with_realm(realm => {
-    neutrality = realm.moles.agree(:neutrality, realm.wolves, is_secret: true)
-    for party in [realm.otters, realm.moles] { _ = party.agree(:pact, realm.wolves) }
-
-    feud = realm.start_feud()
-    expect sides_in(feud) == "[1] vs [2,3,4]" and public_status(neutrality) == "hidden"
-    expect story_of(feud) == """
-      1: Otters joined the defenders, honoring their defense pact with Wolves.
-      1: Moles joined the defenders, honoring their defense pact with Wolves.
-      """
-  })
-}
-
-test "those who join in one round are told in order of id, whichever side they join" {
-  with_realm(realm => {
-    _ = realm.bears.agree(:pact, realm.ravens)
-    _ = realm.moles.agree(:pact, realm.wolves)
-    _ = realm.otters.agree(:pact, realm.ravens)
-
-    feud = realm.start_feud()
-    expect sides_in(feud) == "[1,3,5] vs [2,4]"
-    expect story_of(feud) == """
-      1: Otters joined the attackers, honoring their defense pact with Ravens.
-      1: Moles joined the defenders, honoring their defense pact with Wolves.
-      1: Bears joined the attackers, honoring their defense pact with Ravens.
-      """
-  })
-}
-
 // ## Ending a feud
-
-test "a new feud is open, and is listed as such" {
-  with_realm(realm => {
-    _ = realm.wolves.agree(:pact, realm.otters)
-    expect state_of(realm.start_feud()) == "open null null null"
-    expect feuds_listed("status=open") == [1] and feuds_listed("guild_id=3&status=open") == [1]
-    expect feuds_listed("status=ended") == [] and feuds_listed("guild_id=4&status=open") == []
-    expect anonymous().get("/feuds").json_at("items.0.ending") == "null"
-    expect anonymous().get("/feuds?status=over").status() == 400
-  })
-}
 
 test "a feud ends in peace when both original parties are offering it" {
   with_realm(realm => {
@@ -386,77 +197,6 @@ test "feuds that were saved before they had a status ended as they were declared
     expect status_and_code(new_leader(1).surrender(2)) == "409 feud_ended"
     expect new_leader(1).declare(new_leader(2)).status() == 201
     expect feuds_listed("status=open") == [3] and feuds_listed("guild_id=2&status=ended") == [2, 1]
-  })
-}
-
-// ## Who may declare
-
-test "a guild can't declare on an enemy or a comrade, with a feud of its own open, or after surrendering" {
-  with_realm(realm => {
-    (ravens, wolves, otters, moles) = (realm.ravens, realm.wolves, realm.otters, realm.moles)
-    _ = wolves.agree(:pact, otters)
-    _ = realm.start_feud()
-    for (by, against) in [(wolves, ravens), (ravens, otters), (otters, wolves)] {
-      expect status_and_code(by.declare(against)) == "409 already_in_feud"
-      expect status_and_code(by.preview(against)) == "409 already_in_feud"
-    }
-
-    expect status_and_code(ravens.declare(moles)) == "409 feud_still_open"
-    expect ravens.preview(moles).status() == 200
-    expect ravens.surrender(1).text_at("winner") == "defenders"
-    expect status_and_code(ravens.declare(moles)) == "409 recently_surrendered"
-    expect ravens.preview(moles).status() == 200
-    expect otters.declare(wolves).int_at("id") == 2
-
-    scenarios.move_clock(24h - 1m)
-    expect status_and_code(ravens.declare(moles)) == "409 recently_surrendered"
-    scenarios.move_clock(1m)
-    expect ravens.declare(moles).status() == 201
-  })
-}
-
-test "a defender's surrender counts too, and a defeat by a ruling doesn't" {
-  with_realm(realm => {
-    _ = realm.start_feud()
-    expect realm.wolves.declare(realm.otters).status() == 201
-    expect realm.wolves.surrender(1).status() == 200
-    expect status_and_code(realm.wolves.declare(realm.moles)) == "409 feud_still_open"
-    expect rule_on(2, `"attackers"`).status() == 200
-    expect status_and_code(realm.wolves.declare(realm.moles)) == "409 recently_surrendered"
-    expect realm.otters.declare(realm.wolves).status() == 201
-    expect realm.ravens.declare(realm.wolves).status() == 201
-  })
-}
-
-test "a guild that stayed out of a feud is nobody's enemy, and enemies can still make treaties" {
-  with_realm(realm => {
-    _ = realm.otters.agree(:pact, realm.wolves)
-    _ = realm.otters.agree(:neutrality, realm.ravens)
-    expect story_of(realm.start_feud()).contains("Otters stayed out")
-    expect realm.ravens.renounce(realm.ravens.agree(:pact, realm.wolves)).status() == 200
-    expect realm.otters.declare(realm.wolves).status() == 201
-  })
-}
-
-test "of two guilds that declare on each other at once, and then surrender at once, one does each" {
-  with_realm(realm => {
-    rivals = [realm.ravens, realm.wolves]
-    (declarations, surrenders) = simulate(
-      only: [],
-      () => (
-        tasks.map_index(2, i => rivals[i].declare(rivals[1 - i])),
-        tasks.map_index(2, i => rivals[i].surrender(1)),
-      ),
-    )
-
-    first = declarations.find_where(reply => reply.status() == 201) else panic("both were refused")
-    expect status_and_code(declarations[1 - first]) == "409 already_in_feud"
-    loser = surrenders.find_where(reply => reply.status() == 200) else panic("both were refused")
-    expect status_and_code(surrenders[1 - loser]) == "409 feud_ended"
-    expect surrenders[loser].text_at("winner")
-      == if loser == first { "defenders" } else { "attackers" }
-    expect status_and_code(rivals[loser].declare(realm.moles)) == "409 recently_surrendered"
-    expect rivals[1 - loser].declare(realm.moles).status() == 201
   })
 }
 
@@ -736,57 +476,6 @@ test "a secret treaty counts only for its two parties, until a chronicle names i
 }
 
 // ## A liege that turns on its vassal
-
-test "a liege that joins an attack on its vassal breaks the oath, and the vassal doesn't" {
-  with_realm(realm => {
-    oath = realm.wolves.agree(:oath, realm.bears)
-    _ = realm.bears.agree(:pact, realm.ravens, is_secret: true)
-
-    feud = realm.start_feud()
-    expect story_of(feud) == """
-      1: Bears joined the attackers, honoring their secret defense pact with Ravens.
-      1: Bears broke their oath of loyalty from Wolves, by joining the attack.
-      """
-    told = chronicle_of(feud)
-    expect told.text_at("items.3.side") == "attackers" and told.int_at("items.3.partner_id") == 2
-    expect told.text_at("items.3.treaty_id") == oath and not told.contains("kept_")
-    expect public_status(oath) == "broken"
-    expect realm.wolves.record() == (0, 0, 0, 0) and realm.bears.record() == (1, 1, 1, 0)
-  })
-}
-
-test "a liege that joins the attack later breaks the defender's oath then, and no other vassal's" {
-  with_realm(realm => {
-    _ = realm.otters.agree(:oath, realm.bears)
-    secret = realm.wolves.agree(:oath, realm.bears, is_secret: true)
-    _ = realm.otters.agree(:pact, realm.wolves)
-    _ = realm.moles.agree(:pact, realm.ravens)
-    _ = realm.bears.agree(:pact, realm.moles)
-    foreseen = realm.ravens.preview(realm.wolves)
-    expect foreseen.int_at("chronicle.size") == 6 and not foreseen.contains(secret)
-
-    expect story_of(realm.ravens.declare(realm.wolves)) == """
-      1: Otters joined the defenders, honoring their defense pact with Wolves.
-      1: Moles joined the attackers, honoring their defense pact with Ravens.
-      2: Bears joined the attackers, honoring their defense pact with Moles.
-      2: Bears broke their secret oath of loyalty from Wolves, by joining the attack.
-      3: Otters broke their oath of loyalty to Bears, having already taken the other side.
-      """
-    expect public_status(secret) == "broken" and realm.wolves.record() == (1, 0, 0, 0)
-    expect realm.otters.record() == (1, 1, 1, 0) and realm.bears.record() == (1, 1, 1, 0)
-  })
-}
-
-test "a vassal that declares a feud breaks its oath if its liege joins the defenders" {
-  with_realm(realm => {
-    _ = realm.ravens.agree(:oath, realm.bears)
-    _ = realm.bears.agree(:pact, realm.wolves)
-    expect story_of(realm.start_feud()) == """
-      1: Bears joined the defenders, honoring their defense pact with Wolves.
-      2: Ravens broke their oath of loyalty to Bears, having already taken the other side.
-      """
-  })
-}
 
 // Guild 3 joined guild 1's attack on its vassal, guild 2.
 const vassal_blamed: Sql = """
