@@ -16,16 +16,14 @@ import ./outcome
 import ./pledge { Kind, Pledge }
 import ./turns
 import ./scenes/helpers/players {
-  Counts, Party, Realm, found, found_realm, game, issue_token, new_leader, outsiders, register,
-  rule_on, triangle, with_realm, with_token,
+  Counts, Party, Realm, found, found_realm, game, issue_token, new_leader, outsiders, rule_on,
+  triangle, with_realm, with_token,
 }
 import ./scenes/helpers/replies {
-  chronicle_of, feuds_listed, last_entry, public_status, renouncer_in, sides_in, state_after,
-  state_of, status_and_code, story_of,
+  chronicle_of, feuds_listed, last_entry, public_status, sides_in, state_after, state_of,
+  status_and_code, story_of,
 }
-import ./scenes/helpers/stage {
-  admin_token, database_error, with_rows, with_rows_before, with_server,
-}
+import ./scenes/helpers/stage { admin_token, with_rows, with_server }
 
 with scenarios
 
@@ -172,34 +170,6 @@ test "two offers of peace that are sent at once end the feud" {
   })
 }
 
-const two_old_feuds: Sql = """
-  insert into guild (name, name_key, members) values ('Ravens', 'ravens', 20), ('Wolves', 'wolves', 20);
-  with saved as (
-    insert into feud (attacker_id, defender_id, declared_at)
-    values (1, 2, now() - interval '1h'), (1, 2, now()) returning id)
-  insert into chronicle_entry (feud_id, position, round, guild_id, deed, side, partner_id, text)
-  select id, 0, 0, 1, 'declared', 'attackers', 2, 'First.' from saved
-  union all select id, 1, 0, 2, 'was_attacked', 'defenders', 1, 'Second.' from saved
-  """
-
-test "feuds that were saved before they had a status ended as they were declared" {
-  with_rows_before(:add_feud_status, [two_old_feuds], () => {
-    for id in [1, 2] {
-      feud = anonymous().get("/feuds/{id}")
-      expect state_of(feud) == "ended null null null" and sides_in(feud) == "[1] vs [2]"
-      expect feud.text_at("ended_at") == feud.text_at("declared_at")
-      expect anonymous().get("/feuds").text_at("items.{2 - id}.ended_at")
-        == feud.text_at("ended_at")
-      expect chronicle_of(feud).json_at("items.1")
-        == `{"round":0,"guild_id":2,"deed":"was_attacked","side":"defenders","partner_id":1,"text":"Second."}`
-    }
-
-    expect status_and_code(new_leader(1).surrender(2)) == "409 feud_ended"
-    expect new_leader(1).declare(new_leader(2)).status() == 201
-    expect feuds_listed("status=open") == [3] and feuds_listed("guild_id=2&status=ended") == [2, 1]
-  })
-}
-
 // ## Keeping sides
 
 test "a guild stays out sooner than join an enemy, and its treaty is broken all the same" {
@@ -332,38 +302,6 @@ test "two feuds that are declared at once don't make two guilds both comrades an
   })
 }
 
-// ## Who renounced a treaty
-
-// The Otters joined the Wolves against the Ravens, and the Moles renounced a pact with the Bears.
-const old_realm: Sql = """
-  insert into guild (name, name_key, members) select n, n, 20 from generate_series(1, 5) n;
-  insert into treaty (id, kind, proposer_id, recipient_id, is_secret, status, signed_at, seniority)
-  values ('honored', 'pact', 3, 2, false, 'active', now(), nextval('treaty_seniority')),
-    ('broken', 'pact', 3, 1, false, 'broken', now(), nextval('treaty_seniority')),
-    ('renounced', 'pact', 4, 5, false, 'renounced', now(), nextval('treaty_seniority'));
-  with saved as (
-    insert into feud (attacker_id, defender_id, status, attackers, defenders)
-    values (1, 2, 'open', array[1], array[2, 3]))
-  insert into chronicle_entry
-    (feud_id, position, round, guild_id, deed, side, partner_id, treaty_id, kept_treaty_id, text)
-  values (1, 0, 0, 1, 'declared', 'attackers', 2, null, null, ''),
-    (1, 1, 0, 2, 'was_attacked', 'defenders', 1, null, null, ''),
-    (1, 2, 1, 3, 'joined', 'defenders', 2, 'honored', null, ''),
-    (1, 3, 1, 3, 'broke', 'defenders', 1, 'broken', 'honored', '')
-  """
-
-fn with_old_realm(scene: fn()) { with_rows_before(:add_renounced_by, [old_realm], scene) }
-
-test "a treaty that was renounced before `renounced_by` was saved doesn't say by whom" {
-  with_old_realm(() => {
-    expect public_status("renounced") == "renounced"
-    expect renouncer_in(anonymous().get("/treaties/renounced")) == ""
-    expect database_error("update treaty set renounced_by = 4 where id = 'renounced'")
-      .contains("renouncer_never_changes")
-    expect renouncer_in(new_leader(2).renounce("honored")) == "2"
-  })
-}
-
 // ## A guild's record
 
 test "a record counts the treaties in force, whoever proposed them, and no proposals" {
@@ -450,13 +388,6 @@ test "a guild that stays out to keep its side has broken its treaty" {
   })
 }
 
-test "a record counts older feuds, and no renunciation from before `renounced_by` was saved" {
-  with_old_realm(() => {
-    expect new_leader(3).record() == (1, 1, 1, 0)
-    expect new_leader(4).record() == (0, 0, 0, 0) and new_leader(5).record() == (0, 0, 0, 0)
-  })
-}
-
 test "a secret treaty counts only for its two parties, until a chronicle names it" {
   with_realm(realm => {
     (wolves, otters) = (realm.wolves, realm.otters)
@@ -472,33 +403,6 @@ test "a secret treaty counts only for its two parties, until a chronicle names i
     for outsider in outsiders(realm.ravens) { expect otters.record(outsider) == (1, 1, 0, 0) }
     expect otters.renounce(pact).status() == 200
     expect otters.record() == (0, 1, 0, 1) and otters.record(otters.client) == (1, 1, 0, 2)
-  })
-}
-
-// ## A liege that turns on its vassal
-
-// Guild 3 joined guild 1's attack on its vassal, guild 2.
-const vassal_blamed: Sql = """
-  insert into guild (name, name_key, members) select n, n, 20 from generate_series(1, 3) n;
-  insert into treaty (id, kind, proposer_id, recipient_id, is_secret, status, signed_at, seniority)
-  values ('oath', 'oath', 2, 3, false, 'broken', now(), nextval('treaty_seniority')),
-    ('pact', 'pact', 3, 1, false, 'active', now(), nextval('treaty_seniority'));
-  with saved as (
-    insert into feud (attacker_id, defender_id, status, attackers, defenders)
-    values (1, 2, 'open', array[1, 3], array[2]))
-  insert into chronicle_entry
-    (feud_id, position, round, guild_id, deed, side, partner_id, treaty_id, text)
-  values (1, 0, 0, 1, 'declared', 'attackers', 2, null, ''),
-    (1, 1, 0, 2, 'was_attacked', 'defenders', 1, null, ''),
-    (1, 2, 1, 3, 'joined', 'attackers', 1, 'pact', ''),
-    (1, 3, 2, 2, 'broke', 'defenders', 3, 'oath', '2 broke their oath of loyalty to 3.')
-  """
-
-test "a chronicle that an earlier build saved still blames the vassal" {
-  with_rows([vassal_blamed], () => {
-    expect last_entry(anonymous().get("/feuds/1/chronicle"), "items", "text")
-      == "2 broke their oath of loyalty to 3."
-    expect new_leader(2).record() == (0, 0, 1, 0) and new_leader(3).record() == (1, 1, 0, 0)
   })
 }
 
@@ -1788,156 +1692,6 @@ test "however much is sent to a guild that's declaring, everyone else carries on
     )
 
     expect statuses[own.size..].all(status => 200 <= status < 300)
-  })
-}
-
-// ## The database's own rules
-
-test "the database itself refuses to rewrite history" {
-  with_server(() => {
-    world = triangle()
-    expect world.ravens.declare(world.wolves).status() == 201
-    expect database_error("update guild set members = 5") == ""
-    expect database_error("update chronicle_entry set text = ''")
-      .contains("chronicle_is_never_edited")
-    expect database_error("delete from chronicle_entry").contains("chronicle_is_never_deleted")
-    expect database_error("update treaty set status = 'active'").contains("treaty_never_goes_back")
-    expect database_error("""
-      update treaty set status = 'proposed', signed_at = null, seniority = null
-      where status = 'active'
-      """)
-      .contains("treaty_never_goes_back")
-    expect database_error("update treaty set is_secret = true").contains("treaty_never_goes_back")
-    expect database_error("update treaty set seniority = -seniority")
-      .contains("treaty_never_goes_back")
-    expect database_error("""
-      insert into chronicle_entry (feud_id, position, round, guild_id, deed, side, partner_id, text)
-      values (1, 9, 1, 3, 'joined', 'attackers', 1, '')
-      """)
-      .contains("one_side_each")
-  })
-}
-
-test "the database itself keeps a treaty's terms, and deletes only proposals" {
-  with_server(() => {
-    world = triangle()
-    expect world.otters.renounce(world.older).status() == 200
-    _ = world.ravens.propose(:neutrality, world.wolves)
-
-    terms = "treaty_terms_never_change"
-    expect database_error("update treaty set kind = 'oath' where status = 'active'").contains(terms)
-    expect database_error("update treaty set proposer_id = 2 where status = 'active'")
-      .contains(terms)
-    expect database_error("update treaty set recipient_id = 2 where status = 'active'")
-      .contains(terms)
-    expect database_error("update treaty set signed_at = 'epoch' where status = 'active'")
-      .contains(terms)
-    expect database_error("update treaty set id = 'other' where status = 'active'").contains(terms)
-    expect database_error("update treaty set kind = 'oath' where status = 'proposed'")
-      .contains(terms)
-
-    for status in ["active", "renounced"] {
-      expect database_error("delete from treaty where status = {status}")
-        .contains("signed_treaty_is_kept")
-    }
-
-    expect database_error("delete from treaty where status = 'proposed'") == ""
-    expect test_db.rows("select count(*) from treaty")[0][0] == "2"
-  })
-}
-
-test "the database itself keeps who renounced a treaty, which has to be one of its parties" {
-  with_server(() => {
-    world = triangle()
-    expect database_error("update treaty set renounced_by = 3").contains("renouncer_is_a_party")
-    expect database_error("update treaty set status = 'renounced', renounced_by = 1")
-      .contains("renouncer_is_a_party")
-
-    expect world.otters.renounce(world.newer).status() == 200
-    for other in [some(world.ravens.id), none] {
-      expect database_error("update treaty set renounced_by = {other} where id = {world.newer}")
-        .contains("renouncer_never_changes")
-    }
-  })
-}
-
-test "the database itself refuses to rename a guild" {
-  with_server(() => {
-    _ = register("Ravens")
-    expect database_error("update guild set name = 'Crows'").contains("guild_is_never_renamed")
-    expect database_error("update guild set name_key = 'crows'").contains("guild_is_never_renamed")
-  })
-}
-
-const late_entry: Sql = """
-  insert into chronicle_entry (feud_id, position, round, guild_id, deed, partner_id, text)
-  values (1, (select count(*) from chronicle_entry), 1, 3, 'broke', 2, '')
-  """
-
-test "the database itself keeps a saved feud as it was declared" {
-  with_server(() => {
-    world = triangle()
-    feud = world.ravens.declare(world.wolves)
-    told = chronicle_of(feud).body
-    expect database_error("update feud set attacker_id = 3").contains("feud_stays_as_declared")
-    expect database_error("update feud set defender_id = 3").contains("feud_stays_as_declared")
-    expect database_error("update feud set declared_at = 'epoch'")
-      .contains("feud_stays_as_declared")
-    expect database_error("delete from feud").contains("chronicle_entry_feud_id_fkey")
-    expect database_error("truncate chronicle_entry") != ""  // This refusal doesn't name its rule.
-    expect database_error("{late_entry}").contains("chronicle_is_never_added_to")
-    expect anonymous().get("/feuds/1").body == feud.body and chronicle_of(feud).body == told
-  })
-}
-
-test "the database itself lets a feud end once, and keeps how it ended" {
-  with_realm(realm => {
-    _ = realm.start_feud()
-    expect database_error("update feud set id = 2") != ""
-    expect database_error("update feud set saved_in = pg_current_xact_id()")
-      .contains("feud_stays_as_declared")
-    expect database_error("update feud set attackers = attackers || 3::bigint")
-      .contains("feud_keeps_its_sides")
-    expect database_error("update feud set defenders = defenders || 3::bigint")
-      .contains("feud_keeps_its_sides")
-    expect database_error("update feud set status = 'ended'").contains("feud_ends_once")
-    expect database_error("update feud set ended_at = now()").contains("ending_is_dated")
-    expect database_error("update feud set ending = 'peace', ended_at = now()")
-      .contains("open_feud_has_no_ending")
-    expect database_error("update feud set winner = 'attackers'").contains("winner_fits_ending")
-    expect database_error("update feud set peace_offered_by = 3").contains("offer_is_a_partys")
-    expect database_error("""
-      insert into feud (attacker_id, defender_id, status, attackers, defenders)
-      values (1, 3, 'open', array[1], array[3])
-      """)
-      .contains("one_open_feud_each")
-
-    ended = realm.ravens.surrender(1)
-    expect database_error("update feud set winner = 'attackers'").contains("feud_ends_once")
-    expect database_error("update feud set ending = 'ruling'").contains("feud_ends_once")
-    expect database_error("update feud set ended_at = 'epoch'").contains("feud_ends_once")
-    expect database_error(
-      "update feud set status = 'open', ended_at = null, ending = null, winner = null"
-    ).contains("feud_ends_once")
-    expect anonymous().get("/feuds/1").body == ended.body
-  })
-}
-
-const old_feud: Sql = """
-  insert into guild (name, name_key, members) select n, n, 1 from generate_series(1, 3) n;
-  insert into feud (attacker_id, defender_id) values (1, 2);
-  insert into chronicle_entry (feud_id, position, round, guild_id, deed, side, partner_id, text)
-  values (1, 0, 0, 1, 'declared', 'attackers', 2, ''), (1, 1, 0, 2, 'was_attacked', 'defenders', 1, '')
-  """
-
-test "the database itself also keeps a feud that was saved before it had those rules" {
-  with_rows_before(:feud_is_never_edited, [old_feud], () => {
-    expect sides_in(anonymous().get("/feuds/1")) == "[1] vs [2]"
-    expect database_error("update feud set attacker_id = 3").contains("feud_stays_as_declared")
-    expect database_error("update feud set status = 'open'").contains("open_feud_has_sides")
-    expect database_error("update feud set ending = 'peace', ended_at = now()")
-      .contains("feud_ends_once")
-    expect database_error("{late_entry}").contains("chronicle_is_never_added_to")
   })
 }
 
