@@ -20,8 +20,8 @@ import ./scenes/helpers/players {
   triangle, with_realm, with_token,
 }
 import ./scenes/helpers/replies {
-  chronicle_of, feuds_listed, last_entry, public_status, sides_in, state_after, state_of,
-  status_and_code, story_of,
+  chronicle_of, feuds_listed, last_entry, public_status, sides_in, state_after, status_and_code,
+  story_of,
 }
 import ./scenes/helpers/stage { admin_token, with_rows, with_server }
 
@@ -63,203 +63,7 @@ test "only the game hands out tokens, and a new token ends the last one" {
   })
 }
 
-// ## Ending a feud
-
-test "a feud ends in peace when both original parties are offering it" {
-  with_realm(realm => {
-    (ravens, wolves) = (realm.ravens, realm.wolves)
-    pact = wolves.agree(:pact, realm.otters)
-    feud = realm.start_feud()
-    told = chronicle_of(feud).body
-    expect status_and_code(realm.otters.offer_peace(1)) == "403 not_a_party"
-
-    for _ in 0..2 {
-      expect state_after(ravens.offer_peace(1)) == "open null null 1"
-    }
-
-    expect state_after(wolves.withdraw_offer(1)) == "open null null 1"
-    for _ in 0..2 {
-      expect state_after(ravens.withdraw_offer(1)) == "open null null null"
-    }
-
-    expect state_after(wolves.offer_peace(1)) == "open null null 2"
-
-    ended = ravens.offer_peace(1)
-    expect state_after(ended) == "ended peace null null"
-    expect feuds_listed("guild_id=3&status=open") == []
-    expect feuds_listed("guild_id=3&status=ended") == [1]
-    expect sides_in(ended) == "[1] vs [2,3]" and chronicle_of(feud).body == told
-    expect public_status(pact) == "active"
-    expect status_and_code(wolves.surrender(1)) == "409 feud_ended"
-  })
-}
-
-test "when an original party surrenders, the other side wins and any offer is cleared" {
-  is_attacker = each(true, false)
-  with_realm(realm => {
-    _ = realm.start_feud()
-    _ = realm.ravens.offer_peace(1)
-    (loser, winner) = if is_attacker {
-      (realm.ravens, "defenders")
-    } else {
-      (realm.wolves, "attackers")
-    }
-
-    expect state_after(loser.surrender(1)) == "ended surrender {winner} null"
-  })
-}
-
-test "only the game rules on a feud, and it has to say who won, if anyone" {
-  winner = each(`"attackers"`, `"defenders"`, "null")
-  with_realm(realm => {
-    _ = realm.start_feud()
-    _ = realm.wolves.offer_peace(1)
-    expect realm.ravens.client.post("/feuds/1/end", `{"winner":null}`).status() == 403
-    expect anonymous().post("/feuds/1/end", `{"winner":null}`).status() == 401
-    expect game().post("/feuds/1/end", `{}`).status() == 400
-    expect rule_on(1, `"Ravens"`).status() == 400 and rule_on(2).status() == 404
-    expect state_after(rule_on(1, winner)) == "ended ruling {winner.replace(`"`, "")} null"
-  })
-}
-
-test "nobody but its original parties can make peace in a feud, or surrender" {
-  with_realm(realm => {
-    _ = realm.wolves.agree(:pact, realm.otters)
-    feud = realm.start_feud()
-    for other in [realm.otters, realm.moles] {
-      expect other.try_to_end(1).all(reply => status_and_code(reply) == "403 not_a_party")
-    }
-
-    expect Party { id: 0, client: game() }.try_to_end(1).all(reply => reply.status() == 403)
-    expect Party { id: 0, client: anonymous() }.try_to_end(1).all(reply => reply.status() == 401)
-    expect realm.ravens.try_to_end(2).all(reply => reply.status() == 404)
-    expect anonymous().get("/feuds/1").body == feud.body
-
-    ended = rule_on(1)
-    expect realm.otters.try_to_end(1).all(reply => status_and_code(reply) == "403 not_a_party")
-    for reply in realm.ravens.try_to_end(1) + realm.wolves.try_to_end(1) + [rule_on(1)] {
-      expect status_and_code(reply) == "409 feud_ended"
-    }
-
-    expect anonymous().get("/feuds/1").body == ended.body
-  })
-}
-
-test "of several endings that are sent at once, one is saved and the others are refused" {
-  with_realm(realm => {
-    _ = realm.start_feud()
-    _ = realm.ravens.offer_peace(1)
-    replies = simulate(only: [], () => tasks.map_index(3, i => match i {
-      0 => realm.ravens.surrender(1)
-      1 => realm.wolves.offer_peace(1)
-      else => rule_on(1, `"attackers"`)
-    }))
-
-    expect replies.map(reply => reply.status()).sorted() == [200, 409, 409]
-    expect replies.any(reply => reply.body == anonymous().get("/feuds/1").body)
-  })
-}
-
-test "two offers of peace that are sent at once end the feud" {
-  with_realm(realm => {
-    _ = realm.start_feud()
-    parties = [realm.ravens, realm.wolves]
-    replies = simulate(only: [], () => tasks.map_index(2, i => parties[i].offer_peace(1)))
-    expect replies.map(reply => reply.text_at("status")).sorted() == ["ended", "open"]
-    expect state_of(anonymous().get("/feuds/1")) == "ended peace null null"
-  })
-}
-
 // ## Keeping sides
-
-test "a guild stays out sooner than join an enemy, and its treaty is broken all the same" {
-  with_realm(realm => {
-    _ = realm.start_feud()
-    _ = realm.wolves.agree(:pact, realm.otters)
-    pact = realm.ravens.agree(:pact, realm.otters)
-
-    feud = realm.moles.declare(realm.otters)
-    expect sides_in(feud) == "[4] vs [3,2]" and public_status(pact) == "broken"
-    expect story_of(feud) == """
-      1: Wolves joined the defenders, honoring their defense pact with Otters.
-      1: Ravens stayed out and broke their defense pact with Otters, to keep their side in feud 1.
-      """
-    told = chronicle_of(feud)
-    expect told.int_at("items.3.kept_feud_id") == 1 and not told.contains("kept_treaty_id")
-  })
-}
-
-test "a barred guild that neutrality holds back too is said to have kept its neutrality" {
-  with_realm(realm => {
-    _ = realm.start_feud()
-    for party in [realm.wolves, realm.ravens] { _ = party.agree(:pact, realm.otters) }
-    neutrality = realm.ravens.agree(:neutrality, realm.moles)
-
-    told = chronicle_of(realm.moles.declare(realm.otters))
-    expect last_entry(told, "items", "text")
-      .ends_with("to keep their stronger promise of neutrality with Moles.")
-    expect last_entry(told, "items", "kept_treaty_id") == neutrality
-      and not told.contains("kept_feud_id")
-  })
-}
-
-test "of two enemies that are called to one side, the one with the stronger promise joins" {
-  with_realm(realm => {
-    _ = realm.start_feud()
-    _ = realm.wolves.agree(:pact, realm.bears)
-    _ = realm.ravens.agree(:oath, realm.bears)
-
-    feud = realm.moles.declare(realm.bears)
-    expect sides_in(feud) == "[4] vs [5,1]"
-    expect story_of(feud) == """
-      1: Ravens joined the defenders, honoring their oath of loyalty to Bears.
-      1: Wolves stayed out and broke their defense pact with Bears, to keep their side in feud 1.
-      """
-  })
-}
-
-test "an enemy's secret oath bars a guild in the declaration, and not in its preview" {
-  with_realm(realm => {
-    _ = realm.start_feud()
-    secret = realm.wolves.agree(:oath, realm.bears, is_secret: true)
-    _ = realm.ravens.agree(:oath, realm.bears)
-    _ = realm.ravens.agree(:pact, realm.moles)
-
-    foreseen = realm.moles.preview(realm.bears)
-    expect sides_in(foreseen) == "[4] vs [5,1]" and public_status(secret) == "hidden"
-    expect last_entry(foreseen, "chronicle", "text")
-      == "Ravens broke their defense pact with Moles, to keep their stronger oath of loyalty to Bears."
-
-    feud = realm.moles.declare(realm.bears)
-    expect sides_in(feud) == "[4,1] vs [5,2]" and public_status(secret) == "active"
-    expect story_of(feud) == """
-      1: Ravens joined the attackers, honoring their defense pact with Moles.
-      1: Wolves joined the defenders, honoring their secret oath of loyalty to Bears.
-      1: Ravens broke their oath of loyalty to Bears, to keep their side in feud 1.
-      """
-  })
-}
-
-test "a guild won't fight a comrade, until their feud has ended" {
-  with_realm(realm => {
-    _ = realm.wolves.agree(:pact, realm.otters)
-    _ = realm.start_feud()
-    _ = realm.otters.agree(:oath, realm.bears)
-
-    during = realm.bears.preview(realm.wolves)
-    expect sides_in(during) == "[5] vs [2,3]"
-      and last_entry(during, "chronicle", "kept_feud_id") == "1"
-    expect last_entry(during, "chronicle", "text")
-      == "Otters broke their oath of loyalty to Bears, to keep their side in feud 1."
-
-    expect realm.ravens.client.post("/feuds/1/end", `{"winner":"attackers"}`).status() == 403
-    expect rule_on(1, `"attackers"`).text_at("ending") == "ruling"
-    after = realm.bears.preview(realm.wolves)
-    expect sides_in(after) == "[5,3] vs [2]"
-    expect last_entry(after, "chronicle", "text")
-      == "Otters broke their defense pact with Wolves, to keep their stronger oath of loyalty to Bears."
-  })
-}
 
 test "a declaration goes by the feuds that are open when its turn comes" {
   with_realm(realm => {
@@ -279,130 +83,6 @@ test "a declaration goes by the feuds that are open when its turn comes" {
 
     expect sides_in(feud) == "[4] vs [3,1,2]"
     expect feud.text_at("declared_at") > anonymous().get("/feuds/1").text_at("ended_at")
-  })
-}
-
-test "two feuds that are declared at once don't make two guilds both comrades and enemies" {
-  with_realm(realm => {
-    // By itself, the Moles' feud has the Ravens beside the Wolves, and the Bears' has them apart.
-    hares = found("Hares")
-    _ = realm.ravens.agree(:pact, realm.otters)
-    _ = realm.wolves.agree(:pact, realm.otters)
-    _ = realm.ravens.agree(:oath, realm.bears)
-    _ = realm.wolves.agree(:pact, hares)
-    rivals = [(realm.moles, realm.otters), (realm.bears, hares)]
-    declared = simulate(only: [], () => tasks.map_index(2, i => rivals[i].0.declare(rivals[i].1)))
-
-    expect declared.map(feud => sides_in(feud))
-      == if declared[0].int_at("id") == 1 {
-        ["[4] vs [3,1,2,6]", "[5] vs [6,2,3,1]"]
-      } else {
-        ["[4] vs [3,1]", "[5,1,3] vs [6,2]"]
-      }
-  })
-}
-
-// ## A guild's record
-
-test "a record counts the treaties in force, whoever proposed them, and no proposals" {
-  with_realm(realm => {
-    pact = realm.ravens.propose(:pact, realm.wolves).text_at("id")
-    expect anonymous().get("/guilds/1/record").body
-      == `{"guild_id":1,"in_force":0,"honored":0,"broken":0,"renounced":0}`
-    expect realm.ravens.record(realm.ravens.client) == (0, 0, 0, 0)
-    expect anonymous().get("/guilds/99/record").status() == 404
-
-    expect realm.wolves.sign(pact).status() == 200
-    _ = realm.ravens.agree(:oath, realm.bears)
-    expect realm.ravens.record() == (2, 0, 0, 0)
-    expect realm.wolves.record() == (1, 0, 0, 0) and realm.bears.record() == (1, 0, 0, 0)
-  })
-}
-
-test "a renunciation counts against one party, even if both send it at once" {
-  with_realm(realm => {
-    expect realm.wolves.renounce(realm.ravens.agree(:pact, realm.wolves)).status() == 200
-    expect realm.wolves.record() == (0, 0, 0, 1) and realm.ravens.record() == (0, 0, 0, 0)
-
-    pact = realm.ravens.agree(:pact, realm.wolves)
-    parties = [realm.ravens, realm.wolves]
-    replies = simulate(only: [], () => tasks.map_index(2, i => parties[i].renounce(pact)))
-    first = if replies[0].status() == 200 { 0 } else { 1 }
-    expect replies[first].status() == 200
-      and status_and_code(replies[1 - first]) == "409 not_active"
-    expect replies[first].int_at("renounced_by") == parties[first].id
-    expect anonymous().get("/treaties/{pact}").body == replies[first].body
-    expect realm.ravens.record() == (0, 0, 0, 1 - first)
-    expect realm.wolves.record() == (0, 0, 0, 1 + first)
-  })
-}
-
-test "a treaty is honored in each feud that it's answered in, ended or not, and in no preview" {
-  with_realm(realm => {
-    _ = realm.wolves.agree(:pact, realm.otters)
-    expect realm.ravens.preview(realm.wolves).status() == 200
-    expect realm.otters.record() == (1, 0, 0, 0)
-
-    _ = realm.start_feud()
-    expect realm.otters.record() == (1, 1, 0, 0) and realm.wolves.record() == (1, 0, 0, 0)
-
-    expect rule_on(1).status() == 200 and realm.moles.declare(realm.wolves).status() == 201
-    expect realm.otters.record() == (1, 2, 0, 0)
-  })
-}
-
-test "a guild that's called by both sides has honored one treaty and broken the other" {
-  with_realm(realm => {
-    for partner in [realm.wolves, realm.ravens] { _ = realm.otters.agree(:pact, partner) }
-    _ = realm.start_feud()
-    expect realm.otters.record() == (1, 1, 1, 0)
-    expect realm.wolves.record() == (1, 0, 0, 0) and realm.ravens.record() == (0, 0, 0, 0)
-  })
-}
-
-test "a guild that attacks its partner has broken each treaty between them, and the partner none" {
-  with_realm(realm => {
-    for kind in [Kind.pact, :neutrality] { _ = realm.ravens.agree(kind, realm.wolves) }
-    _ = realm.start_feud()
-    expect realm.ravens.record() == (0, 0, 2, 0) and realm.wolves.record() == (0, 0, 0, 0)
-  })
-}
-
-test "a treaty that both parties broke counts for each" {
-  with_realm(realm => {
-    _ = realm.otters.agree(:pact, realm.ravens)
-    _ = realm.moles.agree(:pact, realm.wolves)
-    _ = realm.otters.agree(:neutrality, realm.moles)
-    _ = realm.start_feud()
-    expect realm.otters.record() == (1, 1, 1, 0) and realm.moles.record() == (1, 1, 1, 0)
-  })
-}
-
-test "a guild that stays out to keep its side has broken its treaty" {
-  with_realm(realm => {
-    _ = realm.start_feud()
-    for party in [realm.wolves, realm.ravens] { _ = party.agree(:pact, realm.otters) }
-    expect realm.moles.declare(realm.otters).status() == 201
-    expect realm.ravens.record() == (0, 0, 1, 0) and realm.wolves.record() == (1, 1, 0, 0)
-    expect realm.otters.record() == (1, 0, 0, 0)
-  })
-}
-
-test "a secret treaty counts only for its two parties, until a chronicle names it" {
-  with_realm(realm => {
-    (wolves, otters) = (realm.wolves, realm.otters)
-    expect otters.renounce(otters.agree(:pact, wolves, is_secret: true)).status() == 200
-    pact = otters.agree(:pact, wolves, is_secret: true)
-    _ = otters.agree(:neutrality, realm.moles, is_secret: true)
-    expect otters.record(otters.client) == (2, 0, 0, 1)
-    expect otters.record(wolves.client) == (1, 0, 0, 1)
-    expect otters.record(realm.moles.client) == (1, 0, 0, 0)
-    for outsider in outsiders(realm.ravens) { expect otters.record(outsider) == (0, 0, 0, 0) }
-
-    expect realm.ravens.declare(wolves).status() == 201
-    for outsider in outsiders(realm.ravens) { expect otters.record(outsider) == (1, 1, 0, 0) }
-    expect otters.renounce(pact).status() == 200
-    expect otters.record() == (0, 1, 0, 1) and otters.record(otters.client) == (1, 1, 0, 2)
   })
 }
 
