@@ -1,8 +1,6 @@
 // These tests run the real server beside an empty database, on a simulated network and clock.
 import net
-import sql
 import tasks
-import time
 import server/access_test { Customer }
 import server/db { Schema }
 import server/scenarios { Reply, TestClient, anonymous, becomes_true, kill, set_peer, start, wait }
@@ -10,14 +8,17 @@ import server/test_db
 import server/two_worlds
 import ./pledge { Kind }
 import ./turns
+import ./scenes/helpers/holds {
+  hold_declaration, slow_the_database, while_held, with_gates, with_locks_of, with_two_copies,
+}
 import ./scenes/helpers/players {
-  Party, Realm, found, found_realm, game, issue_token, new_leader, outsiders, rule_on, triangle,
-  with_realm, with_token,
+  Party, Realm, copy_a, copy_b, found, game, hasty, issue_token, new_leader, outsiders, rule_on,
+  triangle, with_realm, with_token,
 }
 import ./scenes/helpers/replies {
-  chronicle_of, feuds_listed, last_entry, public_status, sides_in, status_and_code, story_of,
+  chronicle_of, feuds_listed, last_entry, public_status, sides_in, status_and_code,
 }
-import ./scenes/helpers/stage { admin_token, with_rows, with_server }
+import ./scenes/helpers/stage { admin_token, with_server }
 
 with scenarios
 
@@ -54,29 +55,6 @@ test "only the game hands out tokens, and a new token ends the last one" {
     expect issue_token(2).status() == 404
     expect issue_token(1).status() == 201
     expect ravens.client.get("/my-guild").status() == 401
-  })
-}
-
-// ## Keeping sides
-
-test "a declaration goes by the feuds that are open when its turn comes" {
-  with_realm(realm => {
-    _ = realm.start_feud()
-    for party in [realm.wolves, realm.ravens] { _ = party.agree(:pact, realm.otters) }
-    turn: sql.Statement = "select pg_advisory_xact_lock(hashtext(current_schema() || '.treaty'))"
-    (feud, _) = tasks.all(
-      () => {
-        wait(1s)
-        realm.moles.declare(realm.otters)
-      },
-      () => with_locks_of(turn, () => {
-        wait(5s)
-        expect realm.ravens.surrender(1).status() == 200
-      }),
-    )
-
-    expect sides_in(feud) == "[4] vs [3,1,2]"
-    expect feud.text_at("declared_at") > anonymous().get("/feuds/1").text_at("ended_at")
   })
 }
 
@@ -259,80 +237,6 @@ test "asking for a token again with the same key issues a new one, and ends the 
     expect replies.map(reply => reply.status()) == [201, 201]
     leaders = replies.map(reply => with_token("Ravens", reply.text_at("token")))
     expect leaders.map(leader => leader.get("/my-guild").status()) == [401, 200]
-  })
-}
-
-// ## A feud's date
-
-// Lets a test hold a real write just before it commits, when it has taken its date and all its
-// locks. See `while_held`.
-const gates: Sql = """
-  create function wait_at_gate() returns trigger language plpgsql as $$
-  begin
-    perform pg_advisory_xact_lock_shared(hashtext(tg_argv[0]));
-    return null;
-  end $$;
-  create constraint trigger declaration after insert on feud initially deferred
-    for each row execute function wait_at_gate('declaration');
-  create constraint trigger ending after update on feud initially deferred
-    for each row execute function wait_at_gate('ending');
-  create constraint trigger signing after update on treaty initially deferred
-    for each row when (old.status = 'proposed') execute function wait_at_gate('signing')
-  """
-
-type Gate = declaration | ending | signing
-
-fn with_gates(scene: fn(Realm)) { with_rows([gates], () => scene(found_realm())) }
-
-// No write of this kind can commit while `f` runs.
-fn while_held(gate: Gate, f: fn()) {
-  with_locks_of("select pg_advisory_xact_lock(hashtext({gate.name}))", f)
-}
-
-fn date_in(reply: Reply, field: Str) -> Moment {
-  time.parse(reply.text_at(field)) else panic("it isn't a date")
-}
-
-// Each has a date that players can compare with a feud's.
-type DatedChange = signing | peace | surrender | ruling
-
-// Makes the change, and returns its date.
-fn Realm.make(self, change: DatedChange, proposal: Str) -> Moment {
-  match change {
-    :signing => date_in(@bears.sign(proposal), "signed_at")
-    :peace => date_in(@wolves.offer_peace(1), "ended_at")
-    :surrender => date_in(@wolves.surrender(1), "ended_at")
-    :ruling => date_in(rule_on(1), "ended_at")
-  }
-}
-
-test "a feud goes by just the changes that are dated before it, however late they commit" {
-  set_time_limit(120s)
-  (change, held_for, step) = (each(DatedChange.all), each(0s, 10s), each(0..=12))
-  with_gates(realm => {
-    expect realm.ravens.offer_peace(realm.start_feud().int_at("id")).status() == 200
-    for party in [realm.ravens, realm.wolves] { _ = party.agree(:pact, realm.otters) }
-    proposal = realm.otters.propose(:pact, realm.bears).text_at("id")
-
-    set_peer("sql", :slow(100ms))
-    (_, feud, changed_at) = tasks.all(
-      () => while_held(if change == :signing { :signing } else { :ending }, () => wait(held_for)),
-      () => {
-        wait(2s)
-        realm.moles.declare(realm.otters)
-      },
-      () => {
-        wait(1.5s + 150ms * step)
-        realm.make(change, proposal)
-      },
-    )
-
-    // The Bears come once they've signed, and the Wolves once they're no longer the Ravens'
-    // enemies.
-    helper = if change == :signing { "Bears" } else { "Wolves" }
-    is_earlier = changed_at < date_in(feud, "declared_at")
-    expect story_of(feud).contains("{helper} joined") == is_earlier
-    if step is 0 | 12 { expect is_earlier == (step == 0) }
   })
 }
 
@@ -569,9 +473,6 @@ test "a leader who reads while their token is replaced gets all of their treatie
 
 // ## A busy realm
 
-// A declaration takes about a quarter of a minute on this database, as it does in a large world.
-fn slow_the_database() { set_peer("sql", :slow(1.5s)) }
-
 test "a slow declaration is saved, though guilds keep renouncing pacts that it would break" {
   set_time_limit(120s)
   with_server(() => {
@@ -625,18 +526,6 @@ test "no kind of write by the guilds in a feud sets its declaration back, or fai
     expect among_others < alone * 3 / 2
     expect statuses.all(status => 200 <= status < 300)
   })
-}
-
-// Keeps the statement's locks while `f` runs, as a long declaration would.
-fn with_locks_of(statement: sql.Statement, f: fn()) {
-  var connection = test_db.of_scene()
-  connection.idle_transaction_timeout = none
-  with db.Pool = db.new_pool(), db.Db = connection {
-    db.transaction_no_retry(tx => {
-      _ = tx.execute_and_count(statement)
-      f()
-    })
-  }
 }
 
 // A chronicle has to be read at once, even while these requests are held up. Returns their
@@ -733,63 +622,9 @@ test "none of the game's writes waits for a feud that only names the guild" {
   })
 }
 
-fn Party.patient(self) -> Party { Party { ..self, client: @client.with_timeout(10m) } }
-
 // ## During another guild's declaration
 
-// The ports of two copies of the server, which share the database.
-const copy_a: net.Port = 8090
-const copy_b: net.Port = 8200
-
-fn with_two_copies(scene: fn(Realm)) {
-  with_gates(realm => {
-    scenarios.main_host().start_service("PORT={copy_b} DATABASE_URL={test_db.url}")
-    scene(realm)
-  })
-}
-
-// A client for requests that mustn't wait. It gives up if one does, so test a reply's `end`.
-fn hasty(client: TestClient, port: net.Port = copy_a, limit: Duration = 1s) -> TestClient {
-  client.with_port(port).with_timeout(limit)
-}
-
-fn Party.hasty(self, port: net.Port = copy_a, limit: Duration = 1s) -> Party {
-  Party { ..self, client: hasty(@client, port, limit) }
-}
-
-fn Party.through(self, port: net.Port) -> Party {
-  Party { ..self, client: @client.with_port(port) }
-}
-
 fn Writer.through(self, port: net.Port) -> Writer { Writer { ..self, party: @party.through(port) } }
-
-// This guild declares a feud through copy A, which is held just before it commits. Meanwhile the
-// requests are sent, and a little later `meanwhile` runs. Returns the requests' statuses.
-fn Party.hold_declaration(
-  self,
-  defender: Party,
-  count: Int,
-  request: concurrent fn(Int) -> Reply,
-  meanwhile: fn(),
-) -> List<Int> {
-  (_, feud, statuses) = tasks.all(
-    () => while_held(:declaration, () => {
-      wait(10s)
-      meanwhile()
-    }),
-    () => {
-      wait(1s)
-      @declare(defender)
-    },
-    () => {
-      wait(3s)
-      tasks.map_index(count, i => request(i).status())
-    },
-  )
-
-  expect feud.status() == 201
-  statuses
-}
 
 fn Party.oust_without_delay(self, port: net.Port = copy_a) {
   expect issue_token(@id, by: hasty(game(), port)).end is :status(201)
@@ -801,7 +636,8 @@ test "an ousted leader's declaration or renunciation that's waiting on another c
   with_two_copies(realm => {
     ravens = realm.ravens.through(copy_b)
     pact = ravens.agree(:pact, realm.bears)
-    statuses = realm.otters.hold_declaration(
+    statuses = hold_declaration(
+      realm.otters,
       realm.moles,
       1,
       _ => if is_declaration { ravens.declare(realm.wolves) } else { ravens.renounce(pact) },
@@ -819,7 +655,8 @@ test "whatever a leader has sent to whichever copy, their token is replaced at o
   with_two_copies(realm => {
     hares = writer("Hares").through(sent_to)
     var when_ousted = List<scenarios.StoredRow>()
-    statuses = realm.otters.hold_declaration(
+    statuses = hold_declaration(
+      realm.otters,
       realm.moles,
       1,
       _ => hares.send(write),
@@ -839,7 +676,8 @@ test "a guild surrenders at once, though its renunciation is waiting for a decla
   with_two_copies(realm => {
     expect realm.bears.declare(realm.wolves).status() == 201
     pact = realm.wolves.agree(:pact, realm.otters)
-    statuses = realm.ravens.hold_declaration(
+    statuses = hold_declaration(
+      realm.ravens,
       realm.moles,
       1,
       _ => realm.wolves.through(copy_b).renounce(pact),
@@ -863,7 +701,8 @@ test "feuds end at once, though guilds are proposing again the treaties that a d
       for partner in [defender, attacker] { _ = ally.agree(:pact, partner) }
     }
 
-    _ = attacker.hold_declaration(
+    _ = hold_declaration(
+      attacker,
       defender,
       10,
       at => allies[at].propose(:pact, attacker),
@@ -914,7 +753,8 @@ test "whatever the guilds in a declaration have sent, they can still read and en
     // There are more of them than any line has places.
     most = turns.Line.all.map(line => line.at_once).max() else panic("there are lines")
     guilds = List.filled_by(most + 1, at => realm.drawn_in("Guild {at}", fate).through(port))
-    statuses = realm.otters.hold_declaration(
+    statuses = hold_declaration(
+      realm.otters,
       realm.moles,
       guilds.size,
       at => guilds[at].send(write),
@@ -933,7 +773,8 @@ test "a feud ends at once, though a declaration is saying that a guild kept its 
   with_gates(realm => {
     _ = realm.start_feud()
     for party in [realm.wolves, realm.ravens] { _ = party.agree(:pact, realm.otters) }
-    _ = realm.moles.hold_declaration(
+    _ = hold_declaration(
+      realm.moles,
       realm.otters,
       1,
       _ => anonymous().get("/feuds/1"),
@@ -972,7 +813,8 @@ test "a feud ends at once, though a declaration is waiting for a signing to comm
 test "twenty updates to a guild that's declaring shut nobody else out" {
   with_gates(realm => {
     expect realm.bears.declare(realm.wolves).status() == 201
-    statuses = realm.ravens.hold_declaration(
+    statuses = hold_declaration(
+      realm.ravens,
       realm.moles,
       20,
       _ => game().patch("/guilds/{realm.ravens.id}", `{"members":21}`),
@@ -1003,7 +845,8 @@ test "however much is sent to a guild that's declaring, everyone else carries on
   with_two_copies(realm => {
     (hares, stoats) = (writer("Hares").through(port), writer("Stoats"))
     own = LeaderWrite.all
-    statuses = hares.party.through(copy_a).hold_declaration(
+    statuses = hold_declaration(
+      hares.party.through(copy_a),
       realm.moles,
       own.size + 60,
       at => {

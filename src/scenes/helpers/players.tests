@@ -1,5 +1,6 @@
 // The game and the guilds' leaders, as clients of the server, and the requests that they send.
 import json
+import net
 import server/scenarios { Reply, TestClient, anonymous, as_user }
 import /src/pledge { Kind }
 import ./replies { chronicle_of, sides_in }
@@ -88,6 +89,28 @@ pub fn Party.record(self, reader: TestClient = anonymous()) -> Counts {
     reply.int_at("renounced"),
   )
 }
+
+// ## Where a request goes, and how long it waits
+
+// The ports of two copies of the server, which share the database.
+pub const copy_a: net.Port = 8090
+pub const copy_b: net.Port = 8200
+
+pub fn Party.through(self, port: net.Port) -> Party {
+  Party { ..self, client: @client.with_port(port) }
+}
+
+// A client for requests that mustn't wait. It gives up if one does, so test a reply's `end`.
+pub fn hasty(client: TestClient, port: net.Port = copy_a, limit: Duration = 1s) -> TestClient {
+  client.with_port(port).with_timeout(limit)
+}
+
+pub fn Party.hasty(self, port: net.Port = copy_a, limit: Duration = 1s) -> Party {
+  Party { ..self, client: hasty(@client, port, limit) }
+}
+
+// A leader whose requests may wait for a declaration.
+pub fn Party.patient(self) -> Party { Party { ..self, client: @client.with_timeout(10m) } }
 
 // ## Guilds that scenes start from
 
