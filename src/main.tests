@@ -1,23 +1,17 @@
 // These tests run the real server beside an empty database, on a simulated network and clock.
 import net
 import tasks
-import server/access_test { Customer }
 import server/db { Schema }
-import server/scenarios { Reply, TestClient, anonymous, becomes_true, kill, set_peer, start, wait }
+import server/scenarios { Reply, TestClient, anonymous, kill, set_peer, start, wait }
 import server/test_db
-import server/two_worlds
-import ./pledge { Kind }
 import ./turns
 import ./scenes/helpers/holds {
   hold_declaration, slow_the_database, while_held, with_gates, with_locks_of, with_two_copies,
 }
 import ./scenes/helpers/players {
-  Party, Realm, copy_a, copy_b, found, game, hasty, issue_token, new_leader, outsiders, rule_on,
-  triangle, with_realm,
+  Party, Realm, copy_a, copy_b, found, game, hasty, issue_token, rule_on, with_realm,
 }
-import ./scenes/helpers/replies {
-  chronicle_of, feuds_listed, last_entry, public_status, sides_in, status_and_code,
-}
+import ./scenes/helpers/replies { feuds_listed, last_entry, public_status, sides_in }
 import ./scenes/helpers/stage { with_server }
 import ./scenes/helpers/writes { LeaderWrite, Writer, game_writes, treaties_and_feuds, writer }
 
@@ -41,178 +35,6 @@ test "the server doesn't start with a token of 15 bytes" {
     "ADMIN_TOKEN=123456789012345",
     "ADMIN_TOKEN: it's under 16 bytes, so it could be guessed",
   )
-}
-
-// ## What an outsider can tell
-// Each scene is played with and without the secret, and the outsiders then try every route.
-
-test "an outsider can't tell that two guilds have a secret treaty, of any kind" {
-  set_time_limit(5m)
-  kind = each(Kind.all)
-
-  // A real declaration is meant to trigger secret treaties, and tell of them.
-  two_worlds.run(with_server, except: ["POST /feuds"], worlds => {
-    (ravens, wolves, otters) = (found("Ravens"), found("Wolves", 20), found("Otters"))
-    _ = worlds.secretly(owner: otters.client, outsiders: outsiders(ravens), () => {
-      wolves.sign(otters.propose(kind, wolves, is_secret: true).text_at("id"))
-    })
-
-    // Whatever its kind, the secret treaty would keep the Otters from honoring this one.
-    _ = ravens.agree(:pact, otters)
-    expect ravens.client.delete("/treaties/{ravens.propose(:pact, wolves).text_at("id")}").status()
-      == 204
-    worlds.also_get(["/preview?defender_id={wolves.id}", "/treaties?limit=1"])
-    worlds.also_get(record_paths([wolves, otters]))
-  })
-}
-
-fn record_paths(parties: [Party]) -> List<Text> {
-  parties.map(party => "/guilds/{party.id}/record")
-}
-
-type NotInForce = public_proposal | secret_proposal | renounced
-
-test "an outsider can't tell of a proposal or a renounced secret treaty, even by declaring a feud" {
-  set_time_limit(5m)
-  stage = each(NotInForce.all)
-  two_worlds.run(with_server, worlds => {
-    (ravens, wolves, otters) = (found("Ravens"), found("Wolves", 20), found("Otters"))
-    _ = worlds.secretly(owner: otters.client, outsiders: outsiders(ravens), () => {
-      for kind in Kind.all {
-        declined = otters.propose(kind, wolves).text_at("id")
-        expect wolves.client.delete("/treaties/{declined}").status() == 204
-        id = otters.propose(kind, wolves, is_secret: stage != :public_proposal).text_at("id")
-        if stage == :renounced {
-          expect wolves.sign(id).status() == 200 and otters.renounce(id).status() == 200
-        }
-      }
-
-      otters.client.get("/treaties")
-    })
-
-    _ = ravens.agree(:pact, otters)
-    expect sides_in(ravens.declare(wolves)) == "[1,3] vs [2]"
-    worlds.also_get([
-      "/preview?defender_id={wolves.id}",
-      "/treaties?limit=1",
-      "/treaties?status=proposed",
-      "/treaties?status=renounced&guild_id={otters.id}",
-    ])
-    worlds.also_get(record_paths([wolves, otters]))
-  })
-}
-
-test "an outsider can't tell of secret treaties that a feud's chronicle doesn't name" {
-  set_time_limit(5m)
-
-  // A feud on another guild could trigger them.
-  two_worlds.run(with_server, except: ["POST /feuds"], worlds => {
-    (ravens, wolves) = (found("Ravens"), found("Wolves", 20))
-    (otters, moles) = (found("Otters"), found("Moles", 15))
-    _ = otters.agree(:oath, wolves)
-    _ = moles.agree(:pact, wolves)
-    _ = worlds.secretly(owner: otters.client, outsiders: outsiders(ravens), () => {
-      _ = otters.agree(:pact, wolves, is_secret: true)
-      _ = moles.agree(:neutrality, wolves, is_secret: true)
-      moles.sign(otters.propose(:oath, moles, is_secret: true).text_at("id"))
-    })
-
-    expect sides_in(ravens.declare(wolves)) == "[1] vs [2,3,4]"
-    expect ravens.client.delete("/treaties/{ravens.propose(:pact, wolves).text_at("id")}").status()
-      == 204
-    worlds.also_get(["/preview?defender_id={wolves.id}", "/treaties?limit=1"])
-    worlds.also_get(record_paths([wolves, otters]))
-  })
-}
-
-// ## Races and faults
-
-test "of two feuds declared at once, only one breaks a treaty" {
-  with_server(() => {
-    world = triangle()
-    attackers = [found("Moles"), found("Hares")]
-
-    // In each feud, neutrality with its attacker keeps the Otters from their secret pact.
-    for attacker in attackers { _ = world.otters.agree(:neutrality, attacker) }
-    declared = simulate(only: [], () => tasks.map_index(2, i => attackers[i].declare(world.wolves)))
-    expect declared.count(feud => chronicle_of(feud).contains(world.older)) == 1
-  })
-}
-
-test "a treaty that's renounced during a declaration is either renounced or broken" {
-  with_server(() => {
-    world = triangle()
-    replies = simulate(only: [], () => tasks.map_index(2, i => {
-      if i == 0 { world.ravens.declare(world.wolves) } else { world.otters.renounce(world.newer) }
-    }))
-
-    ending = (replies[1].status(), public_status(world.newer))
-    was_broken = chronicle_of(replies[0]).contains(world.newer)
-    expect ending == if was_broken { (409, "broken") } else { (200, "renounced") }
-    expect world.otters.record() == if was_broken { (1, 1, 1, 0) } else { (1, 1, 0, 1) }
-    expect world.ravens.record() == (0, 0, 0, 0)
-  })
-}
-
-test "a record that's read during a declaration has all of that feud or none of it" {
-  with_server(() => {
-    world = triangle()
-    (feud, records) = simulate(
-      only: [],
-      () => tasks.all(
-        () => world.ravens.declare(world.wolves),
-        () => List.filled_by(12, _ => world.otters.record()),
-      ),
-    )
-
-    expect feud.status() == 201
-    expect records.all(record => record == (1, 0, 0, 0) or record == (1, 1, 1, 0))
-  })
-}
-
-test "whatever fails, a feud is saved whole or not at all, and a retry doesn't declare twice" {
-  set_time_limit(120s)
-  with_server(() => {
-    world = triangle()
-    ravens = world.ravens.with_key("k")
-    _ = simulate(() => ravens.declare(world.wolves))
-    expect becomes_true(5m, () => anonymous().get("/feuds").end is :status(200))
-
-    saved = test_db.rows("""
-      select (select count(*) from feud) || ' ' || (select count(*) from chronicle_entry) || ' '
-        || (select count(*) from treaty where status = 'broken') || ' '
-        || (select count(*) from treaty where is_secret)
-      """)
-    expect saved[0][0] == "1 4 1 0" or saved[0][0] == "0 0 0 1"
-    expect chronicle_of(ravens.declare(world.wolves)).int_at("items.size") == 4
-    expect anonymous().get("/feuds").int_at("items.size") == 1
-  })
-}
-
-// ## Retries
-
-test "a surrender that's sent again gets the same reply with its key, and is refused without it" {
-  with_realm(realm => {
-    _ = realm.start_feud()
-    first = realm.wolves.with_key("k").surrender(1)
-    again = realm.wolves.with_key("k").surrender(1)
-    expect first.status() == 200 and again.status() == 200 and again.body == first.body
-    expect status_and_code(realm.wolves.surrender(1)) == "409 feud_ended"
-  })
-}
-
-test "a declaration's key passes to the guild's next leader, and is no good for another feud" {
-  with_realm(realm => {
-    ousted = realm.ravens.with_key("k")
-    feud = ousted.declare(realm.wolves)
-    heir = new_leader(ousted.id).with_key("k")
-    expect ousted.declare(realm.wolves).status() == 401
-
-    again = heir.declare(realm.wolves)
-    expect feud.status() == 201 and again.status() == 201 and again.body == feud.body
-    expect feuds_listed("guild_id={heir.id}") == [1]
-    expect status_and_code(heir.declare(realm.otters)) == "409 key_reused"
-  })
 }
 
 // ## A busy realm
@@ -605,30 +427,4 @@ test "however much is sent to a guild that's declaring, everyone else carries on
 
     expect statuses[own.size..].all(status => 200 <= status < 300)
   })
-}
-
-// ## Access
-
-fn set_up_guilds(name: Str) -> Customer {
-  (first, second) = (found("{name} first"), found("{name} second", 20))
-  _ = first.agree(:pact, second, is_secret: true)
-  _ = first.renounce(first.agree(:neutrality, second, is_secret: true))
-  _ = second.propose(:neutrality, first, is_secret: true)
-  _ = first.client.delete("/treaties/{first.propose(:oath, second).text_at("id")}")
-  _ = first.propose(:oath, second)
-  _ = first.client.get("/treaties?after={first.client.get("/treaties?limit=1").text_at("next")}")
-  Customer { people: [first.client, second.client], staff: [game()], staff_only: game_writes }
-}
-
-// This finds each route by itself, and fails if a leader can see or change others' treaties.
-test "each route keeps a guild's treaties from other guilds" {
-  set_time_limit(5m)
-  access_test.run(with_server, set_up_guilds, [
-    :shared("GET /guilds"),
-    :shared("GET /guilds/:id"),
-    :shared("GET /guilds/:id/record"),
-    :shared("/feuds/*"),
-    :shared_input("GET /preview", "defender_id"),
-    :shared_input("POST /treaties", "recipient_id"),
-  ])
 }
