@@ -11,5 +11,5 @@ limits src/main.stet
   only src/guilds may use src/access.reserved_names
   nobody may use db.unchecked
 
-  // Only a new guild and a ruling begin at once. Other writes go through turns.change.
+  // Only a new guild and a ruling begin at once. Other writes go through waiting.change.
   only src/guilds, src/rulings may use verbs.Verbs.change

@@ -12,6 +12,7 @@ import server/rate
 import server/row_ids { Id }
 import server/tables
 import server/verbs
+import ./waiting { Turn }
 
 // ## Callers
 
@@ -64,7 +65,7 @@ fn has_authorization(request: http.SignInRequest) -> Bool {
 }
 
 // The game leads no guild.
-fn bearer_of(by: SignedIn<Caller>) -> Bearer {
+pub fn bearer_of(by: SignedIn<Caller>) -> Bearer {
   :leader(bearer) = by.id else fail error.forbidden()
   bearer
 }
@@ -89,7 +90,8 @@ pub ReadingLeader is verbs.Caller<Caller> {
 
 // A leader who acts for a guild. A write may have waited since it arrived, so its token is looked
 // up again. The guild's row stays locked until the commit, so the token can't be replaced
-// meanwhile, and the guild's writes count its quotas one at a time.
+// meanwhile, and the guild's writes count its quotas one at a time. waiting.stet has the order of
+// the locks.
 pub check Leader { pub readonly guild_id: Int }
 
 pub Leader is verbs.Caller<Caller> {
@@ -176,49 +178,8 @@ pub fn visible_treaties(viewer: IfSignedIn<Caller>) -> sql.Rows<Treaties> {
   treaties_seen_by(if viewer.caller?.id is some(:leader(bearer)) { bearer.guild_id } else { none })
 }
 
-// Writes that can end a treaty go one at a time, across all copies of the server. So the treaties
-// that a declaration has read stay in force until it commits. Others may be signed meanwhile.
-//
-// The turn comes before the leader is admitted, and there's no other way to take it. So a write
-// that's waiting for it has nothing locked, and gets 401 if its token is replaced meanwhile.
-pub check TurnToEnd { pub readonly leader: Leader }
-
-pub TurnToEnd is verbs.Caller<Caller> {
-  checks = Leader.checks
-
-  fn enter(by: SignedIn<Caller>, request: http.Request) { Leader.enter(by, request) }
-
-  fn admit(take by: SignedIn<Caller>, _given: (), edit tx: Tx) -> TurnToEnd {
-    _ = bearer_of(by)  // The game is refused before it waits.
-    _ = tx.one<Int>("select 1 from pg_advisory_xact_lock(hashtext(current_schema() || '.treaty'))")
-    TurnToEnd { leader: Leader.admit(by, (), edit tx) }
-  }
-}
-
-// A write that waits for such a turn needs this long, since in the largest world a declaration
-// takes over a minute. So does one that waits for the row of a guild that's declaring.
-pub const time_to_outlast_a_feud = 5m
-
-// Call this just before reading the clock for a date that feuds go by, as a signing or a feud's
-// ending does. It takes a lock that's this transaction's own, for `wait_for_dated_changes` to find.
-pub fn begin_dated_change(edit tx: Tx) {
-  tx.execute("""
-    select pg_advisory_xact_lock(
-      hashtext(current_schema() || '.dated'), pg_current_xact_id()::text::bigint::bit(32)::int)
-    """)
-}
-
-// A change is dated a moment before it commits. Once this returns, all that were dated before it
-// was called can be seen. It holds up no other write, since none will ask for those locks again.
-pub fn wait_for_dated_changes(edit tx: Tx) {
-  _ = tx.all<Text?>("""
-    select pg_advisory_xact_lock_shared(classid::int, objid::int)::text from pg_locks
-    where locktype = 'advisory' and classid = hashtext(current_schema() || '.dated')::oid
-    """)
-}
-
 // Secret ones too. package.stet lets only the declaration of a feud call this.
-pub fn every_treaty(_: TurnToEnd) -> sql.Writable<Treaties, sql.Everyone> { Treaties.rows() }
+pub fn every_treaty(_: Turn) -> sql.Writable<Treaties, sql.Everyone> { Treaties.rows() }
 
 // ## Feuds
 // Anyone may read them and their chronicles.

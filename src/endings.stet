@@ -8,12 +8,12 @@ import server/row
 import ./access { Caller, Feuds, Leader }
 import ./cascade { Side }
 import ./feuds { Ending, Feud, FeudAndSides }
-import ./turns
+import ./waiting
 
 pub fn add_routes(edit router: http.Router<Caller>) {
-  turns.change(edit router, "POST /feuds/:id/peace", :feud_endings, offer_peace)
-  turns.change(edit router, "DELETE /feuds/:id/peace", :feud_endings, withdraw_offer)
-  turns.change(edit router, "POST /feuds/:id/surrender", :feud_endings, surrender)
+  waiting.change(edit router, "POST /feuds/:id/peace", :feud_endings, offer_peace)
+  waiting.change(edit router, "DELETE /feuds/:id/peace", :feud_endings, withdraw_offer)
+  waiting.change(edit router, "POST /feuds/:id/surrender", :feud_endings, surrender)
 }
 
 // A feud that stays open until the commit, unless this transaction ends it.
@@ -36,7 +36,7 @@ pub fn end(
   ending: Ending,
   winner: Side?,
 ) -> FeudAndSides {
-  access.begin_dated_change(edit tx)
+  waiting.begin_dated_change(edit tx)
   ended = row.required(tx.execute_one<Feud>("""
     update {rows} set status = 'ended', ended_at = clock_timestamp(), ending = {ending},
       winner = {winner}, peace_offered_by = null

@@ -8,20 +8,20 @@ import server/http { Anyone, Created }
 import server/owned
 import server/row
 import server/verbs { Verbs }
-import ./access { Caller, Leader, TurnToEnd }
+import ./access { Caller, Leader }
 import ./allegiance { Allegiances, OpenFeud }
 import ./cascade { Side }
 import ./chronicle { Entry }
 import ./guilds
 import ./outcome
 import ./treaties
-import ./turns
+import ./waiting { Turn }
 
 pub fn add_routes(edit router: http.Router<Caller>) {
   // A cascade can reach every guild in the game, and so can each open feud. So it gets more room
   // than other requests.
   roomy = http.Options { cpu: 60s, memory: 3 << 30 }
-  router.with(roomy, group => turns.change(edit group, "POST /feuds", :treaty_endings, declare))
+  router.with(roomy, group => waiting.change(edit group, "POST /feuds", :declarations, declare))
 
   router.read("GET /feuds", list)
   router.query("GET /feuds/:id", show)
@@ -68,7 +68,7 @@ pub data FeudAndSides is Json {
 data StoredEntry is Row { feud_id: Int, position: Int, entry: Entry }
 data Declaration is Json { defender_id: Int }
 
-fn declare(turn: TurnToEnd, edit tx: Tx, declaration: Declaration) -> Created<FeudAndSides> {
+fn declare(turn: Turn, edit tx: Tx, declaration: Declaration) -> Created<FeudAndSides> {
   leader = turn.leader
   (attacker, defender) = (leader.guild_id, declaration.defender_id)
   guilds.check_defender(edit tx, attacker, defender)
@@ -85,7 +85,7 @@ fn declare(turn: TurnToEnd, edit tx: Tx, declaration: Declaration) -> Created<Fe
   // then. So it waits to see what's dated earlier, and leaves out what's dated later.
   roll_call = call_roll(edit tx)
   declared_at = roll_call.taken_at
-  access.wait_for_dated_changes(edit tx)
+  waiting.wait_for_dated_changes(edit tx)
   open = open_at(edit tx, roll_call)
   signed = access.every_treaty(turn).read_only().where("signed_at <= {declared_at}")
   pledges = treaties.in_force(edit tx, signed)
@@ -192,7 +192,7 @@ fn save_chronicle(edit tx: Tx, leader: Leader, feud: Feud, entries: [Entry]) {
 }
 
 // Broken treaties end, and every treaty that the chronicle names becomes public.
-fn update_treaties(edit tx: Tx, turn: TurnToEnd, entries: [Entry]) {
+fn update_treaties(edit tx: Tx, turn: Turn, entries: [Entry]) {
   var broken = List<Text>(), named = List<Text>()
   for entry in entries {
     if entry.kept_treaty_id is some(kept) { named.push(kept) }

@@ -10,17 +10,17 @@ import server/owned
 import server/verbs { Verbs }
 import ./access { Caller, Guild, ReadingLeader, SavedName }
 import ./naming { Name }
-import ./turns
+import ./waiting
 
 pub fn add_routes(edit router: http.Router<Caller>) {
   router.read("GET /guilds", list)
   router.read("GET /guilds/:id", show)
   router.change("POST /guilds", register)
   router.read("GET /my-guild", show_own)
-  turns.change(edit router, "PATCH /guilds/:id", :guild_updates, resize)
+  waiting.change(edit router, "PATCH /guilds/:id", :guild_updates, resize)
 
   // A token is never stored, so a retry can't be sent the same one. It gets a new one.
-  turns.change(edit router, "POST /guilds/:id/token", :new_tokens, replace_token, key: :ignored)
+  waiting.change(edit router, "POST /guilds/:id/token", :new_tokens, replace_token, key: :ignored)
 }
 
 fn list(_: Anyone, paging: owned.Wanted<200>) -> Page<Guild> {

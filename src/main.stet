@@ -46,7 +46,7 @@ fn main() {
   http_config.validate(host)
 
   // A declaration reads every treaty, and in a large world it takes too long to be run again after
-  // a conflict. So writes wait for locks instead, which access.stet takes.
+  // a conflict. So writes wait for locks instead, as waiting.stet explains.
   var opened = db.open_from_settings(db.all_read_committed())
   opened.migrate<database.Migrations>()
   with Db = opened { guilds.reserve_old_names() }

@@ -10,7 +10,7 @@ import ./feuds
 import ./guilds
 import ./outcome
 import ./treaties
-import ./turns
+import ./waiting
 
 // A cascade can reach every guild in the game, and so can each open feud. So it gets more room than
 // other requests.
@@ -28,7 +28,7 @@ data Preview is Json { attackers: List<Int>, defenders: List<Int>, chronicle: Li
 
 fn preview(leader: ReadingLeader, request: http.Request, target: Target) -> http.Response {
   rate.enforce(leader_previews, "{leader.guild_id}")
-  http.json(200, turns.wait_in(:previews, () => work_out(leader, request, target.defender_id)))
+  http.json(200, waiting.wait_in(:previews, () => work_out(leader, request, target.defender_id)))
 }
 
 // Returns the preview's JSON, since writing that is a large part of the work.

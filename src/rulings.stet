@@ -1,5 +1,5 @@
 // The game can end any feud. That's apart from endings.stet, so that package.stet can still keep
-// the leaders' writes there from skipping their turn.
+// the leaders' writes there from skipping their line.
 import error
 import json { Json }
 import server/db { Tx }

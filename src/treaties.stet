@@ -10,17 +10,17 @@ import server/owned
 import server/row
 import server/row_ids { Id }
 import server/verbs { Verbs }
-import ./access { Caller, Guild, Leader, Treaties, TurnToEnd }
+import ./access { Caller, Guild, Leader, Treaties }
 import ./pledge { Kind, Pledge }
-import ./turns
+import ./waiting { Turn }
 
 pub fn add_routes(edit router: http.Router<Caller>) {
   router.read("GET /treaties", list)
   router.read("GET /treaties/:id", show)
-  turns.change(edit router, "POST /treaties", :other_writes, propose)
-  turns.change(edit router, "DELETE /treaties/:id", :other_writes, drop_proposal)
-  turns.change(edit router, "POST /treaties/:id/sign", :other_writes, sign)
-  turns.change(edit router, "POST /treaties/:id/renounce", :treaty_endings, renounce)
+  waiting.change(edit router, "POST /treaties", :other_writes, propose)
+  waiting.change(edit router, "DELETE /treaties/:id", :other_writes, drop_proposal)
+  waiting.change(edit router, "POST /treaties/:id/sign", :other_writes, sign)
+  waiting.change(edit router, "POST /treaties/:id/renounce", :declarations, renounce)
 }
 
 type Status = proposed | active | renounced | broken
@@ -130,7 +130,7 @@ fn check_quota(edit tx: Tx, leader: Leader) {
 }
 
 // A proposal is locked, since the other party may be acting on it too. A signed treaty isn't, since
-// it only changes during a TurnToEnd, and a declaration may have it locked for a long time.
+// it only changes during a Turn, and a declaration may have it locked for a long time.
 fn find_own(edit tx: Tx, leader: Leader, id: Str) -> Treaty {
   rows = access.own_treaties(leader)
   if tx.find_for_update<Treaty>(rows.where("status = 'proposed'"), id) is some(proposal) {
@@ -164,7 +164,7 @@ fn sign(leader: Leader, edit tx: Tx, id: Str) -> Treaty {
   check_is_proposal(treaty)
   check_parties(edit tx, treaty.kind, treaty.proposer_id, treaty.recipient_id)
   check_quota(edit tx, leader)
-  access.begin_dated_change(edit tx)
+  waiting.begin_dated_change(edit tx)
   row.required(tx.execute_one<Treaty>("""
     update {access.own_treaties(leader)}
     set status = 'active', signed_at = clock_timestamp(), seniority = nextval('treaty_seniority')
@@ -172,7 +172,7 @@ fn sign(leader: Leader, edit tx: Tx, id: Str) -> Treaty {
     """))
 }
 
-fn renounce(turn: TurnToEnd, edit tx: Tx, id: Str) -> Treaty {
+fn renounce(turn: Turn, edit tx: Tx, id: Str) -> Treaty {
   leader = turn.leader
   treaty = find_own(edit tx, leader, id)
   if treaty.status != :active {

@@ -2,7 +2,7 @@
 import net
 import tasks
 import server/scenarios { Reply, TestClient, anonymous, kill, set_peer, start, wait }
-import /src/turns
+import /src/waiting
 import ./helpers/holds {
   hold_declaration, slow_the_database, while_held, with_gates, with_locks_of, with_two_copies,
 }
@@ -293,7 +293,7 @@ test "whatever the guilds in a declaration have sent, they can still read and en
   if fate != :untouched and write is not (:propose | :drop | :sign | :renounce) { return }
   with_two_copies(realm => {
     // There are more of them than any line has places.
-    most = turns.Line.all.map(line => line.at_once).max() else panic("there are lines")
+    most = waiting.Line.all.map(line => line.places).max() else panic("there are lines")
     guilds = List.filled_by(most + 1, at => realm.drawn_in("Guild {at}", fate).through(port))
     statuses = hold_declaration(
       realm.otters,
