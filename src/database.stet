@@ -214,8 +214,7 @@ pub Migrations is db.Schema {
       "add_kept_feud",
       "alter table chronicle_entry add column kept_feud_id bigint references feud",
     ),
-    // Every cascade reads the sides of all the open feuds, and their chronicles would have a row
-    // for each guild. A feud from an earlier build has none here.
+    // The chronicle has a feud's sides too. sides.stet says why, and which to read.
     db.step(
       "add_feud_sides",
       """

@@ -9,11 +9,11 @@ import server/owned
 import server/row
 import server/verbs { Verbs }
 import ./access { Caller, Leader }
-import ./allegiance { Allegiances, OpenFeud }
 import ./cascade { Side }
 import ./chronicle { Entry }
 import ./guilds
 import ./outcome
+import ./sides
 import ./treaties
 import ./waiting { Turn }
 
@@ -83,10 +83,10 @@ fn declare(turn: Turn, edit tx: Tx, declaration: Declaration) -> Created<FeudAnd
 
   // A feud is dated when its turn comes, since it goes by the feuds and the treaties as they are
   // then. So it waits to see what's dated earlier, and leaves out what's dated later.
-  roll_call = call_roll(edit tx)
-  declared_at = roll_call.taken_at
+  listed = sides.list_open(edit tx)
+  declared_at = listed.listed_at
   waiting.wait_for_dated_changes(edit tx)
-  open = open_at(edit tx, roll_call)
+  open = sides.load_open(edit tx, listed)
   signed = access.every_treaty(turn).read_only().where("signed_at <= {declared_at}")
   pledges = treaties.in_force(edit tx, signed)
   resolved = outcome.resolve(pledges, open, attacker, defender)
@@ -102,37 +102,6 @@ fn declare(turn: Turn, edit tx: Tx, declaration: Declaration) -> Created<FeudAnd
   save_chronicle(edit tx, leader, feud, entries)
   update_treaties(edit tx, turn, entries)
   Created(FeudAndSides { feud: format.Flat(feud), attackers, defenders })
-}
-
-data RollCall is Row { taken_at: Moment, open_ids: List<Int> }
-
-// The time, and the feuds that haven't been seen to end. One statement finds both, so a feud that's
-// left out ended before that time.
-fn call_roll(edit tx: Tx) -> RollCall {
-  row.required(tx.one<RollCall>("""
-    select clock_timestamp() as taken_at,
-      array(select id from {access.feuds()} where status = 'open' order by id) as open_ids
-    """))
-}
-
-// The sides of the feuds that were open at the roll call. They never change, and are read in
-// batches, since each feud may have every guild in it.
-fn open_at(edit tx: Tx, roll_call: RollCall) -> Allegiances {
-  var open = Allegiances()
-  for ids in roll_call.open_ids.chunks(100) {
-    batch = tx.all<OpenFeud>("""
-      select id, attackers, defenders from {access.feuds()}
-      where id = any({ids}) and (status = 'open' or ended_at > {roll_call.taken_at}) order by id
-      """)
-    for feud in batch { open.add(feud) }
-  }
-
-  open
-}
-
-pub fn open_now(edit tx: Tx) -> Allegiances {
-  roll_call = call_roll(edit tx)
-  open_at(edit tx, roll_call)
 }
 
 const max_feuds_a_day = 50
@@ -153,7 +122,7 @@ fn check_quota(edit tx: Tx, leader: Leader) {
 
 // The two mustn't be enemies or comrades.
 pub fn check_apart(edit tx: Tx, attacker: Int, defender: Int) {
-  shared_feuds = fought_by(fought_by(all_feuds(), attacker), defender)
+  shared_feuds = sides.fought_by(sides.fought_by(all_feuds(), attacker), defender)
   if tx.one<Int>("select 1 from {shared_feuds} feud where status = 'open' limit 1") is not none {
     fail error.conflict("These guilds are already in a feud.", code: "already_in_feud")
   }
@@ -215,15 +184,8 @@ fn list(_: Anyone, filter: Filter, paging: owned.Wanted<200>) -> Page<Feud> {
   // Each status has an index of its own, which Postgres can only count on if that's written out.
   if filter.status == :open { rows = rows.where("status = 'open'") }
   if filter.status == :ended { rows = rows.where("status = 'ended'") }
-  if filter.guild_id is some(id) { rows = fought_by(rows, id) }
+  if filter.guild_id is some(id) { rows = sides.fought_by(rows, id) }
   db.page<Feud>(rows, "id desc", paging.page())
-}
-
-fn fought_by(rows: sql.Rows<Feud>, guild_id: Int) -> sql.Rows<Feud> {
-  rows.where("""
-    id in (select entry.feud_id from {access.chronicles()} entry
-      where entry.guild_id = {guild_id} and entry.deed <> 'broke')
-    """)
 }
 
 fn show(_: Anyone, edit tx: Tx, id: Int) -> FeudAndSides {
@@ -234,16 +196,9 @@ fn show(_: Anyone, edit tx: Tx, id: Int) -> FeudAndSides {
 pub fn with_sides(edit tx: Tx, feud: Feud) -> FeudAndSides {
   FeudAndSides {
     feud: format.Flat(feud),
-    attackers: guilds_on(edit tx, feud.id, :attackers),
-    defenders: guilds_on(edit tx, feud.id, :defenders),
+    attackers: sides.guilds_on(edit tx, feud.id, :attackers),
+    defenders: sides.guilds_on(edit tx, feud.id, :defenders),
   }
-}
-
-fn guilds_on(edit tx: Tx, feud_id: Int, side: Side) -> List<Int> {
-  tx.all<Int>("""
-    select guild_id from {access.chronicles()}
-    where feud_id = {feud_id} and side = {side} and deed <> 'broke' order by position
-    """)
 }
 
 fn read_chronicle(_: Anyone, edit tx: Tx, id: Int, paging: owned.Wanted<1000>) -> Page<Entry> {

@@ -9,6 +9,7 @@ import ./chronicle { Entry }
 import ./feuds
 import ./guilds
 import ./outcome
+import ./sides
 import ./treaties
 import ./waiting
 
@@ -40,7 +41,7 @@ fn work_out(leader: ReadingLeader, request: http.Request, defender: Int) -> Text
   (open, pledges) = db.snapshot(tx => {
     guilds.check_defender(edit tx, attacker, defender)
     feuds.check_apart(edit tx, attacker, defender)
-    (feuds.open_now(edit tx), treaties.in_force(edit tx, access.treaties_known_to(leader)))
+    (sides.open_now(edit tx), treaties.in_force(edit tx, access.treaties_known_to(leader)))
   })
 
   foreseen = request.compute(() => outcome.foresee(pledges, open, attacker, defender))

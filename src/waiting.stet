@@ -107,7 +107,7 @@ pub Route<W: verbs.Caller<Caller>, A: record of Input> is FromLiteral<()> {
 
 // A leader whose turn it is to declare a feud or renounce a treaty. Only those writes can end a
 // treaty, and they go one at a time across all copies. So the treaties that a declaration has read
-// stay in force until it commits, and no other feud opens. Others may be signed meanwhile.
+// stay in force until it commits, though more may be signed. No other feud opens meanwhile.
 //
 // The turn comes before the leader is admitted, and there's no other way to take it. So a write
 // that's waiting for it has nothing locked, and gets 401 if its token is replaced meanwhile.
