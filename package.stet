@@ -7,7 +7,7 @@ limits src/main.stet
 
   // One file says which rows a statement can reach. Plain SQL can reach any.
   only src/access may use server/tables
-  only src/feuds may use src/access.every_treaty
+  only src/declarations may use src/access.every_treaty
   only src/guilds may use src/access.reserved_names
   nobody may use db.unchecked
 

@@ -11,6 +11,7 @@ import server/db { Db }
 import server/http
 import ./access { Caller, Role }
 import ./database
+import ./declarations
 import ./endings
 import ./feuds
 import ./guilds
@@ -23,6 +24,7 @@ fn add_routes(edit router: http.Router<Caller>) {
   guilds.add_routes(edit router)
   treaties.add_routes(edit router)
   previews.add_routes(edit router)
+  declarations.add_routes(edit router)
   feuds.add_routes(edit router)
   endings.add_routes(edit router)
   rulings.add_routes(edit router)

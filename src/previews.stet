@@ -6,7 +6,7 @@ import server/rate
 import server/verbs { Verbs }
 import ./access { Caller, ReadingLeader }
 import ./chronicle { Entry }
-import ./feuds
+import ./declarations
 import ./guilds
 import ./outcome
 import ./sides
@@ -40,7 +40,7 @@ fn work_out(leader: ReadingLeader, request: http.Request, defender: Int) -> Text
   attacker = leader.guild_id
   (open, pledges) = db.snapshot(tx => {
     guilds.check_defender(edit tx, attacker, defender)
-    feuds.check_apart(edit tx, attacker, defender)
+    declarations.check_apart(edit tx, attacker, defender)
     (sides.open_now(edit tx), treaties.in_force(edit tx, access.treaties_known_to(leader)))
   })
 
