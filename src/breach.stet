@@ -103,6 +103,8 @@ pub fn find_all(ledger: Ledger, open: Allegiances, roll: Roll, lineup: Lineup) -
   claim rules.misses_none(ledger.pledges, roll, result)
   claim rules.is_in_order(ledger.pledges, result)
 
+  // The two `prove` steps are only for speed. They settle the cases of blame for one pledge at a
+  // time, which the prover is slow to do within the claims about the whole list.
   var breaches = List<Breach>()
   for broken, pledge in ledger.pledges {
     prove if rules.was_let_down(pledge, roll) {
@@ -127,6 +129,7 @@ pub proof fn blame_does_no_harm(pledges: [Pledge], open: Allegiances, roll: Roll
   require rules.is_played_out(pledges, open, roll)
     and rules.is_true_breach(pledges, open, roll, breach)
   claim rules.is_fair(pledges, roll, breach)
+  claim rules.dates_refusal(pledges, roll, breach)
   claim rules.kept_a_better_promise(pledges, roll, breach)
   claim rules.kept_a_real_side(pledges, open, roll, breach)
 }

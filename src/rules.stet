@@ -1,10 +1,13 @@
-// The rules of a cascade, as NOTES.md words them, for the claims in cascade.stet and breach.stet.
-// Nothing here runs, and nothing here calls the code that it judges.
+// The rules of a feud, as README.md and NOTES.md word them. They're for the claims in pledge.stet,
+// allegiance.stet, cascade.stet, breach.stet, outcome.stet and chronicle.stet, and for the proofs
+// of those. Nothing here runs, and nothing here calls the code that it judges.
 import ./allegiance { Allegiances }
 import ./breach { Breach }
 import ./cascade { Place, Roll, Side }
 import ./chronicle { Entry }
 import ./pledge { Pledge }
+
+// ## Who joins
 
 // The guild joined this side before this round.
 pub spec fn stands(roll: Roll, guild: Int, side: Side, round: Int) -> Bool {
@@ -175,6 +178,8 @@ pub spec fn is_played_out(pledges: [Pledge], open: Allegiances, roll: Roll) -> B
     }
 }
 
+// ## Who is blamed, when and why
+
 // The pledge is the original defender's oath, and its liege has joined the attackers.
 spec fn liege_joined_attack(pledge: Pledge, roll: Roll) -> Bool {
   (vassal, liege) = (roll.get(pledge.proposer_id), roll.get(pledge.recipient_id))
@@ -202,13 +207,11 @@ pub spec fn is_explained(pledges: [Pledge], open: Allegiances, roll: Roll, breac
   broken = pledges.get(breach.broken) else return false
   partner = roll.get(other_party(broken, breach.guild)) else return false
   own = roll.get(breach.guild)
-  if liege_joined_attack(broken, roll) and own?.round != 0 {
-    return breach.reason == :joined_attack and own?.round == breach.round
-  }
-
   match breach.reason {
     :declared_feud => own?.round == 0 and partner.round == 0 and breach.round == 0
-    :joined_attack => false
+    :joined_attack => {
+      liege_joined_attack(broken, roll) and own?.round == breach.round and breach.round != 0
+    }
     :already_committed => {
       own is some(place)
         and place.round <= partner.round
@@ -229,7 +232,10 @@ pub spec fn is_explained(pledges: [Pledge], open: Allegiances, roll: Roll, breac
           and not (own is some(place) and place.round < breach.round)
       }
 
-      is_dated and is_excuse(pledges, roll, breach, partner.side, kept)
+      // No other promise excuses a liege for joining the attack.
+      is_dated
+        and not liege_joined_attack(broken, roll)
+        and is_excuse(pledges, roll, breach, partner.side, kept)
     }
   }
 }
@@ -267,27 +273,7 @@ spec fn is_only_excuse(
     }
 }
 
-// If the guild sat out the round in which the broken pledge first called it, the breach is in that
-// round. What it kept is the oldest neutrality that held it back then, or else its side in a feud.
-pub spec fn dates_refusal(pledges: [Pledge], roll: Roll, breach: Breach) -> Bool {
-  broken = pledges.get(breach.broken) else return false
-  caller = roll.get(other_party(broken, breach.guild)) else return false
-  (guild, side, round) = (breach.guild, caller.side, caller.round + 1)
-  had_joined = roll.get(guild) is some(own) and own.round <= round
-  if had_joined or not calls(broken, roll, guild, side, round) { return true }
-
-  if is_unrestrained(pledges, roll, guild, side, round, breach.broken) {
-    return breach.round == round and breach.reason is :kept_side(_)
-  }
-
-  :kept(kept) = breach.reason else return false
-  breach.round == round
-    and kept < pledges.size
-    and restrains(pledges[kept], roll, guild, side, round)
-    and every older in 0..kept { not restrains(pledges[older], roll, guild, side, round) }
-}
-
-// A party was let down, this guild is to blame, and the round and the reason are true.
+// This guild is to blame, and the round and the reason are true.
 pub spec fn is_true_breach(
   pledges: [Pledge],
   open: Allegiances,
@@ -295,10 +281,8 @@ pub spec fn is_true_breach(
   breach: Breach,
 ) -> Bool {
   broken = pledges.get(breach.broken) else return false
-  was_let_down(broken, roll)
-    and is_to_blame(broken, roll, breach.guild)
+  is_to_blame(broken, roll, breach.guild)
     and is_explained(pledges, open, roll, breach)
-    and dates_refusal(pledges, roll, breach)
     and kept_what_bound_it(pledges, roll, breach)
 }
 
@@ -324,6 +308,8 @@ pub spec fn is_in_order(pledges: [Pledge], breaches: [Breach]) -> Bool {
     }
   }
 }
+
+// ## What's told
 
 // The entry says how the guild came to take this place. `rival` is the other original party.
 pub spec fn tells_of_joining(
@@ -428,6 +414,29 @@ pub spec fn kept_what_bound_it(pledges: [Pledge], roll: Roll, breach: Breach) ->
   (kept.proposer_id == breach.guild or kept.recipient_id == breach.guild)
     and roll.get(other_party(kept, breach.guild)) is some(partner)
     and partner.round < breach.round
+}
+
+// If the guild sat out the round in which the broken pledge first called it, the breach is in that
+// round. What it kept is the oldest neutrality that held it back then, or else its side in a feud.
+//
+// This overlaps `is_explained` on purpose. That starts from the reason that's given, and this from
+// what the guild did. `breach.blame_does_no_harm` proves this from that, to catch a slip there.
+pub spec fn dates_refusal(pledges: [Pledge], roll: Roll, breach: Breach) -> Bool {
+  broken = pledges.get(breach.broken) else return false
+  caller = roll.get(other_party(broken, breach.guild)) else return false
+  (guild, side, round) = (breach.guild, caller.side, caller.round + 1)
+  had_joined = roll.get(guild) is some(own) and own.round <= round
+  if had_joined or not calls(broken, roll, guild, side, round) { return true }
+
+  if is_unrestrained(pledges, roll, guild, side, round, breach.broken) {
+    return breach.round == round and breach.reason is :kept_side(_)
+  }
+
+  :kept(kept) = breach.reason else return false
+  breach.round == round
+    and kept < pledges.size
+    and restrains(pledges[kept], roll, guild, side, round)
+    and every older in 0..kept { not restrains(pledges[older], roll, guild, side, round) }
 }
 
 // A guild is only blamed for going back on its own word to a guild that's in the feud, and never by

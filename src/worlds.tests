@@ -108,7 +108,7 @@ fn draw_feuds(edit rng: random.Rng, guilds: Int) -> List<OpenFeud> {
 }
 
 // ## A plain model of the bar
-// It's written from the ticket, and compares a guild with each of the others.
+// It's written from README.md, and compares a guild with each of the others.
 
 // The oldest feud in which joining this side would put the guild beside an enemy or against a
 // comrade.
