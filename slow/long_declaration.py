@@ -10,7 +10,8 @@ import time
 from concurrent.futures import ThreadPoolExecutor
 
 sys.path.insert(0, os.path.join(os.path.dirname(__file__), "..", "test"))
-from harness import GAME_TOKEN, add_guilds, call, crowd, register, send, server, timed, token_of
+from harness import (GAME_TOKEN, add_guilds, agree, call, crowd, declaration, new_leader, preview, proposal, register,
+                     renunciation, send, server, timed)
 
 A, B = 0, 1
 UPDATES = 1000
@@ -20,43 +21,39 @@ times = []
 os.environ["STET_CORES"] = "1"
 
 
-def at_once(*request, copy=A):
+def without_delay(*request, copy=A):
+    """Sends a request that mustn't wait, notes how long it took, and returns its status."""
     began = time.monotonic()
     reply = send(*request, copy=copy)
     times.append((time.monotonic() - began, *request[:2]))
     return reply[0]
 
 
-def agree(by, to):
-    pact = call("POST", "/treaties", by.token, {"kind": "pact", "recipient_id": to.id, "is_secret": False})["id"]
-    return call("POST", f"/treaties/{pact}/sign", to.token)["id"]
-
-
 def open_feud(by, against):
-    return f"/feuds/{call('POST', '/feuds', by.token, {'defender_id': against.id})['id']}"
+    return f"/feuds/{call(*declaration(by, against.id))['id']}"
 
 
-def renewals(preview):
+def renewals(foreseen):
     """The proposals with which ten guilds would renew a treaty that they're about to break."""
     found = {}
-    for entry in preview["chronicle"]:
+    for entry in foreseen["chronicle"]:
         if entry["deed"] == "broke" and entry["guild_id"] > 100:
             kind = call("GET", f"/treaties/{entry['treaty_id']}")["kind"]
             if kind != "oath":
-                found[entry["guild_id"]] = {"kind": kind, "recipient_id": entry["partner_id"], "is_secret": False}
+                found[entry["guild_id"]] = (kind, entry["partner_id"])
         if len(found) == 10:
-            return [("POST", "/treaties", token_of(guild), body) for guild, body in found.items()]
+            return [proposal(new_leader(guild), kind, partner) for guild, (kind, partner) in found.items()]
 
 
 def keep_proposing(request):
-    while not declaration.done():
-        assert at_once(*request) in (201, 409)
+    while not declaring.done():
+        assert without_delay(*request) in (201, 409)
         time.sleep(1)
 
 
 def keep_reading():
-    while not declaration.done():
-        assert at_once("GET", on_wolves) == at_once("GET", f"{on_wolves}/chronicle") == 200
+    while not declaring.done():
+        assert without_delay("GET", on_wolves) == without_delay("GET", f"{on_wolves}/chronicle") == 200
         time.sleep(0.1)
 
 
@@ -65,34 +62,34 @@ with server(A), server(B), ThreadPoolExecutor(UPDATES + 20) as pool:
     ravens, wolves, otters, moles, bears = map(register, ["Ravens", "Wolves", "Otters", "Moles", "Bears"])
     on_wolves, on_moles = open_feud(bears, wolves), open_feud(otters, moles)
     crowd(10_000, 95)
-    pact = agree(wolves, ravens)
-    attacker = token_of(1)
-    proposals = renewals(call("GET", "/preview?defender_id=2", attacker))
+    pact = agree(wolves, "pact", ravens)
+    attacker = new_leader(1)
+    proposals = renewals(call(*preview(attacker, 2)))
 
-    declaration = pool.submit(timed, "declaration", "POST", "/feuds", attacker, {"defender_id": 2})
+    declaring = pool.submit(timed, "declaration", *declaration(attacker, 2))
     reader = pool.submit(keep_reading)
     time.sleep(1)
     proposers = [pool.submit(keep_proposing, request) for request in proposals]
-    ousted = pool.submit(send, "POST", "/feuds", ravens.token, {"defender_id": moles.id}, copy=B)
+    ousted = pool.submit(send, *declaration(ravens, moles.id), copy=B)
     time.sleep(0.2)
-    renunciation = pool.submit(send, "POST", f"/treaties/{pact}/renounce", wolves.token, copy=B)
+    renouncing = pool.submit(send, *renunciation(wolves, pact), copy=B)
     updates = [pool.submit(send, "PATCH", "/guilds/1", GAME_TOKEN, {"members": 5}) for _ in range(UPDATES)]
     time.sleep(1)
 
-    assert at_once("POST", f"/guilds/{ravens.id}/token", GAME_TOKEN, copy=B) == 201
-    assert at_once("GET", "/my-guild", ravens.token, copy=B) == 401
-    assert at_once("POST", f"{on_wolves}/surrender", wolves.token, copy=B) == 200
-    assert not any(job.done() for job in [declaration, ousted, renunciation, *updates])
-    while not declaration.done():
-        assert at_once("POST", "/guilds/77/token", GAME_TOKEN) == 201
-        assert at_once("POST", f"{on_moles}/peace", moles.token) == 200
-        assert at_once("DELETE", f"{on_moles}/peace", moles.token) == 200
+    assert without_delay("POST", f"/guilds/{ravens.id}/token", GAME_TOKEN, copy=B) == 201
+    assert without_delay("GET", "/my-guild", ravens.token, copy=B) == 401
+    assert without_delay("POST", f"{on_wolves}/surrender", wolves.token, copy=B) == 200
+    assert not any(job.done() for job in [declaring, ousted, renouncing, *updates])
+    while not declaring.done():
+        assert without_delay("POST", "/guilds/77/token", GAME_TOKEN) == 201
+        assert without_delay("POST", f"{on_moles}/peace", moles.token) == 200
+        assert without_delay("DELETE", f"{on_moles}/peace", moles.token) == 200
         time.sleep(0.4)  # This keeps the Moles under their rate limit.
 
-    for job in [declaration, reader, *proposers]:
+    for job in [declaring, reader, *proposers]:
         job.result()
     assert ousted.result()[0] == 401 and call("GET", f"/feuds?guild_id={ravens.id}")["items"] == []
-    assert renunciation.result()[0] == 200
+    assert renouncing.result()[0] == 200
     assert all(update.result()[0] == 200 for update in updates)
     print("the slowest of the others: {:.2f} s, {} {}".format(*max(times)))
     assert max(times)[0] < 1

@@ -10,25 +10,24 @@ import os
 import sys
 
 sys.path.insert(0, os.path.join(os.path.dirname(__file__), "..", "test"))
-from harness import add_guilds, add_outsiders_feuds, call, crowd, peak_megabytes, server, timed, token_of
+from harness import (add_guilds, add_outsiders_feuds, agree, crowd, declaration, new_leader, peak_megabytes, preview,
+                     server, sides_in, timed)
 
 GUILDS = 10_000
 
 with server() as process:
-    attacker = 2 * GUILDS + 1
-    add_guilds(attacker)
+    add_guilds(2 * GUILDS + 1)
     crowd(GUILDS, 99)
     add_outsiders_feuds(GUILDS, GUILDS)
-    token = token_of(attacker)
-    offer = call("POST", "/treaties", token, {"kind": "pact", "recipient_id": 2, "is_secret": False})
-    call("POST", f"/treaties/{offer['id']}/sign", token_of(2))
+    attacker = new_leader(2 * GUILDS + 1)
+    agree(attacker, "pact", new_leader(2))
 
-    preview = timed("preview", "GET", "/preview?defender_id=1", token)
-    print(f"{len(preview['chronicle'])} entries, {peak_megabytes(process)} MB")
-    feud = timed("declaration", "POST", "/feuds", token, {"defender_id": 1})
-    assert (feud["attackers"], feud["defenders"]) == (preview["attackers"], preview["defenders"])
+    foreseen = timed("preview", *preview(attacker, 1))
+    print(f"{len(foreseen['chronicle'])} entries, {peak_megabytes(process)} MB")
+    feud = timed("declaration", *declaration(attacker, 1))
+    assert sides_in(feud) == sides_in(foreseen)
     assert len(feud["attackers"]) + len(feud["defenders"]) > GUILDS // 2
     assert all(guild % 2 == 0 for guild in feud["attackers"][1:])
     assert all(guild % 2 == 1 for guild in feud["defenders"])
-    timed("offer of peace", "POST", f"/feuds/{feud['id']}/peace", token)
-    timed("surrender", "POST", f"/feuds/{feud['id']}/surrender", token)
+    timed("offer of peace", "POST", f"/feuds/{feud['id']}/peace", attacker.token)
+    timed("surrender", "POST", f"/feuds/{feud['id']}/surrender", attacker.token)

@@ -3,7 +3,7 @@
 show or count."""
 import time
 
-from harness import add_guilds, call, open_feuds, run_sql, server, token_of
+from harness import add_guilds, call, new_leader, open_feuds, run_sql, server
 
 MANY = 20_000
 MOST_ROWS = 2000
@@ -43,7 +43,7 @@ def check(path, token=None):
 
 with server():
     add_guilds(MANY)
-    leader = token_of(1)
+    leader = new_leader(1).token
 
 add_treaties("proposed", False, 1)
 add_treaties("active", True, 2)

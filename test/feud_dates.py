@@ -6,8 +6,8 @@ import time
 from concurrent.futures import ThreadPoolExecutor
 from datetime import datetime
 
-from harness import (add_guilds, add_outsiders_feuds, call, end_feuds, read_chronicle, register, send,
-                     server)
+from harness import (add_guilds, add_outsiders_feuds, call, declaration, end_feuds, propose, read_chronicle,
+                     register, send, server, signing)
 
 numbers = itertools.count()
 pool = ThreadPoolExecutor(1)
@@ -15,10 +15,6 @@ pool = ThreadPoolExecutor(1)
 
 def three_guilds():
     return [register(f"Guild {next(numbers)}") for _ in range(3)]
-
-
-def propose(by, kind, to, is_secret=False):
-    return call("POST", "/treaties", by.token, {"kind": kind, "recipient_id": to.id, "is_secret": is_secret})["id"]
 
 
 def later(delay, *request):
@@ -36,10 +32,9 @@ def sign_while_open_feuds_are_read():
     """Returns false if the declaration was so slow to start that a treaty was signed before it."""
     ravens, wolves, otters = three_guilds()
     pact, neutrality = propose(wolves, "pact", otters, is_secret=True), propose(ravens, "neutrality", wolves)
-    declaration = pool.submit(call, "POST", "/feuds", ravens.token, {"defender_id": wolves.id})
-    signed = [later(0.05, "POST", f"/treaties/{pact}/sign", otters.token),
-              call("POST", f"/treaties/{neutrality}/sign", wolves.token)]
-    feud = declaration.result()
+    declaring = pool.submit(call, *declaration(ravens, wolves.id))
+    signed = [later(0.05, *signing(otters, pact)), call(*signing(wolves, neutrality))]
+    feud = declaring.result()
     if any(seconds_after(feud, treaty) <= 0 for treaty in signed):
         return False
 
@@ -55,9 +50,9 @@ def sign_while_open_feuds_are_read():
 def race_closely():
     attacker, defender, partner = three_guilds()
     pact, lead = propose(defender, "pact", partner), random.uniform(-0.004, 0.004)
-    declaration = pool.submit(later, lead, "POST", "/feuds", attacker.token, {"defender_id": defender.id})
-    treaty = later(-lead, "POST", f"/treaties/{pact}/sign", partner.token)
-    feud = declaration.result()
+    declaring = pool.submit(later, lead, *declaration(attacker, defender.id))
+    treaty = later(-lead, *signing(partner, pact))
+    feud = declaring.result()
     gap = seconds_after(feud, treaty)
     assert gap == 0 or (partner.id in feud["defenders"]) == (gap < 0), (feud, treaty)
 

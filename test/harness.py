@@ -11,6 +11,9 @@ from contextlib import contextmanager
 GAME_TOKEN = "the-game-token-for-this-script"
 
 
+# ## Sending a request
+# A request is a method, a path, and optionally a token and a body.
+
 def port_of(copy):
     return int(os.environ["PORT"]) + copy
 
@@ -48,16 +51,69 @@ def timed(label, *request):
     return reply
 
 
-def token_of(guild):
-    return call("POST", f"/guilds/{guild}/token", GAME_TOKEN)["token"]
-
+# ## Requests
+# These only make one, as in `send(*proposal(...))`, for a script that times it or may be refused.
 
 Guild = namedtuple("Guild", "id token")
 
 
+def registration(name, members=20):
+    return "POST", "/guilds", GAME_TOKEN, {"name": name, "members": members}
+
+
+def proposal(by, kind, recipient_id, is_secret=False):
+    return "POST", "/treaties", by.token, {"kind": kind, "recipient_id": recipient_id, "is_secret": is_secret}
+
+
+def signing(by, treaty_id):
+    return "POST", f"/treaties/{treaty_id}/sign", by.token
+
+
+def renunciation(by, treaty_id):
+    return "POST", f"/treaties/{treaty_id}/renounce", by.token
+
+
+def preview(by, defender_id):
+    return "GET", f"/preview?defender_id={defender_id}", by.token
+
+
+def declaration(by, defender_id):
+    return "POST", "/feuds", by.token, {"defender_id": defender_id}
+
+
+# ## Steps that have to succeed
+
+def new_leader(guild_id):
+    """The guild gets a new token, so any earlier leader is ousted."""
+    return Guild(guild_id, call("POST", f"/guilds/{guild_id}/token", GAME_TOKEN)["token"])
+
+
 def register(name, members=20):
-    guild = call("POST", "/guilds", GAME_TOKEN, {"name": name, "members": members})["id"]
-    return Guild(guild, token_of(guild))
+    return new_leader(call(*registration(name, members))["id"])
+
+
+def propose(by, kind, to, is_secret=False):
+    """Returns the proposal's id."""
+    return call(*proposal(by, kind, to.id, is_secret))["id"]
+
+
+def agree(by, kind, to, is_secret=False):
+    """Proposes a treaty, has it signed, and returns its id."""
+    return call(*signing(to, propose(by, kind, to, is_secret)))["id"]
+
+
+def sides_in(feud):
+    return feud["attackers"], feud["defenders"]
+
+
+def preview_and_declare(label, attacker, defender_id):
+    """Times both, which have to agree. Returns the feud and its chronicle."""
+    foreseen = timed(f"{label}, preview", *preview(attacker, defender_id))
+    feud = timed(f"{label}, declaration", *declaration(attacker, defender_id))
+    assert sides_in(feud) == sides_in(foreseen)
+    entries = read_chronicle(feud)
+    assert entries == foreseen["chronicle"]
+    return feud, entries
 
 
 def read_chronicle(feud):
@@ -75,6 +131,8 @@ def end_feuds():
         for feud in feuds:
             call("POST", f"/feuds/{feud['id']}/end", GAME_TOKEN, {"winner": None})
 
+
+# ## Filling the database directly
 
 def run_sql(statement):
     command = ["psql", os.environ["DATABASE_URL"], "-qAtv", "ON_ERROR_STOP=1", "-c", statement]
@@ -127,6 +185,8 @@ def add_outsiders_feuds(guilds, count):
           array(select generate_series(1, {guilds}, 2)) as defenders
         from generate_series({guilds + 1}, {guilds + count}) n""")
 
+
+# ## The server
 
 def peak_megabytes(process):
     with open(f"/proc/{process.pid}/status") as status:

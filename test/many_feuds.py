@@ -1,23 +1,19 @@
 #!/usr/bin/env python3
 """Runs the built server on 10,000 guilds with many feuds open: first small ones, and then large."""
-from harness import (add_guilds, add_outsiders_feuds, crowd, open_feuds, read_chronicle, run_sql,
-                     server, timed, token_of)
+from harness import (add_guilds, add_outsiders_feuds, crowd, new_leader, open_feuds, preview_and_declare, run_sql,
+                     server, timed)
 
 GUILDS = 10_000
 
 
-def play(label, attacker, defender):
+def declare_and_surrender(label, attacker, defender):
     """Returns each guild's side, and the entries of those that kept their side in another feud."""
-    token = token_of(attacker)
-    preview = timed(f"{label}, preview", "GET", f"/preview?defender_id={defender}", token)
-    feud = timed(f"{label}, declaration", "POST", "/feuds", token, {"defender_id": defender})
-    assert (feud["attackers"], feud["defenders"]) == (preview["attackers"], preview["defenders"])
-    assert read_chronicle(feud) == preview["chronicle"]
-    timed(f"{label}, surrender", "POST", f"/feuds/{feud['id']}/surrender", token)
+    feud, entries = preview_and_declare(label, attacker, defender)
+    timed(f"{label}, surrender", "POST", f"/feuds/{feud['id']}/surrender", attacker.token)
 
     sides = {guild: side for side in ("attackers", "defenders") for guild in feud[side]}
-    barred = [entry for entry in preview["chronicle"] if "kept_feud_id" in entry]
-    print(f"{label}: {len(sides)} guilds, {len(preview['chronicle'])} entries, {len(barred)} barred")
+    barred = [entry for entry in entries if "kept_feud_id" in entry]
+    print(f"{label}: {len(sides)} guilds, {len(entries)} entries, {len(barred)} barred")
     assert barred
     return sides, barred
 
@@ -28,7 +24,7 @@ def check_small_feuds():
     open_feuds(f"""
         select array[2 * n - 1] as attackers, array[2 * n] as defenders
         from generate_series(1, {GUILDS // 2}) n""")
-    sides, barred = play("5,000 feuds of two", 2, 3)
+    sides, barred = declare_and_surrender("5,000 feuds of two", new_leader(2), 3)
     assert all(sides[guild] != sides.get(guild + 1) for guild in sides if guild % 2)
     for entry in barred:
         feud = entry["kept_feud_id"]
@@ -40,7 +36,7 @@ def check_large_feuds():
     run_sql("update feud set status = 'ended', ended_at = now(), ending = 'peace' where status = 'open'")
     crowd(GUILDS // 2, 20)
     add_outsiders_feuds(GUILDS // 2, 500)
-    sides, _ = play("500 feuds of 5,001", GUILDS, 1)
+    sides, _ = declare_and_surrender("500 feuds of 5,001", new_leader(GUILDS), 1)
     assert all((side == "defenders") == (guild % 2 == 1) for guild, side in sides.items())
 
 

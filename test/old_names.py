@@ -4,14 +4,14 @@ import time
 from concurrent.futures import ThreadPoolExecutor
 from contextlib import ExitStack
 
-from harness import GAME_TOKEN, call, run_sql, send, server
+from harness import call, registration, run_sql, send, server
 
 GUILDS = 10_000
 SWORDS = "\u2694\ufe0f" * 27
 
 
-def register(name, copy):
-    return send("POST", "/guilds", GAME_TOKEN, {"name": name, "members": 1}, copy=copy)[0]
+def status_for(name, copy):
+    return send(*registration(name), copy=copy)[0]
 
 
 # An earlier build left the marks in a name's key. These names have 60 characters.
@@ -29,9 +29,9 @@ with ExitStack() as running, ThreadPoolExecutor(6) as pool:
     for guild in (1, GUILDS // 2, GUILDS):
         name = f"{SWORDS}{guild:06}"
         assert call("GET", f"/guilds/{guild}")["name"] == name
-        assert [register(name, 0), register(name.replace("\ufe0f", ""), 1)] == [409, 409]
+        assert [status_for(name, 0), status_for(name.replace("\ufe0f", ""), 1)] == [409, 409]
 
     for race in range(20):
         names = [f"\u2694{marks}\u2620 {race}" for marks in ("", "\ufe0f", "\u200d", "\ufe0f\u200d")]
-        statuses = sorted(pool.map(register, names, (0, 1, 0, 1)))
+        statuses = sorted(pool.map(status_for, names, (0, 1, 0, 1)))
         assert statuses == [201, 409, 409, 409], statuses

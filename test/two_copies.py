@@ -3,34 +3,31 @@
 import time
 from concurrent.futures import ThreadPoolExecutor
 
-from harness import add_guilds, call, end_feuds, replace_treaties, run_sql, send, server, token_of
+from harness import (add_guilds, call, declaration, end_feuds, new_leader, proposal, propose, renunciation,
+                     replace_treaties, run_sql, send, server, signing)
 
 GUILDS = 2000
 
 
-def at_once(requests):
-    """Sends the requests to each copy in turn, without waiting."""
+def send_together(requests):
+    """Sends all the requests at the same time, every other one to each copy."""
     with ThreadPoolExecutor(len(requests)) as pool:
         jobs = [pool.submit(send, *request, copy=at % 2) for at, request in enumerate(requests)]
         return [job.result() for job in jobs]
 
 
-def proposal(recipient):
-    return {"kind": "neutrality", "recipient_id": recipient, "is_secret": False}
-
-
 def race_for_the_last_feud(guild):
     run_sql(f"insert into feud (attacker_id, defender_id) select {guild}, 1 from generate_series(1, 49)")
-    replies = at_once([("POST", "/feuds", token_of(guild), {"defender_id": 1})] * 4)
+    replies = send_together([declaration(new_leader(guild), 1)] * 4)
     assert sorted(status for status, _ in replies) == [201, 429, 429, 429], replies
 
 
 def race_for_the_last_treaty(guild):
     replace_treaties(f"select 'pact' as kind, {guild} as one, n as other from generate_series(101, 299) n")
-    token = token_of(guild)
-    offer = call("POST", "/treaties", token_of(1), proposal(guild))["id"]
-    replies = at_once([("POST", f"/treaties/{offer}/sign", token)]
-                      + [("POST", "/treaties", token, proposal(other)) for other in (101, 102, 103)])
+    leader = new_leader(guild)
+    offer = propose(new_leader(1), "neutrality", leader)
+    replies = send_together(
+        [signing(leader, offer)] + [proposal(leader, "neutrality", other) for other in (101, 102, 103)])
     assert sorted(reply.get("code", "") for _, reply in replies) == [""] + ["too_many_treaties"] * 3, replies
 
 
@@ -54,7 +51,7 @@ def race_two_feuds():
         select case other when 1 then 'pact' else 'neutrality' end as kind, n as one, other
         from generate_series(4, {GUILDS}) n, generate_series(1, 3) other""")
     pact = run_sql("select id from treaty where status = 'active' and proposer_id = 4 and recipient_id = 1")
-    replies = at_once([("POST", "/feuds", token_of(by), {"defender_id": 1}) for by in (2, 3)])
+    replies = send_together([declaration(new_leader(by), 1) for by in (2, 3)])
     assert [status for status, _ in replies] == [201, 201] and times_broken(pact) == 1
 
 
@@ -63,26 +60,26 @@ def outcomes(replies):
 
 
 def race_to_declare_and_to_surrender(rivals, third):
-    tokens = [token_of(guild) for guild in rivals]
-    replies = at_once([("POST", "/feuds", tokens[at], {"defender_id": rivals[1 - at]}) for at in (0, 1)])
+    leaders = [new_leader(guild) for guild in rivals]
+    replies = send_together([declaration(leaders[at], rivals[1 - at]) for at in (0, 1)])
     assert outcomes(replies) == [(201, None), (409, "already_in_feud")], replies
     path = next(f"/feuds/{reply['id']}" for status, reply in replies if status == 201)
 
-    replies = at_once([("POST", f"{path}/surrender", token) for token in tokens])
+    replies = send_together([("POST", f"{path}/surrender", leader.token) for leader in leaders])
     assert outcomes(replies) == [(200, None), (409, "feud_ended")], replies
     loser = [status for status, _ in replies].index(200)
     feud = call("GET", path)
     assert feud == replies[loser][1] and feud[feud["winner"]] == [rivals[1 - loser]]
-    assert send("POST", "/feuds", tokens[loser], {"defender_id": third})[1]["code"] == "recently_surrendered"
-    call("POST", "/feuds", tokens[1 - loser], {"defender_id": third})
+    assert send(*declaration(leaders[loser], third))[1]["code"] == "recently_surrendered"
+    call(*declaration(leaders[1 - loser], third))
 
 
 def renounce_during_a_feud(delay):
-    pact, token = pacts_with_both_sides(), token_of(3)
+    pact, leader = pacts_with_both_sides(), new_leader(3)
     with ThreadPoolExecutor(1) as pool:
-        feud = pool.submit(call, "POST", "/feuds", token_of(1), {"defender_id": 2})
+        feud = pool.submit(call, *declaration(new_leader(1), 2))
         time.sleep(delay)
-        status, _ = send("POST", f"/treaties/{pact}/renounce", token, copy=1)
+        status, _ = send(*renunciation(leader, pact), copy=1)
         feud.result()
     ending = (status, call("GET", f"/treaties/{pact}")["status"], times_broken(pact))
     assert ending in [(200, "renounced", 0), (409, "broken", 1)], ending
@@ -91,14 +88,12 @@ def renounce_during_a_feud(delay):
 def sign_while_declaring():
     """Guild 1's signing waits for its own declaration, and guild 4's, which is sent later, doesn't."""
     pacts_with_both_sides()
-    one, four, five = map(token_of, (1, 4, 5))
-    offers = [call("POST", "/treaties", five, proposal(recipient))["id"] for recipient in (1, 4)]
+    one, four, five = map(new_leader, (1, 4, 5))
+    offers = [propose(five, "neutrality", recipient) for recipient in (one, four)]
     with ThreadPoolExecutor(3) as pool:
         jobs = []
-        for copy, request in [(0, ("/feuds", one, {"defender_id": 2})),
-                              (1, (f"/treaties/{offers[0]}/sign", one)),
-                              (1, (f"/treaties/{offers[1]}/sign", four))]:
-            jobs.append(pool.submit(call, "POST", *request, copy=copy))
+        for copy, request in [(0, declaration(one, 2)), (1, signing(one, offers[0])), (1, signing(four, offers[1]))]:
+            jobs.append(pool.submit(call, *request, copy=copy))
             time.sleep(0.02)
         for job in jobs:
             job.result()
