@@ -79,7 +79,7 @@ test "an enemy's enemy isn't a comrade, and a guild that stays out bars nobody" 
 }
 
 // ## A plain model
-// It's written from NOTES.md, and shares no code with the cascade. In each round it goes through
+// It's written from README.md, and shares no code with the cascade. In each round it goes through
 // every promise from the strongest down, and each guild keeps each of its own that it still can.
 
 fn model_round(world: World, before: Roll, round: Int) -> Roll {
